@@ -76,7 +76,7 @@ pub fn Sum.floor_div(self, divisor: Divisor) -> Sum? {
 }
 
 // Says that a sum is one of these multiples, or that it isn't.
-pub data Fact { sum: Sum, multiple: Multiple, is_in: Bool = true }
+pub data Fact { sum: Sum, multiple: Multiple, is_in: Bool = true } where multiple.of > 0
 
 pub const always_true = Fact { sum: Sum {}, multiple: multiples.any_whole }
 
