@@ -114,10 +114,14 @@ pub fn Multiple.excludes(self, other: Multiple) -> Bool {
 
 // What's known of a number that's in one or the other.
 pub fn Multiple.either(self, other: Multiple) -> Multiple {
-  claim every x: Whole { if @has(x.n) or other.has(x.n) { result.has(x.n) } }
+  claim every x: Whole {
+    if @has(x.n) or other.has(x.n) { result.has(x.n) }
+  }
 
   of = @of.gcd(other.of).gcd(@plus - other.plus)
-  prove every x: Whole { if @has(x.n) or other.has(x.n) { divides(of, x.n - @plus) } } by {
+  prove every x: Whole {
+    if @has(x.n) or other.has(x.n) { divides(of, x.n - @plus) }
+  } by {
     side = if @has(x.n) { self } else { other }
     divides_in_turn(of, @of.gcd(other.of), side.of)
     coarser_has(side, of, @plus, x.n)

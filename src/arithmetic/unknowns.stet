@@ -6,7 +6,7 @@ pub type Definition =
   | free                    // any whole number, such as a rounded measurement
   | quotient(Sum, Divisor)  // rounded down
   | product(Sum, Sum)
-  | only_if(Fact, Sum)      // the sum if the fact holds, and otherwise 0
+  | only_if(Fact, Sum)  // the sum if the fact holds, and otherwise 0
 
 pub spec fn Definition.allows(self, n: Int, values: Values) -> Bool {
   match self {
@@ -53,18 +53,24 @@ pub spec fn Known.is_true_of(self, values: Values) -> Bool {
 }
 
 pub fn Known.of(self, unknown: Unknown) -> Multiple {
-  claim every values: Values { if @is_true_of(values) { result.has(values.of(unknown)) } }
+  claim every values: Values {
+    if @is_true_of(values) { result.has(values.of(unknown)) }
+  }
 
   @multiples.get(unknown) else any_whole
 }
 
 pub fn Known.of_sum(self, sum: Sum) -> Multiple {
-  claim every values: Values { if @is_true_of(values) { result.has(sum.value(values)) } }
+  claim every values: Values {
+    if @is_true_of(values) { result.has(sum.value(values)) }
+  }
 
   var multiple = exactly(sum.constant)
   for at, term in sum.terms {
     invariant every values: Values {
-      if @is_true_of(values) { multiple.has(sum.constant + sums.total(sum.terms[..at], values)) }
+      if @is_true_of(values) {
+        multiple.has(sum.constant + sums.total(sum.terms[..at], values))
+      }
     }
 
     multiple = multiple.add_scaled(term.factor, @of(term.unknown))
@@ -76,7 +82,9 @@ pub fn Known.of_sum(self, sum: Sum) -> Multiple {
 // Returns whether the fact holds, or none if too little is known to say.
 pub fn Known.decide(self, fact: Fact) -> Bool? {
   claim if result is some(answer) {
-    every values: Values { if @is_true_of(values) { fact.holds(values) == answer } }
+    every values: Values {
+      if @is_true_of(values) { fact.holds(values) == answer }
+    }
   }
 
   multiple = @of_sum(fact.sum)
