@@ -1,0 +1,1 @@
+"""Reduces a Python script to the constructs that syntax.stet declares."""

@@ -1,0 +1,158 @@
+"""Reduces expressions. One that isn't followed is still searched for calls and divisions."""
+import ast
+import itertools
+
+from stet import Argument, Expression, Form, Operation, Refusal, Span
+
+from .scopes import Scopes, split_scope
+
+NO_SPAN = Span(0, 0)
+
+OPERATORS = {
+    ast.Add: Operation.add,
+    ast.Sub: Operation.subtract,
+    ast.Mult: Operation.multiply,
+    ast.Div: Operation.divide,
+    ast.FloorDiv: Operation.floor_divide,
+    ast.Mod: Operation.remainder,
+    ast.And: Operation.both,
+    ast.Or: Operation.either,
+    ast.Eq: Operation.equal,
+    ast.Lt: Operation.less,
+    ast.Gt: Operation.greater,
+}
+
+NEGATED = {ast.NotEq: Operation.equal, ast.GtE: Operation.less, ast.LtE: Operation.greater}
+
+# Each has its operation, and the fewest and the most arguments with which it means that.
+LIBRARY = {
+    "round": (Operation.round, 1, 1),
+    "int": (Operation.truncate, 1, 1),
+    "math.trunc": (Operation.truncate, 1, 1),
+    "math.floor": (Operation.floor, 1, 1),
+    "math.ceil": (Operation.ceil, 1, 1),
+    "abs": (Operation.absolute, 1, 1),
+    "len": (Operation.length, 1, 1),
+    "divmod": (Operation.divide_with_remainder, 2, 2),
+    "range": (Operation.range, 1, 3),
+    "min": (Operation.one_of, 2, float("inf")),
+    "max": (Operation.one_of, 2, float("inf")),
+}
+
+
+def made_up(form):
+    return Expression(form, 0, NO_SPAN)
+
+
+def unknown(*parts):
+    return made_up(Form.apply(Operation.other, list(parts)))
+
+
+def perhaps(*parts):
+    """Makes an expression that may or may not evaluate its parts."""
+    return made_up(Form.apply(Operation.both, [unknown(), unknown(*parts)]))
+
+
+def is_plain_function(node):
+    """Says whether calling this definition just runs its body, with one value for each parameter."""
+    return (
+        isinstance(node, ast.FunctionDef)
+        and not (node.decorator_list or node.args.vararg or node.args.kwarg)
+        and not any(isinstance(part, (ast.Yield, ast.YieldFrom)) for part in ast.walk(node))
+    )
+
+
+class ExpressionReader:
+    def __init__(self, text, tree):
+        self.scopes = Scopes(tree)
+        self.scope = self.scopes.module
+        self.line_starts = [0, *itertools.accumulate(len(line) + 1 for line in text.encode().split(b"\n"))]
+        self.function_ids = {}
+        self.called = set()  # definitions that are called by name
+        self.read = set()  # symbols that are used in any other way
+
+    def function_id(self, node):
+        return self.function_ids.setdefault(node, len(self.function_ids))
+
+    def define(self, node):
+        """Reads a function, and returns the expressions that are evaluated where it's defined."""
+        raise NotImplementedError
+
+    def span(self, node):
+        start, end = self.line_starts[node.lineno - 1], self.line_starts[node.end_lineno - 1]
+        return Span(start + node.col_offset, end + node.end_col_offset)
+
+    def expression(self, node):
+        return Expression(self.form(node), node.lineno, self.span(node))
+
+    def expressions(self, nodes):
+        """Reads the outermost expressions in nodes of any kind."""
+        found = []
+        for node in nodes:
+            is_expression = isinstance(node, ast.expr)
+            found += [self.expression(node)] if is_expression else self.expressions(ast.iter_child_nodes(node))
+        return found
+
+    def form(self, node):
+        match node:
+            case ast.Constant(value) if type(value) is int and value < 2**63:
+                return Form.number(value)
+            case ast.Name(name) if symbol := self.scopes.find(name, self.scope):
+                self.read.add(symbol)
+                return Form.variable(symbol.id)
+            case ast.Name() | ast.Attribute() if self.reaches_variables(node):
+                raise Refusal(node.lineno, f"'{ast.unparse(node)}' could change any count")
+            case ast.BinOp(left, op, right) | ast.Compare(left, [op], [right]) if type(op) in OPERATORS:
+                return Form.apply(OPERATORS[type(op)], self.expressions([left, right]))
+            case ast.Compare(left, [op], [right]) if type(op) in NEGATED:
+                opposite = Form.apply(NEGATED[type(op)], self.expressions([left, right]))
+                return Form.apply(Operation.negate, [made_up(opposite)])
+            case ast.Compare(left, _, others):
+                return perhaps(*self.expressions([left, *others])).form
+            case ast.UnaryOp(ast.USub() | ast.UAdd() as op, operand):
+                operation = Operation.subtract if isinstance(op, ast.USub) else Operation.add
+                return Form.apply(operation, [made_up(Form.number(0)), self.expression(operand)])
+            case ast.UnaryOp(ast.Not(), operand):
+                return Form.apply(Operation.negate, [self.expression(operand)])
+            case ast.BoolOp(op, values):
+                *earlier, result = self.expressions(values)
+                for operand in reversed(earlier):
+                    result = made_up(Form.apply(OPERATORS[type(op)], [operand, result]))
+                return result.form
+            case ast.IfExp(test, yes, no):
+                return Form.apply(Operation.choose, self.expressions([test, yes, no]))
+            case ast.Tuple(items) if not any(isinstance(item, ast.Starred) for item in items):
+                return Form.apply(Operation.tuple, self.expressions(items))
+            case ast.Call() if form := self.known_call(node):
+                return form
+            case ast.Lambda() | ast.GeneratorExp():
+                return unknown(*self.define(node)).form
+            case ast.ListComp() | ast.SetComp() | ast.DictComp():
+                outside, inside = split_scope(node)
+                self.scope = self.scopes.of_node[node]
+                repeated = self.expressions(inside)
+                self.scope = self.scope.parent
+                return unknown(*self.expressions(outside), perhaps(*repeated)).form
+        return unknown(*self.expressions(ast.iter_child_nodes(node))).form
+
+    def reaches_variables(self, node):
+        meaning = self.scopes.meaning(node, self.scope)
+        return meaning in ("exec", "eval", "globals") or meaning == "locals" and self.scope is self.scopes.module
+
+    def known_call(self, node):
+        if any(isinstance(each, ast.Starred) for each in node.args) or any(not each.arg for each in node.keywords):
+            return None
+
+        meaning = self.scopes.meaning(node.func, self.scope)
+        if meaning == "vars" and not node.args and self.scope is self.scopes.module:
+            raise Refusal(node.lineno, "'vars()' could change any count")
+        if meaning in LIBRARY and not node.keywords:
+            operation, fewest, most = LIBRARY[meaning]
+            if fewest <= len(node.args) <= most:
+                return Form.apply(operation, self.expressions(node.args))
+        if is_plain_function(meaning):
+            self.called.add(meaning)
+            arguments = [Argument(None, self.expression(each)) for each in node.args]
+            arguments += [Argument(each.arg, self.expression(each.value)) for each in node.keywords]
+            return Form.call(self.function_id(meaning), arguments)
+        return None

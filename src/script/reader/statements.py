@@ -1,0 +1,206 @@
+"""Reduces statements to assignments, branches and loops."""
+import ast
+
+from stet import (
+    Assignment, Branch, Expression, Form, Function, Header, Loop, Operation, Parameter, Pattern, Refusal, Script,
+    Statement, Target, Variable,
+)
+
+from .expressions import NO_SPAN, OPERATORS, ExpressionReader, made_up, perhaps, unknown
+from .scopes import DEFINITIONS, names_bound_by, split_scope
+
+
+def one_of(*blocks):
+    """Makes a block that runs any one of these."""
+    *earlier, result = blocks
+    for block in reversed(earlier):
+        result = [Statement.branch(Branch(unknown(), block, result))]
+    return result
+
+
+def forget(variables, line):
+    """Makes a block after which nothing is known of the variables."""
+    patterns = [Pattern.single(Target(variable, line)) for variable in variables]
+    return [Statement.assign(Assignment([pattern], unknown(), NO_SPAN)) for pattern in patterns]
+
+
+def as_tuple(node):
+    """A list that's unpacked or looped over right where it's written can't change, so it's like a tuple."""
+    return ast.copy_location(ast.Tuple(node.elts), node) if isinstance(node, ast.List) else node
+
+
+class ScriptReader(ExpressionReader):
+    def __init__(self, text):
+        self.text = text
+        self.tree = ast.parse(text)
+        super().__init__(text, self.tree)
+        self.functions = {}
+        self.assigned = []  # the variable of each assignment that has been read
+
+    def script(self):
+        body = self.block(self.tree.body)
+        passed_around = {meaning for symbol in self.read for meaning in symbol.meanings}
+        functions = [
+            Function(*self.functions[node], node not in self.called or node in passed_around)
+            for node in self.function_ids
+        ]
+        variables = [Variable(each.name, each.is_set_once, each.is_volatile) for each in self.scopes.symbols]
+        return Script(self.text, variables, functions, body)
+
+    def block(self, nodes):
+        return [statement for node in nodes for statement in self.statement(node)]
+
+    def statement(self, node):
+        match node:
+            case ast.Assign(targets, value):
+                return self.assignment(node, targets, value)
+            case ast.AnnAssign(target, _, value):
+                return self.assignment(node, [target], value) if value else []
+            case ast.AugAssign(target, op, value):
+                form = Form.apply(OPERATORS.get(type(op), Operation.other), self.expressions([target, value]))
+                result = Expression(form, node.lineno, self.span(node))
+                return [Statement.assign(Assignment([self.pattern(target, [])], result, NO_SPAN))]
+            case ast.Return(value):
+                return [Statement.leave(self.expression(value) if value else unknown())]
+            case ast.If(test, yes, no):
+                return [Statement.branch(Branch(self.expression(test), self.block(yes), self.block(no)))]
+            case ast.While() | ast.For() | ast.AsyncFor():
+                return self.loop(node)
+            case ast.Break():
+                return [Statement.break_loop()]
+            case ast.Continue():
+                return [Statement.continue_loop()]
+            case ast.Raise():
+                return [*self.evaluate(ast.iter_child_nodes(node)), Statement.stop()]
+            case ast.Assert():
+                return [Statement.evaluate(perhaps(*self.expressions(ast.iter_child_nodes(node))))]
+            case ast.Try() | ast.TryStar():
+                return self.attempt(node)
+            case ast.With() | ast.AsyncWith():
+                return self.context(node)
+            case ast.Match(subject, cases):
+                # A case may bind some names and then fail to match.
+                start = self.evaluate([subject]) + self.evaluate([case.pattern for case in cases])
+                arms = [self.evaluate([case.guard] if case.guard else []) + self.block(case.body) for case in cases]
+                is_total = ast.unparse(cases[-1].pattern) == "_" and not cases[-1].guard
+                return start + (one_of(*arms) if is_total else one_of(*arms, []))
+            case ast.FunctionDef() | ast.AsyncFunctionDef() | ast.ClassDef():
+                definition = unknown(*self.define(node))
+                return [Statement.evaluate(definition), *forget([self.assign(node.name)], node.lineno)]
+        return self.evaluate([node])
+
+    def evaluate(self, nodes):
+        """Reads nodes that hold no statements, and forgets the names that they bind."""
+        block = []
+        for node in nodes:
+            block += map(Statement.evaluate, self.expressions([node]))
+            for part in [] if isinstance(node, (ast.expr, ast.Expr)) else ast.walk(node):
+                for name, _ in names_bound_by(part):
+                    if name in self.scope.symbols:
+                        block += forget([self.assign(name)], part.lineno)
+        return block
+
+    def assign(self, name):
+        self.assigned.append(self.scopes.find(name, self.scope).id)
+        return self.assigned[-1]
+
+    def assigned_since(self, mark):
+        return list(dict.fromkeys(self.assigned[mark:]))
+
+    def assignment(self, node, targets, value):
+        is_unpacked = all(isinstance(target, (ast.Tuple, ast.List)) for target in targets)
+        result = self.expression(as_tuple(value) if is_unpacked else value)
+        lookups = []
+        patterns = [self.pattern(target, lookups) for target in targets]
+        return [Statement.assign(Assignment(patterns, result, self.span(node))), *lookups]
+
+    def pattern(self, node, lookups):
+        """Adds to `lookups` what a target evaluates, such as the index in `counts[n // 2]`."""
+        match node:
+            case ast.Name(name):
+                return Pattern.single(Target(self.assign(name), node.lineno))
+            case ast.Tuple(items) | ast.List(items):
+                return Pattern.several([self.pattern(item, lookups) for item in items])
+            case ast.Starred(rest):
+                return Pattern.rest(self.pattern(rest, lookups))
+            case ast.Attribute(value) if self.scopes.meaning(value, self.scope) in ("math", "builtins"):
+                raise Refusal(node.lineno, f"replacing '{ast.unparse(node)}' could change any count")
+
+        # An item or a field gets a variable of its own, which the script never reads back.
+        lookups += self.evaluate([node])
+        return Pattern.single(Target(self.scopes.new_symbol(ast.unparse(node)).id, node.lineno))
+
+    def loop(self, node):
+        mark, body = len(self.assigned), []
+        match node:
+            case ast.While(ast.Constant(True)):
+                header = Header.as_long_as(made_up(Form.number(1)))
+            case ast.While(test):
+                header = Header.as_long_as(self.expression(test))
+            case _:
+                header = Header.over(self.pattern(node.target, body), self.expression(as_tuple(node.iter)))
+        body += self.block(node.body)
+        changed = self.assigned_since(mark)
+        return [Statement.repeat(Loop(header, body, self.block(node.orelse), changed))]
+
+    def attempt(self, node):
+        """An exception may come at any point, so a handler knows nothing of what was assigned."""
+        mark = len(self.assigned)
+        body = self.block(node.body)
+        handlers = []
+        for handler in node.handlers:
+            if handler.name:
+                self.assign(handler.name)
+            handlers.append(self.evaluate([handler.type] if handler.type else []) + self.block(handler.body))
+        interrupted = forget(self.assigned_since(mark), node.lineno)
+        block = one_of(body + self.block(node.orelse), *(interrupted + handler for handler in handlers))
+        if not node.finalbody:
+            return block
+
+        if any(isinstance(part, (ast.Break, ast.Continue)) for part in ast.walk(node)):
+            raise Refusal(node.lineno, "'break' and 'continue' can't be followed through 'finally'")
+        interrupted = forget(self.assigned_since(mark), node.lineno)
+        final = self.block(node.finalbody)
+        return one_of(block + final, [*interrupted, *final, Statement.stop()])
+
+    def context(self, node):
+        """A context manager may swallow an exception, and so cut its block short. A file doesn't."""
+        start = self.evaluate(node.items)
+        mark = len(self.assigned)
+        body = self.block(node.body)
+        managers = [item.context_expr for item in node.items]
+        if all(isinstance(each, ast.Call) and self.scopes.meaning(each.func, self.scope) == "open" for each in managers):
+            return start + body
+        return start + one_of(body, forget(self.assigned_since(mark), node.lineno))
+
+    def define(self, node):
+        self.function_id(node)
+        outside, inside = split_scope(node)
+        inner = self.scopes.of_node[node]
+        parameters = self.parameters(node.args, inner) if hasattr(node, "args") else []
+        self.scope = inner
+        body = self.block(inside) if isinstance(node, DEFINITIONS) else self.evaluate(inside)
+        self.scope = inner.parent
+        self.functions[node] = parameters, [symbol.id for symbol in inner.symbols.values()], body
+        return self.expressions(outside)
+
+    def parameters(self, node, inner):
+        positional = node.posonlyargs + node.args
+        presets = [None] * (len(positional) - len(node.defaults)) + node.defaults + node.kw_defaults
+        return [
+            Parameter(Target(inner.symbols[each.arg].id, each.lineno), each in positional, self.preset(preset))
+            for each, preset in zip(positional + node.kwonlyargs, presets)
+        ]
+
+    def preset(self, node):
+        """Reads a parameter's default, if it means the same at a call as it did at the definition."""
+        if not node:
+            return None
+        for part in ast.walk(node):
+            if isinstance(part, ast.Name):
+                symbol = self.scopes.find(part.id, self.scope)
+                if not (symbol and symbol.is_set_once):
+                    return None
+            elif isinstance(part, ast.expr) and not isinstance(part, (ast.Constant, ast.BinOp, ast.UnaryOp)):
+                return None
+        return self.expression(node)

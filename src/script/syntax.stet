@@ -1,0 +1,107 @@
+// A sizing script, reduced to the few constructs that matter to a remainder. The reduced script can
+// do all that the real one does, and perhaps more. syntax.py answers the port, with Python's ast.
+
+// Positions in a Script's lists.
+pub type VariableId = Size
+pub type FunctionId = Size
+
+pub data Script {
+  text: Text,  // decoded, with a plain newline after each line
+  variables: List<Variable>,
+  functions: List<Function>,
+  body: List<Statement>,
+}
+
+pub data Variable {
+  name: Text,
+  is_set_once: Bool,  // a global with one assignment, which isn't in a loop
+  is_volatile: Bool,  // `global`, `nonlocal` or `:=` may change it at any time
+}
+
+// Lambdas, comprehensions and the bodies of classes are functions too.
+pub data Function {
+  parameters: List<Parameter>,
+  locals: List<VariableId>,
+  body: List<Statement>,
+  has_unseen_callers: Bool,
+}
+
+pub data Parameter { target: Target, is_positional: Bool, preset: Expression? }
+
+// A place where a variable is given a value.
+pub data Target { variable: VariableId, line: Int }
+
+pub type Pattern =
+  | single(Target)
+  | several(List<Pattern>)
+  | rest(Pattern)  // as in `first, *rest = counts`
+
+pub type Statement =
+  | assign(Assignment)
+  | evaluate(Expression)
+  | branch(Branch)
+  | repeat(Loop)
+  | leave(Expression)  // return
+  | stop               // raise
+  | break_loop
+  | continue_loop
+
+// The span is empty unless the script has it as a plain `=`.
+pub data Assignment { patterns: List<Pattern>, value: Expression, span: Span }
+
+pub data Branch { test: Expression, yes: List<Statement>, no: List<Statement> }
+
+pub data Loop {
+  header: Header,
+  body: List<Statement>,
+  otherwise: List<Statement>,
+  changed: List<VariableId>,
+}
+
+pub type Header = as_long_as(Expression) | over(Pattern, Expression)
+
+// The bytes of the script's text that hold an expression. It's empty if the reader made that up.
+pub data Span { start: Size, end: Size }
+
+pub data Expression { form: Form, line: Int, span: Span }
+
+pub type Form =
+  | number(Int)
+  | variable(VariableId)
+  | apply(Operation, List<Expression>)
+  | call(FunctionId, List<Argument>)
+
+pub data Argument { keyword: Text?, value: Expression }
+
+pub type Operation =
+  | add
+  | subtract
+  | multiply
+  | divide
+  | floor_divide
+  | remainder
+  | divide_with_remainder
+  | equal
+  | less
+  | greater
+  | negate
+  | both
+  | either
+  | choose  // the test, and then the two values
+  | round
+  | floor
+  | ceil
+  | truncate
+  | absolute
+  | one_of  // min or max
+  | length
+  | range
+  | tuple
+  | other  // anything whose result isn't followed
+
+pub data Refusal { line: Int?, reason: Text }
+
+pub port Python {
+  // The script is only parsed, and never run.
+  parse(source: [u8]) readonly -> Script fails Refusal
+}

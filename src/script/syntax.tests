@@ -1,0 +1,67 @@
+// These tests call the real Python.
+
+fn outline(expression: Expression, script: Script) -> Text {
+  match expression.form {
+    :number(n) => "{n}"
+    :variable(id) => script.variables[id].name
+    :apply(operation, parts) =>
+      "{operation.name}({parts.map(part => outline(part, script)).join(" ")})"
+    :call(function, _) => "function {function}"
+  }
+}
+
+fn last_value(script: Script) -> Expression {
+  some(:assign(assignment)) = script.body.last() else panic("it should end with an assignment")
+  assignment.value
+}
+
+fn reduced(source: Str) -> Text {
+  script = Python.parse(source)
+  outline(last_value(script), script)
+}
+
+test "arithmetic and roundings are recognized, by whatever name" {
+  expect reduced("x = 1\nn = 4 * round(x / 2.5)") == "multiply(4 round(divide(x other())))"
+  expect reduced("import math as m\nn = m.ceil(3)") == "ceil(3)"
+  expect reduced("from math import floor as down\nn = down(-3)") == "floor(subtract(0 3))"
+  expect reduced("def f(): pass\nn = f()") == "function 0"
+}
+
+test "a name that may mean something else isn't trusted" {
+  expect reduced("round = print\nn = round(3)") == "other(round 3)"
+  expect reduced("from mine import ceil\nn = ceil(3)") == "other(ceil 3)"
+  expect reduced("def f(): pass\ndef f(): pass\nn = f()") == "other(f)"
+  expect reduced("@cache\ndef f(): pass\nn = f()") == "other(f)"
+}
+
+test "a function has unseen callers if it's never called, or is passed around" {
+  script = Python.parse("def a(): pass\ndef b(): pass\ndef c(): pass\na()\nb()\nmap(b, [])")
+  expect script.functions.map(function => function.has_unseen_callers) == [false, true, true]
+}
+
+test "variables that can change from afar are marked" {
+  script = Python.parse("a = b = 1\ndef f():\n  global a, b\n  a = b\n  print(c := 2)")
+  expect script.variables.filter(each => each.is_volatile).map(each => each.name) == ["a", "c"]
+}
+
+test "spans count the bytes of the decoded text" {
+  script = Python.parse(concat(["# coding: latin-1\r\nc", [0xf4], "te = 1 + 2\r\n"]))
+  span = last_value(script).span
+  expect script.text[span.start..span.end] == "1 + 2"
+}
+
+test "a script that's wrong, or can't be followed, is refused" {
+  source = each(
+    "n = (",
+    "break",
+    "from sizes import *",
+    "exec('n = 1')",
+    "globals()['n'] = 1",
+    "import math; math.ceil = abs",
+  )
+  expect Python.parse("\n{source}") fails Refusal { line: some(2), .. }
+}
+
+test "bytes that aren't text are refused" {
+  expect Python.parse(concat(["\n\n\n", [each(0, 0xff)]])) fails Refusal { .. }
+}
