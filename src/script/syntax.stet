@@ -10,7 +10,12 @@ pub data Script {
   variables: List<Variable>,
   functions: List<Function>,
   body: List<Statement>,
+  requirements: List<Requirement>,
+  comments: List<Comment>,  // those that aren't requirements
 }
+
+pub data Requirement { line: Int, subject: Text, wording: Text }
+pub data Comment { line: Int, text: Text }
 
 pub data Variable {
   name: Text,
@@ -38,6 +43,7 @@ pub type Pattern =
 
 pub type Statement =
   | assign(Assignment)
+  | check(Size, Expression)  // a requirement's position in the Script, and its count
   | evaluate(Expression)
   | branch(Branch)
   | repeat(Loop)

@@ -65,3 +65,50 @@ test "a script that's wrong, or can't be followed, is refused" {
 test "bytes that aren't text are refused" {
   expect Python.parse(concat(["\n\n\n", [each(0, 0xff)]])) fails Refusal { .. }
 }
+
+// Shows where the checks are among the other statements.
+fn layout(block: [Statement], script: Script) -> Text {
+  block
+    .map(statement => match statement {
+      :check(id, _) => "<{script.requirements[id].subject}>"
+      :branch(branch) => "if({layout(branch.yes, script)}|{layout(branch.no, script)})"
+      :repeat(repeat) => "loop({layout(repeat.body, script)})"
+      else => "."
+    })
+    .join("")
+}
+
+fn placed(source: Str) -> Text {
+  script = Python.parse(source)
+  layout(script.body, script)
+}
+
+test "a requirement with no subject is about the assignment beside it, or below it" {
+  expect placed("a = 1  # require: even\nb = 2") == ".<a>."
+  expect placed("a = 1\n# Require: even\nb = 2") == "..<b>"
+  expect placed("a = 1; b = 2  # noqa # require: even") == "..<b>"
+  expect placed("a = (  # require: even\n  1\n)") == ".<a>"
+  expect placed("a = '# require: even'") == "."
+}
+
+test "a requirement is in the block that its indent shows" {
+  expect placed("a = 1\nwhile a:\n  a -= 1\n  # require a: even") == ".loop(.<a>)"
+  expect placed("a = 1\nwhile a:\n  a -= 1\n# require a: even") == ".loop(.)<a>"
+  expect placed("a = 1\nwhile a:  # require a + 1: even\n  a -= 1") == ".loop(<a + 1>.)"
+  expect placed("if x:\n  a = 1\nelif y:\n  a = 2\n# require a: even") == "if(.|if(.|))<a>"
+  expect placed("if x:\n  a = 1\nelse:\n  # require a: even\n  a = 2") == "if(.|<a>.)"
+}
+
+test "a requirement that can't be placed is refused" {
+  source = each(
+    "a = 1  # require even",
+    "print(1)  # require: even",
+    "a, b = x  # require: even",
+    "a = 1  # require aa: even",
+    "a = 1  # require a a: even",
+    "# require a: even\na = 1",
+    "# require: even",
+    "if x:  # require: even\n  a = 1",
+  )
+  expect Python.parse(source) fails Refusal { line: some(1), .. }
+}

@@ -17,6 +17,7 @@ class Symbol:
     name: str
     # What each binding gives it: a definition's node, the dotted name of an import, or None.
     meanings: list = field(default_factory=list)
+    first_line: float = math.inf
     is_set_once: bool = False
     is_volatile: bool = False
 
@@ -114,6 +115,7 @@ class Scopes:
 
         symbol = owner.symbols[name]
         symbol.meanings.append(meaning)
+        symbol.first_line = min(symbol.first_line, node.lineno)
         symbol.is_set_once = owner is self.module and len(symbol.meanings) == 1 and not is_in_loop
         symbol.is_volatile |= (
             owner is not scope or isinstance(node, ast.NamedExpr) or isinstance(scope.node, COMPREHENSIONS)
@@ -135,6 +137,11 @@ class Scopes:
     def find(self, name, scope):
         """Returns None for a builtin, or a name that's never bound."""
         return self.owner(name, scope).symbols.get(name)
+
+    def is_bound_by_line(self, name, scope, line):
+        if name in scope.symbols:
+            return scope.symbols[name].first_line <= line
+        return self.find(name, scope) is not None or hasattr(builtins, name)
 
     def meaning(self, node, scope):
         """Returns the definition or the dotted name that an expression surely refers to, or None."""

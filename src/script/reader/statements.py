@@ -1,11 +1,14 @@
 """Reduces statements to assignments, branches and loops."""
 import ast
+import itertools
+from collections import deque
 
 from stet import (
-    Assignment, Branch, Expression, Form, Function, Header, Loop, Operation, Parameter, Pattern, Refusal, Script,
-    Statement, Target, Variable,
+    Assignment, Branch, Expression, Form, Function, Header, Loop, Operation, Parameter, Pattern, Refusal,
+    Requirement, Script, Statement, Target, Variable,
 )
 
+from .comments import read_comments
 from .expressions import NO_SPAN, OPERATORS, ExpressionReader, made_up, perhaps, unknown
 from .scopes import DEFINITIONS, names_bound_by, split_scope
 
@@ -29,6 +32,10 @@ def as_tuple(node):
     return ast.copy_location(ast.Tuple(node.elts), node) if isinstance(node, ast.List) else node
 
 
+def no_subject(note):
+    return Refusal(note.line, "say which count this is about, as in '# require body: even'")
+
+
 class ScriptReader(ExpressionReader):
     def __init__(self, text):
         self.text = text
@@ -36,19 +43,83 @@ class ScriptReader(ExpressionReader):
         super().__init__(text, self.tree)
         self.functions = {}
         self.assigned = []  # the variable of each assignment that has been read
+        notes, self.comments = read_comments(text)
+        self.notes = deque(notes)  # those that haven't been placed, so blocks have to be read in order
+        self.requirements = []
+        self.indent = -1
 
     def script(self):
-        body = self.block(self.tree.body)
+        body = self.block(self.tree.body) + [self.check(note) for note in self.notes]
         passed_around = {meaning for symbol in self.read for meaning in symbol.meanings}
         functions = [
             Function(*self.functions[node], node not in self.called or node in passed_around)
             for node in self.function_ids
         ]
         variables = [Variable(each.name, each.is_set_once, each.is_volatile) for each in self.scopes.symbols]
-        return Script(self.text, variables, functions, body)
+        return Script(self.text, variables, functions, body, self.requirements, self.comments)
 
     def block(self, nodes):
-        return [statement for node in nodes for statement in self.statement(node)]
+        """Reads statements, and puts a check wherever a requirement stands among them."""
+        if not nodes:
+            return []
+        outer, self.indent, block = self.indent, nodes[0].col_offset, []
+        for node, following in itertools.zip_longest(nodes, nodes[1:]):
+            own = []
+            for note in self.take_notes(lambda note: note.line < node.lineno):
+                if note.subject or note.follows == note.line:
+                    block.append(self.check(note))
+                elif note.column == self.indent:
+                    own.append(note)
+                else:
+                    raise no_subject(note)
+            is_compound = hasattr(node, "body") or isinstance(node, ast.Match)
+            if not is_compound and not (following and following.lineno == node.end_lineno):
+                own += self.take_notes(lambda note: note.line <= node.end_lineno)
+            block += self.checked_statement(node, own)
+
+        # An `elif` is a block with no indent of its own, and the comments after it aren't in it.
+        if self.indent > outer:
+            last = nodes[-1].end_lineno
+            block += map(self.check, self.take_notes(lambda note: note.follows <= last and note.column >= self.indent))
+        self.indent = outer
+        return block
+
+    def take_notes(self, is_wanted):
+        while self.notes and is_wanted(self.notes[0]):
+            yield self.notes.popleft()
+
+    def checked_statement(self, node, notes):
+        """A note with no subject is about the value that the statement assigns or returns."""
+        if notes and isinstance(node, ast.Return) and node.value:
+            result = self.scopes.new_symbol("the result")
+            pattern = Pattern.single(Target(result.id, node.lineno))
+            return [
+                Statement.assign(Assignment([pattern], self.expression(node.value), self.span(node))),
+                *(self.check(note, result) for note in notes),
+                Statement.leave(made_up(Form.variable(result.id))),
+            ]
+
+        block, assigned = self.statement(node), None
+        if isinstance(node, (ast.Assign, ast.AnnAssign, ast.AugAssign)):
+            match block:
+                case [Statement.assign(Assignment([Pattern.single(target), *_])), *_]:
+                    assigned = self.scopes.symbols[target.variable]
+        return block + [self.check(note, assigned) for note in notes]
+
+    def check(self, note, assigned=None):
+        if note.subject:
+            node = note.subject_node()
+            for name in (part.id for part in ast.walk(node) if isinstance(part, ast.Name)):
+                if not self.scopes.is_bound_by_line(name, self.scope, note.line):
+                    raise Refusal(note.line, f"no count named '{name}' has been worked out by this line")
+            subject, count = note.subject, self.expression(node)
+        elif assigned:
+            subject, count = assigned.name, made_up(Form.variable(assigned.id))
+        else:
+            raise no_subject(note)
+
+        self.requirements.append(Requirement(note.line, subject, note.wording))
+        return Statement.check(len(self.requirements) - 1, count)
 
     def statement(self, node):
         match node:

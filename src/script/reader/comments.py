@@ -1,0 +1,54 @@
+"""Finds the comments, which ast leaves out, and picks out those that state requirements."""
+import ast
+import io
+import re
+import tokenize
+from dataclasses import dataclass
+
+from stet import Comment, Refusal
+
+LAYOUT = (tokenize.NL, tokenize.NEWLINE, tokenize.INDENT, tokenize.DEDENT)
+
+
+@dataclass
+class Note:
+    """A comment of the form `# require SUBJECT: WORDING`, whose subject may be empty."""
+
+    line: int
+    column: int
+    follows: int  # the line of the last code before it, which is its own if it trails some
+    subject: str
+    wording: str
+
+    def subject_node(self):
+        try:
+            node = ast.parse(self.subject, mode="eval").body
+        except SyntaxError:
+            raise Refusal(self.line, f"'{self.subject}' isn't a count's name or a Python expression")
+
+        # It isn't in the script's code, so its parts get empty spans.
+        for part in ast.walk(node):
+            part.lineno = part.end_lineno = self.line
+            part.col_offset = part.end_col_offset = 0
+            if isinstance(part, (ast.Lambda, ast.comprehension, ast.NamedExpr)):
+                raise Refusal(self.line, f"work out '{self.subject}' in the script, and name it here")
+        return node
+
+
+def read_comments(text):
+    """Returns the requirements' notes, and all of the other comments."""
+    notes, others, follows = [], [], 0
+    for token in tokenize.generate_tokens(io.StringIO(text).readline):
+        if token.type == tokenize.COMMENT:
+            line, column = token.start
+            for part in filter(None, map(str.strip, re.split(r"#(?!\d)", token.string))):
+                if not re.match(r"require\b", part, re.IGNORECASE):
+                    others.append(Comment(line, part))
+                    continue
+                subject, colon, wording = part[len("require") :].partition(":")
+                if not colon:
+                    raise Refusal(line, "a requirement needs a colon, as in '# require: multiple of 4'")
+                notes.append(Note(line, column, follows, subject.strip(), wording.strip()))
+        elif token.type not in LAYOUT:
+            follows = token.end[0]
+    return notes, others
