@@ -1,0 +1,41 @@
+// Tells a measurement from a number that's the same in every size. Taking a measurement as fixed
+// could lead to a wrong guarantee, so a name has to say that it's fixed.
+
+pub type Role = measurement | fixed
+
+const stitch_words = """
+  _ st sts stitch stitches count total repeat rep multiple mult plus offset extra step edge selvedge
+  selvage border band steek seam rib ribbing lace cable motif panel chart dec decrease increase inc
+  row rnd i j
+  """
+
+const measurement_words = """
+  measurement size chest bust waist hip arm bicep wrist head cm mm in inch inches ease gauge tension
+  circumference circ girth length len width height depth
+  """
+
+fn has_word(name: Str, words: Str) -> Bool {
+  name.lower_ascii().split('_').any(part => {
+    words.words().any(word => word == name or word == part or word == part.trim_suffix("s"))
+  })
+}
+
+// Returns none if the name doesn't say.
+pub fn role_of_name(name: Str) -> Role? {
+  if has_word(name, measurement_words) { return :measurement }
+  if has_word(name, stitch_words) { :fixed } else { none }
+}
+
+// A comment such as `# fixed` or `# measurement: in cm` overrides the names on its line.
+pub fn role_in_comment(comment: Str) -> Role? { Role.from_name(comment.cut(':').0.lower_ascii()) }
+
+test "names of stitch counts are fixed" {
+  expect role_of_name(each("LACE_REPEAT", "edge_sts", "selvedges", "rows", "_")) == :fixed
+}
+
+test "any word for a measurement makes it one" {
+  expect role_of_name(each("CHEST", "rib_cm", "sts_per_inch", "chest_sts", "hips")) == :measurement
+}
+
+expect role_of_name("brustumfang") is none
+expect role_in_comment("Fixed") == :fixed and role_in_comment("fixed the armhole") is none
