@@ -1,8 +1,7 @@
 // What's known of a whole number's remainder, and how that carries through arithmetic.
 part proofs/multiples
 
-// Numbers up to this size are followed, so that a sum of a few products fits in an Int. Of a larger
-// one, all that's kept is that it's whole.
+// Numbers up to this size are followed, so that a sum of a few products fits in an Int.
 pub const largest = 1_000_000_000
 
 pub type Small = Int where -largest <= it <= largest
@@ -32,21 +31,27 @@ pub spec fn Multiple.has(self, n: Int) -> Bool { divides(@of, n - @plus) }
 
 pub fn exactly(n: Small) -> Multiple { Multiple { of: 0, plus: n } }
 
-// Takes any remainder, and gives `any_whole` for numbers that are too large to follow.
+// No number up to `largest` has more divisors than this.
+const small_factors = 64 * 27 * 25 * 7 * 11 * 13 * 17
+
+// Takes any remainder. Of a modulus that's too large to follow, it keeps the small factors.
 pub fn Multiple.new(of: Int, plus: Int) -> Multiple {
   require of >= 0
+
   claim every x: Whole {
     if divides(of, x.n - plus) { result.has(x.n) }
+  }
+
+  if of == 0 { return if Small.of(plus) is some(n) { exactly(n) } else { any_whole } }
+  kept = if of <= largest { of } else { of.gcd(small_factors) }
+  prove every x: Whole {
+    if divides(of, x.n - plus) { divides(kept, x.n - plus.floor_mod(kept)) }
   } by {
-    remainder_is_reduced(of, plus, x.n)
+    divides_in_turn(kept, of, x.n - plus)
+    remainder_is_reduced(kept, plus, x.n)
   }
 
-  if of == 0 {
-    return if Small.of(plus) is some(n) { exactly(n) } else { any_whole }
-  }
-
-  if of > largest { return any_whole }
-  Multiple { of, plus: plus.floor_mod(of) }
+  Multiple { of: kept, plus: plus.floor_mod(kept) }
 }
 
 pub fn Multiple.add_scaled(self, factor: Small, other: Multiple) -> Multiple {

@@ -11,9 +11,9 @@ test "remainders carry through arithmetic" {
   expect lace.either(exactly(7)) == Multiple(4, 3)
 }
 
-test "a number that's too large to follow is only known to be whole" {
+test "a number that's too large to follow loses only what it must" {
   expect exactly(largest).times(exactly(largest)) == any_whole
-  expect Multiple(largest, 0).times(even) == any_whole
+  expect Multiple(largest, 0).times(even) == Multiple(1600, 0)
 }
 
 test "classes are compared" {
