@@ -1,0 +1,203 @@
+// Python's arithmetic on values that aren't known yet. Whatever can't be followed becomes a new
+// unknown, so a result may say too little, but never something false.
+import /src/arithmetic/multiples { Divisor, Multiple, Small }
+import /src/arithmetic/sums { Fact, Sum, Unknown, always_true, constant }
+import /src/arithmetic/unknowns { Definition, Known }
+
+// A result is of the last kind that went into it.
+pub type Kind =
+  | written  // digits in the script that have no name yet, and may turn out to be a measurement
+  | fixed    // whole, and from fixed numbers alone
+  | whole
+  | unsure  // anything at all, though if it's a whole number, it equals its sum
+
+pub fn Kind.mixed_with(self, other: Kind) -> Kind {
+  if Int(self) < Int(other) { other } else { self }
+}
+
+pub data Count { kind: Kind, sum: Sum }
+
+pub type Value =
+  | count(Count)
+  | ratio(Sum, Divisor)  // what `/` gives for whole numbers
+  | truth(Fact)
+  | tuple(List<Value>)
+
+pub type Direction = nearest | down | up | toward_zero
+
+pub fn Value.as_divisor(self) -> Divisor? {
+  :count(count) = self else return none
+  if count.kind is :unsure { none } else { Divisor.of(try count.sum.as_constant()) }
+}
+
+pub type Algebra {
+  pub readonly definitions: List<Definition> = [],
+  pub readonly known: Known = Known {},  // what holds whichever values the free unknowns have
+  by_definition: Map<Definition, Unknown> = Map(),
+}
+
+pub fn Algebra.new() -> Algebra { Algebra {} }
+
+// The same definition gives the same unknown, so that `n // 2` is equal to itself.
+fn Algebra.define(edit self, definition: Definition) -> Sum {
+  if @by_definition.get(definition) is some(unknown) { return Sum.of(unknown) }
+  multiple = @known.derive(definition)
+  if multiple.of == 0 { return constant(multiple.plus) }
+
+  unknown = @definitions.size
+  @definitions.push(definition)
+  @known.multiples[unknown] = multiple
+  if definition is not :free { @by_definition[definition] = unknown }
+  Sum.of(unknown)
+}
+
+pub fn Algebra.any_sum(edit self) -> Sum { @define(:free) }
+
+pub fn Algebra.any_value(edit self, kind: Kind = :unsure) -> Value {
+  :count(Count { kind, sum: @any_sum() })
+}
+
+// A fact that may be true or false.
+pub fn Algebra.any_fact(edit self) -> Fact { Fact { sum: @any_sum(), multiple: multiples.even } }
+
+pub fn Algebra.add_scaled(edit self, left: Sum, factor: Small, right: Sum) -> Sum {
+  left.add_scaled(factor, right) else @any_sum()
+}
+
+pub fn Algebra.product(edit self, left: Sum, right: Sum) -> Sum {
+  if left.as_constant() is some(factor) { return @add_scaled(constant(0), factor, right) }
+  if right.as_constant() is some(factor) { return @add_scaled(constant(0), factor, left) }
+  @define(:product(left, right))
+}
+
+pub fn Algebra.quotient(edit self, sum: Sum, divisor: Divisor) -> Sum {
+  sum.floor_div(divisor) else @define(:quotient(sum, divisor))
+}
+
+pub fn Algebra.only_if(edit self, fact: Fact, sum: Sum) -> Sum { @define(:only_if(fact, sum)) }
+
+pub fn Algebra.count(edit self, value: Value) -> Count {
+  match value {
+    :count(count) => count
+    :ratio(sum, divisor) => Count { kind: :unsure, sum: @quotient(sum, divisor) }
+    :truth(fact) => Count { kind: :whole, sum: @only_if(fact, constant(1)) }
+    :tuple(_) => Count { kind: :unsure, sum: @any_sum() }
+  }
+}
+
+pub fn Algebra.is_whole(edit self, value: Value) -> Fact {
+  if value is :ratio(sum, divisor) { return Fact { sum, multiple: Multiple { of: divisor } } }
+  if @count(value).kind is :unsure { @any_fact() } else { always_true }
+}
+
+pub fn Algebra.number(edit self, n: Int) -> Value {
+  small = Small.of(n) else return @any_value(:written)
+  :count(Count { kind: :written, sum: constant(small) })
+}
+
+// Returns left + right if the sign is 1, and left - right if it's -1.
+pub fn Algebra.add(edit self, left: Value, sign: Small, right: Value) -> Value {
+  require sign.abs() == 1
+
+  (a, b) = (@count(left), @count(right))
+  if left is :ratio(sum, divisor) and b.kind is not :unsure {
+    return :ratio(@add_scaled(sum, sign * divisor, b.sum), divisor)
+  }
+
+  // Two fractions can add up to any whole number.
+  if a.kind is :unsure and b.kind is :unsure { return @any_value() }
+  :count(Count { kind: a.kind.mixed_with(b.kind), sum: @add_scaled(a.sum, sign, b.sum) })
+}
+
+// A ratio isn't followed through this, since in Python `1 / 49 * 49` is less than 1.
+pub fn Algebra.multiply(edit self, left: Value, right: Value) -> Value {
+  (a, b) = (@count(left), @count(right))
+  kind = a.kind.mixed_with(b.kind)
+  if kind is :unsure { @any_value() } else { :count(Count { kind, sum: @product(a.sum, b.sum) }) }
+}
+
+pub fn Algebra.divide(edit self, left: Value, right: Value) -> Value {
+  count = @count(left)
+  divisor = right.as_divisor() else return @any_value()
+  if count.kind is :written | :unsure { return @any_value() }
+  if not Multiple(divisor, 0).includes(@known.of_sum(count.sum)) {
+    return :ratio(count.sum, divisor)
+  }
+
+  @floor_divide(left, right)
+}
+
+pub fn Algebra.floor_divide(edit self, left: Value, right: Value) -> Value {
+  count = @count(left)
+  divisor = right.as_divisor() else return @any_value(:whole)
+  if count.kind is :unsure { return @any_value(:whole) }
+  :count(Count { ..count, sum: @quotient(count.sum, divisor) })
+}
+
+pub fn Algebra.remainder(edit self, left: Value, right: Value) -> Value {
+  taken = @multiply(@floor_divide(left, right), right)
+  @add(left, -1, taken)
+}
+
+pub fn Algebra.round(edit self, value: Value, direction: Direction) -> Value {
+  :ratio(sum, divisor) = value else {
+    return if @count(value).kind is :unsure { @any_value(:whole) } else { value }
+  }
+
+  down = @quotient(sum, divisor)
+  if direction is :down { return :count(Count { kind: :whole, sum: down }) }
+
+  // Whether `round` and `int` go up depends on more than a remainder, so they may go either way.
+  step = if direction is :up { constant(1) } else { @only_if(@any_fact(), constant(1)) }
+  extra = @only_if(@is_whole(value).opposite(), step)
+  :count(Count { kind: :whole, sum: @add_scaled(down, 1, extra) })
+}
+
+pub fn Algebra.choose(edit self, test: Fact, yes: Value, no: Value) -> Value {
+  if yes == no { return yes }
+  match (yes, no) {
+    (:tuple(these), :tuple(those)) if these.size == those.size => {
+      :tuple(List.filled_by(these.size, at => @choose(test, these[at], those[at])))
+    }
+    else => {
+      (a, b) = (@count(yes), @count(no))
+      sum = @add_scaled(b.sum, 1, @only_if(test, @add_scaled(a.sum, -1, b.sum)))
+      if yes is :truth(_) and no is :truth(_) {
+        return :truth(Fact { sum, multiple: multiples.odd })
+      }
+
+      :count(Count { kind: a.kind.mixed_with(b.kind), sum })
+    }
+  }
+}
+
+pub fn Algebra.is_true(edit self, value: Value) -> Fact {
+  if value is :truth(fact) { return fact }
+  count = @count(value)
+  if count.kind is :unsure { return @any_fact() }
+  if count.sum.as_constant() is some(n) { return Fact { ..always_true, is_in: n != 0 } }
+  bound = @bound(count.sum) else return @any_fact()
+  Fact { sum: count.sum, multiple: Multiple { of: bound }, is_in: false }
+}
+
+pub fn Algebra.is_less(edit self, left: Value, right: Value) -> Fact {
+  gap = @count(@add(left, -1, right))
+  if gap.kind is :unsure { return @any_fact() }
+  if gap.sum.as_constant() is some(n) { return Fact { ..always_true, is_in: n < 0 } }
+  bound = @bound(gap.sum) else return @any_fact()
+  Fact { sum: @quotient(gap.sum, bound), multiple: multiples.odd }  // The quotient is -1 or 0.
+}
+
+// If the sum comes from a remainder by d, as in `n % 8 - 3`, and is above -d and below d, returns
+// d. Its sign is then a matter of remainders too.
+fn Algebra.bound(self, sum: Sum) -> Divisor? {
+  for term in sum.terms {
+    :quotient(dividend, divisor) = @definitions[term.unknown] else continue
+    sign = -term.factor.sign()
+    remainder = try dividend.add_scaled(-divisor, Sum.of(term.unknown))
+    shift = (try sum.add_scaled(-sign, remainder)).as_constant() else continue
+    if -divisor < sign * shift <= 0 { return divisor }
+  }
+
+  none
+}
