@@ -1,0 +1,115 @@
+// What a script asks of its counts, and whether that always holds.
+import ./arithmetic/multiples { Divisor, Multiple }
+import ./arithmetic/search { Answer, all_hold }
+import ./arithmetic/sums { Fact, Values }
+import ./arithmetic/unknowns { Definition, Known, follows }
+
+pub data Check { line: Int, subject: Text, demand: Demand }
+
+pub type Demand =
+  | requirement(Multiple, Text?)  // with its label
+  | division(Text, Divisor?)      // its code, and the divisor if that's fixed
+
+// One way of arriving at a check. It's met if the count is whole and its remainder fits.
+pub data Visit { path: List<Fact>, is_whole: Fact, fits: Fact }
+
+pub type Verdict =
+  | guaranteed
+  | unreached
+  | maybe_fractional
+  | sometimes
+  | never_met
+  | undecided  // The search gave up.
+
+pub spec fn Visit.is_met_by(self, values: Values) -> Bool {
+  @is_whole.holds(values) and @fits.holds(values)
+}
+
+pub spec fn Visit.is_reached_by(self, values: Values, definitions: [Definition]) -> Bool {
+  follows(values, definitions) and all_hold(@path, values)
+}
+
+pub fn Visit.allows(self, fact: Fact, definitions: [Definition]) -> Answer {
+  claim if result is :impossible {
+    every values: Values {
+      if @is_reached_by(values, definitions) { not fact.holds(values) }
+    }
+  }
+
+  search.solve(definitions, [fact] + @path)
+}
+
+pub fn Visit.verdict(self, definitions: [Definition]) -> Verdict {
+  claim every values: Values {
+    if @is_reached_by(values, definitions) {
+      result != :unreached
+        and (result != :guaranteed or @is_met_by(values))
+        and (result != :never_met or not @is_met_by(values))
+    }
+  }
+
+  if search.solve(definitions, @path) is :impossible { return :unreached }
+  if @allows(@is_whole.opposite(), definitions) is not :impossible { return :maybe_fractional }
+  match @allows(@fits.opposite(), definitions) {
+    :impossible => :guaranteed
+    :undecided => :undecided
+    :possible(_) => if @allows(@fits, definitions) is :impossible { :never_met } else { :sometimes }
+  }
+}
+
+pub fn verdict(visits: [Visit], definitions: [Definition]) -> Verdict {
+  // Whatever the measurements round to, a guaranteed check is met each time that it's reached.
+  claim if result is :guaranteed {
+    every visit in visits {
+      every values: Values {
+        if visit.is_reached_by(values, definitions) { visit.is_met_by(values) }
+      }
+    }
+  }
+
+  var overall = Verdict.unreached
+  for at, visit in visits {
+    invariant if overall is :guaranteed | :unreached {
+      every done in visits[..at] {
+        every values: Values {
+          if done.is_reached_by(values, definitions) { done.is_met_by(values) }
+        }
+      }
+    }
+
+    overall = combined(overall, visit.verdict(definitions))
+  }
+
+  overall
+}
+
+table combined(first: Verdict, second: Verdict) -> Verdict {
+  :unreached                      | _                               => second
+  _                               | :unreached                      => first
+  :guaranteed                     | :guaranteed                     => :guaranteed
+  :never_met                      | :never_met                      => :never_met
+  :maybe_fractional or :undecided | _                               => first
+  _                               | :maybe_fractional or :undecided => second
+  _                               | _                               => :sometimes
+}
+
+// What's known of the count at every visit, to explain a verdict.
+pub fn remainder(visits: [Visit], definitions: [Definition], known: Known) -> Multiple {
+  [first, ..] = visits else return multiples.any_whole
+  var shared = known.of_sum(first.fits.sum)
+  for visit in visits { shared = shared.either(known.of_sum(visit.fits.sum)) }
+
+  // Tests such as `if n % 2` may settle more than the arithmetic alone does.
+  for count in [2, 2, 2, 2, 3, 3, 5, 7] {
+    if shared.of == 0 or shared.of * count > multiples.largest { break }
+    parts = List.filled_by(count, index => shared.part(index, count)).filter(part => {
+      visits.any(visit => {
+        visit.allows(Fact { sum: visit.fits.sum, multiple: part }, definitions) is not :impossible
+      })
+    })
+
+    if parts is [only] { shared = only }
+  }
+
+  shared
+}
