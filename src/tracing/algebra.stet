@@ -71,10 +71,12 @@ pub fn Algebra.product(edit self, left: Sum, right: Sum) -> Sum {
 }
 
 pub fn Algebra.quotient(edit self, sum: Sum, divisor: Divisor) -> Sum {
-  sum.floor_div(divisor) else @define(:quotient(sum, divisor))
+  sum.floor_div(divisor) else @define(:quotient(copy sum, divisor))
 }
 
-pub fn Algebra.only_if(edit self, fact: Fact, sum: Sum) -> Sum { @define(:only_if(fact, sum)) }
+pub fn Algebra.only_if(edit self, fact: Fact, sum: Sum) -> Sum {
+  @define(:only_if(copy fact, copy sum))
+}
 
 pub fn Algebra.count(edit self, value: Value) -> Count {
   match value {

@@ -138,11 +138,11 @@ class ScriptReader(ExpressionReader):
             case ast.While() | ast.For() | ast.AsyncFor():
                 return self.loop(node)
             case ast.Break():
-                return [Statement.break_loop()]
+                return [Statement.break_loop]
             case ast.Continue():
-                return [Statement.continue_loop()]
+                return [Statement.continue_loop]
             case ast.Raise():
-                return [*self.evaluate(ast.iter_child_nodes(node)), Statement.stop()]
+                return [*self.evaluate(ast.iter_child_nodes(node)), Statement.stop]
             case ast.Assert():
                 return [Statement.evaluate(perhaps(*self.expressions(ast.iter_child_nodes(node))))]
             case ast.Try() | ast.TryStar():
@@ -232,7 +232,7 @@ class ScriptReader(ExpressionReader):
             raise Refusal(node.lineno, "'break' and 'continue' can't be followed through 'finally'")
         interrupted = forget(self.assigned_since(mark), node.lineno)
         final = self.block(node.finalbody)
-        return one_of(block + final, [*interrupted, *final, Statement.stop()])
+        return one_of(block + final, [*interrupted, *final, Statement.stop])
 
     def context(self, node):
         """A context manager may swallow an exception, and so cut its block short. A file doesn't."""

@@ -1,0 +1,67 @@
+part of tracer
+
+fn Tracer.test(edit self, expression: Expression) -> Fact {
+  value = @evaluate(expression)
+  @algebra.is_true(value)
+}
+
+fn Tracer.evaluate(edit self, expression: Expression) -> Value {
+  match expression.form {
+    :number(n) => @algebra.number(n)
+    :variable(variable) => @look_up(variable)
+    :call(_, _) => fail Refusal { line: expression.line, reason: "calls aren't followed yet" }
+    :apply(:choose, [test, yes, no]) => {
+      var other = @fork(@test(test))
+      @state.result = @evaluate(yes)
+      swap(edit @state, edit other)
+      @evaluate_and_rejoin(no, other)
+    }
+    :apply(operation, [first, second]) if operation is :both | :either => {
+      value = @evaluate(first)
+      is_true = @algebra.is_true(value)
+      var cut_short = @fork(if operation is :both { is_true } else { is_true.opposite() })
+      cut_short.result = value
+      @evaluate_and_rejoin(second, cut_short)
+    }
+    :apply(operation, operands) => {
+      values = operands.map(operand => @evaluate(operand))
+      apply(operation, values, edit @algebra)
+    }
+  }
+}
+
+fn Tracer.evaluate_and_rejoin(edit self, expression: Expression, take other: State) -> Value {
+  @state.result = @evaluate(expression)
+  @rejoin([other])
+  replace(edit @state.result, :tuple([]))
+}
+
+fn apply(operation: Operation, operands: [Value], edit algebra: Algebra) -> Value {
+  match (operation, operands) {
+    (:add, [a, b]) => algebra.add(a, 1, b)
+    (:subtract, [a, b]) => algebra.add(a, -1, b)
+    (:multiply, [a, b]) => algebra.multiply(a, b)
+    (:divide, [a, b]) => algebra.divide(a, b)
+    (:floor_divide, [a, b]) => algebra.floor_divide(a, b)
+    (:remainder, [a, b]) => algebra.remainder(a, b)
+    (:divide_with_remainder, [a, b]) =>
+      :tuple([algebra.floor_divide(a, b), algebra.remainder(a, b)])
+    (:equal, [a, b]) => :truth(algebra.is_true(algebra.add(a, -1, b)).opposite())
+    (:less, [a, b]) => :truth(algebra.is_less(a, b))
+    (:greater, [a, b]) => :truth(algebra.is_less(b, a))
+    (:negate, [a]) => :truth(algebra.is_true(a).opposite())
+    (:round, [a]) => algebra.round(a, :nearest)
+    (:floor, [a]) => algebra.round(a, :down)
+    (:ceil, [a]) => algebra.round(a, :up)
+    (:truncate, [a]) => algebra.round(a, :toward_zero)
+    (:absolute, [a]) => algebra.choose(algebra.any_fact(), a, algebra.add(algebra.number(0), -1, a))
+    (:one_of, [first, ..]) => {
+      var chosen = first
+      for other in operands[1..] { chosen = algebra.choose(algebra.any_fact(), chosen, other) }
+      chosen
+    }
+    (:length, _) => algebra.any_value(:whole)
+    (:tuple, _) => :tuple(operands)
+    else => algebra.any_value()
+  }
+}

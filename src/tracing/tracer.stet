@@ -1,0 +1,180 @@
+// Steps through a script with its measurements unknown, and notes each visit to a check.
+part expressions
+
+import /src/arithmetic/multiples { Multiple }
+import /src/arithmetic/sums { Fact, constant }
+import /src/arithmetic/unknowns { Definition, Known }
+import /src/checks { Check, Visit }
+import /src/script/naming { Role }
+import /src/script/syntax {
+  Expression, Operation, Pattern, Refusal, Script, Statement, Target, VariableId,
+}
+import /src/script/wording
+import ./algebra { Algebra, Value }
+import ./states { State }
+
+pub data Trace {
+  visits: Map<Check, List<Visit>>,  // in the order of their lines
+  definitions: List<Definition>,
+  known: Known,
+  roles: Map<VariableId, Role>,  // how each number that the script names was taken
+}
+
+data Tracer {
+  script: read Script,
+  requirements: List<wording.Wording>,
+  marks: Map<Int, Role>,  // by line
+  algebra: Algebra = Algebra(),
+  state: State = State {},
+  visits: List<(Check, Visit)> = [],
+  roles: Map<VariableId, Role> = Map(),
+  marked: Map<VariableId, Role> = Map(),
+}
+
+pub fn follow(script: Script) -> Trace {
+  var tracer = Tracer(script)
+  tracer.run(script.body)
+  tracer.finish()
+}
+
+fn Tracer.new(script: Script) -> Tracer {
+  requirements = script.requirements.map(requirement => {
+    wording.parse(requirement.wording) catch e {
+      fail Refusal { line: requirement.line, reason: e.message }
+    }
+  })
+
+  var marks = Map<Int, Role>()
+  for comment in script.comments {
+    if naming.role_in_comment(comment.text) is some(role) { marks[comment.line] = role }
+  }
+
+  Tracer { script, requirements, marks }
+}
+
+fn Tracer.finish(self) -> Trace {
+  var visits = Map<Check, Set<Visit>>()
+  for (check, visit) in @visits { visits.get_or_insert(check, Set()).add(visit) }
+
+  // A requirement that's never reached is listed too.
+  for id, requirement in @requirements {
+    for multiple in requirement.multiples {
+      _ = visits.get_or_insert(@check_for(id, multiple), Set())
+    }
+  }
+
+  Trace {
+    visits: Map.of(
+      visits.entry_list().sorted_by(entry => entry.key.line),
+      entry => (entry.key, entry.value.keys()),
+    ),
+    definitions: @algebra.definitions,
+    known: @algebra.known,
+    roles: @roles,
+  }
+}
+
+fn Tracer.check_for(self, id: Size, multiple: Multiple) -> Check {
+  written = @script.requirements[id]
+  Check {
+    line: written.line,
+    subject: written.subject,
+    demand: :requirement(multiple, @requirements[id].label),
+  }
+}
+
+fn Tracer.visit(edit self, check: Check, value: Value, multiple: Multiple) {
+  if not @state.is_live { return }
+  fits = Fact { sum: @algebra.count(value).sum, multiple }
+  is_whole = @algebra.is_whole(value)
+  @visits.push((check, Visit { path: @state.path, is_whole, fits }))
+}
+
+fn Tracer.run(edit self, block: [Statement]) {
+  for statement in block {
+    if not @state.is_live { return }
+    match statement {
+      :assign(assignment) => {
+        value = @evaluate(assignment.value)
+        for pattern in assignment.patterns { @unpack(pattern, value) }
+      }
+      :check(id, count) => {
+        value = @evaluate(count)
+        for multiple in copy @requirements[id].multiples {
+          @visit(@check_for(id, multiple), value, multiple)
+        }
+      }
+      :evaluate(expression) => _ = @evaluate(expression)
+      :branch(branch) => {
+        var other = @fork(@test(branch.test))
+        @run(branch.yes)
+        swap(edit @state, edit other)
+        @run(branch.no)
+        @rejoin([other])
+      }
+      :stop => @state = states.dead
+      :repeat(_) | :break_loop | :continue_loop | :leave(_) => {
+        fail Refusal { line: none, reason: "loops aren't followed yet" }
+      }
+    }
+  }
+}
+
+// Goes on where the fact holds, and returns the state where it doesn't.
+fn Tracer.fork(edit self, fact: Fact) -> State {
+  var other = @state
+  other.assume(fact.opposite(), @algebra)
+  @state.assume(fact, @algebra)
+  other
+}
+
+fn Tracer.rejoin(edit self, take others: List<State>) {
+  others.push(@leave())
+  @state = states.merge_all(others, edit @algebra)
+}
+
+fn Tracer.leave(edit self) -> State { replace(edit @state, states.dead) }
+
+fn Tracer.unpack(edit self, pattern: Pattern, value: Value) {
+  match pattern {
+    :single(target) => @bind(target, @named(target, value))
+    :rest(inner) => @unpack(inner, @algebra.any_value())
+    :several(parts) => for at, part in parts {
+      item = if value is :tuple(items) and items.size == parts.size {
+        items[at]
+      } else {
+        @algebra.any_value()
+      }
+
+      @unpack(part, item)
+    }
+  }
+}
+
+// Replaces a number that's written in the script with an unknown, if it's a measurement. `usual` is
+// its role if neither a comment nor its name gives one.
+fn Tracer.named(edit self, target: Target, value: Value, usual: Role = :measurement) -> Value {
+  if @marks.get(target.line) is some(mark) { @marked[target.variable] = mark }
+  :count(count) = value else return value
+  if count.kind is :whole | :unsure { return value }
+
+  role: Role = @marked.get(target.variable)
+    else naming.role_of_name(@script.variables[target.variable].name)
+    else if count.kind is :fixed or count.sum == constant(0) { :fixed } else { usual }
+
+  if role is :measurement {
+    @roles[target.variable] = role
+    return @algebra.any_value()
+  }
+
+  if count.kind is :written { _ = @roles.get_or_insert(target.variable, role) }
+  :count(algebra.Count { ..count, kind: :fixed })
+}
+
+fn Tracer.bind(edit self, target: Target, value: Value) { @state.values[target.variable] = value }
+
+fn Tracer.look_up(edit self, variable: VariableId) -> Value {
+  if @script.variables[variable].is_volatile { return @algebra.any_value() }
+  if not @state.values.has(variable) { @state.values[variable] = @algebra.any_value() }
+  @state.values.get(variable) else panic("it was just added")
+}
