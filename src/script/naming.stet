@@ -6,7 +6,7 @@ pub type Role = measurement | fixed
 const stitch_words = """
   _ st sts stitch stitches count total repeat rep multiple mult plus offset extra step edge selvedge
   selvage border band steek seam rib ribbing lace cable motif panel chart dec decrease increase inc
-  row rnd i j
+  row rnd
   """
 
 const measurement_words = """

@@ -1,16 +1,16 @@
 // Steps through a script with its measurements unknown, and notes each visit to a check.
-part expressions
+part expressions, loops
 
-import /src/arithmetic/multiples { Multiple }
-import /src/arithmetic/sums { Fact, constant }
+import /src/arithmetic/multiples { Divisor, Modulus, Multiple, Small }
+import /src/arithmetic/sums { Fact, Sum, constant }
 import /src/arithmetic/unknowns { Definition, Known }
 import /src/checks { Check, Visit }
 import /src/script/naming { Role }
 import /src/script/syntax {
-  Expression, Operation, Pattern, Refusal, Script, Statement, Target, VariableId,
+  Expression, Loop, Operation, Pattern, Refusal, Script, Statement, Target, VariableId,
 }
 import /src/script/wording
-import ./algebra { Algebra, Value }
+import ./algebra { Algebra, Count, Value }
 import ./states { State }
 
 pub data Trace {
@@ -26,6 +26,10 @@ data Tracer {
   marks: Map<Int, Role>,  // by line
   algebra: Algebra = Algebra(),
   state: State = State {},
+  breaks: List<State> = [],  // the states at each `break` of the innermost loop, and so on
+  continues: List<State> = [],
+  returns: List<State> = [],
+  stepped_rounds: Int = 1,
   visits: List<(Check, Visit)> = [],
   roles: Map<VariableId, Role> = Map(),
   marked: Map<VariableId, Role> = Map(),
@@ -113,8 +117,12 @@ fn Tracer.run(edit self, block: [Statement]) {
         @rejoin([other])
       }
       :stop => @state = states.dead
-      :repeat(_) | :break_loop | :continue_loop | :leave(_) => {
-        fail Refusal { line: none, reason: "loops aren't followed yet" }
+      :repeat(repeated) => @repeat(repeated)
+      :break_loop => @breaks.push(@leave())
+      :continue_loop => @continues.push(@leave())
+      :leave(result) => {
+        @state.result = @evaluate(result)
+        @returns.push(@leave())
       }
     }
   }
@@ -158,8 +166,7 @@ fn Tracer.named(edit self, target: Target, value: Value, usual: Role = :measurem
   :count(count) = value else return value
   if count.kind is :whole | :unsure { return value }
 
-  role: Role = @marked.get(target.variable)
-    else naming.role_of_name(@script.variables[target.variable].name)
+  role: Role = @role(target)
     else if count.kind is :fixed or count.sum == constant(0) { :fixed } else { usual }
 
   if role is :measurement {
@@ -168,7 +175,13 @@ fn Tracer.named(edit self, target: Target, value: Value, usual: Role = :measurem
   }
 
   if count.kind is :written { _ = @roles.get_or_insert(target.variable, role) }
-  :count(algebra.Count { ..count, kind: :fixed })
+  :count(Count { ..count, kind: :fixed })
+}
+
+fn Tracer.role(self, target: Target) -> Role? {
+  if @marks.get(target.line) is some(mark) { return mark }
+  if @marked.get(target.variable) is some(earlier_mark) { return earlier_mark }
+  naming.role_of_name(@script.variables[target.variable].name)
 }
 
 fn Tracer.bind(edit self, target: Target, value: Value) { @state.values[target.variable] = value }
