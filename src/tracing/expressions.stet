@@ -6,10 +6,17 @@ fn Tracer.test(edit self, expression: Expression) -> Fact {
 }
 
 fn Tracer.evaluate(edit self, expression: Expression) -> Value {
+  max_depth 1000
+
+  @steps += 1
+  if @steps > max_steps {
+    fail Refusal { line: none, reason: "the script has too many nested calls and loops to follow" }
+  }
+
   match expression.form {
     :number(n) => @algebra.number(n)
     :variable(variable) => @look_up(variable)
-    :call(_, _) => fail Refusal { line: expression.line, reason: "calls aren't followed yet" }
+    :call(function, arguments) => @call(function, arguments)
     :apply(:choose, [test, yes, no]) => {
       var other = @fork(@test(test))
       @state.result = @evaluate(yes)

@@ -1,5 +1,5 @@
 // Steps through a script with its measurements unknown, and notes each visit to a check.
-part expressions, loops
+part calls, expressions, loops
 
 import /src/arithmetic/multiples { Divisor, Modulus, Multiple, Small }
 import /src/arithmetic/sums { Fact, Sum, constant }
@@ -7,11 +7,15 @@ import /src/arithmetic/unknowns { Definition, Known }
 import /src/checks { Check, Visit }
 import /src/script/naming { Role }
 import /src/script/syntax {
-  Expression, Loop, Operation, Pattern, Refusal, Script, Statement, Target, VariableId,
+  Argument, Expression, FunctionId, Loop, Operation, Pattern, Refusal, Script, Statement, Target,
+  VariableId,
 }
 import /src/script/wording
 import ./algebra { Algebra, Count, Value }
 import ./states { State }
+
+// Calls within calls and loops within loops multiply, so a short script could take forever.
+const max_steps = 2_000_000
 
 pub data Trace {
   visits: Map<Check, List<Visit>>,  // in the order of their lines
@@ -30,6 +34,11 @@ data Tracer {
   continues: List<State> = [],
   returns: List<State> = [],
   stepped_rounds: Int = 1,
+  steps: Int = 0,
+  running: List<FunctionId> = [],
+  followed: Set<FunctionId> = Set(),
+  entry_points: Set<FunctionId> = Set(),
+  constants: Map<VariableId, Value> = Map(),  // globals that are the same whenever they're read
   visits: List<(Check, Visit)> = [],
   roles: Map<VariableId, Role> = Map(),
   marked: Map<VariableId, Role> = Map(),
@@ -37,7 +46,13 @@ data Tracer {
 
 pub fn follow(script: Script) -> Trace {
   var tracer = Tracer(script)
-  tracer.run(script.body)
+  {
+    tracer.run(script.body)
+    tracer.run_entry_points()
+  } catch TooDeep(_) {
+    fail Refusal { line: none, reason: "the script is nested too deeply" }
+  }
+
   tracer.finish()
 }
 
@@ -94,7 +109,23 @@ fn Tracer.visit(edit self, check: Check, value: Value, multiple: Multiple) {
   @visits.push((check, Visit { path: @state.path, is_whole, fits }))
 }
 
+fn Tracer.visit_requirement(edit self, id: Size, count: Expression) {
+  path = @state.path
+  value = @evaluate(count)
+  if not @state.is_live {
+    fail Refusal { line: count.line, reason: "this count can't be worked out" }
+  }
+
+  // Python never runs a comment, so a call in one can't rule anything out by raising.
+  @state.path = path
+  for multiple in copy @requirements[id].multiples {
+    @visit(@check_for(id, multiple), value, multiple)
+  }
+}
+
 fn Tracer.run(edit self, block: [Statement]) {
+  max_depth 1000
+
   for statement in block {
     if not @state.is_live { return }
     match statement {
@@ -102,12 +133,7 @@ fn Tracer.run(edit self, block: [Statement]) {
         value = @evaluate(assignment.value)
         for pattern in assignment.patterns { @unpack(pattern, value) }
       }
-      :check(id, count) => {
-        value = @evaluate(count)
-        for multiple in copy @requirements[id].multiples {
-          @visit(@check_for(id, multiple), value, multiple)
-        }
-      }
+      :check(id, count) => @visit_requirement(id, count)
       :evaluate(expression) => _ = @evaluate(expression)
       :branch(branch) => {
         var other = @fork(@test(branch.test))
@@ -145,7 +171,10 @@ fn Tracer.leave(edit self) -> State { replace(edit @state, states.dead) }
 
 fn Tracer.unpack(edit self, pattern: Pattern, value: Value) {
   match pattern {
-    :single(target) => @bind(target, @named(target, value))
+    :single(target) => {
+      is_empty_tally = value == @algebra.number(0)
+      @bind(target, @named(target, value, if is_empty_tally { :fixed } else { :measurement }))
+    }
     :rest(inner) => @unpack(inner, @algebra.any_value())
     :several(parts) => for at, part in parts {
       item = if value is :tuple(items) and items.size == parts.size {
@@ -161,21 +190,21 @@ fn Tracer.unpack(edit self, pattern: Pattern, value: Value) {
 
 // Replaces a number that's written in the script with an unknown, if it's a measurement. `usual` is
 // its role if neither a comment nor its name gives one.
-fn Tracer.named(edit self, target: Target, value: Value, usual: Role = :measurement) -> Value {
+fn Tracer.named(edit self, target: Target, value: Value, usual: Role) -> Value {
   if @marks.get(target.line) is some(mark) { @marked[target.variable] = mark }
   :count(count) = value else return value
   if count.kind is :whole | :unsure { return value }
 
-  role: Role = @role(target)
-    else if count.kind is :fixed or count.sum == constant(0) { :fixed } else { usual }
+  role: Role = @role(target) else if count.kind is :fixed { :fixed } else { usual }
 
-  if role is :measurement {
-    @roles[target.variable] = role
-    return @algebra.any_value()
-  }
-
+  if role is :measurement { return @as_measurement(target) }
   if count.kind is :written { _ = @roles.get_or_insert(target.variable, role) }
   :count(Count { ..count, kind: :fixed })
+}
+
+fn Tracer.as_measurement(edit self, target: Target) -> Value {
+  @roles[target.variable] = :measurement
+  @algebra.any_value()
 }
 
 fn Tracer.role(self, target: Target) -> Role? {
@@ -184,7 +213,15 @@ fn Tracer.role(self, target: Target) -> Role? {
   naming.role_of_name(@script.variables[target.variable].name)
 }
 
-fn Tracer.bind(edit self, target: Target, value: Value) { @state.values[target.variable] = value }
+fn Tracer.bind(edit self, target: Target, value: Value) {
+  variable = target.variable
+  @state.values[variable] = value
+
+  // A `try` is followed along several paths, so even a single assignment may come up twice.
+  if @script.variables[variable].is_set_once {
+    @constants[variable] = if @constants.has(variable) { @algebra.any_value() } else { value }
+  }
+}
 
 fn Tracer.look_up(edit self, variable: VariableId) -> Value {
   if @script.variables[variable].is_volatile { return @algebra.any_value() }

@@ -1,0 +1,86 @@
+// A function is followed afresh at each call. One that may be called from out of sight is also
+// followed with nothing known of its arguments.
+part of tracer
+
+fn Tracer.call(edit self, id: FunctionId, arguments: [Argument]) -> Value {
+  values = arguments.map(argument => @evaluate(argument.value))
+  if @running.has(id) {
+    @entry_points.add(id)  // That covers every level of the recursion.
+    return @algebra.any_value()
+  }
+
+  function = @script.functions[id]
+  @forget(function.locals)
+
+  // The 4 in `round_to(body, 4)` is fixed, but the numbers in `sweater(96, 30)` are one size.
+  var usual = Role.measurement
+  for at, parameter in function.parameters {
+    name = @script.variables[parameter.target.variable].name
+    is_positional =
+      parameter.is_positional and at < arguments.size and arguments[at].keyword is none
+    given: Int? = if is_positional {
+      at
+    } else {
+      arguments.find_where(each => each.keyword == name)
+    }
+
+    value = if given is some(index) {
+      values[index]
+    } else {
+      @evaluate(parameter.preset else continue)
+    }
+
+    is_first = at == 0 and given is not none
+    is_written = @algebra.count(value).kind is :written
+    if is_first and not is_written { usual = :fixed }
+    if is_first and is_written and @marks.get(parameter.target.line) != :fixed {
+      @bind(parameter.target, @as_measurement(parameter.target))
+    } else {
+      @bind(parameter.target, @named(parameter.target, value, usual))
+    }
+  }
+
+  @run_function(id)
+}
+
+fn Tracer.run_function(edit self, id: FunctionId) -> Value {
+  function = @script.functions[id]
+  outer = replace(edit @returns, [])
+  @followed.add(id)
+  @running.push(id)
+  @run(function.body)
+  _ = @running.pop()
+
+  @state.result = @algebra.any_value()  // Reaching the end returns None.
+  @rejoin(replace(edit @returns, outer))
+  @forget(function.locals)
+  replace(edit @state.result, :tuple([]))
+}
+
+fn Tracer.forget(edit self, variables: [VariableId]) {
+  for variable in variables { _ = @state.values.swap_remove(variable) }
+}
+
+fn Tracer.run_entry_points(edit self) {
+  for id, function in @script.functions {
+    if function.has_unseen_callers { @entry_points.add(id) }
+  }
+
+  var done = 0
+  loop {
+    // What's left at the end is only called from code that never runs, or from itself.
+    if done == @entry_points.size {
+      ids = List.filled_by(@script.functions.size, id => id)
+      @entry_points.add(ids.first_where(id => not @followed.has(id)) else return)
+    }
+
+    id = @entry_points.key_at(done)
+    done += 1
+    @state = State { values: @constants }
+    for parameter in @script.functions[id].parameters {
+      @bind(parameter.target, @algebra.any_value())
+    }
+
+    _ = @run_function(id)
+  }
+}

@@ -1,0 +1,62 @@
+import ./helpers { verdicts }
+
+test "a helper is followed with each call's own arguments" {
+  expect verdicts([
+    "def round_to(v, m=2, k=0): return m * round((v - k) / m) + k",
+    "a = round_to(x * 2.2, 8, 3)  # require: multiple of 8 plus 3",
+    "b = round_to(y, k=1)  # require: odd",
+    "c = round_to(y)  # require: multiple of 4",
+  ]) == "guaranteed guaranteed sometimes"
+}
+
+test "early returns and several results" {
+  expect verdicts([
+    "def fit(v):",
+    "  if v % 2 == 0: return v, v + 1",
+    "  return v + 1, v",
+    "a, b = fit(n)",
+    "# require a: even",
+    "# require b: odd",
+  ]) == "guaranteed guaranteed"
+}
+
+test "a size that's passed to a function stands for any size" {
+  name = each("c", "chest", "body_sts")
+  call = each("", "f(96)", "f(0)", "f(NAME=96)", "f(*[96])").replace("NAME", name)
+  expect verdicts(["def f({name}):", "  return round({name})  # require: even", call])
+    == "sometimes"
+  expect verdicts(["def f(c, e):", "  return round(e)  # require: even", "f(96, 0)"]) == "sometimes"
+  expect verdicts(["def f(c, ease=4):", "  return round(ease)  # require: even", "f(x)"])
+    == "sometimes"
+}
+
+test "a function that may be called from elsewhere gets any arguments" {
+  start = "def f(v):\n  return round(v)  # require: even\nf(2 * n)"
+  expect verdicts([start]) == "guaranteed"
+  elsewhere = each(
+    "map(f, x)",
+    "g = lambda v: f(v)",
+    "[f(v) for v in x]",
+    "class A:\n  def g(self): f(self.v)",
+  )
+  expect verdicts([start, elsewhere]) == "sometimes"
+}
+
+test "recursion covers every level" {
+  expect verdicts(["def f(v):", "  v = round(v)  # require: even", "  if x: f(v - 1)", "f(2 * n)"])
+    == "sometimes"
+}
+
+test "a function that's called later only relies on globals that can't change" {
+  start = "REPEAT = 4\ndef f(v):\n  return REPEAT * round(v)  # require: even"
+  expect verdicts([start]) == "guaranteed"
+  expect verdicts([start, "REPEAT = 3", "REPEAT = 4"]) == "maybe_fractional"
+}
+
+test "a call that may not happen rules nothing out" {
+  start = "def f(v):\n  if v % 2: raise Odd\n  return v"
+  expect verdicts([start, "f(n)", "# require n: even"]) == "guaranteed"
+  call = each("x and f(n)", "[f(n) for _ in x]", "x < y < f(n)", "assert x, f(n)")
+  expect verdicts([start, call, "# require n: even"]) == "sometimes"
+  expect verdicts([start, "# require f(n): even", "# require n: even"]) == "sometimes sometimes"
+}
