@@ -42,7 +42,10 @@ pub fn Multiple.new(of: Int, plus: Int) -> Multiple {
     if divides(of, x.n - plus) { result.has(x.n) }
   }
 
-  if of == 0 { return if Small.of(plus) is some(n) { exactly(n) } else { any_whole } }
+  if of == 0 {
+    return if Small.of(plus) is some(n) { exactly(n) } else { any_whole }
+  }
+
   kept = if of <= largest { of } else { of.gcd(small_factors) }
   prove every x: Whole {
     if divides(of, x.n - plus) { divides(kept, x.n - plus.floor_mod(kept)) }

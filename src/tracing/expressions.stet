@@ -6,7 +6,7 @@ fn Tracer.test(edit self, expression: Expression) -> Fact {
 }
 
 fn Tracer.evaluate(edit self, expression: Expression) -> Value {
-  max_depth 1000
+  max_depth 400
 
   @steps += 1
   if @steps > max_steps {

@@ -124,7 +124,7 @@ fn Tracer.visit_requirement(edit self, id: Size, count: Expression) {
 }
 
 fn Tracer.run(edit self, block: [Statement]) {
-  max_depth 1000
+  max_depth 400
 
   for statement in block {
     if not @state.is_live { return }

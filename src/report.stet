@@ -1,0 +1,92 @@
+// Puts the findings into words.
+import ./analysis { Analysis }
+import ./checks { Check, Verdict }
+import ./script/naming { Role }
+
+pub fn lines(analysis: Analysis) -> List<Text> {
+  sections: List<List<Text>> = [
+    analysis.verdicts.map((check, verdict) => verdict_line(check, verdict, analysis)),
+    assumptions(analysis),
+    [summary(analysis)],
+  ]
+
+  var report = List<Text>()
+  for section in sections.filter(section => not section.is_empty()) {
+    if not report.is_empty() { report.push("") }
+    report.extend(section)
+  }
+
+  report
+}
+
+fn describe(check: Check, is_met: Bool = false) -> Text {
+  (be, divide) = if is_met { ("is", "divides") } else { ("must be", "must divide") }
+  match check.demand {
+    :requirement(multiple, none) => "{check.subject} {be} {multiple}"
+    :requirement(multiple, some(label)) => "{check.subject} {be} {multiple} ({label})"
+    :division(code, _) => "{code} {divide} evenly"
+  }
+}
+
+table heading(verdict: Verdict, is_division: Bool) -> Str {
+  :guaranteed                     | _     => "guaranteed"
+  :unreached                      | _     => "never reached"
+  :undecided                      | _     => "undecided"
+  :never_met                      | true  => "drops a stitch"
+  :never_met                      | false => "never met"
+  :sometimes or :maybe_fractional | true  => "may drop a stitch"
+  :sometimes or :maybe_fractional | false => "not guaranteed"
+}
+
+fn verdict_line(check: Check, verdict: Verdict, analysis: Analysis) -> Text {
+  start = "line {check.line}: {heading(verdict, check.demand is :division(_, _))}"
+  match verdict {
+    :guaranteed => "{start}: {describe(check, is_met: true)}"
+    :unreached => "{start}: {describe(check)}"
+    else => "{start}: {describe(check)}, but {explanation(check, verdict, analysis)}"
+  }
+}
+
+fn explanation(check: Check, verdict: Verdict, analysis: Analysis) -> Text {
+  if verdict is :undecided { return "there are too many remainders to try" }
+  if check.demand is :division(_, none) { return "the divisor isn't a fixed number" }
+  subject: Text = if check.demand is :division(_, _) { "{check.subject} is" } else { "it's" }
+  if verdict is :maybe_fractional { return "{subject} not known to be a whole number" }
+
+  visits = analysis.traced.visits.get(check) else panic("each verdict is on a traced check")
+  known = checks.remainder(visits, analysis.traced.definitions, analysis.traced.known)
+  if verdict is not :never_met { return "{subject} only known to be {known}" }
+  if known.of == 1 { "{subject} always something else" } else { "{subject} always {known}" }
+}
+
+fn assumptions(analysis: Analysis) -> List<Text> {
+  var notes = List<Text>()
+  if names(analysis, :measurement) is some(list) {
+    notes.push("Taken as measurements, which can be anything: {list}")
+  }
+
+  if names(analysis, :fixed) is some(list) { notes.push("Taken as fixed in every size: {list}") }
+  if not notes.is_empty() {
+    notes.push("To change that, put '# fixed' or '# measurement' on a number's line.")
+  }
+
+  notes
+}
+
+fn names(analysis: Analysis, wanted: Role) -> Text? {
+  var found = List<Text>()
+  for variable, role in analysis.traced.roles {
+    if role == wanted { found.push_unique(analysis.script.variables[variable].name) }
+  }
+
+  if found.is_empty() { none } else { found.join(", ") }
+}
+
+fn summary(analysis: Analysis) -> Text {
+  total = analysis.verdicts.size
+  if total == 0 {
+    return "Nothing to check. Write a requirement as '# require: multiple of 8 plus 3'."
+  }
+
+  "{total - analysis.problems().size} of {total.with_noun("check", "checks")} guaranteed."
+}
