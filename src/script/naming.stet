@@ -26,6 +26,11 @@ pub fn role_of_name(name: Str) -> Role? {
   if has_word(name, stitch_words) { :fixed } else { none }
 }
 
+// True of `chest`, but not of `chest_sts`.
+pub fn is_only_a_measurement(name: Str) -> Bool {
+  has_word(name, measurement_words) and not has_word(name, stitch_words)
+}
+
 // A comment such as `# fixed` or `# measurement: in cm` overrides the names on its line.
 pub fn role_in_comment(comment: Str) -> Role? { Role.from_name(comment.cut(':').0.lower_ascii()) }
 

@@ -69,6 +69,8 @@ pub type Header = as_long_as(Expression) | over(Pattern, Expression)
 // The bytes of the script's text that hold an expression. It's empty if the reader made that up.
 pub data Span { start: Size, end: Size }
 
+pub fn Script.code(self, span: Span) -> Str { @text[span.start..span.end] }
+
 pub data Expression { form: Form, line: Int, span: Span }
 
 pub type Form =

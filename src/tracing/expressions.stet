@@ -31,7 +31,13 @@ fn Tracer.evaluate(edit self, expression: Expression) -> Value {
       @evaluate_and_rejoin(second, cut_short)
     }
     :apply(operation, operands) => {
+      if operation is :multiply and operands is [left, right] {
+        @spot_rounding(left, right)
+        @spot_rounding(right, left)
+      }
+
       values = operands.map(operand => @evaluate(operand))
+      if operation is :divide | :floor_divide { @visit_division(expression, values) }
       apply(operation, values, edit @algebra)
     }
   }

@@ -1,5 +1,5 @@
 // Steps through a script with its measurements unknown, and notes each visit to a check.
-part calls, expressions, loops
+part calls, divisions, expressions, loops
 
 import /src/arithmetic/multiples { Divisor, Modulus, Multiple, Small }
 import /src/arithmetic/sums { Fact, Sum, constant }
@@ -7,8 +7,8 @@ import /src/arithmetic/unknowns { Definition, Known }
 import /src/checks { Check, Visit }
 import /src/script/naming { Role }
 import /src/script/syntax {
-  Argument, Expression, FunctionId, Loop, Operation, Pattern, Refusal, Script, Statement, Target,
-  VariableId,
+  Argument, Expression, FunctionId, Loop, Operation, Pattern, Refusal, Script, Span, Statement,
+  Target, VariableId,
 }
 import /src/script/wording
 import ./algebra { Algebra, Count, Value }
@@ -27,7 +27,8 @@ pub data Trace {
 data Tracer {
   script: read Script,
   requirements: List<wording.Wording>,
-  marks: Map<Int, Role>,  // by line
+  marks: Map<Int, Role>,    // by line
+  excused_lines: Set<Int>,  // those marked `# remainder ok`
   algebra: Algebra = Algebra(),
   state: State = State {},
   breaks: List<State> = [],  // the states at each `break` of the innermost loop, and so on
@@ -40,6 +41,8 @@ data Tracer {
   entry_points: Set<FunctionId> = Set(),
   constants: Map<VariableId, Value> = Map(),  // globals that are the same whenever they're read
   visits: List<(Check, Visit)> = [],
+  rounding_divisions: Set<Span> = Set(),
+  kept_leftovers: Set<Visit> = Set(),
   roles: Map<VariableId, Role> = Map(),
   marked: Map<VariableId, Role> = Map(),
 }
@@ -68,12 +71,17 @@ fn Tracer.new(script: Script) -> Tracer {
     if naming.role_in_comment(comment.text) is some(role) { marks[comment.line] = role }
   }
 
-  Tracer { script, requirements, marks }
+  excuses =
+    script.comments.filter(comment => comment.text.lower_ascii().starts_with("remainder ok"))
+  Tracer { script, requirements, marks, excused_lines: Set.of(excuses.map(excuse => excuse.line)) }
 }
 
 fn Tracer.finish(self) -> Trace {
   var visits = Map<Check, Set<Visit>>()
-  for (check, visit) in @visits { visits.get_or_insert(check, Set()).add(visit) }
+  for (check, visit) in @visits {
+    if check.demand is :division(_, _) and @kept_leftovers.has(visit) { continue }
+    visits.get_or_insert(check, Set()).add(visit)
+  }
 
   // A requirement that's never reached is listed too.
   for id, requirement in @requirements {
@@ -131,6 +139,7 @@ fn Tracer.run(edit self, block: [Statement]) {
     match statement {
       :assign(assignment) => {
         value = @evaluate(assignment.value)
+        @spot_leftover(value)
         for pattern in assignment.patterns { @unpack(pattern, value) }
       }
       :check(id, count) => @visit_requirement(id, count)
@@ -148,6 +157,7 @@ fn Tracer.run(edit self, block: [Statement]) {
       :continue_loop => @continues.push(@leave())
       :leave(result) => {
         @state.result = @evaluate(result)
+        @spot_leftover(@state.result)
         @returns.push(@leave())
       }
     }

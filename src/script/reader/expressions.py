@@ -95,13 +95,15 @@ class ExpressionReader:
 
     def form(self, node):
         match node:
-            case ast.Constant(value) if type(value) is int and value < 2**63:
-                return Form.number(value)
+            case ast.Constant(value) if type(value) in (int, float) and value < 2**53 and value == int(value):
+                return Form.number(int(value))
             case ast.Name(name) if symbol := self.scopes.find(name, self.scope):
                 self.read.add(symbol)
                 return Form.variable(symbol.id)
             case ast.Name() | ast.Attribute() if self.reaches_variables(node):
                 raise Refusal(node.lineno, f"'{ast.unparse(node)}' could change any count")
+            case ast.BinOp(whole, ast.Mult(), ast.Constant(0.5)) | ast.BinOp(ast.Constant(0.5), ast.Mult(), whole):
+                return Form.apply(Operation.divide, [self.expression(whole), made_up(Form.number(2))])
             case ast.BinOp(left, op, right) | ast.Compare(left, [op], [right]) if type(op) in OPERATORS:
                 return Form.apply(OPERATORS[type(op)], self.expressions([left, right]))
             case ast.Compare(left, [op], [right]) if type(op) in NEGATED:
