@@ -67,7 +67,7 @@ fn Tracer.spot_leftover(edit self, value: Value) {
     if of - 1 <= -term.factor <= of
         and dividend.add_scaled(term.factor, Sum.of(term.unknown)) == count.sum {
       fits = Fact { sum: dividend, multiple: Multiple { of } }
-      @kept_leftovers.add(Visit { path: @state.path, is_whole: sums.always_true, fits })
+      @kept_leftovers.add(Visit { path: copy @state.path, is_whole: copy sums.always_true, fits })
     }
   }
 }

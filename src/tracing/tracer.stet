@@ -156,8 +156,9 @@ fn Tracer.run(edit self, block: [Statement]) {
       :break_loop => @breaks.push(@leave())
       :continue_loop => @continues.push(@leave())
       :leave(result) => {
-        @state.result = @evaluate(result)
-        @spot_leftover(@state.result)
+        value = @evaluate(result)
+        @spot_leftover(value)
+        @state.result = value
         @returns.push(@leave())
       }
     }
