@@ -53,7 +53,7 @@ pub fn Visit.verdict(self, definitions: [Definition]) -> Verdict {
   match @allows(@fits.opposite(), definitions) {
     :impossible => :guaranteed
     :undecided => :undecided
-    :possible(_) => if @allows(@fits, definitions) is :impossible { :never_met } else { :sometimes }
+    :possible => if @allows(@fits, definitions) is :impossible { :never_met } else { :sometimes }
   }
 }
 

@@ -7,10 +7,7 @@ import ./unknowns { Definition, Known, follows }
 // The search can take exponential time, so it gives up after working out this many remainders.
 const max_work = 2_000_000
 
-pub type Answer =
-  | impossible
-  | possible(Known)  // with remainders that make every fact hold
-  | undecided
+pub type Answer = impossible | possible | undecided
 
 data Question { definitions: [Definition], facts: [Fact], unknowns: List<Unknown> }
 
@@ -32,9 +29,47 @@ pub fn solve(definitions: [Definition], facts: [Fact], work_limit: Int = max_wor
     }
   }
 
-  question = Question { definitions, facts, unknowns: unknowns.behind(facts, definitions) }
-  var work_left = work_limit
-  question.explore(Known {}, edit work_left)
+  // Facts that share no unknown are solved apart, so that their remainders don't multiply.
+  groups = group_numbers(facts, definitions)
+  var work_left = work_limit, answer = Answer.possible
+  for group in Set.of(groups) {
+    var members = List<Fact>()
+    for at, fact in facts {
+      invariant every member in members { facts.has(member) }
+
+      if groups[at] == group { members.push(copy fact) }
+    }
+
+    question = Question {
+      definitions,
+      facts: members,
+      unknowns: unknowns.behind(members, definitions),
+    }
+
+    match question.explore(Known {}, edit work_left) {
+      :impossible => return :impossible
+      :undecided => answer = :undecided
+      :possible => {}
+    }
+  }
+
+  answer
+}
+
+// Gives each fact a number, which is the same for facts that a chain of shared unknowns links.
+pub fn group_numbers(facts: [Fact], definitions: [Definition]) -> List<Int> {
+  var groups = List.filled_by(facts.size, at => at), first_user = Map<Unknown, Int>()
+  for at in 0..facts.size {
+    for unknown in unknowns.behind(facts[at..at + 1], definitions) {
+      (kept, merged) = (groups[first_user.get_or_insert(unknown, at)], groups[at])
+      if kept == merged { continue }
+      for edit group in groups {
+        if group == merged { group = kept }
+      }
+    }
+  }
+
+  groups
 }
 
 fn Question.explore(self, guesses: Known, edit work_left: Int) -> Answer {
@@ -52,7 +87,7 @@ fn Question.explore(self, guesses: Known, edit work_left: Int) -> Answer {
 
   // Small divisors go first, since most contradictions are between odd and even.
   open = @facts.filter(fact => known.decide(fact) is none)
-  fact = open.min_by(fact => next_modulus(fact, known)) else return :possible(known)
+  fact = open.min_by(fact => next_modulus(fact, known)) else return :possible
   split = @split_for(fact, known) else return :undecided
   multiple = known.of(split.unknown)
   for index in 0..split.count {

@@ -10,8 +10,7 @@ fn fact(sum: Sum, multiple: Multiple) -> Fact { Fact { sum, multiple } }
 test "half of a multiple of 4 can't be odd" {
   definitions: List<Definition> = [:free, :quotient(a, 2)]
   expect solve(definitions, [fact(a, Multiple(4, 0)), fact(b, odd)]) is :impossible
-  expect solve(definitions, [fact(a, even), fact(b, Multiple(8, 3))]) is :possible(known)
-    and known.of(0) == Multiple(16, 6)
+  expect solve(definitions, [fact(a, even), fact(b, Multiple(8, 3))]) is :possible
 }
 
 test "adding one to a count if it's odd makes it even" {
@@ -21,6 +20,12 @@ test "adding one to a count if it's odd makes it even" {
 
 test "a search that runs out of work says so" {
   expect solve([:free], [fact(a, Multiple(101, 100))], work_limit: 50) is :undecided
+}
+
+test "unrelated facts don't slow each other down" {
+  pairs = List.filled_by(40, at => fact(plus(Sum.of(2 * at + 1), Sum.of(2 * at + 2)), even))
+  facts = pairs + [fact(a, Multiple(3, 0)), fact(a, Multiple(3, 1))]
+  expect solve(List.filled(81, Definition.free), facts) is :impossible
 }
 
 type Factor = Int where -2 <= it <= 2
@@ -52,5 +57,5 @@ test "it agrees with trying every number" (rules: List<Rule>) {
   numbers = List.filled_by(36, n => n)
   is_possible = numbers.any(x => numbers.any(y => rules.all(rule => rule.holds(x, y))))
   answer = solve(definitions, facts)
-  expect if is_possible { answer is :possible(_) } else { answer is :impossible }
+  expect if is_possible { answer is :possible } else { answer is :impossible }
 }

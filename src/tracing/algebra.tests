@@ -9,7 +9,7 @@ fn Algebra.hidden(edit self, n: Number) -> (Value, Fact) {
   (value, Fact { sum: @count(value).sum, multiple: Multiple(2520 * 32, n) })
 }
 
-fn Algebra.allows(self, facts: [Fact]) -> Bool { search.solve(@definitions, facts) is :possible(_) }
+fn Algebra.allows(self, facts: [Fact]) -> Bool { search.solve(@definitions, facts) is :possible }
 
 // The remainders by 16 that a value can have.
 fn Algebra.outcomes(edit self, value: Value, given: Fact) -> List<Int> {
