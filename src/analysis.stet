@@ -1,6 +1,7 @@
 // A script, with a verdict on each of its checks.
+import ./arithmetic/unknowns
 import ./checks { Check, Verdict }
-import ./script/syntax { Python, Script }
+import ./script/syntax { Python, Script, Target }
 import ./tracing/tracer { Trace }
 
 pub data Analysis { script: Script, traced: Trace, verdicts: Map<Check, Verdict> }
@@ -20,4 +21,16 @@ pub fn Analysis.is_guaranteed(self, check: Check) -> Bool { @verdicts.get(check)
 
 pub fn Analysis.problems(self) -> List<Check> {
   @verdicts.keys().filter(check => not @is_guaranteed(check))
+}
+
+// The places whose counts may have a part in some problem.
+pub fn Analysis.suspects(self) -> List<Target> {
+  var involved = Set<Size>()
+  for check, visits in @traced.visits {
+    if @is_guaranteed(check) { continue }
+    involved.extend(unknowns.behind(visits.map(visit => visit.fits), @traced.definitions))
+  }
+
+  if @problems().is_empty() { return [] }
+  @traced.counts.filter((_, used) => used.is_empty() or used.has_any(involved)).keys()
 }

@@ -13,6 +13,8 @@ pub type Demand =
 // One way of arriving at a check. It's met if the count is whole and its remainder fits.
 pub data Visit { path: List<Fact>, is_whole: Fact, fits: Fact }
 
+pub fn Visit.facts(self) -> List<Fact> { @path + [@is_whole, @fits] }
+
 pub type Verdict =
   | guaranteed
   | unreached

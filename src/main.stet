@@ -7,6 +7,7 @@ import io
 import printf
 import system
 import ./analysis { Analysis }
+import ./conflicts
 import ./report
 import ./script/syntax { Refusal }
 
@@ -34,7 +35,8 @@ fn main() -> u8 {
   }
 
   checked = Analysis.of(source) catch refusal { return report_refusal(refusal) }
-  lines = report.lines(checked).map(line => printf.replace_control_chars(line) + "\n")
+  found = conflicts.find(checked) catch refusal { return report_refusal(refusal) }
+  lines = report.lines(checked, found).map(line => printf.replace_control_chars(line) + "\n")
   io.write_stdout(lines.join("")) catch e {
     return report_error(3, "the report is incomplete: {e}")
   }

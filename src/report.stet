@@ -1,11 +1,13 @@
 // Puts the findings into words.
 import ./analysis { Analysis }
 import ./checks { Check, Verdict }
+import ./conflicts { Conflicts }
 import ./script/naming { Role }
 
-pub fn lines(analysis: Analysis) -> List<Text> {
+pub fn lines(analysis: Analysis, found: Conflicts) -> List<Text> {
   sections: List<List<Text>> = [
     analysis.verdicts.map((check, verdict) => verdict_line(check, verdict, analysis)),
+    conflict_lines(found, analysis),
     assumptions(analysis),
     [summary(analysis)],
   ]
@@ -57,6 +59,27 @@ fn explanation(check: Check, verdict: Verdict, analysis: Analysis) -> Text {
   known = checks.remainder(visits, analysis.traced.definitions, analysis.traced.known)
   if verdict is not :never_met { return "{subject} only known to be {known}" }
   if known.of == 1 { "{subject} always something else" } else { "{subject} always {known}" }
+}
+
+fn bullets(listed: [Check]) -> List<Text> {
+  listed.map(check => "  line {check.line}: {describe(check)}")
+}
+
+fn conflict_lines(found: Conflicts, analysis: Analysis) -> List<Text> {
+  var section = List<Text>()
+  for conflict in found.all {
+    place = conflict.place.map(
+      target => " for {analysis.script.variables[target.variable].name} on line {target.line}"
+    )
+    section.push("Conflict: no whole number{place else ""} can meet these together:")
+    section.append(bullets(conflict.checks))
+  }
+
+  if not found.is_complete {
+    section.push("There may be more conflicts, since there were too many remainders to try.")
+  }
+
+  section
 }
 
 fn assumptions(analysis: Analysis) -> List<Text> {

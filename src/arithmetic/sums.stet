@@ -29,6 +29,8 @@ pub fn Sum.as_constant(self) -> Small? {
   if @terms.is_empty() { @constant } else { none }
 }
 
+pub fn Sum.unknowns(self) -> List<Unknown> { @terms.map(term => term.unknown) }
+
 // Returns self + factor * other, or none if a number in that is too large to follow.
 pub fn Sum.add_scaled(self, factor: Small, other: Sum) -> Sum? {
   claim if result is some(sum) {

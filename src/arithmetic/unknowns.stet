@@ -22,20 +22,18 @@ pub spec fn follows(values: Values, definitions: [Definition]) -> Bool {
 }
 
 pub fn Definition.inputs(self) -> List<Unknown> {
-  terms = match self {
+  match self {
     :free => []
-    :quotient(sum, _) => sum.terms
-    :product(left, right) => left.terms + right.terms
-    :only_if(fact, sum) => fact.sum.terms + sum.terms
+    :quotient(sum, _) => sum.unknowns()
+    :product(left, right) => left.unknowns() + right.unknowns()
+    :only_if(fact, sum) => fact.sum.unknowns() + sum.unknowns()
   }
-
-  terms.map(term => term.unknown)
 }
 
 // Returns the unknowns that the facts depend on. Each comes after those that it's defined from.
 pub fn behind(facts: [Fact], definitions: [Definition]) -> List<Unknown> {
   var found = Set<Unknown>()
-  var pending = facts.flat_map(fact => fact.sum.terms.map(term => term.unknown))
+  var pending = facts.flat_map(fact => fact.sum.unknowns())
   while pending.pop() is some(unknown) {
     if found.has(unknown) { continue }
     found.add(unknown)

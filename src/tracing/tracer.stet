@@ -2,7 +2,7 @@
 part calls, divisions, expressions, loops
 
 import /src/arithmetic/multiples { Divisor, Modulus, Multiple, Small }
-import /src/arithmetic/sums { Fact, Sum, constant }
+import /src/arithmetic/sums { Fact, Sum, Unknown, constant }
 import /src/arithmetic/unknowns { Definition, Known }
 import /src/checks { Check, Visit }
 import /src/script/naming { Role }
@@ -22,10 +22,14 @@ pub data Trace {
   definitions: List<Definition>,
   known: Known,
   roles: Map<VariableId, Role>,  // how each number that the script names was taken
+  // each place that names a count, and the unknowns in that count
+  counts: Map<Target, Set<Unknown>>,
+  freed: Set<Unknown>,
 }
 
 data Tracer {
   script: read Script,
+  freeing: Target?,
   requirements: List<wording.Wording>,
   marks: Map<Int, Role>,    // by line
   excused_lines: Set<Int>,  // those marked `# remainder ok`
@@ -45,10 +49,14 @@ data Tracer {
   kept_leftovers: Set<Visit> = Set(),
   roles: Map<VariableId, Role> = Map(),
   marked: Map<VariableId, Role> = Map(),
+  counts: Map<Target, Set<Unknown>> = Map(),
+  freed: Set<Unknown> = Set(),
 }
 
-pub fn follow(script: Script) -> Trace {
-  var tracer = Tracer(script)
+// With `freeing`, that place gets any whole number in place of what the script gives it, which
+// stands for every way that it could be rounded.
+pub fn follow(script: Script, freeing: Target? = none) -> Trace {
+  var tracer = Tracer(script, freeing)
   {
     tracer.run(script.body)
     tracer.run_entry_points()
@@ -59,7 +67,7 @@ pub fn follow(script: Script) -> Trace {
   tracer.finish()
 }
 
-fn Tracer.new(script: Script) -> Tracer {
+fn Tracer.new(script: Script, freeing: Target?) -> Tracer {
   requirements = script.requirements.map(requirement => {
     wording.parse(requirement.wording) catch e {
       fail Refusal { line: requirement.line, reason: e.message }
@@ -73,7 +81,13 @@ fn Tracer.new(script: Script) -> Tracer {
 
   excuses =
     script.comments.filter(comment => comment.text.lower_ascii().starts_with("remainder ok"))
-  Tracer { script, requirements, marks, excused_lines: Set.of(excuses.map(excuse => excuse.line)) }
+  Tracer {
+    script,
+    freeing,
+    requirements,
+    marks,
+    excused_lines: Set.of(excuses.map(excuse => excuse.line)),
+  }
 }
 
 fn Tracer.finish(self) -> Trace {
@@ -98,6 +112,8 @@ fn Tracer.finish(self) -> Trace {
     definitions: @algebra.definitions,
     known: @algebra.known,
     roles: @roles,
+    counts: @counts,
+    freed: @freed,
   }
 }
 
@@ -224,8 +240,19 @@ fn Tracer.role(self, target: Target) -> Role? {
   naming.role_of_name(@script.variables[target.variable].name)
 }
 
-fn Tracer.bind(edit self, target: Target, value: Value) {
+fn Tracer.bind(edit self, target: Target, take value: Value) {
   variable = target.variable
+  if target == @freeing {
+    value = @algebra.any_value(:whole)
+    @freed.extend(@algebra.count(value).sum.unknowns())
+  }
+
+  count = @algebra.count(value)
+  if count.kind is not :unsure
+      or not naming.is_only_a_measurement(@script.variables[variable].name) {
+    @counts.get_or_insert(target, Set()).extend(count.sum.unknowns())
+  }
+
   @state.values[variable] = value
 
   // A `try` is followed along several paths, so even a single assignment may come up twice.

@@ -1,0 +1,67 @@
+// The lines of each conflict.
+fn conflicts(lines: [Str]) -> List<List<Int>> {
+  found = find(Analysis.of(lines.join("\n")))
+  expect found.is_complete
+  found.all.map(conflict => conflict.checks.map(check => check.line)).sorted()
+}
+
+test "ribbing and lace that can't share a count, wherever it comes from" {
+  source = each("n = round(x)", "n = 4 * round(x)", "n = x * 2.2", "n = 96", "from sizes import n")
+  expect conflicts([
+    source,
+    "# require n: multiple of 4",
+    "# require n: multiple of 3",
+    "# require n: multiple of 8 plus 3",
+  ]) == [[2, 4]]
+}
+
+test "a conflict through arithmetic and shaping" {
+  expect conflicts([
+    "body = 4 * round(x)  # require: multiple of 4",
+    "front = body // 2",
+    "while front > y: front -= 2",
+    "panel = front - 10  # require: multiple of 8 plus 3",
+  ]) == [[1, 4]]
+}
+
+test "a count that isn't rounded yet can conflict too" {
+  expect conflicts(["n = x * y  # require: odd", "both = 2 * n  # require: multiple of 4"])
+    == [[1, 2]]
+}
+
+test "an odd count can't be halved" {
+  expect conflicts(["n = round(x)  # require: odd", "half = n // 2"]) == [[1, 2]]
+}
+
+test "three may conflict though no two do" {
+  rest = "b = round(y)  # require: even\n# require a: multiple of 3\nyoke = a + b  # require: odd"
+  expect conflicts(["a = round(x)  # require: even", rest]) == [[1, 2, 4]]
+
+  // Here no number for b will do, whatever is required of a.
+  expect conflicts(["a = 2 * round(x)  # require: even", rest]) == [[2, 4]]
+}
+
+test "separate counts and separate branches don't conflict" {
+  expect conflicts(["a = round(x)  # require: even", "b = round(y)  # require: odd"]) == []
+  expect conflicts(["n = round(x)  # require: even", "n += 1  # require: odd"]) == []
+  expect conflicts(["n = round(x)", "if y: a = n  # require: even", "else: a = n  # require: odd"])
+    == []
+}
+
+type Repeat = Int where 1 <= it <= 9
+type Shift = Int where 0 <= it <= 9
+data Rule { scale: Repeat, shift: Shift, of: Repeat }
+
+fn can_be_met(rules: [Rule]) -> Bool {
+  List
+    .filled_by(2520, n => n)
+    .any(n => rules.all(rule => (rule.scale * n + rule.shift) % rule.of == 0))
+}
+
+test "there's a conflict exactly when no number meets the requirements" (drawn: [Rule; 4]) {
+  rules = drawn.filter(rule => can_be_met([rule]))
+  notes = rules.map(rule => "# require {rule.scale} * n + {rule.shift}: multiple of {rule.of}")
+  found = conflicts(["n = round(x)", notes.join("\n")])
+  expect found.is_empty() == can_be_met(rules)
+  for lines in found { expect not can_be_met(lines.map(line => rules[line - 2])) }
+}
