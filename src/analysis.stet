@@ -19,8 +19,12 @@ pub fn Analysis.of(source: [u8]) -> Analysis {
 
 pub fn Analysis.is_guaranteed(self, check: Check) -> Bool { @verdicts.get(check) == :guaranteed }
 
+pub fn Analysis.is_problem(self, check: Check) -> Bool {
+  @verdicts.has(check) and not @is_guaranteed(check)
+}
+
 pub fn Analysis.problems(self) -> List<Check> {
-  @verdicts.keys().filter(check => not @is_guaranteed(check))
+  @verdicts.keys().filter(check => @is_problem(check))
 }
 
 // The places whose counts may have a part in some problem.

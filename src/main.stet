@@ -10,6 +10,7 @@ import ./analysis { Analysis }
 import ./conflicts
 import ./report
 import ./script/syntax { Refusal }
+import ./suggestions
 
 // Checks that a Python sizing script's stitch counts divide evenly, for any measurements. Note each
 // requirement in a comment, as in `# require: multiple of 8 plus 3`.
@@ -36,7 +37,9 @@ fn main() -> u8 {
 
   checked = Analysis.of(source) catch refusal { return report_refusal(refusal) }
   found = conflicts.find(checked) catch refusal { return report_refusal(refusal) }
-  lines = report.lines(checked, found).map(line => printf.replace_control_chars(line) + "\n")
+  suggested = suggestions.find(checked) catch refusal { return report_refusal(refusal) }
+  lines =
+    report.lines(checked, found, suggested).map(line => printf.replace_control_chars(line) + "\n")
   io.write_stdout(lines.join("")) catch e {
     return report_error(3, "the report is incomplete: {e}")
   }

@@ -3,11 +3,13 @@ import ./analysis { Analysis }
 import ./checks { Check, Verdict }
 import ./conflicts { Conflicts }
 import ./script/naming { Role }
+import ./suggestions { Suggestion }
 
-pub fn lines(analysis: Analysis, found: Conflicts) -> List<Text> {
+pub fn lines(analysis: Analysis, found: Conflicts, suggested: [Suggestion]) -> List<Text> {
   sections: List<List<Text>> = [
     analysis.verdicts.map((check, verdict) => verdict_line(check, verdict, analysis)),
     conflict_lines(found, analysis),
+    suggested.flat_map(suggestion_lines),
     assumptions(analysis),
     [summary(analysis)],
   ]
@@ -80,6 +82,13 @@ fn conflict_lines(found: Conflicts, analysis: Analysis) -> List<Text> {
   }
 
   section
+}
+
+fn suggestion_lines(suggestion: Suggestion) -> List<Text> {
+  var section: List<Text> = ["Suggestion: change line {suggestion.line} to"]
+  for line in suggestion.statement.lines() { section.push("    {line}") }
+  section.push("which is always {suggestion.multiple}, and fixes:")
+  section + bullets(suggestion.fixes)
 }
 
 fn assumptions(analysis: Analysis) -> List<Text> {

@@ -138,6 +138,20 @@ pub fn Multiple.either(self, other: Multiple) -> Multiple {
   Multiple(of, @plus)
 }
 
+// The numbers that are in both. Returns none if there aren't any, or they're too far apart to
+// follow.
+pub fn Multiple.both(self, other: Multiple) -> Multiple? {
+  require @of > 0, other.of > 0
+
+  count = other.of / other.of.gcd(@of)
+  if @excludes(other) or @of * count > largest { return none }
+  for index in 0..count {
+    if other.includes(@part(index, count)) { return @part(index, count) }
+  }
+
+  panic("multiples that don't exclude each other have a part in common")
+}
+
 // Splits the numbers into `count` classes, as the even numbers split into 4n and 4n + 2, and
 // returns one of those.
 pub fn Multiple.part(self, index: Int, count: Divisor) -> Multiple {

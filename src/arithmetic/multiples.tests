@@ -17,6 +17,7 @@ test "a number that's too large to follow loses only what it must" {
 }
 
 test "classes are compared" {
+  expect lace.both(Multiple(6, 1)) == Multiple(24, 19) and lace.both(even) is none
   expect odd.includes(lace) and not lace.includes(odd)
   expect lace.excludes(Multiple(4, 0)) and not lace.excludes(Multiple(3, 0))
 }

@@ -38,8 +38,19 @@ fn Tracer.evaluate(edit self, expression: Expression) -> Value {
 
       values = operands.map(operand => @evaluate(operand))
       if operation is :divide | :floor_divide { @visit_division(expression, values) }
+      if @is_rounding(expression, values) { @times_rounded += 1 }
       apply(operation, values, edit @algebra)
     }
+  }
+}
+
+fn Tracer.is_rounding(self, expression: Expression, values: [Value]) -> Bool {
+  match expression.form {
+    :apply(_, _) if @rounding_divisions.has(expression.span) => true
+    :apply(:round | :floor | :ceil | :truncate | :floor_divide, _) =>
+      values[0] is :count(Count { kind: :unsure, .. })
+    :apply(:add | :subtract, [_, change]) => change.form is :apply(:remainder, _)  // n - n % 4
+    else => false
   }
 }
 

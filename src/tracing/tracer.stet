@@ -7,8 +7,8 @@ import /src/arithmetic/unknowns { Definition, Known }
 import /src/checks { Check, Visit }
 import /src/script/naming { Role }
 import /src/script/syntax {
-  Argument, Expression, FunctionId, Loop, Operation, Pattern, Refusal, Script, Span, Statement,
-  Target, VariableId,
+  Argument, Assignment, Expression, FunctionId, Loop, Operation, Pattern, Refusal, Script, Span,
+  Statement, Target, VariableId,
 }
 import /src/script/wording
 import ./algebra { Algebra, Count, Value }
@@ -25,6 +25,7 @@ pub data Trace {
   // each place that names a count, and the unknowns in that count
   counts: Map<Target, Set<Unknown>>,
   freed: Set<Unknown>,
+  roundings: Map<Target, Assignment>,  // where a count is rounded, or should be
 }
 
 data Tracer {
@@ -51,6 +52,8 @@ data Tracer {
   marked: Map<VariableId, Role> = Map(),
   counts: Map<Target, Set<Unknown>> = Map(),
   freed: Set<Unknown> = Set(),
+  roundings: Map<Target, Assignment> = Map(),
+  times_rounded: Int = 0,
 }
 
 // With `freeing`, that place gets any whole number in place of what the script gives it, which
@@ -114,6 +117,7 @@ fn Tracer.finish(self) -> Trace {
     roles: @roles,
     counts: @counts,
     freed: @freed,
+    roundings: @roundings,
   }
 }
 
@@ -153,11 +157,7 @@ fn Tracer.run(edit self, block: [Statement]) {
   for statement in block {
     if not @state.is_live { return }
     match statement {
-      :assign(assignment) => {
-        value = @evaluate(assignment.value)
-        @spot_leftover(value)
-        for pattern in assignment.patterns { @unpack(pattern, value) }
-      }
+      :assign(assignment) => @assign(assignment)
       :check(id, count) => @visit_requirement(id, count)
       :evaluate(expression) => _ = @evaluate(expression)
       :branch(branch) => {
@@ -179,6 +179,24 @@ fn Tracer.run(edit self, block: [Statement]) {
       }
     }
   }
+}
+
+fn Tracer.assign(edit self, assignment: Assignment) {
+  (times_rounded, first_new) = (@times_rounded, @algebra.definitions.size)
+  value = @evaluate(assignment.value)
+  @spot_leftover(value)
+
+  // A count that only follows from others can't be rounded, since stitches would come from nowhere.
+  is_unrounded = value is :count(Count { kind: :unsure, sum })
+    and sum.unknowns().any(unknown => unknown >= first_new)
+  is_plain = assignment.span.start < assignment.span.end
+  if assignment.patterns is [:single(target)]
+      and is_plain
+      and (is_unrounded or @times_rounded > times_rounded) {
+    @roundings[target] = assignment
+  }
+
+  for pattern in assignment.patterns { @unpack(pattern, value) }
 }
 
 // Goes on where the fact holds, and returns the state where it doesn't.

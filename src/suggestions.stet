@@ -1,0 +1,170 @@
+// Looks for one rounding that fixes as many checks as it can. The search only proposes a rounding.
+// What it's said to fix comes from editing the script's text, and checking that from the start.
+import ./analysis { Analysis }
+import ./arithmetic/multiples { Multiple, any_whole }
+import ./arithmetic/sums { Fact, Sum, Unknown }
+import ./checks { Check, Verdict, Visit }
+import ./script/rewrite { Edit }
+import ./script/syntax { Assignment, Span }
+import ./tracing/tracer { Trace }
+
+// These bound the search: the largest multiple that's tried for one check, and the most ways of
+// combining several checks that are kept at once.
+const max_multiple = 1000
+const max_plans = 200
+
+pub data Suggestion {
+  line: Int,
+  statement: Text,
+  multiple: Multiple,
+  change: Edit,
+  fixes: List<Check>,
+}
+
+data Plan { multiple: Multiple, fix_count: Int }
+data Proposal { line: Int, assignment: Assignment, plan: Plan }
+
+// Each suggestion works by itself, and they all work together.
+pub fn find(analysis: Analysis) -> List<Suggestion> {
+  var accepted = List<Suggestion>()
+  for proposal in proposals(analysis) {
+    suggestion = confirm(proposal, analysis) else continue
+    fixed = accepted.flat_map(other => other.fixes)
+    if suggestion.fixes.all(check => fixed.has(check)) { continue }
+
+    together = fixed_by(accepted.map(other => other.change) + [suggestion.change], analysis)
+    if (fixed + suggestion.fixes).all(check => together.has(check)) { accepted.push(suggestion) }
+  }
+
+  accepted.sorted_by(suggestion => suggestion.line)
+}
+
+fn confirm(proposal: Proposal, analysis: Analysis) -> Suggestion? {
+  multiple = proposal.plan.multiple
+  change = rewrite.rounding(analysis.script, proposal.assignment.value, multiple)
+  fixes = fixed_by([change], analysis)
+  if fixes.is_empty() { return none }
+  statement = rewrite.edited(analysis.script, proposal.assignment.span, [change])
+  Suggestion { line: proposal.line, statement, multiple, change, fixes }
+}
+
+fn fixed_by(edits: [Edit], before: Analysis) -> List<Check> {
+  text = rewrite.edited(before.script, Span { start: 0, end: before.script.text.size }, edits)
+
+  // An edit that makes the script unreadable, as by nesting it too deeply, fixes nothing.
+  after = Analysis.of(text) catch syntax.Refusal(_) { return [] }
+  improvements(before, after)
+}
+
+// Returns the problems that are gone, or nothing if there's a new one.
+fn improvements(before: Analysis, after: Analysis) -> List<Check> {
+  // All that a rounding is said to fix is guaranteed after it, and it breaks nothing.
+  claim every check in result { after.verdicts.get(check) == :guaranteed }
+  claim if not result.is_empty() {
+    every check, verdict in after.verdicts {
+      if before.is_guaranteed(check) { verdict == :guaranteed }
+    }
+  }
+
+  is_harmless =
+    after.verdicts.all((check, verdict) => verdict is :guaranteed or before.is_problem(check))
+  if is_harmless {
+    before.problems().filter(check => after.is_guaranteed(check))
+  } else {
+    []
+  }
+}
+
+// The best come first. Of two that fix as much, the later one disturbs less of the script.
+fn proposals(analysis: Analysis) -> List<Proposal> {
+  var found = List<Proposal>()
+  for target in analysis.suspects() {
+    assignment = analysis.traced.roundings.get(target) else continue
+    plan = best_plan(tracer.follow(analysis.script, freeing: target), analysis) else continue
+    if plan.fix_count > 0 { found.push(Proposal { line: target.line, assignment, plan }) }
+  }
+
+  found.sorted_by(proposal => (-proposal.plan.fix_count, -proposal.line))
+}
+
+// Chooses the freed count's multiple, which has to keep all that's guaranteed already.
+fn best_plan(traced: Trace, analysis: Analysis) -> Plan? {
+  scales = scales_of(traced)
+  var plans: List<Plan> = [Plan { multiple: any_whole, fix_count: 0 }]
+  for check, visits in traced.visits {
+    period = period_of(visits.flat_map(visit => visit.facts()), scales) else continue
+    gain = if analysis.is_problem(check) { 1 } else { 0 }
+    var next: List<Plan> = if gain > 0 { copy plans } else { [] }
+    for good in multiples_that_meet(visits, period, traced) {
+      for plan in plans {
+        multiple = plan.multiple.both(good) else continue
+        next.push(Plan { multiple, fix_count: plan.fix_count + gain })
+      }
+    }
+
+    var seen = Set<Multiple>()
+    plans = next.sorted_by(plan => (-plan.fix_count, plan.multiple.of))
+    plans.retain(plan => seen.add(plan.multiple))
+    plans.truncate(max_plans)
+  }
+
+  plans.first()
+}
+
+// The widest multiples for the freed count that guarantee a check.
+fn multiples_that_meet(visits: [Visit], period: Int, traced: Trace) -> List<Multiple> {
+  var good = List<Multiple>(), settled = List<Multiple>()
+  for of in 1..=min(period, max_multiple) {
+    if period % of != 0 { continue }
+    for plus in 0..of {
+      multiple = Multiple { of, plus }
+      if settled.any(wider => wider.includes(multiple)) { continue }
+      verdict = verdict_given(multiple, visits, traced)
+      if verdict is :guaranteed { good.push(multiple) }
+      if verdict is not (:sometimes | :maybe_fractional) { settled.push(multiple) }
+    }
+  }
+
+  good
+}
+
+fn verdict_given(multiple: Multiple, visits: [Visit], traced: Trace) -> Verdict {
+  given = traced.freed.map(unknown => Fact { sum: Sum.of(unknown), multiple })
+  checks.verdict(
+    visits.map(visit => Visit { ..visit, path: given + visit.path }),
+    traced.definitions,
+  )
+}
+
+// For each unknown that depends on the freed count, its remainder by m repeats when that count
+// grows by m times its scale.
+fn scales_of(traced: Trace) -> Map<Unknown, Int> {
+  var scales = Map.of(traced.freed.keys(), unknown => (unknown, 1))
+  for unknown, definition in traced.definitions {
+    inner = lcm(definition.inputs().filter_map(input => scales.get(input))) else continue
+    scales[unknown] = limited(
+      inner * match definition {
+        :quotient(_, divisor) => divisor
+        :only_if(fact, _) => fact.multiple.of
+        :free | :product(_, _) => 1
+      }
+    )
+  }
+
+  scales
+}
+
+// Returns none if the facts don't depend on the freed count.
+fn period_of(facts: [Fact], scales: Map<Unknown, Int>) -> Int? {
+  lcm(facts.flat_map(fact => {
+    fact.sum.unknowns().filter_map(unknown => limited(fact.multiple.of * (try scales.get(unknown))))
+  }))
+}
+
+fn lcm(numbers: [Int]) -> Int? {
+  var common: Int = try numbers.first()
+  for number in numbers { common = limited(common / common.gcd(number) * number) }
+  common
+}
+
+fn limited(modulus: Int) -> Int { Multiple(modulus, 0).of }

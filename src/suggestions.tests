@@ -1,0 +1,49 @@
+// Each suggestion, with the lines that it fixes.
+fn suggested(lines: [Str]) -> List<Text> {
+  find(Analysis.of(lines.join("\n")))
+    .map(each => "{each.statement} {each.fixes.map(check => check.line)}")
+}
+
+test "one rounding for the ribbing, the halves and the lace" {
+  expect suggested([
+    "body = round(x * g)  # require: multiple of 3",
+    "front = body // 2",
+    "panel = front - 10  # require: multiple of 8 plus 3",
+  ]) == ["body = 48 * round((x * g - 42) / 48) + 42 [1, 2, 3]"]
+}
+
+test "what's guaranteed stays so" {
+  expect suggested(["n = 4 * round(x * g / 4)  # require: even", "# require n: multiple of 3"])
+    == ["n = 6 * round(x * g / 6) [2]"]
+  expect suggested(["n = 4 * round(x * g / 4)  # require: even", "m = n - 2  # require: odd"]) == []
+}
+
+test "in a conflict, it takes the side with more requirements" {
+  expect suggested([
+    "n = round(x * g)  # require: odd",
+    "# require n: multiple of 4",
+    "half = n // 2",
+  ]) == ["n = 4 * round(x * g / 4) [2, 3]"]
+}
+
+test "separate pieces get a rounding each" {
+  expect suggested([
+    "body = x * g  # require: even",
+    "cuff = int(y * g)",
+    "for _ in range(3): cuff += 2",
+    "# require cuff: multiple of 4",
+  ]) == ["body = 2 * round(x * g / 2) [1]", "cuff = 4 * int((y * g - 2) / 4) + 2 [4]"]
+}
+
+test "no rounding is suggested if it would only help some sizes" {
+  expect suggested(["a = round(x)", "b = round(y)", "yoke = a + b  # require: even"]) == []
+  expect suggested(["n = round(x)", "while n > y: n -= 2", "# require n: multiple of 4"]) == []
+}
+
+test "a check isn't fixed by never reaching it" {
+  expect suggested(["n = round(x)", "if n % 2: m = n  # require: even"]) == []
+}
+
+test "nothing is suggested if `round` means something else" {
+  expect suggested(["round = next_round()", "n = x * g  # require: even"]) == []
+}
