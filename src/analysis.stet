@@ -27,7 +27,7 @@ pub fn Analysis.problems(self) -> List<Check> {
   @verdicts.keys().filter(check => @is_problem(check))
 }
 
-// The places whose counts may have a part in some problem.
+// The places whose counts may have a part in some problem, the likeliest first.
 pub fn Analysis.suspects(self) -> List<Target> {
   var involved = Set<Size>()
   for check, visits in @traced.visits {
@@ -36,5 +36,7 @@ pub fn Analysis.suspects(self) -> List<Target> {
   }
 
   if @problems().is_empty() { return [] }
-  @traced.counts.filter((_, used) => used.is_empty() or used.has_any(involved)).keys()
+  varying = @traced.counts.filter((_, used) => used.has_any(involved))
+  fixed = @traced.counts.filter((_, used) => used.is_empty())
+  varying.keys() + fixed.keys()
 }

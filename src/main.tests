@@ -64,3 +64,31 @@ test "a script that can't be checked" with scenarios {
     expect run_command("").exit_code == 2
   })
 }
+
+const sweater: [u8] = embed "../examples/sweater.py"
+
+test "the README's example" with scenarios {
+  expect_report(sweater.utf8_lossy(), 1, """
+    line 10: not guaranteed: body must be even (1x1 rib), but it's only known to be a whole number
+    line 11: may drop a stitch: body // 2 must divide evenly, but body is only known to be a whole number
+    line 12: not guaranteed: panel must be a multiple of 8 plus 3 (lace), but it's only known to be a whole number
+    line 14: guaranteed: cuff is a multiple of 4 (2x2 rib)
+    line 18: never met: sleeve must be a multiple of 6 plus 1 (cable), but it's always even
+
+    Conflict: no whole number for cuff on line 14 can meet these together:
+      line 14: cuff must be a multiple of 4 (2x2 rib)
+      line 18: sleeve must be a multiple of 6 plus 1 (cable)
+
+    Suggestion: change line 10 to
+        body = 16 * round((chest * GAUGE - 10) / 16) + 10
+    which is always a multiple of 16 plus 10, and fixes:
+      line 10: body must be even (1x1 rib)
+      line 11: body // 2 must divide evenly
+      line 12: panel must be a multiple of 8 plus 3 (lace)
+
+    Taken as fixed in every size: EDGE_STS, multiple
+    To change that, put '# fixed' or '# measurement' on a number's line.
+
+    1 of 5 checks guaranteed.
+    """)
+}
