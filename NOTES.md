@@ -1,14 +1,14 @@
-# Notes
 
-## Open questions
-- **Which of a script's numbers are measurements?** SPEC.md doesn't say, and `chest = 96` looks just like `repeat = 8`. A wrong "guaranteed" is the worse mistake, so a number is a measurement unless its name or a comment says otherwise.
-- **How is a requirement written?** SPEC.md says only that it's in a comment. Here it's `# require: multiple of 8 plus 3`.
 
-## Rules that must always hold
-1. If it says that a requirement is guaranteed, it holds for any measurements, including sizes that I haven't published.
-2. A division that could drop one of my stitches is never called exact.
-3. If I paste in a suggested rounding, everything that it claims to fix is fixed, and nothing that worked is broken.
-4. If no whole number can meet some of my requirements together, I'm told that they conflict.
-5. I'm never told that requirements conflict when some number meets them all.
-6. A requirement that I wrote is never skipped in silence.
-7. My script is only read. It's never run or changed.
+## Other rules
+- A `# require` comment that can't be understood or placed stops the check. Any other comment that sounds like a requirement is listed as not checked.
+- A requirement in code that can't run is "never reached", which doesn't count as guaranteed.
+- An `assert` is neither checked nor relied on. An `if` that raises is relied on.
+- Where its name doesn't say, a 0 that's assigned is fixed, as is a number that's worked out from fixed ones.
+- A number that's written as a call's first argument is a measurement, whatever its name. Later ones go by their names, and if those don't say, they're fixed only when the first isn't a written number. For a parameter, `# fixed` goes on its line of the `def`.
+- A list of numbers that a `for` goes through is a table of sizes, unless that line says `# fixed`.
+- A function that's never called, or is passed around, is checked for any arguments. Any other is checked for the script's own calls.
+- A rounding is only suggested where a count is rounded already, or may not be whole. The one that fixes most wins, and then the later line. Several suggestions each work alone, and all together.
+- A rounding isn't found if one check alone needs a multiple of more than 1,000.
+- A search that takes too long gives up, and the report says "undecided", or that there may be more conflicts.
+- A script is refused if it uses `exec`, `eval`, `globals`, `locals()` or `vars()` at the top level, `import *` from anything but math, or `break` or `continue` inside a `try` that has a `finally`. So is one that replaces a function of math's, nests hundreds deep, or takes millions of steps to follow.

@@ -47,6 +47,14 @@ test "each verdict is explained" with scenarios {
     """)
 }
 
+test "a comment that sounds like a requirement isn't skipped in silence" with scenarios {
+  expect_report("n = round(x)  # lace needs a multiple of 8", 0, """
+    line 1: not checked, as it doesn't begin with 'require:': lace needs a multiple of 8
+
+    Nothing to check. Write a requirement as '# require: multiple of 8 plus 3'.
+    """)
+}
+
 test "an empty script" with scenarios {
   expect_report(
     "",

@@ -3,11 +3,13 @@ import ./analysis { Analysis }
 import ./checks { Check, Verdict }
 import ./conflicts { Conflicts }
 import ./script/naming { Role }
+import ./script/wording
 import ./suggestions { Suggestion }
 
 pub fn lines(analysis: Analysis, found: Conflicts, suggested: [Suggestion]) -> List<Text> {
   sections: List<List<Text>> = [
     analysis.verdicts.map((check, verdict) => verdict_line(check, verdict, analysis)),
+    unchecked_comments(analysis),
     conflict_lines(found, analysis),
     suggested.flat_map(suggestion_lines),
     assumptions(analysis),
@@ -61,6 +63,14 @@ fn explanation(check: Check, verdict: Verdict, analysis: Analysis) -> Text {
   known = checks.remainder(visits, analysis.traced.definitions, analysis.traced.known)
   if verdict is not :never_met { return "{subject} only known to be {known}" }
   if known.of == 1 { "{subject} always something else" } else { "{subject} always {known}" }
+}
+
+fn unchecked_comments(analysis: Analysis) -> List<Text> {
+  likely =
+    analysis.script.comments.filter(comment => wording.sounds_like_a_requirement(comment.text))
+  likely.map(
+    comment => "line {comment.line}: not checked, as it doesn't begin with 'require:': {comment.text}"
+  )
 }
 
 fn bullets(listed: [Check]) -> List<Text> {
