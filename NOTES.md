@@ -9,6 +9,6 @@
 - A list of numbers that a `for` goes through is a table of sizes, unless that line says `# fixed`.
 - A function that's never called, or is passed around, is checked for any arguments. Any other is checked for the script's own calls.
 - A rounding is only suggested where a count is rounded already, or may not be whole. The one that fixes most wins, and then the later line. Several suggestions each work alone, and all together.
-- A rounding isn't found if one check alone needs a multiple of more than 1,000.
+- A rounding may be missed if one check alone needs a multiple of hundreds of stitches, or depends on very many branches.
 - A search that takes too long gives up, and the report says "undecided", or that there may be more conflicts.
 - A script is refused if it uses `exec`, `eval`, `globals`, `locals()` or `vars()` at the top level, `import *` from anything but math, or `break` or `continue` inside a `try` that has a `finally`. So is one that replaces a function of math's, nests hundreds deep, or takes millions of steps to follow.

@@ -8,10 +8,14 @@ import ./checks { Check, Visit }
 import ./script/syntax { Target }
 import ./tracing/tracer { Trace }
 
+// These bound the search from each place, and each question in it.
+const work_per_place = 300_000
+const work_per_question = 50_000
+
 // The place is none if the checks are on the very same count.
 pub data Conflict { checks: List<Check>, place: Target? }
 
-pub data Conflicts { all: List<Conflict> = [], is_complete: Bool = true }
+pub data Conflicts { all: List<Conflict> = [], is_complete: Bool = true, work_left: Int = 0 }
 
 data Entry { check: Check, visit: Visit }
 
@@ -90,10 +94,16 @@ fn linked_to_freed(traced: Trace) -> List<Entry> {
 // Sorts the entries into groups that can each be met. Only an entry that doesn't fit a group has to
 // be compared with its members.
 fn Conflicts.search(edit self, candidates: [Entry], place: Target, definitions: [Definition]) {
+  @work_left = work_per_place
   if not @rules_out(candidates, definitions) and @is_complete { return }
 
   var groups = List<List<Entry>>()
   for entry in candidates {
+    if @work_left <= 0 {
+      @is_complete = false
+      return
+    }
+
     if @rules_out([entry], definitions) { continue }  // It's never met, even by itself.
     var home: Int? = none
     for at, group in groups {
@@ -158,7 +168,10 @@ fn Conflicts.rules_out(edit self, together: [Entry], definitions: [Definition]) 
     facts.append(entry.visit.facts())
   }
 
-  answer = search.solve(definitions, Set.of(facts).keys())
+  allowed = min(@work_left, work_per_question)
+  var unused = allowed
+  answer = search.solve_within(definitions, Set.of(facts).keys(), edit unused)
+  @work_left -= allowed - unused
   if answer is :undecided { @is_complete = false }
   answer is :impossible
 }

@@ -2,15 +2,16 @@
 // What it's said to fix comes from editing the script's text, and checking that from the start.
 import ./analysis { Analysis }
 import ./arithmetic/multiples { Multiple, any_whole }
+import ./arithmetic/search
 import ./arithmetic/sums { Fact, Sum, Unknown }
-import ./checks { Check, Verdict, Visit }
+import ./checks { Check, Visit }
 import ./script/rewrite { Edit }
 import ./script/syntax { Assignment, Span }
 import ./tracing/tracer { Trace }
 
-// These bound the search: the largest multiple that's tried for one check, and the most ways of
-// combining several checks that are kept at once.
+// These bound the search for one check, and the ways of combining checks that are kept at once.
 const max_multiple = 1000
+const work_per_check = 60_000
 const max_plans = 200
 
 pub data Suggestion {
@@ -113,27 +114,32 @@ fn best_plan(traced: Trace, analysis: Analysis) -> Plan? {
 
 // The widest multiples for the freed count that guarantee a check.
 fn multiples_that_meet(visits: [Visit], period: Int, traced: Trace) -> List<Multiple> {
-  var good = List<Multiple>(), settled = List<Multiple>()
+  var good = List<Multiple>(), work_left = work_per_check
   for of in 1..=min(period, max_multiple) {
     if period % of != 0 { continue }
     for plus in 0..of {
+      if work_left <= 0 { return good }
       multiple = Multiple { of, plus }
-      if settled.any(wider => wider.includes(multiple)) { continue }
-      verdict = verdict_given(multiple, visits, traced)
-      if verdict is :guaranteed { good.push(multiple) }
-      if verdict is not (:sometimes | :maybe_fractional) { settled.push(multiple) }
+      if good.any(wider => wider.includes(multiple)) { continue }
+      if is_met_given(multiple, visits, traced, edit work_left) { good.push(multiple) }
     }
   }
 
   good
 }
 
-fn verdict_given(multiple: Multiple, visits: [Visit], traced: Trace) -> Verdict {
+fn is_met_given(multiple: Multiple, visits: [Visit], traced: Trace, edit work_left: Int) -> Bool {
   given = traced.freed.map(unknown => Fact { sum: Sum.of(unknown), multiple })
-  checks.verdict(
-    visits.map(visit => Visit { ..visit, path: given + visit.path }),
-    traced.definitions,
-  )
+  never_fails = visits.all(visit => [visit.fits, visit.is_whole].all(needed => {
+    facts = copy given + copy visit.path + [needed.opposite()]
+    search.solve_within(traced.definitions, facts, edit work_left) is :impossible
+  }))
+
+  never_fails
+    and visits.any(
+      visit => search.solve_within(traced.definitions, copy given + visit.path, edit work_left)
+        is :possible
+    )
 }
 
 // For each unknown that depends on the freed count, its remainder by m repeats when that count

@@ -5,7 +5,7 @@ import ./sums { Fact, Unknown, Values }
 import ./unknowns { Definition, Known, follows }
 
 // The search can take exponential time, so it gives up after working out this many remainders.
-const max_work = 2_000_000
+pub const max_work = 2_000_000
 
 pub type Answer = impossible | possible | undecided
 
@@ -22,6 +22,11 @@ spec fn Question.is_solved_by(self, values: Values) -> Bool {
 }
 
 pub fn solve(definitions: [Definition], facts: [Fact], work_limit: Int = max_work) -> Answer {
+  var work_left = work_limit
+  solve_within(definitions, facts, edit work_left)
+}
+
+pub fn solve_within(definitions: [Definition], facts: [Fact], edit work_left: Int) -> Answer {
   // No whole numbers, however large, meet facts that are called impossible.
   claim if result is :impossible {
     every values: Values {
@@ -31,7 +36,7 @@ pub fn solve(definitions: [Definition], facts: [Fact], work_limit: Int = max_wor
 
   // Facts that share no unknown are solved apart, so that their remainders don't multiply.
   groups = group_numbers(facts, definitions)
-  var work_left = work_limit, answer = Answer.possible
+  var answer = Answer.possible
   for group in Set.of(groups) {
     var members = List<Fact>()
     for at, fact in facts {
