@@ -17,11 +17,13 @@ pub data Conflict { checks: List<Check>, place: Target? }
 
 pub data Conflicts { all: List<Conflict> = [], is_complete: Bool = true, work_left: Int = 0 }
 
-data Entry { check: Check, visit: Visit }
+data Entry { check: Check, visit: Visit, uses_freed: Bool }
 
 fn entries(traced: Trace) -> List<Entry> {
-  traced.visits.entry_list()
-    .flat_map(each => each.value.map(visit => Entry { check: each.key, visit }))
+  traced.visits.entry_list().flat_map(each => each.value.map(visit => {
+    used = unknowns.behind([visit.fits], traced.definitions)
+    Entry { check: each.key, visit, uses_freed: used.any(unknown => traced.freed.has(unknown)) }
+  }))
 }
 
 pub fn find(analysis: Analysis) -> Conflicts {
@@ -177,13 +179,14 @@ fn Conflicts.rules_out(edit self, together: [Entry], definitions: [Definition]) 
 }
 
 fn Conflicts.add(edit self, members: [Entry], place: Target?, definitions: [Definition]) {
+  if place is not none and not members.any(member => member.uses_freed) { return }
   named = Set.of(members.map(member => member.check))
   if named.size < 2 or @all.any(known => known.checks.all(check => named.has(check))) { return }
 
   // Checks on the two sides of an `if` never have to be met together.
-  if search.solve(definitions, members.flat_map(member => member.visit.path)) is :impossible {
-    return
-  }
+  reached = search.solve(definitions, members.flat_map(member => member.visit.path))
+  if reached is :undecided { @is_complete = false }
+  if reached is not :possible { return }
 
   @all.retain(known => not named.all(check => known.checks.has(check)))
   @all.push(Conflict { checks: named.keys().sorted_by(check => check.line), place })

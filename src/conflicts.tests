@@ -48,6 +48,25 @@ test "separate counts and separate branches don't conflict" {
     == []
 }
 
+test "an exception may let both be met" {
+  expect conflicts([
+    "try:",
+    "  n = round(x)  # require: even",
+    "  risky()",
+    "except ValueError: n += 1",
+    "# require n: odd",
+  ]) == []
+}
+
+test "what another rounding would fix isn't a conflict" {
+  expect conflicts([
+    "a = round(x)",
+    "b = 4 * round(y)",
+    "c = b // 3  # require: multiple of 4 plus 2",
+    "# require a + c: even",
+  ]) == []
+}
+
 type Repeat = Int where 1 <= it <= 9
 type Shift = Int where 0 <= it <= 9
 data Rule { scale: Repeat, shift: Shift, of: Repeat }

@@ -21,6 +21,11 @@ def one_of(*blocks):
     return result
 
 
+def interruptible(body, after, recoveries):
+    """A recovery may also follow the body, so that reaching a check there doesn't rule out an exception."""
+    return one_of(body + one_of(after, *recoveries), *recoveries)
+
+
 def forget(variables, line):
     """Makes a block after which nothing is known of the variables."""
     patterns = [Pattern.single(Target(variable, line)) for variable in variables]
@@ -224,7 +229,7 @@ class ScriptReader(ExpressionReader):
                 self.assign(handler.name)
             handlers.append(self.evaluate([handler.type] if handler.type else []) + self.block(handler.body))
         interrupted = forget(self.assigned_since(mark), node.lineno)
-        block = one_of(body + self.block(node.orelse), *(interrupted + handler for handler in handlers))
+        block = interruptible(body, self.block(node.orelse), [interrupted + handler for handler in handlers])
         if not node.finalbody:
             return block
 
@@ -242,7 +247,7 @@ class ScriptReader(ExpressionReader):
         managers = [item.context_expr for item in node.items]
         if all(isinstance(each, ast.Call) and self.scopes.meaning(each.func, self.scope) == "open" for each in managers):
             return start + body
-        return start + one_of(body, forget(self.assigned_since(mark), node.lineno))
+        return start + interruptible(body, [], [forget(self.assigned_since(mark), node.lineno)])
 
     def define(self, node):
         self.function_id(node)
