@@ -8,6 +8,7 @@
 - A number that's written as a call's first argument is a measurement, whatever its name. Later ones go by their names, and if those don't say, they're fixed only when the first isn't a written number. For a parameter, `# fixed` goes on its line of the `def`.
 - A list of numbers that a `for` goes through is a table of sizes, unless that line says `# fixed`.
 - A function that's never called, or is passed around, is checked for any arguments. Any other is checked for the script's own calls.
+- A conflict is about one route through the script that reaches all of its checks. The count that it names may be any whole number, while the others keep their roundings.
 - A rounding is only suggested where a count is rounded already, or may not be whole. The one that fixes most wins, and then the later line. Several suggestions each work alone, and all together.
 - A rounding may be missed if one check alone needs a multiple of hundreds of stitches, or depends on very many branches.
 - A search that takes too long gives up, and the report says "undecided", or that there may be more conflicts.

@@ -1,0 +1,22 @@
+#!/bin/sh
+# A long script: 25 pieces, each with a fix to find and a conflict to name.
+set -eu
+
+for n in $(seq 25); do
+  cat <<END
+body$n = round(chest * 2.2)  # require: even
+front$n = body$n // 2
+for _ in range(5): front$n -= 2
+# require front$n: multiple of 8 plus 3
+cuff$n = 4 * round(wrist * 2.2 / 4)  # require: multiple of 4
+while cuff$n < arm: cuff$n += 2
+# require cuff$n: odd
+END
+done > sizes.py
+
+code=0
+"$PROGRAM" sizes.py > out || code=$?
+test "$code" = 1
+test "$(grep -c '^Suggestion' out)" = 25
+test "$(grep -c '^Conflict' out)" = 25
+grep -qx '25 of 125 checks guaranteed.' out
