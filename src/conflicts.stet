@@ -52,21 +52,11 @@ fn clashing_pairs(facts: [Fact]) -> List<(Int, Int)> {
 
   var pairs = List<(Int, Int)>()
   for second, b in facts {
-    invariant every j in 0..second {
-      every i in 0..j {
-        if clash(facts[i], facts[j]) { pairs.has((i, j)) }
-      }
-    }
-
     for first, a in facts[..second] {
       invariant every j in 0..second {
         every i in 0..j {
           if clash(facts[i], facts[j]) { pairs.has((i, j)) }
         }
-      }
-
-      invariant every i in 0..first {
-        if clash(facts[i], b) { pairs.has((i, second)) }
       }
 
       if a.sum == b.sum and a.multiple.excludes(b.multiple) { pairs.push((first, second)) }

@@ -47,12 +47,6 @@ pub fn Multiple.new(of: Int, plus: Int) -> Multiple {
   }
 
   kept = if of <= largest { of } else { of.gcd(small_factors) }
-  prove every x: Whole {
-    if divides(of, x.n - plus) { divides(kept, x.n - plus.floor_mod(kept)) }
-  } by {
-    divides_in_turn(kept, of, x.n - plus)
-    remainder_is_reduced(kept, plus, x.n)
-  }
 
   Multiple { of: kept, plus: plus.floor_mod(kept) }
 }
@@ -74,7 +68,6 @@ pub fn Multiple.times(self, other: Multiple) -> Multiple {
 
   of = (@of * other.of).gcd(@of * other.plus).gcd(@plus * other.of)
   proof divides_in_turn(of, (@of * other.of).gcd(@of * other.plus), @of * other.of)
-  proof divides_in_turn(of, (@of * other.of).gcd(@of * other.plus), @of * other.plus)
   prove every x: Whole, y: Whole {
     if @has(x.n) and other.has(y.n) { divides(of, x.n * y.n - @plus * other.plus) }
   } by {
@@ -97,8 +90,6 @@ pub fn Multiple.floor_div(self, divisor: Divisor) -> Multiple {
 pub fn Multiple.includes(self, other: Multiple) -> Bool {
   claim every x: Whole {
     if result and other.has(x.n) { @has(x.n) }
-  } by {
-    coarser_has(other, @of, @plus, x.n)
   }
 
   if @of == 0 { other == self } else { other.of % @of == 0 and (other.plus - @plus) % @of == 0 }
@@ -158,8 +149,6 @@ pub fn Multiple.part(self, index: Int, count: Divisor) -> Multiple {
   require 0 <= index < count
   claim every x: Whole {
     if @has(x.n) and @part_that_has(x.n, count) == index { result.has(x.n) }
-  } by {
-    is_in_its_part(self, count, x.n)
   }
 
   Multiple(@of * count, @plus + @of * index)

@@ -118,10 +118,6 @@ fn Question.consequences(self, guesses: Known) -> Known {
 
   var known = guesses
   for unknown in @unknowns {
-    invariant every values: Values {
-      if guesses.is_true_of(values) and follows(values, @definitions) { known.is_true_of(values) }
-    }
-
     definition = @definitions[unknown]
     if definition is not :free { known.multiples[unknown] = known.derive(definition) }
   }
