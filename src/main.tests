@@ -55,6 +55,29 @@ test "a comment that sounds like a requirement isn't skipped in silence" with sc
     """)
 }
 
+test "one kept remainder doesn't hide a stitch that's lost elsewhere" with scenarios {
+  script = """
+    n = round(chest)
+    left = n // 2
+    right = n - left
+    front = n // 2
+    back = n // 2
+    """
+
+  expect_report(script, 1, """
+    line 4: may drop a stitch: n // 2 must divide evenly, but n is only known to be a whole number
+    line 5: may drop a stitch: n // 2 must divide evenly, but n is only known to be a whole number
+
+    Suggestion: change line 1 to
+        n = 2 * round((chest) / 2)
+    which is always even, and fixes:
+      line 4: n // 2 must divide evenly
+      line 5: n // 2 must divide evenly
+
+    0 of 2 checks guaranteed.
+    """)
+}
+
 test "an empty script" with scenarios {
   expect_report(
     "",

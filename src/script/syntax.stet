@@ -73,6 +73,10 @@ pub fn Script.code(self, span: Span) -> Str { @text[span.start..span.end] }
 
 pub data Expression { form: Form, line: Int, span: Span }
 
+pub fn Expression.operands(self) -> [Expression] {
+  if @form is :apply(_, operands) { operands } else { [] }
+}
+
 pub type Form =
   | number(Int)
   | variable(VariableId)

@@ -25,6 +25,7 @@ fn Tracer.call(edit self, id: FunctionId, arguments: [Argument]) -> Value {
     }
 
     value = if given is some(index) {
+      @note_divisions(:single(parameter.target), arguments[index].value)
       values[index]
     } else {
       @evaluate(parameter.preset else continue)

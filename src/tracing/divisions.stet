@@ -25,6 +25,7 @@ fn Tracer.visit_division(edit self, division: Expression, values: [Value]) {
     demand: :division(code, divisor.as_divisor()),
   }
 
+  @divisions_made[division.span] = [@visits.size]
   match divisor.as_divisor() {
     some(of) => @visit(check, dividend, Multiple { of })
     none => @visit(check, @algebra.any_value(), multiples.any_whole)  // The quotient is unknown.
@@ -56,20 +57,65 @@ fn Tracer.spot_rounding(edit self, scaled: Expression, factor: Expression) {
 
 // No stitch is dropped if the script keeps what a division leaves, as in `extra = n % 3` or
 // `right = n - left`.
-fn Tracer.spot_leftover(edit self, value: Value) {
-  if value is :tuple(items) {
-    for item in items { @spot_leftover(item) }
+fn Tracer.spot_leftover(edit self, stored: Expression, value: Value) {
+  if (stored.form, value) is (:apply(:tuple, parts), :tuple(items)) {
+    for at, item in items { @spot_leftover(parts[at], item) }
   }
 
   :count(count) = value else return
+  if stored.form is :variable(_) { return }
   for term in count.sum.terms {
     :quotient(dividend, of) = @algebra.definitions[term.unknown] else continue
     if of - 1 <= -term.factor <= of
         and dividend.add_scaled(term.factor, Sum.of(term.unknown)) == count.sum {
+      // What a call gives has been looked at already, where it was returned.
+      is_call = stored.form is :call(_, _)
       fits = Fact { sum: dividend, multiple: Multiple { of } }
-      @kept_leftovers.add(Visit { path: copy @state.path, is_whole: copy sums.always_true, fits })
+      @kept.push(Leftover {
+        division: Visit { path: copy @state.path, is_whole: copy sums.always_true, fits },
+        pieces: -term.factor,
+        own: if is_call { [] } else { @divisions_in(stored) },
+        used: @divisions_before(stored),
+        is_new: not is_call and has_division(stored),
+        position: @visits.size,
+      })
     }
   }
+}
+
+fn Tracer.note_divisions(edit self, pattern: Pattern, value: Expression) {
+  match pattern {
+    :single(target) => {
+      all = @divisions_in(value) + @divisions_before(value)
+      @divisions_behind[target.variable] = Set.of(all).keys()
+    }
+    :rest(_) => {}
+    :several(parts) => for at, part in parts {
+      is_paired = value.form is :apply(:tuple, items) and items.size == parts.size
+      @note_divisions(part, if is_paired { value.operands()[at] } else { value })
+    }
+  }
+}
+
+// The divisions that an expression has just made.
+fn Tracer.divisions_in(self, expression: Expression) -> List<Int> {
+  (@divisions_made.get(expression.span) else [])
+    + expression.operands().flat_map(operand => @divisions_in(operand))
+}
+
+// The divisions that its variables come from.
+fn Tracer.divisions_before(self, expression: Expression) -> List<Int> {
+  match expression.form {
+    :variable(variable) => @divisions_behind.get(variable) else []
+    :number(_) => []
+    :apply(_, operands) => operands.flat_map(operand => @divisions_before(operand))
+    :call(_, arguments) => arguments.flat_map(argument => @divisions_before(argument.value))
+  }
+}
+
+fn has_division(expression: Expression) -> Bool {
+  expression.form is :call(_, _) | :apply(:divide | :floor_divide | :remainder, _)
+    or expression.operands().any(has_division)
 }
 
 // An expression's text, on one line.

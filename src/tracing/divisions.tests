@@ -54,3 +54,51 @@ test "a remainder that's kept isn't dropped" {
   expect verdicts(["h = n // 2", "if x: extra = n % 2"]) == "sometimes"
   expect verdicts(["extra = n % 2", "# require n: even"]) == "sometimes"
 }
+
+// The lines that have a division to check. `n` is a rounded measurement, and lines count from 1.
+fn checked_lines(lines: [Str]) -> List<Int> {
+  traced = follow(syntax.Python.parse("n = round(x)\n{lines.join("\n")}"))
+  traced.visits.keys().map(check => check.line - 1)
+}
+
+test "a kept remainder only excuses its own division" {
+  (first, second) = each(
+    ("left = n // 2", "right = n - left"),
+    ("left = n // 2", "right = n - n // 2"),
+    ("left = n // 2", "right = left + n % 2"),
+    ("left = n // 2", "right = n // 2 + n % 2"),
+    ("half = n // 2", "extra = n % 2"),
+    ("extra = n % 2", "half = n // 2"),
+    ("half = n // 2; used = 2 * half", "extra = n - used"),
+    ("left, right = n // 2, n - n // 2", "pass"),
+    ("half, extra = n // 2, n % 2", "other = extra"),
+    ("half, extra = divmod(n, 2)", "other = extra"),
+  )
+  expect checked_lines([first, second]) == []
+  expect checked_lines([first, second, "front = n // 2"]) == [3]
+  expect checked_lines([first, second, "front = n // 2", "back = n // 2"]) == [3, 4]
+}
+
+test "a remainder belongs to the division that it's worked out from" {
+  expect checked_lines(["left = n // 2", "front = n // 2", "right = n - left"]) == [2]
+  expect checked_lines(["front = n // 2", "left = n // 2", "right = n - left"]) == [1]
+  expect checked_lines(["a, b = n // 2, n // 2", "c, d = n - b, n - a"]) == []
+  expect checked_lines(["a, b = n // 2, n // 2", "c = n - b", "d = n - b"]) == [1]
+}
+
+test "a center stitch goes with both halves" {
+  center = each("center = n % 2", "center = n - left - right")
+  expect checked_lines(["left = n // 2", "right = n // 2", center]) == []
+}
+
+test "a remainder is kept for one call or one loop, and not for the next" {
+  half = "def half(v): return v // 2"
+  expect checked_lines([half, "left = half(n)", "right = n - left"]) == []
+  expect checked_lines([half, "left = half(n)", "right = n - left", "front = half(n)"]) == [1]
+
+  split =
+    each("def split(v): left = v // 2; return left, v - left", "def split(v): return v // 2, v % 2")
+  expect checked_lines([split, "a, b = split(n)", "c, d = split(n)", "front = n // 2"]) == [4]
+  expect checked_lines(["def f(v, left): right = v - left", "f(n, n // 2)", "a = n // 2"]) == [3]
+  expect checked_lines(["for i in x: each = n // 3; extra = n % 3; i += 1", "a = n // 3"]) == [2]
+}

@@ -16,7 +16,12 @@ fn Tracer.evaluate(edit self, expression: Expression) -> Value {
   match expression.form {
     :number(n) => @algebra.number(n)
     :variable(variable) => @look_up(variable)
-    :call(function, arguments) => @call(function, arguments)
+    :call(function, arguments) => {
+      first = @visits.size
+      value = @call(function, arguments)
+      @divisions_made[expression.span] = List.filled_by(@visits.size - first, at => first + at)
+      value
+    }
     :apply(:choose, [test, yes, no]) => {
       var other = @fork(@test(test))
       @state.result = @evaluate(yes)

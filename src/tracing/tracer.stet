@@ -12,6 +12,7 @@ import /src/script/syntax {
 }
 import /src/script/wording
 import ./algebra { Algebra, Count, Value }
+import ./leftovers { Leftover }
 import ./states { State }
 
 // Calls within calls and loops within loops multiply, so a short script could take forever.
@@ -47,7 +48,11 @@ data Tracer {
   constants: Map<VariableId, Value> = Map(),  // globals that are the same whenever they're read
   visits: List<(Check, Visit)> = [],
   rounding_divisions: Set<Span> = Set(),
-  kept_leftovers: Set<Visit> = Set(),
+  kept: List<Leftover> = [],
+  // The positions in `visits` of the divisions behind each variable, and of those that each
+  // division or call made when it last ran.
+  divisions_behind: Map<VariableId, List<Int>> = Map(),
+  divisions_made: Map<Span, List<Int>> = Map(),
   roles: Map<VariableId, Role> = Map(),
   marked: Map<VariableId, Role> = Map(),
   counts: Map<Target, Set<Unknown>> = Map(),
@@ -95,9 +100,9 @@ fn Tracer.new(script: Script, freeing: Target?) -> Tracer {
 
 fn Tracer.finish(self) -> Trace {
   var visits = Map<Check, Set<Visit>>()
-  for (check, visit) in @visits {
-    if check.demand is :division(_, _) and @kept_leftovers.has(visit) { continue }
-    visits.get_or_insert(check, Set()).add(visit)
+  excused = leftovers.excused(@visits, @kept)
+  for at, (check, visit) in @visits {
+    if not excused.has(at) { visits.get_or_insert(check, Set()).add(visit) }
   }
 
   // A requirement that's never reached is listed too.
@@ -173,7 +178,7 @@ fn Tracer.run(edit self, block: [Statement]) {
       :continue_loop => @continues.push(@leave())
       :leave(result) => {
         value = @evaluate(result)
-        @spot_leftover(value)
+        @spot_leftover(result, value)
         @state.result = value
         @returns.push(@leave())
       }
@@ -184,7 +189,8 @@ fn Tracer.run(edit self, block: [Statement]) {
 fn Tracer.assign(edit self, assignment: Assignment) {
   (times_rounded, first_new) = (@times_rounded, @algebra.definitions.size)
   value = @evaluate(assignment.value)
-  @spot_leftover(value)
+  @spot_leftover(assignment.value, value)
+  for pattern in assignment.patterns { @note_divisions(pattern, assignment.value) }
 
   // A count that only follows from others can't be rounded, since stitches would come from nowhere.
   is_unrounded = value is :count(Count { kind: :unsure, sum })
