@@ -3,12 +3,13 @@
 
 Usage: against_python.py [SCRIPT_COUNT], with the built program's path in PROGRAM.
 """
-import os
 import random
 import re
-import subprocess
-import sys
-from collections import Counter
+from collections import defaultdict, namedtuple
+
+from reports import lines_in, report_on, try_scripts
+
+Sighting = namedtuple("Sighting", "count is_met")
 
 START = """\
 import math
@@ -19,6 +20,9 @@ def fit(v):
 def risky(v):
     if v > 100: raise ValueError
 """
+
+
+DIVIDED = ["{} // {}", "int({} / {})", "math.floor({} / {})"]
 
 
 def rounding(rng):
@@ -56,7 +60,7 @@ def block(rng, depth, is_in_loop):
     for _ in range(rng.randint(1, 2) if depth else rng.randint(2, 5)):
         p, m = rng.choice("abc"), rng.choice([2, 2, 3, 4])
         note = f"# require {p}: multiple of {m} plus {rng.choice([0, 0, 1, 2]) % m}"
-        match rng.randrange(10 if depth < 2 else 5):
+        match rng.randrange(12 if depth < 2 else 5):
             case 0 | 1 | 2:
                 lines += [f"{p} = {expression(rng)}", note]
             case 3:
@@ -75,71 +79,125 @@ def block(rng, depth, is_in_loop):
                 lines += [f"    {counter} -= 40", *nested(True), note]
             case 9:
                 lines += ["try:", *nested(), "    risky(y)", *nested(), "except ValueError:", *nested(), note]
+            case 10:  # The inner test may rule the block out.
+                lines += [f"if {p} % {m} == {rng.randint(0, m)}:", f"    if {p} % 2:", *("    " + line for line in nested())]
+            case 11:
+                lines += [f"{p} = {rng.choice(DIVIDED).format(rng.choice('abc'), m)}", note]
     return lines
 
 
-def outcomes(lines, rng):
-    """Runs a script on many sizes. For each, gives the results of the checks on each line."""
+DIVISION = r"\b([abc]) (//?) (\d)"
+REQUIREMENT = r"# require (\w): multiple of (\d) plus (\d)"
+
+
+def runs(lines, rng):
+    """Runs a script on many sizes. For each, gives the counts that reached the check on each line."""
     watched = []
     for number, line in enumerate(lines, 1):
-        line = re.sub(r"# require (\w): multiple of (\d) plus (\d)", rf"see({number}, \1 % \2 == \3)", line)
-        watched.append(re.sub(r"\b([abc]) (//?) (\d)", rf"(see({number}, \1 % \3 == 0) or \1) \2 \3", line))
+        line = re.sub(REQUIREMENT, rf"see({number}, \1, \2, \3)", line)
+        watched.append(re.sub(DIVISION, rf"see({number}, \1, \3, 0) \2 \3", line))
     code = compile("\n".join(watched), "script", "exec")
 
     for _ in range(60):
-        seen = {}
+        seen = defaultdict(list)
+
+        def see(line, count, of, plus):
+            seen[line].append(Sighting(count, count % of == plus))
+            return count
+
         sizes = {name: rng.choice([rng.uniform(-20, 160), rng.randint(0, 160)]) for name in "xy"}
         try:
-            exec(code, {**sizes, "see": lambda line, is_met: seen.setdefault(line, set()).add(is_met)})
+            exec(code, {**sizes, "see": see})
         except ValueError:  # This comes from `risky`, and what was seen before it still counts.
             pass
         yield seen
 
 
-def lines_in(text):
-    return [int(number) for number in re.findall(r"^  line (\d+)", text, re.M)]
+def sightings(lines, rng):
+    """Gives the counts that reached each line's check, in any size."""
+    seen = defaultdict(list)
+    for run in runs(lines, rng):
+        for line, counts in run.items():
+            seen[line] += counts
+    return seen
 
 
-def check(seed, tally):
-    rng = random.Random(seed)
-    lines = START.splitlines() + [f"{name} = {rounding(rng)}" for name in "abc"] + block(rng, 0, False)
-    script = "\n".join(lines)
-    done = subprocess.run([os.environ["PROGRAM"], "-"], input=script, capture_output=True, text=True)
-    report, context = done.stdout, f"seed {seed}\n{script}\n{done.stdout}{done.stderr}"
-    assert done.returncode in (0, 1), context
+def is_described_by(words, count):
+    match words.replace("even", "a multiple of 2").replace("odd", "a multiple of 2 plus 1").split():
+        case ["a", "whole", "number"]:
+            return count % 1 == 0
+        case ["exactly", number]:
+            return count == int(number)
+        case ["a", "multiple", "of", of]:
+            return count % int(of) == 0
+        case ["a", "multiple", "of", of, "plus", plus]:
+            return count % int(of) == int(plus)
+    return words == "something else"
 
+
+def check_verdicts(lines, report, seen, tally):
+    verdicts = {int(line): rest for line, *rest in re.findall(r"^line (\d+): ([a-z ]+): (.*)", report, re.M)}
+    for line, (heading, words) in verdicts.items():
+        for count, is_met in seen[line]:
+            assert heading != "never reached", f"line {line} is reached"
+            assert heading != "guaranteed" or is_met, f"line {line} isn't met by {count}"
+            assert heading not in ("never met", "drops a stitch") or not is_met, f"line {line} is met by {count}"
+            if known := re.search(r"(?:always|only known to be) (.*)", words):
+                assert is_described_by(known[1], count), f"line {line} has the count {count}"
+        tally[heading] += bool(seen[line]) or heading == "never reached"
+
+    for line, code in enumerate(lines, 1):
+        assert line in verdicts or not re.search(REQUIREMENT, code), f"line {line}'s requirement is left out"
+        if shares_out_stitches(code, lines[line:]) and not all(is_met for _, is_met in seen[line]):
+            assert line in verdicts, f"line {line}'s division is left out"
+            tally["uneven division"] += 1
+
+
+def shares_out_stitches(code, later_lines):
+    """A `/` that isn't rounded down may be meant to give a length, and `c - 3 * a` may keep what's left."""
+    found = re.search(r"(\w) = (?:[abc] //|int\([abc] /|math.floor\([abc] /) (\d)\)?$", code)
+    return found and not any(re.search(rf"- [{int(found[2]) - 1}{found[2]}] \* {found[1]}", each) for each in later_lines)
+
+
+def check_suggestions(lines, report, rng, tally):
     def expect_met(version, promised):
-        for seen in outcomes(version, rng):
-            for line in promised:
-                assert False not in seen.get(line, ()), f"line {line} isn't met: {context}"
+        seen = sightings(version, rng)
+        for line in promised:
+            assert all(is_met for _, is_met in seen[line]), f"line {line} isn't met after the edit"
 
     guaranteed = [int(number) for number in re.findall(r"^line (\d+): guaranteed", report, re.M)]
-    expect_met(lines, guaranteed)
-    tally["guarantees"] += len(guaranteed)
-
     all_edited, all_fixed = list(lines), []
     for number, statement, fixes in re.findall(r"change line (\d+) to\n    (.*)\n.*\n((?:  line.*\n)+)", report):
         edited, at = list(lines), int(number) - 1
         edited[at] = all_edited[at] = re.match(" *", lines[at])[0] + statement
         expect_met(edited, guaranteed + lines_in(fixes))
         all_fixed += lines_in(fixes)
-        tally["suggestions"] += 1
+        tally["suggestion"] += 1
     expect_met(all_edited, guaranteed + all_fixed)
 
-    runs = list(outcomes(lines, rng))
+
+def check_conflicts(lines, report, rng, tally):
+    sizes = list(runs(lines, rng))
     for members in re.findall(r"Conflict.*\n((?:  line.*\n)+)", report):
-        for seen in runs:
-            assert not all(seen.get(line) == {True} for line in lines_in(members)), f"{members}can be met: {context}"
-        tally["conflicts"] += 1
+        for seen in sizes:
+            results = [{is_met for _, is_met in seen[line]} for line in lines_in(members)]
+            assert not all(result == {True} for result in results), f"these can be met:\n{members}"
+        tally["conflict"] += 1
 
 
-def main():
-    tally = Counter()
-    for seed in range(int(sys.argv[1]) if sys.argv[1:] else 40):
-        check(seed, tally)
-    print(dict(tally))
-    assert all(tally[kind] >= 10 for kind in ("guarantees", "suggestions", "conflicts")), "too little was tried"
+def check(seed, tally):
+    rng = random.Random(seed)
+    lines = START.splitlines() + [f"{name} = {rounding(rng)}" for name in "abc"] + block(rng, 0, False)
+    with report_on(lines, seed) as report:
+        check_verdicts(lines, report, sightings(lines, rng), tally)
+        check_suggestions(lines, report, rng, tally)
+        check_conflicts(lines, report, rng, tally)
 
+
+KINDS = [
+    "guaranteed", "not guaranteed", "never met", "never reached", "may drop a stitch", "uneven division",
+    "suggestion", "conflict",
+]
 
 if __name__ == "__main__":
-    main()
+    try_scripts(check, 60, KINDS)

@@ -14,7 +14,11 @@ fn Tracer.visit_division(edit self, division: Expression, values: [Value]) {
     (_, :written) => false
     (:floor_divide, :unsure) => not @is_length(operand)
     (:floor_divide, _) => true
-    (_, :unsure) => false
+
+    // `int(n / 2)` loses as much as `n // 2` does.
+    (_, :unsure) => @rounded_down.has(division.span)
+      and divisor.as_divisor() is not none
+      and not @is_length(operand)
     else => @algebra.count(divisor).kind is not :unsure  // Dividing by a gauge gives a length.
   }
 

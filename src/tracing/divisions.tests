@@ -29,6 +29,11 @@ test "an unknown count or divisor may drop a stitch" {
     == "maybe_fractional"
 }
 
+test "an unknown count that's divided and rounded down may drop a stitch" {
+  halving = each("h = int(sts / 2)", "h = math.floor(sts * 0.5)")
+  expect verdicts(["import math", "sts = SIZES[x]", halving]) == "maybe_fractional"
+}
+
 test "a rounding or a length isn't a division of stitches" {
   line = each(
     "m = n // 8 * 8",
@@ -39,6 +44,9 @@ test "a rounding or a length isn't a division of stitches" {
     "m = x * 22 // 10",
     "chest = x\nh = chest // 2",
     "gauge = 22 / 10",
+    "m = int(x * 22 / 10)",
+    "m = 4 * int(x / 4)",
+    "chest = x\nh = int(chest / 2)",
   )
   expect verdicts([line]) == ""
 }

@@ -41,6 +41,7 @@ fn Tracer.evaluate(edit self, expression: Expression) -> Value {
         @spot_rounding(right, left)
       }
 
+      if operation is :floor | :truncate { @rounded_down.add(operands[0].span) }
       values = operands.map(operand => @evaluate(operand))
       if operation is :divide | :floor_divide { @visit_division(expression, values) }
       if @is_rounding(expression, values) { @times_rounded += 1 }

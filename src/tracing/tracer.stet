@@ -48,6 +48,7 @@ data Tracer {
   constants: Map<VariableId, Value> = Map(),  // globals that are the same whenever they're read
   visits: List<(Check, Visit)> = [],
   rounding_divisions: Set<Span> = Set(),
+  rounded_down: Set<Span> = Set(),  // what's passed to `int` or `math.floor`
   kept: List<Leftover> = [],
   // The positions in `visits` of the divisions behind each variable, and of those that each
   // division or call made when it last ran.
