@@ -58,6 +58,19 @@ test "an exception may let both be met" {
   ]) == []
 }
 
+test "an exception may come before a way out of the `try`" {
+  expect conflicts([
+    "n = round(x)",
+    "for size in sizes:",
+    "  try:",
+    "    m = n  # require: even",
+    "    risky()",
+    "    if n % 4 == 2: continue",
+    "  except ValueError: pass",
+    "  half = n // 2  # require: odd  # remainder ok",
+  ]) == []
+}
+
 test "what another rounding would fix isn't a conflict" {
   expect conflicts([
     "a = round(x)",

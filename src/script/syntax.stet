@@ -55,7 +55,8 @@ pub type Statement =
 // The span is empty unless the script has it as a plain `=`.
 pub data Assignment { patterns: List<Pattern>, value: Expression, span: Span }
 
-pub data Branch { test: Expression, yes: List<Statement>, no: List<Statement> }
+// With no test, the script may take `yes`, or give up on it at any point and take `no`.
+pub data Branch { test: Expression?, yes: List<Statement>, no: List<Statement> }
 
 pub data Loop {
   header: Header,

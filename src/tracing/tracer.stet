@@ -167,7 +167,7 @@ fn Tracer.run(edit self, block: [Statement]) {
       :check(id, count) => @visit_requirement(id, count)
       :evaluate(expression) => _ = @evaluate(expression)
       :branch(branch) => {
-        var other = @fork(@test(branch.test))
+        var other = if branch.test is some(test) { @fork(@test(test)) } else { copy @state }
         @run(branch.yes)
         swap(edit @state, edit other)
         @run(branch.no)

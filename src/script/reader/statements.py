@@ -22,8 +22,10 @@ def one_of(*blocks):
 
 
 def interruptible(body, after, recoveries):
-    """A recovery may also follow the body, so that reaching a check there doesn't rule out an exception."""
-    return one_of(body + one_of(after, *recoveries), *recoveries)
+    """Reaching a check in the body doesn't rule out an exception, so this isn't a choice between blocks."""
+    if not recoveries:
+        return body + after
+    return [Statement.branch(Branch(None, body + after, one_of(*recoveries)))]
 
 
 def forget(variables, line):
