@@ -21,7 +21,7 @@
 - A number that's written as a call's first argument is a measurement, whatever its name. Later ones go by their names, and if those don't say, they're fixed only when the first isn't a written number. For a parameter, `# fixed` goes on its line of the `def`.
 - A list of numbers that a `for` goes through is a table of sizes, unless that line says `# fixed`.
 - A function that's never called, or is passed around, is checked for any arguments. Any other is checked for the script's own calls.
-- A number that isn't known to be whole may be a length. So dividing it is only checked if that's rounded down, as by `//` or `int(n / 2)`, and not if it's a product or has a measurement's name.
+- A number that isn't known to be whole may be a length. So dividing it is only checked if that's rounded down, as by `//` or `int(n / 2)`, and not if it's a product or has a measurement's name. But a division that's checked for one count is checked for all that reach it, except where its remainder is kept.
 - A kept remainder excuses the division that it's worked out from, and only on the same route. One that names none, such as `n % 3`, excuses the last `n // 3` before it, or else the first after. If it comes after exactly one division for each piece, as a center stitch does after two halves, it excuses them all.
 - A conflict is about one route through the script that reaches all of its checks. The count that it names may be any whole number, while the others keep their roundings.
 - A rounding is only suggested where a count is rounded already, or may not be whole. The one that fixes most wins, and then the later line. Several suggestions each work alone, and all together.

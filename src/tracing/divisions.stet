@@ -4,7 +4,8 @@ part of tracer
 fn Tracer.visit_division(edit self, division: Expression, values: [Value]) {
   (:apply(operation, [operand, _]), [dividend, divisor]) = (division.form, values) else return
   code = @code(division)
-  if code.is_empty()
+  if not @state.is_live
+      or code.is_empty()
       or @rounding_divisions.has(division.span)
       or @excused_lines.has(division.line) {
     return
@@ -22,17 +23,22 @@ fn Tracer.visit_division(edit self, division: Expression, values: [Value]) {
     else => @algebra.count(divisor).kind is not :unsure  // Dividing by a gauge gives a length.
   }
 
-  if not is_of_stitches { return }
   check = Check {
     line: division.line,
     subject: @code(operand),
     demand: :division(code, divisor.as_divisor()),
   }
 
-  @divisions_made[division.span] = [@visits.size]
-  match divisor.as_divisor() {
-    some(of) => @visit(check, dividend, Multiple { of })
-    none => @visit(check, @algebra.any_value(), multiples.any_whole)  // The quotient is unknown.
+  visit = match divisor.as_divisor() {
+    some(of) => @visit(dividend, Multiple { of })
+    none => @visit(@algebra.any_value(), multiples.any_whole)  // The quotient is unknown.
+  }
+
+  if is_of_stitches {
+    @divisions_made[division.span] = [@visits.size]
+    @visits.push((check, visit))
+  } else {
+    @lengths.push((check, visit))
   }
 }
 

@@ -34,6 +34,12 @@ test "an unknown count that's divided and rounded down may drop a stitch" {
   expect verdicts(["import math", "sts = SIZES[x]", halving]) == "maybe_fractional"
 }
 
+test "a division isn't called exact on the strength of only some of its counts" {
+  halving = each("def half(v): return round(v / 2)", "def half(v): return v * 3 // 2")
+  expect verdicts([halving, "half(2 * n)"]) == "guaranteed"
+  expect verdicts([halving, "half(2 * n)", "half(SIZES[x])"]) == "maybe_fractional"
+}
+
 test "a rounding or a length isn't a division of stitches" {
   line = each(
     "m = n // 8 * 8",

@@ -112,12 +112,14 @@ fn Tracer.summarize(edit self, repeated: Loop, range: Range?) {
   }
 
   // Trial rounds widen the drifts until a round stays within them.
-  (visit_count, kept_count, return_count) = (@visits.size, @kept.size, @returns.size)
+  (visit_count, length_count) = (@visits.size, @lengths.size)
+  (kept_count, return_count) = (@kept.size, @returns.size)
   loop {
     @start_round(entry, drifts, none)
     before = copy @state
     @run_round(repeated, range, @algebra.any_sum())
     @visits.truncate(visit_count)
+    @lengths.truncate(length_count)
     @kept.truncate(kept_count)
     @returns.truncate(return_count)
     @breaks.clear()

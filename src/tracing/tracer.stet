@@ -47,6 +47,7 @@ data Tracer {
   entry_points: Set<FunctionId> = Set(),
   constants: Map<VariableId, Value> = Map(),  // globals that are the same whenever they're read
   visits: List<(Check, Visit)> = [],
+  lengths: List<(Check, Visit)> = [],  // divisions of what didn't seem to be stitches
   rounding_divisions: Set<Span> = Set(),
   rounded_down: Set<Span> = Set(),  // what's passed to `int` or `math.floor`
   kept: List<Leftover> = [],
@@ -106,6 +107,11 @@ fn Tracer.finish(self) -> Trace {
     if not excused.has(at) { visits.get_or_insert(check, Set()).add(visit) }
   }
 
+  // A division that's checked at all isn't exact unless it always is.
+  for (check, visit) in @lengths {
+    if edit visits.get(check) is some(others) { others.add(visit) }
+  }
+
   // A requirement that's never reached is listed too.
   for id, requirement in @requirements {
     for multiple in requirement.multiples {
@@ -136,11 +142,9 @@ fn Tracer.check_for(self, id: Size, multiple: Multiple) -> Check {
   }
 }
 
-fn Tracer.visit(edit self, check: Check, value: Value, multiple: Multiple) {
-  if not @state.is_live { return }
+fn Tracer.visit(edit self, value: Value, multiple: Multiple) -> Visit {
   fits = Fact { sum: @algebra.count(value).sum, multiple }
-  is_whole = @algebra.is_whole(value)
-  @visits.push((check, Visit { path: @state.path, is_whole, fits }))
+  Visit { path: @state.path, is_whole: @algebra.is_whole(value), fits }
 }
 
 fn Tracer.visit_requirement(edit self, id: Size, count: Expression) {
@@ -153,7 +157,8 @@ fn Tracer.visit_requirement(edit self, id: Size, count: Expression) {
   // Python never runs a comment, so a call in one can't rule anything out by raising.
   @state.path = path
   for multiple in copy @requirements[id].multiples {
-    @visit(@check_for(id, multiple), value, multiple)
+    visit = @visit(value, multiple)
+    @visits.push((@check_for(id, multiple), visit))
   }
 }
 
