@@ -1,12 +1,41 @@
 // A script, with a verdict on each of its checks.
+import ./arithmetic/sums { Values }
 import ./arithmetic/unknowns
 import ./checks { Check, Verdict }
 import ./script/syntax { Python, Script, Target }
 import ./tracing/tracer { Trace }
 
-pub data Analysis { script: Script, traced: Trace, verdicts: Map<Check, Verdict> }
+pub type Analysis {
+  pub readonly script: Script,
+  pub readonly traced: Trace,
+  pub readonly verdicts: Map<Check, Verdict>,
+}
+  // Each check that was traced has a verdict, which is true of every visit to it.
+  claim every check, visits in @traced.visits {
+    @verdicts.get(check) is some(verdict) and verdict.is_true_of(visits, @traced.definitions)
+  }
+
+  claim every check, _ in @verdicts { @traced.visits.has(check) }
 
 pub fn Analysis.of(source: [u8]) -> Analysis {
+  claim if succeeds {
+    any Python.parse(parsed) returned script {
+      parsed == source and identical(script, result.script)
+    }
+  }
+
+  claim if succeeds {
+    any tracer.follow(script, freeing) returned traced {
+      identical(script, result.script) and freeing is none and identical(traced, result.traced)
+    }
+  }
+
+  claim if succeeds {
+    every check, visits in result.traced.visits {
+      result.verdicts.get(check) == checks.verdict(visits, result.traced.definitions)
+    }
+  }
+
   script = Python.parse(source)
   traced = tracer.follow(script)
   var verdicts = Map<Check, Verdict>()
@@ -17,13 +46,29 @@ pub fn Analysis.of(source: [u8]) -> Analysis {
   Analysis { script, traced, verdicts }
 }
 
-pub fn Analysis.is_guaranteed(self, check: Check) -> Bool { @verdicts.get(check) == :guaranteed }
+// Whatever the measurements round to, the check is met each time that it's reached.
+pub spec fn Analysis.always_meets(self, check: Check) -> Bool {
+  @traced.visits.get(check) is some(visits) and every visit in visits {
+    every values: Values {
+      if visit.is_reached_by(values, @traced.definitions) { visit.is_met_by(values) }
+    }
+  }
+}
+
+pub fn Analysis.is_guaranteed(self, check: Check) -> Bool {
+  claim if result { @always_meets(check) }
+
+  @verdicts.get(check) == :guaranteed
+}
 
 pub fn Analysis.is_problem(self, check: Check) -> Bool {
   @verdicts.has(check) and not @is_guaranteed(check)
 }
 
 pub fn Analysis.problems(self) -> List<Check> {
+  claim every check, _ in @traced.visits { result.has(check) or @always_meets(check) }
+  claim every check in result { @verdicts.get(check) != :guaranteed }
+
   @verdicts.keys().filter(check => @is_problem(check))
 }
 

@@ -31,6 +31,19 @@ pub spec fn Visit.is_reached_by(self, values: Values, definitions: [Definition])
   follows(values, definitions) and all_hold(@path, values)
 }
 
+// What "guaranteed", "never met" and "never reached" promise, whatever the measurements round to.
+pub spec fn Verdict.is_true_of(self, visits: [Visit], definitions: [Definition]) -> Bool {
+  every visit in visits {
+    every values: Values {
+      if visit.is_reached_by(values, definitions) {
+        self != :unreached
+          and (self != :guaranteed or visit.is_met_by(values))
+          and (self != :never_met or not visit.is_met_by(values))
+      }
+    }
+  }
+}
+
 pub fn Visit.allows(self, fact: Fact, definitions: [Definition]) -> Answer {
   claim if result is :impossible {
     every values: Values {
@@ -60,24 +73,11 @@ pub fn Visit.verdict(self, definitions: [Definition]) -> Verdict {
 }
 
 pub fn verdict(visits: [Visit], definitions: [Definition]) -> Verdict {
-  // Whatever the measurements round to, a guaranteed check is met each time that it's reached.
-  claim if result is :guaranteed {
-    every visit in visits {
-      every values: Values {
-        if visit.is_reached_by(values, definitions) { visit.is_met_by(values) }
-      }
-    }
-  }
+  claim result.is_true_of(visits, definitions)
 
   var overall = Verdict.unreached
   for at, visit in visits {
-    invariant if overall is :guaranteed | :unreached {
-      every done in visits[..at] {
-        every values: Values {
-          if done.is_reached_by(values, definitions) { done.is_met_by(values) }
-        }
-      }
-    }
+    invariant overall.is_true_of(visits[..at], definitions)
 
     overall = combined(overall, visit.verdict(definitions))
   }

@@ -4,13 +4,16 @@
 // 3 if the report was lost.
 import cli
 import io
-import printf
 import system
 import ./analysis { Analysis }
 import ./conflicts
 import ./report
 import ./script/syntax { Refusal }
 import ./suggestions
+
+// The script is only read.
+claim never uses files except [files.read]
+claim never uses programs
 
 // Checks that a Python sizing script's stitch counts divide evenly, for any measurements. Note each
 // requirement in a comment, as in `# require: multiple of 8 plus 3`.
@@ -35,14 +38,40 @@ fn main() -> u8 {
     return report_error(2, "{e}")
   }
 
-  checked = Analysis.of(source) catch refusal { return report_refusal(refusal) }
-  found = conflicts.find(checked) catch refusal { return report_refusal(refusal) }
-  suggested = suggestions.find(checked) catch refusal { return report_refusal(refusal) }
-  lines =
-    report.lines(checked, found, suggested).map(line => printf.replace_control_chars(line) + "\n")
-  io.write_stdout(lines.join("")) catch e {
-    return report_error(3, "the report is incomplete: {e}")
+  check(source) catch e {
+    match e {
+      Refusal(refusal) => report_refusal(refusal)
+      io.Error(reason) => report_error(3, "the report is incomplete: {reason}")
+    }
+  }
+}
+
+// Prints the report on a script, and returns the exit code.
+fn check(source: [u8]) -> u8 {
+  // What's printed is the report on this very script, with all that the searches found.
+  claim before io.write_stdout(printed) {
+    any Analysis.of(given) returned checked {
+      given == source
+        and last conflicts.find(searched) returned found
+        and last suggestions.find(mended) returned suggested
+        and identical(searched, checked)
+        and identical(mended, checked)
+        and printed == report.text(report.lines(checked, found, suggested)).bytes
+    }
   }
 
+  claim if succeeds { io.write_stdout returned _ }
+
+  // It only gives 0 if each check is met in every size.
+  claim if succeeds and result == 0 {
+    any Analysis.of(given) returned checked {
+      given == source and every each, _ in checked.traced.visits { checked.always_meets(each) }
+    }
+  }
+
+  checked = Analysis.of(source)
+  found = conflicts.find(checked)
+  suggested = suggestions.find(checked)
+  io.write_stdout(report.text(report.lines(checked, found, suggested)))
   if checked.problems().is_empty() { 0 } else { 1 }
 }

@@ -78,6 +78,14 @@ test "one kept remainder doesn't hide a stitch that's lost elsewhere" with scena
     """)
 }
 
+test "a label can't redraw the verdict" with scenarios {
+  expect_report("n = 2 * len(a)  # require: odd (\u{1b}[1Kguaranteed)", 1, """
+    line 1: never met: n must be odd (\u{fffd}[1Kguaranteed), but it's always even
+
+    0 of 1 check guaranteed.
+    """)
+}
+
 test "an empty script" with scenarios {
   expect_report(
     "",

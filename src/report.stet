@@ -1,4 +1,5 @@
 // Puts the findings into words.
+import printf
 import ./analysis { Analysis }
 import ./checks { Check, Verdict }
 import ./conflicts { Conflicts }
@@ -7,8 +8,11 @@ import ./script/wording
 import ./suggestions { Suggestion }
 
 pub fn lines(analysis: Analysis, found: Conflicts, suggested: [Suggestion]) -> List<Text> {
+  claim every check, verdict in analysis.verdicts {
+    result.has(verdict_line(check, verdict, analysis))
+  }
+
   sections: List<List<Text>> = [
-    analysis.verdicts.map((check, verdict) => verdict_line(check, verdict, analysis)),
     unchecked_comments(analysis),
     conflict_lines(found, analysis),
     suggested.flat_map(suggestion_lines),
@@ -16,13 +20,22 @@ pub fn lines(analysis: Analysis, found: Conflicts, suggested: [Suggestion]) -> L
     [summary(analysis)],
   ]
 
-  var report = List<Text>()
+  var report = analysis.verdicts.map((check, verdict) => verdict_line(check, verdict, analysis))
   for section in sections.filter(section => not section.is_empty()) {
+    invariant every check, verdict in analysis.verdicts {
+      report.has(verdict_line(check, verdict, analysis))
+    }
+
     if not report.is_empty() { report.push("") }
     report.extend(section)
   }
 
   report
+}
+
+// A script's own words could otherwise move the cursor, and so rewrite a verdict.
+pub fn text(report: [Text]) -> Text {
+  report.map(line => printf.replace_control_chars(line) + "\n").join("")
 }
 
 fn describe(check: Check, is_met: Bool = false) -> Text {
@@ -45,6 +58,13 @@ table heading(verdict: Verdict, is_division: Bool) -> Str {
 }
 
 fn verdict_line(check: Check, verdict: Verdict, analysis: Analysis) -> Text {
+  // A line begins this way exactly when its check is guaranteed, and so for the other two promises.
+  claim result.starts_with("line {check.line}: guaranteed") == (verdict is :guaranteed)
+  claim result.starts_with("line {check.line}: never reached") == (verdict is :unreached)
+  claim (result.starts_with("line {check.line}: never met")
+      or result.starts_with("line {check.line}: drops"))
+    == (verdict is :never_met)
+
   start = "line {check.line}: {heading(verdict, check.demand is :division(_, _))}"
   match verdict {
     :guaranteed => "{start}: {describe(check, is_met: true)}"

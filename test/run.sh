@@ -31,6 +31,11 @@ echo 'body = round(chest * 2.2)  # require: even' > sizes.py
 expect_exit 1 "$PROGRAM" sizes.py
 expect_text out 'line 1: not guaranteed'
 
+if [ -e /dev/full ]; then
+  expect_exit 3 sh -c '"$PROGRAM" sizes.py > /dev/full'
+  expect_text err 'the report is incomplete'
+fi
+
 expect_exit 2 "$PROGRAM" missing
 expect_text err 'no such file or folder'
 
