@@ -97,21 +97,82 @@ table combined(first: Verdict, second: Verdict) -> Verdict {
 
 // What's known of the count at every visit, to explain a verdict.
 pub fn remainder(visits: [Visit], definitions: [Definition], known: Known) -> Multiple {
+  proved require known.follows_from(definitions)
+  claim covers(result, visits, definitions)
+
   [first, ..] = visits else return multiples.any_whole
   var shared = known.of_sum(first.fits.sum)
-  for visit in visits { shared = shared.either(known.of_sum(visit.fits.sum)) }
+  for at, visit in visits {
+    invariant covers(shared, visits[..at], definitions)
+
+    shared = shared.either(known.of_sum(visit.fits.sum))
+  }
 
   // Tests such as `if n % 2` may settle more than the arithmetic alone does.
   for count in [2, 2, 2, 2, 3, 3, 5, 7] {
-    if shared.of == 0 or shared.of * count > multiples.largest { break }
-    parts = List.filled_by(count, index => shared.part(index, count)).filter(part => {
-      visits.any(visit => {
-        visit.allows(Fact { sum: visit.fits.sum, multiple: part }, definitions) is not :impossible
-      })
-    })
+    invariant covers(shared, visits, definitions)
 
-    if parts is [only] { shared = only }
+    if shared.of == 0 or shared.of * count > multiples.largest { break }
+    if only_part(shared, count, visits, definitions) is some(only) { shared = only }
   }
 
   shared
+}
+
+// Splits the numbers into `count` classes, and returns the one that the count is in if that's
+// known.
+fn only_part(
+  whole: Multiple,
+  count: Divisor,
+  visits: [Visit],
+  definitions: [Definition],
+) -> Multiple? {
+  require whole.of > 0
+  claim if covers(whole, visits, definitions) and result is some(part) {
+    covers(part, visits, definitions)
+  }
+
+  var found: Multiple? = none
+  for index in 0..count {
+    invariant every visit in visits {
+      every values: Values {
+        if visit.is_reached_by(values, definitions)
+            and whole.has(visit.fits.sum.value(values))
+            and whole.part_that_has(visit.fits.sum.value(values), count) < index {
+          found is some(part) and part.has(visit.fits.sum.value(values))
+        }
+      }
+    }
+
+    part = whole.part(index, count)
+    if not may_be(part, visits, definitions) { continue }
+    if found is not none { return none }
+    found = part
+  }
+
+  found
+}
+
+fn may_be(multiple: Multiple, visits: [Visit], definitions: [Definition]) -> Bool {
+  require multiple.of > 0
+  claim every visit in visits {
+    every values: Values {
+      if visit.is_reached_by(values, definitions) and multiple.has(visit.fits.sum.value(values)) {
+        result
+      }
+    }
+  }
+
+  visits.any(visit => {
+    visit.allows(Fact { sum: visit.fits.sum, multiple }, definitions) is not :impossible
+  })
+}
+
+// The count is one of these multiples each time that it's reached.
+pub spec fn covers(multiple: Multiple, visits: [Visit], definitions: [Definition]) -> Bool {
+  every visit in visits {
+    every values: Values {
+      if visit.is_reached_by(values, definitions) { multiple.has(visit.fits.sum.value(values)) }
+    }
+  }
 }

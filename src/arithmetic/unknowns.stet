@@ -50,6 +50,12 @@ pub spec fn Known.is_true_of(self, values: Values) -> Bool {
   every unknown, multiple in @multiples { multiple.has(values.of(unknown)) }
 }
 
+pub spec fn Known.follows_from(self, definitions: [Definition]) -> Bool {
+  every values: Values {
+    if follows(values, definitions) { @is_true_of(values) }
+  }
+}
+
 pub fn Known.of(self, unknown: Unknown) -> Multiple {
   claim every values: Values {
     if @is_true_of(values) { result.has(values.of(unknown)) }

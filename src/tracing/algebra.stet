@@ -35,6 +35,7 @@ pub type Algebra {
   pub readonly known: Known = Known {},  // what holds whichever values the free unknowns have
   by_definition: Map<Definition, Unknown> = Map(),
 }
+  claim @known.follows_from(@definitions)
 
 pub fn Algebra.new() -> Algebra { Algebra {} }
 

@@ -18,16 +18,17 @@ import ./states { State }
 // Calls within calls and loops within loops multiply, so a short script could take forever.
 const max_steps = 2_000_000
 
-pub data Trace {
-  visits: Map<Check, List<Visit>>,  // in the order of their lines
-  definitions: List<Definition>,
-  known: Known,
-  roles: Map<VariableId, Role>,  // how each number that the script names was taken
+pub type Trace {
+  pub readonly visits: Map<Check, List<Visit>>,  // in the order of their lines
+  pub readonly definitions: List<Definition>,
+  pub readonly known: Known,
+  pub readonly roles: Map<VariableId, Role>,  // how each number that the script names was taken
   // each place that names a count, and the unknowns in that count
-  counts: Map<Target, Set<Unknown>>,
-  freed: Set<Unknown>,
-  roundings: Map<Target, Assignment>,  // where a count is rounded, or should be
+  pub readonly counts: Map<Target, Set<Unknown>>,
+  pub readonly freed: Set<Unknown>,
+  pub readonly roundings: Map<Target, Assignment>,  // where a count is rounded, or should be
 }
+  claim @known.follows_from(@definitions)
 
 data Tracer {
   script: read Script,
