@@ -70,11 +70,23 @@ fn with_term(take terms: List<Term>, unknown: Unknown, factor: Small) -> List<Te
 
 // Returns self // divisor, if that's a sum of the same unknowns.
 pub fn Sum.floor_div(self, divisor: Divisor) -> Sum? {
-  if @terms.any(term => term.factor % divisor != 0) { return none }
-  Sum {
-    constant: @constant.floor_div(divisor),
-    terms: @terms.map(term => Term { ..term, factor: term.factor / divisor }),
+  claim if result is some(sum) {
+    every values: Values {
+      sum.value(values) == multiples.floored(@value(values), divisor)
+    }
   }
+
+  var terms = List<Term>()
+  for at, term in @terms {
+    invariant every values: Values {
+      divisor * total(terms, values) == total(@terms[..at], values)
+    }
+
+    if term.factor % divisor != 0 { return none }
+    terms.push(Term { ..term, factor: term.factor / divisor })
+  }
+
+  Sum { constant: @constant.floor_div(divisor), terms }
 }
 
 // Says that a sum is one of these multiples, or that it isn't.

@@ -9,6 +9,8 @@ pub table BadWording | message: Str {
 }
 
 pub fn parse(text: Str) -> Wording {
+  claim if succeeds { result.multiples.size > 0 }
+
   (rules, rest) = text.trim().cut('(')
   var wording = Wording { multiples: [] }
   if rest is some(label) {

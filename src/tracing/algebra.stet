@@ -1,8 +1,8 @@
 // Python's arithmetic on values that aren't known yet. Whatever can't be followed becomes a new
 // unknown, so a result may say too little, but never something false.
-import /src/arithmetic/multiples { Divisor, Multiple, Small }
-import /src/arithmetic/sums { Fact, Sum, Unknown, always_true, constant }
-import /src/arithmetic/unknowns { Definition, Known }
+import /src/arithmetic/multiples { Divisor, Multiple, Small, floored }
+import /src/arithmetic/sums { Fact, Sum, Unknown, Values, always_true, constant }
+import /src/arithmetic/unknowns { Definition, Known, follows }
 
 // A result is of the last kind that went into it.
 pub type Kind =
@@ -36,11 +36,16 @@ pub type Algebra {
   by_definition: Map<Definition, Unknown> = Map(),
 }
   claim @known.follows_from(@definitions)
+  claim every definition, unknown in @by_definition { @definitions.get(unknown) == definition }
 
 pub fn Algebra.new() -> Algebra { Algebra {} }
 
 // The same definition gives the same unknown, so that `n // 2` is equal to itself.
 fn Algebra.define(edit self, definition: Definition) -> Sum {
+  claim every values: Values {
+    if follows(values, @definitions) { definition.allows(result.value(values), values) }
+  }
+
   if @by_definition.get(definition) is some(unknown) { return Sum.of(unknown) }
   multiple = @known.derive(definition)
   if multiple.of == 0 { return constant(multiple.plus) }
@@ -72,6 +77,10 @@ pub fn Algebra.product(edit self, left: Sum, right: Sum) -> Sum {
 }
 
 pub fn Algebra.quotient(edit self, sum: Sum, divisor: Divisor) -> Sum {
+  claim every values: Values {
+    if follows(values, @definitions) { result.value(values) == floored(sum.value(values), divisor) }
+  }
+
   sum.floor_div(divisor) else @define(:quotient(copy sum, divisor))
 }
 

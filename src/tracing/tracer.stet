@@ -67,6 +67,17 @@ data Tracer {
 // With `freeing`, that place gets any whole number in place of what the script gives it, which
 // stands for every way that it could be rounded.
 pub fn follow(script: Script, freeing: Target? = none) -> Trace {
+  // Each requirement that was read from a comment is among the checks.
+  claim if succeeds {
+    every written in script.requirements {
+      any check, _ in result.visits {
+        check.line == written.line
+          and check.subject == written.subject
+          and check.demand is :requirement(_, _)
+      }
+    }
+  }
+
   var tracer = Tracer(script, freeing)
   {
     tracer.run(script.body)
@@ -101,30 +112,80 @@ fn Tracer.new(script: Script, freeing: Target?) -> Tracer {
   }
 }
 
-fn Tracer.finish(self) -> Trace {
+fn Tracer.visits_by_check(self) -> Map<Check, Set<Visit>> {
+  // A visit is only left out if it's to a division whose remainder is kept.
+  claim every at, (check, visit) in @visits {
+    lists(result, check, visit) or leftovers.is_kept(at, @visits, @kept)
+  }
+
   var visits = Map<Check, Set<Visit>>()
   excused = leftovers.excused(@visits, @kept)
   for at, (check, visit) in @visits {
+    invariant every done in 0..at {
+      excused.has(done) or lists(visits, @visits[done].0, @visits[done].1)
+    }
+
     if not excused.has(at) { visits.get_or_insert(check, Set()).add(visit) }
   }
 
   // A division that's checked at all isn't exact unless it always is.
   for (check, visit) in @lengths {
+    invariant every at in 0..@visits.size {
+      excused.has(at) or lists(visits, @visits[at].0, @visits[at].1)
+    }
+
     if edit visits.get(check) is some(others) { others.add(visit) }
   }
 
-  // A requirement that's never reached is listed too.
+  visits
+}
+
+spec fn lists(visits: Map<Check, Set<Visit>>, check: Check, visit: Visit) -> Bool {
+  visits.get(check) is some(all) and all.has(visit)
+}
+
+fn Tracer.required(self) -> List<Check> {
+  claim every id, requirement in @requirements {
+    every multiple in requirement.multiples { result.has(@check_for(id, multiple)) }
+  }
+
+  var all = List<Check>()
   for id, requirement in @requirements {
-    for multiple in requirement.multiples {
-      _ = visits.get_or_insert(@check_for(id, multiple), Set())
+    invariant every done in 0..id {
+      every multiple in @requirements[done].multiples { all.has(@check_for(done, multiple)) }
     }
+
+    all.append(requirement.multiples.map(multiple => @check_for(id, multiple)))
+  }
+
+  all
+}
+
+fn Tracer.finish(self) -> Trace {
+  // A requirement is listed even if it's never reached, and so is each visit to it.
+  claim every id, requirement in @requirements {
+    every multiple in requirement.multiples { result.visits.has(@check_for(id, multiple)) }
+  }
+
+  claim every at, (check, visit) in @visits {
+    (result.visits.get(check) is some(all) and all.has(visit))
+      or leftovers.is_kept(at, @visits, @kept)
+  }
+
+  by_check = @visits_by_check()
+  in_order = (by_check.keys() + @required()).sorted_by(check => check.line)
+  var visits = Map<Check, List<Visit>>()
+  for at, check in in_order {
+    invariant every done in in_order[..at] { visits.has(done) }
+    invariant every done, all in visits {
+      if by_check.get(done) is some(seen) { all == seen.keys() }
+    }
+
+    visits[check] = if by_check.get(check) is some(seen) { seen.keys() } else { [] }
   }
 
   Trace {
-    visits: Map.of(
-      visits.entry_list().sorted_by(entry => entry.key.line),
-      entry => (entry.key, entry.value.keys()),
-    ),
+    visits,
     definitions: @algebra.definitions,
     known: @algebra.known,
     roles: @roles,
