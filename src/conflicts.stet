@@ -2,20 +2,17 @@
 import ./analysis { Analysis }
 import ./arithmetic/multiples { Whole }
 import ./arithmetic/search
-import ./arithmetic/sums { Fact, Values }
+import ./arithmetic/sums { Fact }
 import ./arithmetic/unknowns { Definition }
 import ./checks { Check, Visit }
+import ./exclusions
 import ./script/syntax { Target }
 import ./tracing/tracer { Trace }
-
-// These bound the search from each place, and each question in it.
-const work_per_place = 300_000
-const work_per_question = 50_000
 
 // The place is none if the checks are on the very same count.
 pub data Conflict { checks: List<Check>, place: Target? }
 
-pub data Conflicts { all: List<Conflict> = [], is_complete: Bool = true, work_left: Int = 0 }
+pub data Conflicts { all: List<Conflict> = [], is_complete: Bool = true }
 
 data Entry { check: Check, visit: Visit, uses_freed: Bool }
 
@@ -36,7 +33,12 @@ pub fn find(analysis: Analysis) -> Conflicts {
   // A rounding that settles one check hides its conflict with another, so each is undone in turn.
   for target in analysis.suspects() {
     traced = tracer.follow(analysis.script, freeing: target)
-    found.search(linked_to_freed(traced), target, traced.definitions)
+    linked = linked_to_freed(traced)
+    excluded = exclusions.find(linked.map(entry => entry.visit), traced.definitions)
+    if not excluded.is_complete { found.is_complete = false }
+    for set in excluded.sets {
+      found.add(set.map(at => linked[at]), target, traced.definitions)
+    }
   }
 
   found
@@ -81,91 +83,6 @@ fn linked_to_freed(traced: Trace) -> List<Entry> {
   }
 
   linked
-}
-
-// Sorts the entries into groups that can each be met. Only an entry that doesn't fit a group has to
-// be compared with its members.
-fn Conflicts.search(edit self, candidates: [Entry], place: Target, definitions: [Definition]) {
-  @work_left = work_per_place
-  if not @rules_out(candidates, definitions) and @is_complete { return }
-
-  var groups = List<List<Entry>>()
-  for entry in candidates {
-    if @work_left <= 0 {
-      @is_complete = false
-      return
-    }
-
-    if @rules_out([entry], definitions) { continue }  // It's never met, even by itself.
-    var home: Int? = none
-    for at, group in groups {
-      if @rules_out(group + [copy entry], definitions) {
-        @explain(entry, group, place, definitions)
-      } else if home is none {
-        home = at
-      }
-    }
-
-    if home is some(at) { groups[at].push(entry) } else { groups.push([entry]) }
-  }
-}
-
-// Adds the smallest conflicts that keep an entry out of a group.
-fn Conflicts.explain(
-  edit self,
-  entry: Entry,
-  group: [Entry],
-  place: Target,
-  definitions: [Definition],
-) {
-  var rest: List<Entry> = [entry]
-  for member in group {
-    if @rules_out([member, copy entry], definitions) {
-      @add([member, copy entry], place, definitions)
-    } else {
-      rest.push(member)
-    }
-  }
-
-  if not @rules_out(rest, definitions) { return }
-  for at in reverse 1..rest.size {
-    member = rest.remove(at)
-    if not @rules_out(rest, definitions) { rest.insert(at, member) }
-  }
-
-  @add(rest, place, definitions)
-}
-
-fn Conflicts.rules_out(edit self, together: [Entry], definitions: [Definition]) -> Bool {
-  // No whole numbers reach and meet all of the checks in a conflict.
-  claim if result {
-    every values: Values {
-      any entry in together {
-        not (entry.visit.is_reached_by(values, definitions) and entry.visit.is_met_by(values))
-      }
-    }
-  }
-
-  if together.is_empty() { return false }
-  var facts = List<Fact>()
-  for at, entry in together {
-    invariant every values: Values {
-      if every done in together[..at] {
-        done.visit.is_reached_by(values, definitions) and done.visit.is_met_by(values)
-      } {
-        search.all_hold(facts, values)
-      }
-    }
-
-    facts.append(entry.visit.facts())
-  }
-
-  allowed = min(@work_left, work_per_question)
-  var unused = allowed
-  answer = search.solve_within(definitions, Set.of(facts).keys(), edit unused)
-  @work_left -= allowed - unused
-  if answer is :undecided { @is_complete = false }
-  answer is :impossible
 }
 
 fn Conflicts.add(edit self, members: [Entry], place: Target?, definitions: [Definition]) {

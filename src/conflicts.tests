@@ -41,6 +41,23 @@ test "three may conflict though no two do" {
   expect conflicts(["a = 2 * round(x)  # require: even", rest]) == [[2, 4]]
 }
 
+test "three may conflict on either side of an `if`" {
+  expect conflicts([
+    "a = round(x)  # require: even",
+    "b = round(y)",
+    "if cropped:",
+    "  hem = a + b  # require: multiple of 3",
+    "else:",
+    "  hem = b  # require: even",
+    "  yoke = a + b  # require: odd",
+  ]) == [[1, 6, 7]]
+}
+
+test "a search that runs out of work says so" {
+  notes = List.filled_by(150, k => "# require n + {k}: multiple of 151")
+  expect not find(Analysis.of("n = round(x)\n{notes.join("\n")}")).is_complete
+}
+
 test "separate counts and separate branches don't conflict" {
   expect conflicts(["a = round(x)  # require: even", "b = round(y)  # require: odd"]) == []
   expect conflicts(["n = round(x)  # require: even", "n += 1  # require: odd"]) == []
