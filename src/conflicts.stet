@@ -93,8 +93,25 @@ fn Conflicts.add(edit self, members: [Entry], place: Target?, definitions: [Defi
   // Checks on the two sides of an `if` never have to be met together.
   reached = search.solve(definitions, members.flat_map(member => member.visit.path))
   if reached is :undecided { @is_complete = false }
-  if reached is not :possible { return }
+  if reached is not :possible or is_avoidable(members.map(member => member.visit), definitions) {
+    return
+  }
 
   @all.retain(known => not named.all(check => known.checks.has(check)))
   @all.push(Conflict { checks: named.keys().sorted_by(check => check.line), place })
+}
+
+// Says whether meeting the other checks keeps the script away from one of them, as making `n` odd
+// does for a division under `if n % 2 == 0`.
+fn is_avoidable(visits: [Visit], definitions: [Definition]) -> Bool {
+  for at, visit in visits {
+    others = (visits[..at] + visits[at + 1..]).flat_map(other => other.facts())
+    if visit.path.all(fact => others.has(fact)) { continue }
+    if search.solve(definitions, copy others + copy visit.path) is :impossible
+        and search.solve(definitions, others) is not :impossible {
+      return true
+    }
+  }
+
+  false
 }

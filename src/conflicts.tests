@@ -65,6 +65,13 @@ test "separate counts and separate branches don't conflict" {
     == []
 }
 
+test "a check that the others steer clear of isn't in conflict with them" {
+  start = "n = round(x)  # require: odd"
+  halving = each("if n % 2 == 0: half = n // 2", "if n % 4 == 0: rib = n + 2  # require: even")
+  expect conflicts([start, halving]) == []
+  expect conflicts([start, "if n % 3 == 0: half = n // 2"]) == [[1, 2]]
+}
+
 test "an exception may let both be met" {
   expect conflicts([
     "try:",
