@@ -11,7 +11,7 @@ pub type Demand =
   | division(Text, Divisor?)      // its code, and the divisor if that's fixed
 
 // One way of arriving at a check. It's met if the count is whole and its remainder fits.
-pub data Visit { path: List<Fact>, is_whole: Fact, fits: Fact }
+pub data Visit { path: List<Fact>, is_whole: Fact, fits: Fact } where fits.is_in
 
 pub fn Visit.facts(self) -> List<Fact> { @path + [@is_whole, @fits] }
 
