@@ -60,20 +60,31 @@ fn fixed_by(edits: [Edit], before: Analysis) -> List<Check> {
 // Returns the problems that are gone, or nothing if there's a new one.
 fn improvements(before: Analysis, after: Analysis) -> List<Check> {
   // All that a rounding is said to fix is guaranteed after it, and it breaks nothing.
-  claim every check in result { after.verdicts.get(check) == :guaranteed }
-  claim if not result.is_empty() {
-    every check, verdict in after.verdicts {
-      if before.is_guaranteed(check) { verdict == :guaranteed }
-    }
-  }
+  claim every check in result { before.is_problem(check) and after.is_guaranteed(check) }
+  claim if not result.is_empty() { is_no_worse(before, after) }
 
-  is_harmless =
-    after.verdicts.all((check, verdict) => verdict is :guaranteed or before.is_problem(check))
+  // An edit can also take a check away, as by making a division one that never runs.
+  is_harmless = after.verdicts.all(
+    (check, verdict) => verdict is :guaranteed or before.is_problem(check)
+  )
+    and before.verdicts.all(
+      (check, verdict) => verdict is not :guaranteed or after.is_guaranteed(check)
+    )
   if is_harmless {
     before.problems().filter(check => after.is_guaranteed(check))
   } else {
     []
   }
+}
+
+// What was guaranteed still is, and each problem was there before.
+pub spec fn is_no_worse(before: Analysis, after: Analysis) -> Bool {
+  (every check, _ in before.verdicts {
+    if before.is_guaranteed(check) { after.is_guaranteed(check) }
+  })
+    and every check, _ in after.verdicts {
+      if after.is_problem(check) { before.is_problem(check) }
+    }
 }
 
 // The best come first. Of two that fix as much, the later one disturbs less of the script.

@@ -44,6 +44,11 @@ test "a check isn't fixed by never reaching it" {
   expect suggested(["n = round(x)", "if n % 2: m = n  # require: even"]) == []
 }
 
+test "a guaranteed check isn't lost by never reaching it" {
+  guaranteed = each("h = (n + 1) // 2", "m = n + 1  # require: even")
+  expect suggested(["n = round(x)  # require: even", "if n % 2: {guaranteed}"]) == []
+}
+
 test "nothing is suggested if `round` means something else" {
   expect suggested(["round = next_round()", "n = x * g  # require: even"]) == []
 }
