@@ -25,6 +25,7 @@
 - A kept remainder excuses the division that it's worked out from, and only on the same route. One that names none, such as `n % 3`, excuses the last `n // 3` before it, or else the first after. If it comes after exactly one division for each piece, as a center stitch does after two halves, it excuses them all.
 - A conflict is about one route through the script that reaches all of its checks, and isn't named if meeting the others keeps the script away from one of them. The count that it names may be any whole number, while the others keep their roundings. A test that isn't of a remainder, such as `if cropped`, may go either way each time, even if it's written twice.
 - A rounding is only suggested where a count is rounded already, or may not be whole. The one that fixes most wins, and then the later line. Several suggestions each work alone, and all together.
+- A suggestion gives whole lines, comments included, to paste at the first one's indent. A line gets only one suggestion, and none if it has a control character other than a tab. None is given that would stop a guaranteed check from being reached.
 - A rounding may be missed if one check alone needs a multiple of hundreds of stitches, or depends on very many branches.
 - A search that takes too long gives up, and the report says "undecided", or that there may be more conflicts.
 - A script is refused if it uses `exec`, `eval`, `globals`, `locals()` or `vars()` at the top level, `import *` from anything but math, or `break` or `continue` inside a `try` that has a `finally`. So is one that replaces a function of math's, nests hundreds deep, or takes millions of steps to follow.

@@ -86,6 +86,30 @@ test "a label can't redraw the verdict" with scenarios {
     """)
 }
 
+test "a suggestion has all that's on its lines" with scenarios {
+  script = "n = 0\nif cropped: n = round(x * g)  # require: even\nif y:\n\tm = (\n\t\tx * g\n\t)\t# require: odd"
+  expect_report(script, 1, """
+    line 2: not guaranteed: n must be even, but it's only known to be a whole number
+    line 6: not guaranteed: m must be odd, but it's not known to be a whole number
+
+    Suggestion: change line 2 to
+        if cropped: n = 2 * round(x * g / 2)  # require: even
+    which is always even, and fixes:
+      line 2: n must be even
+    Suggestion: change lines 4-6 to
+        m = (
+        \t\t2 * round((x * g - 1) / 2) + 1
+        \t)\t# require: odd
+    which is always odd, and fixes:
+      line 6: m must be odd
+
+    Taken as fixed in every size: n
+    To change that, put '# fixed' or '# measurement' on a number's line.
+
+    0 of 2 checks guaranteed.
+    """)
+}
+
 test "an empty script" with scenarios {
   expect_report(
     "",
@@ -119,7 +143,7 @@ test "the README's example" with scenarios {
       line 18: sleeve must be a multiple of 6 plus 1 (cable)
 
     Suggestion: change line 10 to
-        body = 16 * round((chest * GAUGE - 10) / 16) + 10
+        body = 16 * round((chest * GAUGE - 10) / 16) + 10  # require: even (1x1 rib)
     which is always a multiple of 16 plus 10, and fixes:
       line 10: body must be even (1x1 rib)
       line 11: body // 2 must divide evenly

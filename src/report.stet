@@ -1,8 +1,8 @@
 // Puts the findings into words.
-import printf
 import ./analysis { Analysis }
 import ./checks { Check, Verdict }
 import ./conflicts { Conflicts }
+import ./printable
 import ./script/naming { Role }
 import ./script/wording
 import ./suggestions { Suggestion }
@@ -33,10 +33,7 @@ pub fn lines(analysis: Analysis, found: Conflicts, suggested: [Suggestion]) -> L
   report
 }
 
-// A script's own words could otherwise move the cursor, and so rewrite a verdict.
-pub fn text(report: [Text]) -> Text {
-  report.map(line => printf.replace_control_chars(line) + "\n").join("")
-}
+pub fn text(report: [Text]) -> Text { report.map(line => printable.line(line) + "\n").join("") }
 
 fn describe(check: Check, is_met: Bool = false) -> Text {
   (be, divide) = if is_met { ("is", "divides") } else { ("must be", "must divide") }
@@ -115,8 +112,15 @@ fn conflict_lines(found: Conflicts, analysis: Analysis) -> List<Text> {
 }
 
 fn suggestion_lines(suggestion: Suggestion) -> List<Text> {
-  var section: List<Text> = ["Suggestion: change line {suggestion.line} to"]
-  for line in suggestion.statement.lines() { section.push("    {line}") }
+  change = suggestion.change
+  place = if change.code.size == 1 {
+    "line {change.line}"
+  } else {
+    "lines {change.line}-{change.last_line()}"
+  }
+
+  var section: List<Text> = ["Suggestion: change {place} to"]
+  for line in change.code { section.push("    {line}") }
   section.push("which is always {suggestion.multiple}, and fixes:")
   section + bullets(suggestion.fixes)
 }

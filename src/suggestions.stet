@@ -5,8 +5,9 @@ import ./arithmetic/multiples { Multiple, any_whole }
 import ./arithmetic/search
 import ./arithmetic/sums { Fact, Sum, Unknown }
 import ./checks { Check, Visit }
-import ./script/rewrite { Edit }
-import ./script/syntax { Assignment, Span }
+import ./printable
+import ./script/rewrite { Change }
+import ./script/syntax { Assignment }
 import ./tracing/tracer { Trace }
 
 // These bound the search for one check, and the ways of combining checks that are kept at once.
@@ -14,13 +15,7 @@ const max_multiple = 1000
 const work_per_check = 60_000
 const max_plans = 200
 
-pub data Suggestion {
-  line: Int,
-  statement: Text,
-  multiple: Multiple,
-  change: Edit,
-  fixes: List<Check>,
-}
+pub data Suggestion { change: Change, multiple: Multiple, fixes: List<Check> }
 
 data Plan { multiple: Multiple, fix_count: Int }
 data Proposal { line: Int, assignment: Assignment, plan: Plan }
@@ -30,6 +25,7 @@ pub fn find(analysis: Analysis) -> List<Suggestion> {
   var accepted = List<Suggestion>()
   for proposal in proposals(analysis) {
     suggestion = confirm(proposal, analysis) else continue
+    if accepted.any(other => other.change.overlaps(suggestion.change)) { continue }
     fixed = accepted.flat_map(other => other.fixes)
     if suggestion.fixes.all(check => fixed.has(check)) { continue }
 
@@ -37,20 +33,21 @@ pub fn find(analysis: Analysis) -> List<Suggestion> {
     if (fixed + suggestion.fixes).all(check => together.has(check)) { accepted.push(suggestion) }
   }
 
-  accepted.sorted_by(suggestion => suggestion.line)
+  accepted.sorted_by(suggestion => suggestion.change.line)
 }
 
 fn confirm(proposal: Proposal, analysis: Analysis) -> Suggestion? {
   multiple = proposal.plan.multiple
-  change = rewrite.rounding(analysis.script, proposal.assignment.value, multiple)
+  rounding = rewrite.rounding(analysis.script, proposal.assignment.value, multiple)
+  change = Change.of(analysis.script, proposal.assignment.span, rounding)
+  if change.code.any(line => printable.line(line) != line) { return none }
   fixes = fixed_by([change], analysis)
   if fixes.is_empty() { return none }
-  statement = rewrite.edited(analysis.script, proposal.assignment.span, [change])
-  Suggestion { line: proposal.line, statement, multiple, change, fixes }
+  Suggestion { change, multiple, fixes }
 }
 
-fn fixed_by(edits: [Edit], before: Analysis) -> List<Check> {
-  text = rewrite.edited(before.script, Span { start: 0, end: before.script.text.size }, edits)
+fn fixed_by(changes: [Change], before: Analysis) -> List<Check> {
+  text = rewrite.pasted(before.script.text, changes)
 
   // An edit that makes the script unreadable, as by nesting it too deeply, fixes nothing.
   after = Analysis.of(text) catch syntax.Refusal(_) { return [] }

@@ -1,7 +1,8 @@
-// Each suggestion, with the lines that it fixes.
+// Each suggestion without its comment, and the lines that it fixes.
 fn suggested(lines: [Str]) -> List<Text> {
-  find(Analysis.of(lines.join("\n")))
-    .map(each => "{each.statement} {each.fixes.map(check => check.line)}")
+  find(Analysis.of(lines.join("\n"))).map(
+    each => "{each.change.code.join("\n").cut('#').0.trim()} {each.fixes.map(check => check.line)}"
+  )
 }
 
 test "one rounding for the ribbing, the halves and the lace" {
@@ -51,4 +52,13 @@ test "a guaranteed check isn't lost by never reaching it" {
 
 test "nothing is suggested if `round` means something else" {
   expect suggested(["round = next_round()", "n = x * g  # require: even"]) == []
+}
+
+test "a line gets one suggestion, since a second would undo it" {
+  expect suggested(["a = round(x * g); b = round(y * g)", "# require a: even", "# require b: odd"])
+    == ["a = 2 * round(x * g / 2); b = round(y * g) [2]"]
+}
+
+test "nothing is suggested if it can't be shown as it is" {
+  expect suggested(["n = round(SIZES['\u{1b}'] * g)  # require: even"]) == []
 }

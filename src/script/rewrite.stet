@@ -4,17 +4,41 @@ import ./syntax { Expression, Operation, Script, Span }
 
 pub data Edit { span: Span, code: Text }
 
-// Returns a part of the script, with edits that are inside it and don't overlap.
-pub fn edited(script: Script, part: Span, edits: [Edit]) -> Text {
-  var text = "", at = part.start
-  for change in edits.sorted_by(change => change.span.start) {
-    text.add(script.text[at..change.span.start])
-    text.add(change.code)
-    at = change.span.end
+// New code for some whole lines, as it's shown to the designer. The first is without its indent.
+pub data Change { line: Int, code: List<Text> }
+
+// Rewrites the lines of a statement that has the edit inside it, and keeps all else that's on them.
+pub fn Change.of(script: Script, statement: Span, change: Edit) -> Change {
+  (before, after) = (script.text[..statement.start], script.text[statement.end..])
+  start = if before.find_last('\n') is some(at) { at + 1 } else { 0 }
+  end = statement.end + after.find_or_end('\n')
+  code = "{script.text[start..change.span.start]}{change.code}{script.text[change.span.end..end]}"
+  Change {
+    line: before.count("\n") + 1,
+    code: code.trim_start().split('\n').map(line => copy line),
+  }
+}
+
+pub fn Change.last_line(self) -> Int { @line + @code.size - 1 }
+
+pub fn Change.overlaps(self, other: Change) -> Bool {
+  @line <= other.last_line() and other.line <= @last_line()
+}
+
+// Does what the designer does with each change, so that this is what gets checked.
+pub fn pasted(text: Str, changes: [Change]) -> Text {
+  var lines = text.split('\n').map(line => copy line)
+  for change in changes {
+    for at, code in change.code {
+      edit line = lines[change.line - 1 + at]
+      line = if at == 0 { "{indent(line)}{code}" } else { code }
+    }
   }
 
-  text + script.text[at..part.end]
+  lines.join("\n")
 }
+
+fn indent(line: Str) -> Str { line[..line.size - line.trim_start().size] }
 
 // Rounds a value to one of these multiples. Any rounding that it has already is replaced, since two
 // in a row would stray further from the measurement.

@@ -1,9 +1,11 @@
+import arrays
 import ./syntax { Python }
 
 fn rewritten(value: Str, of: Size, plus: Int) -> Text {
   script = Python.parse("import math; x = 1\nn = {value}")
   some(:assign(assignment)) = script.body.last() else panic("it ends with an assignment")
-  edited(script, assignment.span, [rounding(script, assignment.value, Multiple(of, plus))])
+  edit_made = rounding(script, assignment.value, Multiple(of, plus))
+  Change.of(script, assignment.span, edit_made).code.join("\n")
 }
 
 test "an earlier rounding is replaced" {
@@ -22,4 +24,24 @@ test "anything else keeps its meaning" {
   expect rewritten("int(input())", 4, 0) == "n = 4 * round(int(input()) / 4)"
   expect rewritten("x if y else z", 4, 1) == "n = 4 * round(((x if y else z) - 1) / 4) + 1"
   expect rewritten("round(  # body\n  x)", 4, 0) == "n = 4 * round(round(  # body\n  x) / 4)"
+}
+
+table Piece | code: Str {
+  word      | "côte"
+  space     | " "
+  tab       | "\t"
+  new_line  | "\n"
+}
+
+fn spelled(pieces: [Piece]) -> Text { pieces.map(piece => piece.code).join("") }
+
+test "pasting the lines makes the edit, and no other" (around: [List<Piece>; 4]) {
+  [before, inside, later, after] = arrays.map(around, pieces => spelled(pieces))
+  text = "{before}n = ({inside}x{later}){after}"
+  script = Script { ..Python.parse(""), text }
+  statement = Span { start: before.size, end: text.size - after.size }
+  at = before.size + "n = (".size + inside.size
+  change =
+    Change.of(script, statement, Edit { span: Span { start: at, end: at + 1 }, code: "y + 1" })
+  expect pasted(text, [change]) == "{before}n = ({inside}y + 1{later}){after}"
 }
