@@ -3,7 +3,7 @@ import ./arithmetic/sums { Values }
 import ./arithmetic/unknowns
 import ./checks { Check, Verdict }
 import ./script/syntax { Python, Script, Target }
-import ./tracing/tracer { Trace }
+import ./tracing/tracer { Promise, Trace }
 
 pub type Analysis {
   pub readonly script: Script,
@@ -17,7 +17,7 @@ pub type Analysis {
 
   claim every check, _ in @verdicts { @traced.visits.has(check) }
 
-pub fn Analysis.of(source: [u8]) -> Analysis {
+pub fn Analysis.of(source: [u8], promises: [Promise] = []) -> Analysis {
   claim if succeeds {
     any Python.parse(parsed) returned script {
       parsed == source and identical(script, result.script)
@@ -25,8 +25,11 @@ pub fn Analysis.of(source: [u8]) -> Analysis {
   }
 
   claim if succeeds {
-    any tracer.follow(script, freeing) returned traced {
-      identical(script, result.script) and freeing is none and identical(traced, result.traced)
+    any tracer.follow(script, freeing, promised) returned traced {
+      identical(script, result.script)
+        and freeing is none
+        and promised == promises
+        and identical(traced, result.traced)
     }
   }
 
@@ -37,7 +40,7 @@ pub fn Analysis.of(source: [u8]) -> Analysis {
   }
 
   script = Python.parse(source)
-  traced = tracer.follow(script)
+  traced = tracer.follow(script, promises: promises)
   var verdicts = Map<Check, Verdict>()
   for check, visits in traced.visits {
     verdicts[check] = checks.verdict(visits, traced.definitions)

@@ -5,11 +5,19 @@ import ./conflicts { Conflicts }
 import ./printable
 import ./script/naming { Role }
 import ./script/wording
-import ./suggestions { Suggestion }
+import ./suggestions { Rounding, Suggestion }
+
+const may_be_more = "There may be more conflicts, since there were too many remainders to try."
 
 pub fn lines(analysis: Analysis, found: Conflicts, suggested: [Suggestion]) -> List<Text> {
+  // Nothing that was found is left out.
   claim every check, verdict in analysis.verdicts {
     result.has(verdict_line(check, verdict, analysis))
+  }
+
+  claim every line in conflict_lines(found, analysis) { result.has(line) }
+  claim every suggestion in suggested {
+    every line in suggestion_lines(suggestion) { result.has(line) }
   }
 
   sections: List<List<Text>> = [
@@ -21,12 +29,16 @@ pub fn lines(analysis: Analysis, found: Conflicts, suggested: [Suggestion]) -> L
   ]
 
   var report = analysis.verdicts.map((check, verdict) => verdict_line(check, verdict, analysis))
-  for section in sections.filter(section => not section.is_empty()) {
+  for at, section in sections {
     invariant every check, verdict in analysis.verdicts {
       report.has(verdict_line(check, verdict, analysis))
     }
 
-    if not report.is_empty() { report.push("") }
+    invariant every done in sections[..at] {
+      every line in done { report.has(line) }
+    }
+
+    if not report.is_empty() and not section.is_empty() { report.push("") }
     report.extend(section)
   }
 
@@ -95,8 +107,18 @@ fn bullets(listed: [Check]) -> List<Text> {
 }
 
 fn conflict_lines(found: Conflicts, analysis: Analysis) -> List<Text> {
+  claim every conflict in found.all {
+    every line in bullets(conflict.checks) { result.has(line) }
+  }
+
+  claim found.is_complete or result.has(may_be_more)
+
   var section = List<Text>()
-  for conflict in found.all {
+  for at, conflict in found.all {
+    invariant every done in found.all[..at] {
+      every line in bullets(done.checks) { section.has(line) }
+    }
+
     place = conflict.place.map(
       target => " for {analysis.script.variables[target.variable].name} on line {target.line}"
     )
@@ -104,15 +126,28 @@ fn conflict_lines(found: Conflicts, analysis: Analysis) -> List<Text> {
     section.append(bullets(conflict.checks))
   }
 
-  if not found.is_complete {
-    section.push("There may be more conflicts, since there were too many remainders to try.")
-  }
+  if not found.is_complete { section.push(may_be_more) }
 
   section
 }
 
 fn suggestion_lines(suggestion: Suggestion) -> List<Text> {
-  change = suggestion.change
+  // It shows the lines that were pasted, at their numbers, and the multiple that was checked.
+  spec pasted = suggestion.rounding.change
+  claim result.size == 1 + pasted.code.size + 1 + suggestion.fixes.size
+  claim result[0]
+    == if pasted.code.size == 1 {
+      "Suggestion: change line {pasted.line} to"
+    } else {
+      "Suggestion: change lines {pasted.line}-{pasted.last_line()} to"
+    }
+
+  claim every at, line in pasted.code { result[1 + at] == "    {line}" }
+  claim result[1 + pasted.code.size]
+    == "which is always {suggestion.rounding.promise.multiple}, and fixes:"
+  claim result[2 + pasted.code.size..] == bullets(suggestion.fixes)
+
+  Rounding { change, promise } = suggestion.rounding
   place = if change.code.size == 1 {
     "line {change.line}"
   } else {
@@ -120,8 +155,8 @@ fn suggestion_lines(suggestion: Suggestion) -> List<Text> {
   }
 
   var section: List<Text> = ["Suggestion: change {place} to"]
-  for line in change.code { section.push("    {line}") }
-  section.push("which is always {suggestion.multiple}, and fixes:")
+  section.append(change.code.map(line => "    {line}"))
+  section.push("which is always {promise.multiple}, and fixes:")
   section + bullets(suggestion.fixes)
 }
 

@@ -7,50 +7,91 @@ import ./arithmetic/sums { Fact, Sum, Unknown }
 import ./checks { Check, Visit }
 import ./printable
 import ./script/rewrite { Change }
-import ./script/syntax { Assignment }
-import ./tracing/tracer { Trace }
+import ./script/syntax { Assignment, Script, Target }
+import ./tracing/tracer { Promise, Trace }
 
 // These bound the search for one check, and the ways of combining checks that are kept at once.
 const max_multiple = 1000
 const work_per_check = 60_000
 const max_plans = 200
 
-pub data Suggestion { change: Change, multiple: Multiple, fixes: List<Check> }
+pub data Rounding { change: Change, promise: Promise }
+pub data Suggestion { rounding: Rounding, fixes: List<Check> }
 
 data Plan { multiple: Multiple, fix_count: Int }
-data Proposal { line: Int, assignment: Assignment, plan: Plan }
+data Proposal { place: Target, assignment: Assignment, plan: Plan }
 
-// Each suggestion works by itself, and they all work together.
 pub fn find(analysis: Analysis) -> List<Suggestion> {
-  var accepted = List<Suggestion>()
-  for proposal in proposals(analysis) {
-    suggestion = confirm(proposal, analysis) else continue
-    if accepted.any(other => other.change.overlaps(suggestion.change)) { continue }
-    fixed = accepted.flat_map(other => other.fixes)
-    if suggestion.fixes.all(check => fixed.has(check)) { continue }
-
-    together = fixed_by(accepted.map(other => other.change) + [suggestion.change], analysis)
-    if (fixed + suggestion.fixes).all(check => together.has(check)) { accepted.push(suggestion) }
+  // Each suggestion works by itself, and they all work together.
+  claim if succeeds {
+    every each in result { was_checked([each.rounding], each.fixes, analysis) }
   }
 
-  accepted.sorted_by(suggestion => suggestion.change.line)
+  claim if succeeds and not result.is_empty() { were_checked_together(result, analysis) }
+
+  var accepted = List<Suggestion>()
+  for proposal in proposals(analysis) {
+    invariant every each in accepted { was_checked([each.rounding], each.fixes, analysis) }
+    invariant accepted.is_empty() or were_checked_together(accepted, analysis)
+
+    rounding = written_out(proposal, analysis.script) else continue
+    if accepted.any(other => other.rounding.change.overlaps(rounding.change)) { continue }
+    fixes = fixed_by([rounding], analysis)
+    if fixes.all(check => accepted.any(other => other.fixes.has(check))) { continue }
+
+    all = (accepted + [Suggestion { rounding, fixes }]).sorted_by(each => each.rounding.change.line)
+    if work_together(all, analysis) { accepted = all }
+  }
+
+  accepted
 }
 
-fn confirm(proposal: Proposal, analysis: Analysis) -> Suggestion? {
-  multiple = proposal.plan.multiple
-  rounding = rewrite.rounding(analysis.script, proposal.assignment.value, multiple)
-  change = Change.of(analysis.script, proposal.assignment.span, rounding)
+fn work_together(all: [Suggestion], before: Analysis) -> Bool {
+  claim if result { were_checked_together(all, before) }
+
+  together = fixed_by(all.map(each => each.rounding), before)
+  not together.is_empty() and all.flat_map(each => each.fixes).all(check => together.has(check))
+}
+
+pub spec fn were_checked_together(all: [Suggestion], before: Analysis) -> Bool {
+  was_checked(all.map(each => each.rounding), all.flat_map(each => each.fixes), before)
+}
+
+// The lines were pasted into the script as they're shown, and that was checked from the start. Each
+// rounding was then always its multiple, the fixes were guaranteed, and nothing was broken.
+pub spec fn was_checked(roundings: [Rounding], fixes: [Check], before: Analysis) -> Bool {
+  any Analysis.of(text, promises) returned after {
+    text == edited(before.script, roundings).bytes
+      and promises == roundings.map(each => each.promise)
+      and (every promise in promises { after.is_guaranteed(promise.check()) })
+      and (every check in fixes { after.is_guaranteed(check) })
+      and is_no_worse(before, after)
+  }
+}
+
+fn written_out(proposal: Proposal, script: Script) -> Rounding? {
+  Proposal { place, assignment, plan } = proposal
+  change =
+    Change.of(script, assignment.span, rewrite.rounding(script, assignment.value, plan.multiple))
   if change.code.any(line => printable.line(line) != line) { return none }
-  fixes = fixed_by([change], analysis)
-  if fixes.is_empty() { return none }
-  Suggestion { change, multiple, fixes }
+  Rounding { change, promise: Promise { place, multiple: plan.multiple } }
 }
 
-fn fixed_by(changes: [Change], before: Analysis) -> List<Check> {
-  text = rewrite.pasted(before.script.text, changes)
+pub fn edited(script: Script, roundings: [Rounding]) -> Text {
+  rewrite.pasted(script.text, roundings.map(each => each.change))
+}
+
+fn fixed_by(roundings: [Rounding], before: Analysis) -> List<Check> {
+  claim if not result.is_empty() { was_checked(roundings, result, before) }
+
+  promises = roundings.map(each => each.promise)
 
   // An edit that makes the script unreadable, as by nesting it too deeply, fixes nothing.
-  after = Analysis.of(text) catch syntax.Refusal(_) { return [] }
+  after = Analysis.of(edited(before.script, roundings), promises) catch syntax.Refusal(_) {
+    return []
+  }
+
+  if not promises.all(promise => after.is_guaranteed(promise.check())) { return [] }
   improvements(before, after)
 }
 
@@ -90,10 +131,10 @@ fn proposals(analysis: Analysis) -> List<Proposal> {
   for target in analysis.suspects() {
     assignment = analysis.traced.roundings.get(target) else continue
     plan = best_plan(tracer.follow(analysis.script, freeing: target), analysis) else continue
-    if plan.fix_count > 0 { found.push(Proposal { line: target.line, assignment, plan }) }
+    if plan.fix_count > 0 { found.push(Proposal { place: target, assignment, plan }) }
   }
 
-  found.sorted_by(proposal => (-proposal.plan.fix_count, -proposal.line))
+  found.sorted_by(proposal => (-proposal.plan.fix_count, -proposal.place.line))
 }
 
 // Chooses the freed count's multiple, which has to keep all that's guaranteed already.

@@ -1,7 +1,7 @@
 // Each suggestion without its comment, and the lines that it fixes.
 fn suggested(lines: [Str]) -> List<Text> {
   find(Analysis.of(lines.join("\n"))).map(
-    each => "{each.change.code.join("\n").cut('#').0.trim()} {each.fixes.map(check => check.line)}"
+    each => "{each.rounding.change.code.join("\n").cut('#').0.trim()} {each.fixes.map(check => check.line)}"
   )
 }
 
@@ -61,4 +61,13 @@ test "a line gets one suggestion, since a second would undo it" {
 
 test "nothing is suggested if it can't be shown as it is" {
   expect suggested(["n = round(SIZES['\u{1b}'] * g)  # require: even"]) == []
+}
+
+test "a rounding that isn't always what it says fixes nothing" {
+  before = Analysis.of("n = round(x)  # require: even")
+  place = before.traced.roundings.key_at(0)
+  change = Change { line: 1, code: ["n = 4 * round(x / 4) + 2  # require: even"] }
+  (multiple, fix_count) = each((Multiple(4, 2), 1), (Multiple(4, 0), 0), (Multiple(8, 2), 0))
+  expect fixed_by([Rounding { change, promise: Promise { place, multiple } }], before).size
+    == fix_count
 }

@@ -167,10 +167,15 @@ def check_suggestions(lines, report, rng, tally):
 
     guaranteed = [int(number) for number in re.findall(r"^line (\d+): guaranteed", report, re.M)]
     all_edited, all_fixed = list(lines), []
-    for number, statement, fixes in re.findall(r"change line (\d+) to\n    (.*)\n.*\n((?:  line.*\n)+)", report):
+    suggestions = re.findall(r"change line (\d+) to\n    (.*)\nwhich is always (.*), and fixes:\n((?:  line.*\n)+)", report)
+    assert len(suggestions) == report.count("Suggestion")
+    for number, statement, multiple, fixes in suggestions:
         edited, at = list(lines), int(number) - 1
         edited[at] = all_edited[at] = re.match(" *", lines[at])[0] + statement
         expect_met(edited, guaranteed + lines_in(fixes))
+        edited[at] += f"; see(0, {statement.split()[0]}, 1, 0)"
+        for count, _ in sightings(edited, rng)[0]:
+            assert is_described_by(multiple, count), f"line {number} gives {count} after the edit"
         all_fixed += lines_in(fixes)
         tally["suggestion"] += 1
     expect_met(all_edited, guaranteed + all_fixed)

@@ -30,9 +30,18 @@ pub type Trace {
 }
   claim @known.follows_from(@definitions)
 
+// Says that what's assigned at a place is always one of these multiples, as a suggestion does.
+pub data Promise { place: Target, multiple: Multiple } where multiple.of > 0
+
+// No requirement has this subject, since it isn't Python.
+pub fn Promise.check(self) -> Check {
+  Check { line: @place.line, subject: "the rounding", demand: :requirement(@multiple, none) }
+}
+
 data Tracer {
   script: read Script,
   freeing: Target?,
+  promises: [Promise],
   requirements: List<wording.Wording>,
   marks: Map<Int, Role>,    // by line
   excused_lines: Set<Int>,  // those marked `# remainder ok`
@@ -65,8 +74,8 @@ data Tracer {
 }
 
 // With `freeing`, that place gets any whole number in place of what the script gives it, which
-// stands for every way that it could be rounded.
-pub fn follow(script: Script, freeing: Target? = none) -> Trace {
+// stands for every way that it could be rounded. Each promise is checked like a requirement.
+pub fn follow(script: Script, freeing: Target? = none, promises: [Promise] = []) -> Trace {
   // Each requirement that was read from a comment is among the checks.
   claim if succeeds {
     every written in script.requirements {
@@ -78,7 +87,7 @@ pub fn follow(script: Script, freeing: Target? = none) -> Trace {
     }
   }
 
-  var tracer = Tracer(script, freeing)
+  var tracer = Tracer(script, freeing, promises)
   {
     tracer.run(script.body)
     tracer.run_entry_points()
@@ -89,7 +98,7 @@ pub fn follow(script: Script, freeing: Target? = none) -> Trace {
   tracer.finish()
 }
 
-fn Tracer.new(script: Script, freeing: Target?) -> Tracer {
+fn Tracer.new(script: Script, freeing: Target?, promises: [Promise]) -> Tracer {
   requirements = script.requirements.map(requirement => {
     wording.parse(requirement.wording) catch e {
       fail Refusal { line: requirement.line, reason: e.message }
@@ -106,6 +115,7 @@ fn Tracer.new(script: Script, freeing: Target?) -> Tracer {
   Tracer {
     script,
     freeing,
+    promises,
     requirements,
     marks,
     excused_lines: Set.of(excuses.map(excuse => excuse.line)),
@@ -268,6 +278,13 @@ fn Tracer.assign(edit self, assignment: Assignment) {
       and is_plain
       and (is_unrounded or @times_rounded > times_rounded) {
     @roundings[target] = assignment
+  }
+
+  for promise in copy @promises {
+    if @state.is_live and is_plain and assignment.patterns == [:single(promise.place)] {
+      visit = @visit(value, promise.multiple)
+      @visits.push((promise.check(), visit))
+    }
   }
 
   for pattern in assignment.patterns { @unpack(pattern, value) }
