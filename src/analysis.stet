@@ -17,7 +17,7 @@ pub type Analysis {
 
   claim every check, _ in @verdicts { @traced.visits.has(check) }
 
-pub fn Analysis.of(source: [u8], promises: [Promise] = []) -> Analysis {
+pub fn Analysis.of(source: Str, promises: [Promise] = []) -> Analysis {
   claim if succeeds {
     any Python.parse(parsed) returned script {
       parsed == source and identical(script, result.script)

@@ -8,7 +8,7 @@ import system
 import ./analysis { Analysis }
 import ./conflicts
 import ./report
-import ./script/syntax { Refusal }
+import ./script/syntax { Python, Refusal }
 import ./suggestions
 
 // The script is only read.
@@ -38,7 +38,7 @@ fn main() -> u8 {
     return report_error(2, "{e}")
   }
 
-  check(source) catch e {
+  check(Python.decode(source)) catch e {
     match e {
       Refusal(refusal) => report_refusal(refusal)
       io.Error(reason) => report_error(3, "the report is incomplete: {reason}")
@@ -47,7 +47,7 @@ fn main() -> u8 {
 }
 
 // Prints the report on a script, and returns the exit code.
-fn check(source: [u8]) -> u8 {
+fn check(source: Str) -> u8 {
   // What's printed is the report on this very script, with all that the searches found.
   claim before io.write_stdout(printed) {
     any Analysis.of(given) returned checked {

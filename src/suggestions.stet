@@ -61,7 +61,7 @@ pub spec fn were_checked_together(all: [Suggestion], before: Analysis) -> Bool {
 // rounding was then always its multiple, the fixes were guaranteed, and nothing was broken.
 pub spec fn was_checked(roundings: [Rounding], fixes: [Check], before: Analysis) -> Bool {
   any Analysis.of(text, promises) returned after {
-    text == edited(before.script, roundings).bytes
+    text == edited(before.script, roundings)
       and promises == roundings.map(each => each.promise)
       and (every promise in promises { after.is_guaranteed(promise.check()) })
       and (every check in fixes { after.is_guaranteed(check) })

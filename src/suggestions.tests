@@ -71,3 +71,8 @@ test "a rounding that isn't always what it says fixes nothing" {
   expect fixed_by([Rounding { change, promise: Promise { place, multiple } }], before).size
     == fix_count
 }
+
+test "the edited script isn't decoded a second time" {
+  source = concat(["# coding: latin-1\nn = round(x * g)  # require: even (c", [0xf4], "tes)"])
+  expect suggested([syntax.Python.decode(source)]) == ["n = 2 * round(x * g / 2) [2]"]
+}

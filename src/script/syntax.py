@@ -10,14 +10,17 @@ warnings.simplefilter("ignore")  # The compiler's remarks on a script's style ar
 
 def decode(source):
     try:
-        return importlib.util.decode_source(source)
+        text = importlib.util.decode_source(source)
+        text.encode()  # Some codings can give half of a surrogate pair, which isn't text.
+        return text
+    except SyntaxError as error:
+        raise Refusal(error.lineno, error.msg)
     except (ValueError, LookupError) as error:
         raise Refusal(None, str(error))
 
 
-def parse(source):
+def parse(text):
     try:
-        text = decode(source)
         compile(text, "script", "exec", dont_inherit=True)  # This finds what ast doesn't, such as a stray `break`.
         return ScriptReader(text).script()
     except SyntaxError as error:

@@ -115,6 +115,9 @@ pub type Operation =
 pub data Refusal { line: Int?, reason: Text }
 
 pub port Python {
+  // Follows a file's `# coding` comment, and gives each line a plain newline.
+  decode(source: [u8]) readonly -> Text fails Refusal
+
   // The script is only parsed, and never run.
-  parse(source: [u8]) readonly -> Script fails Refusal
+  parse(text: Str) readonly -> Script fails Refusal
 }

@@ -45,7 +45,7 @@ test "variables that can change from afar are marked" {
 }
 
 test "spans count the bytes of the decoded text" {
-  script = Python.parse(concat(["# coding: latin-1\r\nc", [0xf4], "te = 1 + 2\r\n"]))
+  script = Python.parse(Python.decode(concat(["# coding: latin-1\r\nc", [0xf4], "te = 1 + 2\r\n"])))
   span = last_value(script).span
   expect script.text[span.start..span.end] == "1 + 2"
 }
@@ -62,8 +62,11 @@ test "a script that's wrong, or can't be followed, is refused" {
   expect Python.parse("\n{source}") fails Refusal { line: some(2), .. }
 }
 
+fn read_file(source: [u8]) -> Script { Python.parse(Python.decode(source)) }
+
 test "bytes that aren't text are refused" {
-  expect Python.parse(concat(["\n\n\n", [each(0, 0xff)]])) fails Refusal { .. }
+  expect read_file(concat(["\n\n\n", [each(0, 0xff)]])) fails Refusal { .. }
+  expect read_file("# coding: unicode_escape\nn = '\\ud800'") fails Refusal { .. }
 }
 
 // Shows where the checks are among the other statements.
