@@ -28,7 +28,7 @@ pub fn parse(text: Str) -> Wording {
 pub fn sounds_like_a_requirement(comment: Str) -> Bool {
   text = comment.lower_ascii()
   signs = ["multiple of", "divisible by", "be even", "be odd", ": even", ": odd"]
-  text is "even" | "odd" or signs.any(sign => text.contains(sign))
+  text is "even" | "odd" or text.starts_with("require") or signs.any(sign => text.contains(sign))
 }
 
 fn is_filler(word: Str) -> Bool { word is "a" | "st" | "sts" | "stitch" | "stitches" }

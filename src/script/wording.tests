@@ -32,3 +32,8 @@ expect parse("multiple of 1000000001") fails :out_of_range
 test "what the report says can be read back" (multiple: Multiple) {
   if multiple.of >= 2 { expect parse("{multiple}").multiples == [multiple] }
 }
+
+test "a near miss for `require:` sounds like a requirement" {
+  expect sounds_like_a_requirement(each("requires even", "Required: 8n+3", "requirement: 4k"))
+  expect not sounds_like_a_requirement("work even until the required length")
+}
