@@ -3,6 +3,8 @@
 ## Open questions
 - **Which of a script's numbers are measurements?** SPEC.md doesn't say, and `chest = 96` looks just like `repeat = 8`. A wrong "guaranteed" is the worse mistake, so a number is a measurement unless its name or a comment says otherwise.
 - **How is a requirement written?** SPEC.md says only that it's in a comment. Here it's `# require: multiple of 8 plus 3`.
+- **Which divisions share out stitches?** `round(n / 2)` may halve a count or round a length. If n isn't known to be whole, as when it comes from a table, that isn't checked, and nor is `n * 3 // 4`. `divmod` is trusted to keep its remainder, even if that's never used.
+- **Is it a conflict if only one route can't be met?** Here it is, though sizes that take another route, or reach the checks on different rounds of a loop, may be fine. Rules 4 and 5 are read that way.
 
 ## Rules that must always hold
 1. If it says that a requirement is guaranteed, it holds for any measurements, including sizes that I haven't published.

@@ -2,6 +2,9 @@
 """Makes up sizing scripts, and holds each report against what Python does when it runs them.
 
 Usage: against_python.py [SCRIPT_COUNT], with the built program's path in PROGRAM.
+
+The check of conflicts asks a little more than NOTES.md does. About one script in a thousand, though none of
+the usual ones, meets a conflict's checks on different rounds of a loop, or with a count that isn't whole.
 """
 import random
 import re
