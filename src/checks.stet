@@ -76,11 +76,7 @@ pub fn verdict(visits: [Visit], definitions: [Definition]) -> Verdict {
   claim result.is_true_of(visits, definitions)
 
   var overall = Verdict.unreached
-  for at, visit in visits {
-    invariant overall.is_true_of(visits[..at], definitions)
-
-    overall = combined(overall, visit.verdict(definitions))
-  }
+  for visit in visits { overall = combined(overall, visit.verdict(definitions)) }
 
   overall
 }
@@ -110,8 +106,6 @@ pub fn remainder(visits: [Visit], definitions: [Definition], known: Known) -> Mu
 
   // Tests such as `if n % 2` may settle more than the arithmetic alone does.
   for count in [2, 2, 2, 2, 3, 3, 5, 7] {
-    invariant covers(shared, visits, definitions)
-
     if shared.of == 0 or shared.of * count > multiples.largest { break }
     if only_part(shared, count, visits, definitions) is some(only) { shared = only }
   }

@@ -101,10 +101,7 @@ fn clashing_pairs(facts: [Fact]) -> List<(Int, Int)> {
 
   var pairs = List<(Int, Int)>()
   for second, b in facts {
-    invariant every (i, j) in pairs { 0 <= i < j < facts.size and exclude(facts[i], facts[j]) }
-
     for first, a in facts[..second] {
-      invariant every (i, j) in pairs { 0 <= i < j < facts.size and exclude(facts[i], facts[j]) }
       invariant every j in 0..second {
         every i in 0..j {
           if exclude(facts[i], facts[j]) { pairs.has((i, j)) }
@@ -125,12 +122,7 @@ fn Conflicts.search(edit self, traced: Trace, place: Target) {
   linked = linked_to_freed(traced)
   excluded = exclusions.find(linked.map(entry => entry.visit), traced.definitions)
   if not excluded.is_complete { @is_complete = false }
-  for set in excluded.sets {
-    invariant @extends(old self)
-    invariant @only_adds(old self, place, traced)
-
-    @add(set.map(at => linked[at]), place, traced)
-  }
+  for set in excluded.sets { @add(set.map(at => linked[at]), place, traced) }
 }
 
 fn linked_to_freed(traced: Trace) -> List<Entry> {

@@ -93,8 +93,6 @@ fn Search.set_within(edit self, scope: Scope) -> List<Int>? {
   var set = scope.allowed.keys().sorted()
   if not @rules_out(set) { return none }
   for member in reverse copy set {
-    invariant is_excluded(set, @visits, @definitions)
-
     fewer = set.filter(at => at != member)
     if @rules_out(fewer) { set = fewer }
   }

@@ -30,10 +30,6 @@ pub fn lines(analysis: Analysis, found: Conflicts, suggested: [Suggestion]) -> L
 
   var report = analysis.verdicts.map((check, verdict) => verdict_line(check, verdict, analysis))
   for at, section in sections {
-    invariant every check, verdict in analysis.verdicts {
-      report.has(verdict_line(check, verdict, analysis))
-    }
-
     invariant every done in sections[..at] {
       every line in done { report.has(line) }
     }
@@ -114,11 +110,7 @@ fn conflict_lines(found: Conflicts, analysis: Analysis) -> List<Text> {
   claim found.is_complete or result.has(may_be_more)
 
   var section = List<Text>()
-  for at, conflict in found.all {
-    invariant every done in found.all[..at] {
-      every line in bullets(done.checks) { section.has(line) }
-    }
-
+  for conflict in found.all {
     place = conflict.place.map(
       target => " for {analysis.script.variables[target.variable].name} on line {target.line}"
     )

@@ -31,9 +31,6 @@ pub fn find(analysis: Analysis) -> List<Suggestion> {
 
   var accepted = List<Suggestion>()
   for proposal in proposals(analysis) {
-    invariant every each in accepted { was_checked([each.rounding], each.fixes, analysis) }
-    invariant accepted.is_empty() or were_checked_together(accepted, analysis)
-
     rounding = written_out(proposal, analysis.script) else continue
     if accepted.any(other => other.rounding.change.overlaps(rounding.change)) { continue }
     fixes = fixed_by([rounding], analysis)

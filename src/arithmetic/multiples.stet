@@ -71,6 +71,7 @@ pub fn Multiple.times(self, other: Multiple) -> Multiple {
   prove every x: Whole, y: Whole {
     if @has(x.n) and other.has(y.n) { divides(of, x.n * y.n - @plus * other.plus) }
   } by {
+    // Multiplied out, every term but the last is a multiple of `of`.
     product_keeps_remainder(self, other, of, x.n, y.n)
   }
 

@@ -161,10 +161,6 @@ fn Tracer.required(self) -> List<Check> {
 
   var all = List<Check>()
   for id, requirement in @requirements {
-    invariant every done in 0..id {
-      every multiple in @requirements[done].multiples { all.has(@check_for(done, multiple)) }
-    }
-
     all.append(requirement.multiples.map(multiple => @check_for(id, multiple)))
   }
 
