@@ -83,13 +83,15 @@ def block(rng, depth, is_in_loop):
             case 9:
                 lines += ["try:", *nested(), "    risky(y)", *nested(), "except ValueError:", *nested(), note]
             case 10:  # The inner test may rule the block out.
-                lines += [f"if {p} % {m} == {rng.randint(0, m)}:", f"    if {p} % 2:", *("    " + line for line in nested())]
+                lines += [f"if {p} % {m} == {rng.randint(0, m)}:", f"    if {p} % 2:"]
+                lines += ["    " + line for line in nested()]
             case 11:
                 lines += [f"{p} = {rng.choice(DIVIDED).format(rng.choice('abc'), m)}", note]
     return lines
 
 
 DIVISION = r"\b([abc]) (//?) (\d)"
+SUGGESTION = r"change line (\d+) to\n    (.*)\nwhich is always (.*), and fixes:\n((?:  line.*\n)+)"
 REQUIREMENT = r"# require (\w): multiple of (\d) plus (\d)"
 
 
@@ -159,7 +161,7 @@ def check_verdicts(lines, report, seen, tally):
 def shares_out_stitches(code, later_lines):
     """A `/` that isn't rounded down may be meant to give a length, and `c - 3 * a` may keep what's left."""
     found = re.search(r"(\w) = (?:[abc] //|int\([abc] /|math.floor\([abc] /) (\d)\)?$", code)
-    return found and not any(re.search(rf"- [{int(found[2]) - 1}{found[2]}] \* {found[1]}", each) for each in later_lines)
+    return found and not re.search(rf"- [{int(found[2]) - 1}{found[2]}] \* {found[1]}", "\n".join(later_lines))
 
 
 def check_suggestions(lines, report, rng, tally):
@@ -170,7 +172,7 @@ def check_suggestions(lines, report, rng, tally):
 
     guaranteed = [int(number) for number in re.findall(r"^line (\d+): guaranteed", report, re.M)]
     all_edited, all_fixed = list(lines), []
-    suggestions = re.findall(r"change line (\d+) to\n    (.*)\nwhich is always (.*), and fixes:\n((?:  line.*\n)+)", report)
+    suggestions = re.findall(SUGGESTION, report)
     assert len(suggestions) == report.count("Suggestion")
     for number, statement, multiple, fixes in suggestions:
         edited, at = list(lines), int(number) - 1
