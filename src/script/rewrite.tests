@@ -1,4 +1,3 @@
-import arrays
 import ./syntax { Python }
 
 fn rewritten(value: Str, of: Size, plus: Int) -> Text {
@@ -36,7 +35,8 @@ table Piece | code: Str {
 fn spelled(pieces: [Piece]) -> Text { pieces.map(piece => piece.code).join("") }
 
 test "pasting the lines makes the edit, and no other" (around: [List<Piece>; 4]) {
-  [before, inside, later, after] = arrays.map(around, pieces => spelled(pieces))
+  (before, inside) = (spelled(around[0]), spelled(around[1]))
+  (later, after) = (spelled(around[2]), spelled(around[3]))
   text = "{before}n = ({inside}x{later}){after}"
   script = Script { ..Python.parse(""), text }
   statement = Span { start: before.size, end: text.size - after.size }
