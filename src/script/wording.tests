@@ -37,3 +37,8 @@ test "a near miss for `require:` sounds like a requirement" {
   expect sounds_like_a_requirement(each("requires even", "Required: 8n+3", "requirement: 4k"))
   expect not sounds_like_a_requirement("work even until the required length")
 }
+
+test "a rule in parentheses, or between two labels, isn't taken for a label" {
+  text = each("even (rib), multiple of 3 (lace)", "multiple of 8 (plus 3)", "multiple of 8 (+3)")
+  expect parse(text) fails _
+}
