@@ -42,3 +42,34 @@ test "a rule in parentheses, or between two labels, isn't taken for a label" {
   text = each("even (rib), multiple of 3 (lace)", "multiple of 8 (plus 3)", "multiple of 8 (+3)")
   expect parse(text) fails _
 }
+
+table Label | words: Str {
+  absent    | ""
+  plain     | " (lace)"
+  nested    | " (rib (2x2), left)"
+}
+
+table Extra | words: Str           | stitches: Int {
+  absent    | ""                   | 0
+  spelled   | " plus 1"            | 1
+  bracketed | " (plus 2 edge sts)" | 2
+  signed    | " ( +3)"             | 3
+  fewer     | " (Minus 1)"         | -1
+}
+
+data Written { of: Divisor, extra: Extra, label: Label }
+
+test "each rule that's written is read, or else all is refused" (
+  first: Written,
+  more: List<Written>,
+) {
+  all: List<Written> = [first] + more
+  text = all.map(rule => "multiple of {rule.of}{rule.extra.words}{rule.label.words}").join(", ")
+  read = parse(text) catch _ {
+    has_early_label = all[..all.size - 1].any(rule => rule.label is not :absent)
+    expect has_early_label or all.any(rule => rule.extra.words.has('('))
+    return
+  }
+
+  expect read.multiples == all.map(rule => Multiple(rule.of, rule.extra.stitches))
+}
