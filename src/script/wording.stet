@@ -6,6 +6,8 @@ pub data Wording { multiples: List<Multiple>, label: Text? = none }
 pub table BadWording | message: Str {
   unknown_words      | "expected 'even', 'odd', 'multiple of N' or 'multiple of N plus K'"
   out_of_range       | "a multiple has to be from 1 to 1,000,000,000"
+  rule_after_label   | "a label has to come last, so begin another '# require:' after it"
+  rule_in_label      | "words in parentheses are only a label, so write 'multiple of N plus K'"
 }
 
 pub fn parse(text: Str) -> Wording {
@@ -13,16 +15,35 @@ pub fn parse(text: Str) -> Wording {
 
   (rules, rest) = text.trim().cut('(')
   var wording = Wording { multiples: [] }
-  if rest is some(label) {
-    wording.label = label.strip_suffix(")") else fail BadWording.unknown_words
-  }
+  if rest is some(label) { wording.label = parse_label(label) }
 
-  spelled_out = rules.lower_ascii().replace("+", " plus ").replace("-", " minus ")
-  for rule in spelled_out.replace(", and ", ",").replace(" and ", ",").split(',') {
+  for rule in spelled_out(rules).replace(", and ", ",").replace(" and ", ",").split(',') {
     wording.multiples.push(parse_rule(rule.words().filter(word => not is_filler(word))))
   }
 
   wording
+}
+
+// Takes all that follows the first parenthesis. The report shows a label beside "guaranteed", so it
+// mustn't hide a part of the requirement.
+fn parse_label(text: Str) -> Text {
+  label = text.strip_suffix(")") else fail BadWording.unknown_words
+  var depth = 0
+  for byte in label.bytes {
+    if byte == '(' { depth += 1 }
+    if byte == ')' { depth -= 1 }
+    if depth < 0 { fail BadWording.rule_after_label }
+  }
+
+  if spelled_out(label).words().list() is ["plus" | "minus", word, ..] and word[0].is_digit() {
+    fail BadWording.rule_in_label
+  }
+
+  label
+}
+
+fn spelled_out(text: Str) -> Text {
+  text.lower_ascii().replace("+", " plus ").replace("-", " minus ")
 }
 
 pub fn sounds_like_a_requirement(comment: Str) -> Bool {

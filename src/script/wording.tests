@@ -43,6 +43,8 @@ test "a rule in parentheses, or between two labels, isn't taken for a label" {
   expect parse(text) fails _
 }
 
+expect parse("even (plus size)").label == "plus size"
+
 table Label | words: Str {
   absent    | ""
   plain     | " (lace)"
