@@ -75,3 +75,9 @@ test "each rule that's written is read, or else all is refused" (
 
   expect read.multiples == all.map(rule => Multiple(rule.of, rule.extra.stitches))
 }
+
+test "a designer's own words for a rule sound like a requirement" {
+  comment =
+    each("lace needs multiples of 8", "an odd number of sts", "mult of 8 + 3", "rib, require:even")
+  expect sounds_like_a_requirement(comment)
+}
