@@ -46,10 +46,31 @@ fn spelled_out(text: Str) -> Text {
   text.lower_ascii().replace("+", " plus ").replace("-", " minus ")
 }
 
+// "Work even" and "odd rows" aren't about a count, so those two words go by their neighbors.
 pub fn sounds_like_a_requirement(comment: Str) -> Bool {
-  text = comment.lower_ascii()
-  signs = ["multiple of", "divisible by", "be even", "be odd", ": even", ": odd"]
-  text is "even" | "odd" or text.starts_with("require") or signs.any(sign => text.contains(sign))
+  var text = ""
+  for c in comment.lower_ascii().replace(":", " : ").chars {
+    text.push_char(if c is 'a'..='z' | ':' { c } else { ' ' })
+  }
+
+  if text.starts_with("require") { return true }
+  words = text.words().list()
+  for at, word in words {
+    (before, after) = (words.get(at - 1) else "", words.get(at + 1) else "")
+    is_sign = match word {
+      "require" => words[at..].has(":")
+      "multiple" | "multiples" | "mult" => after == "of"
+      "divisible" => after == "by"
+      "even" | "odd" => before is ":" | "be" | "an" | "need" | "needs"
+        or after is "number" | "count" | "sts" | "stitches"
+        or (at == 0 and after is not "if" | "though" | "row" | "rows")
+      else => false
+    }
+
+    if is_sign { return true }
+  }
+
+  false
 }
 
 fn is_filler(word: Str) -> Bool { word is "a" | "st" | "sts" | "stitch" | "stitches" }

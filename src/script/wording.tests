@@ -83,7 +83,7 @@ test "a designer's own words for a rule sound like a requirement" {
 }
 
 test "any rule that could be read is noticed, whatever leads up to it" {
-  lead = each("", "rib, require:", "TODO Require n : ", "lace needs ", "(must be ", "rib:")
+  lead = each("", "rib, require:", "TODO Require n : ", "lace needs ", "(must be ", "rib:", "“")
   rule = each("even", "Odd", "a multiple  of 8+3", "divisible by 4", "even and multiple of 3")
   expect parse(rule).multiples.size > 0
   expect sounds_like_a_requirement("{lead}{rule}{each("", ".", " (lace)")}")
