@@ -60,3 +60,8 @@ test "a call that may not happen rules nothing out" {
   expect verdicts([start, call, "# require n: even"]) == "sometimes"
   expect verdicts([start, "# require f(n): even", "# require n: even"]) == "sometimes sometimes"
 }
+
+test "a size is no less a size if it begins with a fraction or a name" {
+  call = each("f(96.5, 40)", "f(38 * 2.54, 40)", "f('M', 40)", "f(x, 40)  # measurement")
+  expect verdicts(["def f(c, neck):", "  return round(neck)  # require: even", call]) == "sometimes"
+}

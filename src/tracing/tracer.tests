@@ -63,3 +63,8 @@ test "a count isn't guaranteed if something else may have changed it" {
 expect verdicts(["assert n % 2 == 0", "# require n: even"]) == "sometimes"
 expect verdicts(["raise Stop", "# require n: even"]) == "unreached"
 expect verdicts(["# require n: evenish"]) fails Refusal { line: some(3), .. }
+
+test "a name or a comment that says it's a measurement is believed" {
+  size = each("sts_per_10cm = 22; c = sts_per_10cm", "sts = 96; c = sts  # measurement (size M)")
+  expect verdicts([size, "body = round(c)  # require: even"]) == "sometimes"
+}
