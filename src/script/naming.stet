@@ -42,5 +42,10 @@ test "any word for a measurement makes it one" {
   expect role_of_name(each("CHEST", "rib_cm", "sts_per_inch", "chest_sts", "hips")) == :measurement
 }
 
+test "a number beside that word doesn't hide it" {
+  word = each(measurement_words.words().list())
+  expect role_of_name(each("sts_per_10{word}", "{word}2_sts")) == :measurement
+}
+
 expect role_of_name("brustumfang") is none
 expect role_in_comment("Fixed") == :fixed and role_in_comment("fixed the armhole") is none

@@ -65,3 +65,13 @@ test "a size is no less a size if it begins with a fraction or a name" {
   call = each("f(96.5, 40)", "f(38 * 2.54, 40)", "f('M', 40)", "f(x, 40)  # measurement")
   expect verdicts(["def f(c, neck):", "  return round(neck)  # require: even", call]) == "sometimes"
 }
+
+test "a call that's all written out is one size, however it's written" {
+  part = each("96", "96.5", "1e2", "'M'", "None")
+  first = each("#", "-#", "2 * #", "# / 2.54", "round(#)", "(#, 30)", "[#]", "\{'chest': #}")
+  later = each("40", "neck=40")
+  expect verdicts([
+    "def f(c, neck): return round(neck)  # require: even",
+    "f({first.replace("#", part)}, {later})",
+  ]) == "sometimes"
+}

@@ -68,3 +68,18 @@ test "a name or a comment that says it's a measurement is believed" {
   size = each("sts_per_10cm = 22; c = sts_per_10cm", "sts = 96; c = sts  # measurement (size M)")
   expect verdicts([size, "body = round(c)  # require: even"]) == "sometimes"
 }
+
+test "a number that's marked as a measurement is one, wherever it gets its name" {
+  script = each(
+    "sts = 96 MARK\nround(sts)",
+    "other, sts = 1, 96 MARK\nround(sts)",
+    "for sts in range(96, 98, 2): MARK\n  round(sts)",
+    "def f(v, sts=96): MARK\n  round(sts)\nf(x)",
+    "def f(v, sts):\n  round(sts)\nf(x, 96) MARK",
+    "def f(v, sts): # fixed\n  round(sts)\nf(\n  x,\n  sts=96, MARK\n)",
+  ).replace("round(sts)", "body = round(sts)  # require: even")
+  mark =
+    each("measurement", "Measurement: cm", "measurement (M)", "measurement, M", "measurement in cm")
+  expect verdicts([script.replace("MARK", "")]) == "guaranteed"
+  expect verdicts([script.replace("MARK", "# {mark}")]) == "sometimes"
+}
