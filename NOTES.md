@@ -20,7 +20,7 @@
 - A requirement in code that can't run is "never reached", which doesn't count as guaranteed.
 - An `assert` is neither checked nor relied on. An `if` that raises is relied on.
 - Where its name doesn't say, a 0 that's assigned is fixed, as is a number that's worked out from fixed ones.
-- A number that's written as a call's first argument is a measurement, whatever its name. Later ones go by their names, and if those don't say, they're fixed only when the first isn't a written number. For a parameter, `# fixed` goes on its line of the `def`.
+- A number that's written as a call's first argument is a measurement, whatever its name. Later ones go by their names, and if those don't say, they're fixed only when the first isn't written out, as a number, a text or a list of those is. For a parameter, `# fixed` goes on its line of the `def`, and `# measurement` there or beside the argument.
 - A list of numbers that a `for` goes through is a table of sizes, unless that line says `# fixed`.
 - A function that's never called, or is passed around, is checked for any arguments. Any other is checked for the script's own calls.
 - A number that isn't known to be whole may be a length. So dividing it is only checked if that's rounded down, as by `//` or `int(n / 2)`, and not if it's a product or has a measurement's name. But a division that's checked for one count is checked for all that reach it, except where its remainder is kept.

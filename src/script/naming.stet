@@ -14,25 +14,42 @@ const measurement_words = """
   circumference circ girth length len width height depth
   """
 
+const digits = ascii_set("0123456789")
+
 fn has_word(name: Str, words: Str) -> Bool {
   name.lower_ascii().split('_').any(part => {
     words.words().any(word => word == name or word == part or word == part.trim_suffix("s"))
   })
 }
 
+// A number may run into the word, as in `sts_per_10cm`.
+fn has_measurement_word(name: Str) -> Bool {
+  name.split_in(digits).any(part => has_word(part, measurement_words))
+}
+
 // Returns none if the name doesn't say.
 pub fn role_of_name(name: Str) -> Role? {
-  if has_word(name, measurement_words) { return :measurement }
+  if has_measurement_word(name) { return :measurement }
   if has_word(name, stitch_words) { :fixed } else { none }
 }
 
 // True of `chest`, but not of `chest_sts`.
 pub fn is_only_a_measurement(name: Str) -> Bool {
-  has_word(name, measurement_words) and not has_word(name, stitch_words)
+  has_measurement_word(name) and not has_word(name, stitch_words)
 }
 
-// A comment such as `# fixed` or `# measurement: in cm` overrides the names on its line.
-pub fn role_in_comment(comment: Str) -> Role? { Role.from_name(comment.cut(':').0.lower_ascii()) }
+// A comment such as `# fixed` or `# measurement (cm)` overrides the names on its line. Less may
+// follow "fixed", since `# fixed, see the errata` means something else.
+pub fn role_in_comment(comment: Str) -> Role? {
+  text = comment.lower_ascii()
+  if text.cut(':').0 == "fixed" { return :fixed }
+  rest = (try text.strip_prefix("measurement")).trim()
+  if rest.is_empty() or not rest[0].is_letter() or rest.starts_with("in ") {
+    :measurement
+  } else {
+    none
+  }
+}
 
 test "names of stitch counts are fixed" {
   expect role_of_name(each("LACE_REPEAT", "edge_sts", "selvedges", "rows", "_")) == :fixed
@@ -49,3 +66,4 @@ test "a number beside that word doesn't hide it" {
 
 expect role_of_name("brustumfang") is none
 expect role_in_comment("Fixed") == :fixed and role_in_comment("fixed the armhole") is none
+expect role_in_comment(each("fixed, see the errata", "measurement to stitches")) is none

@@ -78,6 +78,15 @@ pub fn Expression.operands(self) -> [Expression] {
   if @form is :apply(_, operands) { operands } else { [] }
 }
 
+// True of `96.5`, `"M"` and `[38 * 2.54, 30]`, but not if it depends on a name.
+pub fn Expression.is_written_out(self) -> Bool {
+  match @form {
+    :number(_) | :apply(:literal, _) => true
+    :apply(_, operands) => not operands.is_empty() and operands.all(each => each.is_written_out())
+    :variable(_) | :call(_, _) => false
+  }
+}
+
 pub type Form =
   | number(Int)
   | variable(VariableId)
@@ -110,7 +119,8 @@ pub type Operation =
   | length
   | range
   | tuple
-  | other  // anything whose result isn't followed
+  | literal  // a fraction, a text or any other constant that isn't a `number`
+  | other    // anything whose result isn't followed
 
 pub data Refusal { line: Int?, reason: Text }
 

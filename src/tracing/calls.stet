@@ -31,10 +31,17 @@ fn Tracer.call(edit self, id: FunctionId, arguments: [Argument]) -> Value {
       @evaluate(parameter.preset else continue)
     }
 
-    is_first = at == 0 and given is not none
-    is_written = @algebra.count(value).kind is :written
-    if is_first and not is_written { usual = :fixed }
-    if is_first and is_written and @marks.get(parameter.target.line) != :fixed {
+    kind = @algebra.count(value).kind
+    var is_measurement = false
+    if given is some(index) {
+      argument = arguments[index].value
+      if at == 0 and kind is not :written and not argument.is_written_out() { usual = :fixed }
+      is_size = at == 0 and kind is :written and @marks.get(parameter.target.line) != :fixed
+      is_marked = kind is :written | :fixed and @marks.get(argument.line) == :measurement
+      is_measurement = is_size or is_marked
+    }
+
+    if is_measurement {
       @bind(parameter.target, @as_measurement(parameter.target))
     } else {
       @bind(parameter.target, @named(parameter.target, value, usual))

@@ -97,6 +97,8 @@ class ExpressionReader:
         match node:
             case ast.Constant(value) if type(value) in (int, float) and value < 2**53 and value == int(value):
                 return Form.number(int(value))
+            case ast.Constant():
+                return Form.apply(Operation.literal, [])
             case ast.Name(name) if symbol := self.scopes.find(name, self.scope):
                 self.read.add(symbol)
                 return Form.variable(symbol.id)
