@@ -28,6 +28,24 @@ test "a script whose requirements all hold" with scenarios {
     """)
 }
 
+test "a name that's fixed in one call is listed, though it isn't in another" with scenarios {
+  script = """
+    def round_to(v, m): return m * round(v / m)
+    cuff = round_to(40, 4)
+    body = round_to(x, 4)  # require: even
+    """
+
+  expect_report(script, 0, """
+    line 3: guaranteed: body is even
+
+    Taken as measurements, which can be anything: v, m
+    Taken as fixed in every size: m
+    To change that, put '# fixed' or '# measurement' on a number's line.
+
+    1 of 1 check guaranteed.
+    """)
+}
+
 test "each verdict is explained" with scenarios {
   script = """
     n = 4 * len(chart)  # require: multiple of 8
