@@ -168,7 +168,7 @@ fn assumptions(analysis: Analysis) -> List<Text> {
 
 fn names(analysis: Analysis, wanted: Role) -> Text? {
   var found = List<Text>()
-  for variable, role in analysis.traced.roles {
+  for (variable, role) in analysis.traced.roles {
     if role == wanted { found.push_unique(analysis.script.variables[variable].name) }
   }
 

@@ -22,7 +22,7 @@ pub type Trace {
   pub readonly visits: Map<Check, List<Visit>>,  // in the order of their lines
   pub readonly definitions: List<Definition>,
   pub readonly known: Known,
-  pub readonly roles: Map<VariableId, Role>,  // how each number that the script names was taken
+  pub readonly roles: Set<(VariableId, Role)>,  // each way that a named number was taken
   // each place that names a count, and the unknowns in that count
   pub readonly counts: Map<Target, Set<Unknown>>,
   pub readonly freed: Set<Unknown>,
@@ -65,7 +65,7 @@ data Tracer {
   // division or call made when it last ran.
   divisions_behind: Map<VariableId, List<Int>> = Map(),
   divisions_made: Map<Span, List<Int>> = Map(),
-  roles: Map<VariableId, Role> = Map(),
+  roles: Set<(VariableId, Role)> = Set(),
   marked: Map<VariableId, Role> = Map(),
   counts: Map<Target, Set<Unknown>> = Map(),
   freed: Set<Unknown> = Set(),
@@ -330,12 +330,12 @@ fn Tracer.named(edit self, target: Target, value: Value, usual: Role) -> Value {
   role: Role = @role(target) else if count.kind is :fixed { :fixed } else { usual }
 
   if role is :measurement { return @as_measurement(target) }
-  if count.kind is :written { _ = @roles.get_or_insert(target.variable, role) }
+  if count.kind is :written { @roles.add((target.variable, role)) }
   :count(Count { ..count, kind: :fixed })
 }
 
 fn Tracer.as_measurement(edit self, target: Target) -> Value {
-  @roles[target.variable] = :measurement
+  @roles.add((target.variable, :measurement))
   @algebra.any_value()
 }
 
