@@ -69,6 +69,11 @@ test "a remainder that's kept isn't dropped" {
   expect verdicts(["extra = n % 2", "# require n: even"]) == "sometimes"
 }
 
+test "a remainder that's thrown away isn't kept" {
+  expect verdicts([each("half, _ = divmod(n, 2)", "half = divmod(n, 2)[0]", "n *= 0.5")])
+    == "sometimes"
+}
+
 // The lines that have a division to check. `n` is a rounded measurement, and lines count from 1.
 fn checked_lines(lines: [Str]) -> List<Int> {
   traced = follow(syntax.Python.parse("n = round(x)\n{lines.join("\n")}"))
