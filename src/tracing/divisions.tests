@@ -74,6 +74,22 @@ test "a remainder that's thrown away isn't kept" {
     == "sometimes"
 }
 
+test "each way to write a halving gets the same verdict, and is no division if it's doubled" {
+  half = each("n // 2", "int(n / 2)", "int(n * 0.5)", "int(0.5 * n)", "divmod(n, 2)[0]")
+  statement = each(
+    "h = {half}",
+    "n //= 2",
+    "n /= 2",
+    "n *= 0.5",
+    "h, _ = divmod(n, 2)",
+    "[h, _] = divmod(n, 2)",
+  )
+  (start, verdict) =
+    each(("pass", "sometimes"), ("n *= 2", "guaranteed"), ("n = 2 * n + 1", "never_met"))
+  expect verdicts([start, statement]) == verdict
+  expect verdicts([start, "m = 2 * ({half})"]) == ""
+}
+
 // The lines that have a division to check. `n` is a rounded measurement, and lines count from 1.
 fn checked_lines(lines: [Str]) -> List<Int> {
   traced = follow(syntax.Python.parse("n = round(x)\n{lines.join("\n")}"))
