@@ -3,7 +3,7 @@
 ## Open questions
 - **Which of a script's numbers are measurements?** SPEC.md doesn't say, and `chest = 96` looks just like `repeat = 8`. A wrong "guaranteed" is the worse mistake, so a number is a measurement unless its name or a comment says otherwise.
 - **How is a requirement written?** SPEC.md says only that it's in a comment. Here it's `# require: multiple of 8 plus 3`.
-- **Which divisions share out stitches?** `round(n / 2)` may halve a count or round a length. If n isn't known to be whole, as when it comes from a table, that isn't checked, and nor is `n * 3 // 4`. `divmod` is trusted to keep its remainder, even if that's never used.
+- **Which divisions share out stitches?** `round(n / 2)` may halve a count or round a length. If n isn't known to be whole, as when it comes from a table, that isn't checked, and nor is `n * 3 // 4`. Nor are `int(n * 0.25)` and `n >> 1`. A remainder that's stored or returned counts as kept, even if it's never used, though the `_` of `half, _ = divmod(n, 2)` doesn't.
 - **Is it a conflict if only one route can't be met?** Here it is, though sizes that take another route, or reach the checks on different rounds of a loop, may be fine. Rules 4 and 5 are read that way.
 
 ## Rules that must always hold

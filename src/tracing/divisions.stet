@@ -55,7 +55,9 @@ fn Tracer.is_length(self, expression: Expression) -> Bool {
 fn Tracer.spot_rounding(edit self, scaled: Expression, factor: Expression) {
   :apply(operation, operands) = scaled.form else return
   match operation {
-    :divide | :floor_divide => if @code(operands[1]) == @code(factor) {
+    // The 2 that `n * 0.5` divides by has no code.
+    :divide | :floor_divide => if operands[1].form == factor.form
+        or @code(operands[1]) == @code(factor) {
       @rounding_divisions.add(scaled.span)
     }
     :round | :floor | :ceil | :truncate | :add | :subtract | :one_of => {

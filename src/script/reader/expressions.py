@@ -106,6 +106,8 @@ class ExpressionReader:
                 raise Refusal(node.lineno, f"'{ast.unparse(node)}' could change any count")
             case ast.BinOp(whole, ast.Mult(), ast.Constant(0.5)) | ast.BinOp(ast.Constant(0.5), ast.Mult(), whole):
                 return Form.apply(Operation.divide, [self.expression(whole), made_up(Form.number(2))])
+            case ast.Subscript(pair, ast.Constant(0)) if quotient := self.quotient_in(pair):
+                return self.form(quotient)
             case ast.BinOp(left, op, right) | ast.Compare(left, [op], [right]) if type(op) in OPERATORS:
                 return Form.apply(OPERATORS[type(op)], self.expressions([left, right]))
             case ast.Compare(left, [op], [right]) if type(op) in NEGATED:
@@ -138,6 +140,12 @@ class ExpressionReader:
                 self.scope = self.scope.parent
                 return unknown(*self.expressions(outside), perhaps(*repeated)).form
         return unknown(*self.expressions(ast.iter_child_nodes(node))).form
+
+    def quotient_in(self, node):
+        """Returns `a // b` if the node is `divmod(a, b)`."""
+        match node:
+            case ast.Call(function, [a, b], []) if self.scopes.meaning(function, self.scope) == "divmod":
+                return ast.copy_location(ast.BinOp(a, ast.FloorDiv(), b), node)
 
     def reaches_variables(self, node):
         meaning = self.scopes.meaning(node, self.scope)

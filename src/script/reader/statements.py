@@ -4,12 +4,12 @@ import itertools
 from collections import deque
 
 from stet import (
-    Assignment, Branch, Expression, Form, Function, Header, Loop, Operation, Parameter, Pattern, Refusal,
-    Requirement, Script, Statement, Target, Variable,
+    Assignment, Branch, Form, Function, Header, Loop, Parameter, Pattern, Refusal, Requirement, Script,
+    Statement, Target, Variable,
 )
 
 from .comments import read_comments
-from .expressions import NO_SPAN, OPERATORS, ExpressionReader, made_up, perhaps, unknown
+from .expressions import NO_SPAN, ExpressionReader, made_up, perhaps, unknown
 from .scopes import DEFINITIONS, names_bound_by, split_scope
 
 
@@ -135,8 +135,7 @@ class ScriptReader(ExpressionReader):
             case ast.AnnAssign(target, _, value):
                 return self.assignment(node, [target], value) if value else []
             case ast.AugAssign(target, op, value):
-                form = Form.apply(OPERATORS.get(type(op), Operation.other), self.expressions([target, value]))
-                result = Expression(form, node.lineno, self.span(node))
+                result = self.expression(ast.copy_location(ast.BinOp(target, op, value), node))
                 return [Statement.assign(Assignment([self.pattern(target, [])], result, NO_SPAN))]
             case ast.Return(value):
                 return [Statement.leave(self.expression(value) if value else unknown())]
@@ -186,6 +185,11 @@ class ScriptReader(ExpressionReader):
         return list(dict.fromkeys(self.assigned[mark:]))
 
     def assignment(self, node, targets, value):
+        match targets:
+            case [ast.Tuple([_, ast.Name("_")]) | ast.List([_, ast.Name("_")])] if quotient := self.quotient_in(value):
+                dropped = ast.copy_location(ast.Constant(None), value)
+                value = ast.copy_location(ast.Tuple([quotient, dropped]), value)
+
         is_unpacked = all(isinstance(target, (ast.Tuple, ast.List)) for target in targets)
         result = self.expression(as_tuple(value) if is_unpacked else value)
         lookups = []
