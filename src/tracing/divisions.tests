@@ -137,3 +137,12 @@ test "a remainder is kept for one call or one loop, and not for the next" {
   expect checked_lines(["def f(v, left): right = v - left", "f(n, n // 2)", "a = n // 2"]) == [3]
   expect checked_lines(["for i in x: each = n // 3; extra = n % 3; i += 1", "a = n // 3"]) == [2]
 }
+
+test "a remainder isn't kept by code that may never run" {
+  keeping = each(
+    "def unused(): return n % 2",
+    "try: risky()\nexcept Odd: extra = n % 2",
+    "for piece in x: right = n - half",
+  )
+  expect checked_lines(["half = n // 2", keeping]) == [1]
+}
