@@ -93,7 +93,7 @@ test "each way to write a halving gets the same verdict, and is no division if i
 // The lines that have a division to check. `n` is a rounded measurement, and lines count from 1.
 fn checked_lines(lines: [Str]) -> List<Int> {
   traced = follow(syntax.Python.parse("n = round(x)\n{lines.join("\n")}"))
-  traced.visits.keys().map(check => check.line - 1)
+  traced.visits.keys().filter(check => check.demand is :division(_, _)).map(check => check.line - 1)
 }
 
 test "a kept remainder only excuses its own division" {
@@ -145,4 +145,27 @@ test "a remainder isn't kept by code that may never run" {
     "for piece in x: right = n - half",
   )
   expect checked_lines(["half = n // 2", keeping]) == [1]
+}
+
+test "a remainder in any block that may be skipped is only kept for that block" {
+  block = each(
+    "if x: CODE",
+    "while x: CODE",
+    "for piece in x: CODE",
+    "for _ in range(n): CODE",
+    "try: risky(); CODE\nexcept Odd: pass",
+    "try: risky()\nexcept Odd: CODE",
+    "with suppress(Odd): risky(); CODE",
+    "match x:\n  case 1: CODE",
+    "def unused(): CODE",
+    "def f(): CODE\n# require f(): even",
+  )
+  keeping = each("extra = n % 2", "right = n - half", "right = n - n // 2")
+  expect checked_lines(["half = n // 2", block.replace("CODE", keeping)]) == [1]
+  expect checked_lines([block.replace("CODE", "half = n // 2; {keeping}")]) == []
+}
+
+test "a remainder that's always kept excuses a division that may be skipped" {
+  block = each("for piece in x: each = n // 3", "try: each = n // 3\nexcept Odd: pass")
+  expect checked_lines([block, "extra = n % 3"]) == []
 }
