@@ -24,7 +24,7 @@
 - A list of numbers that a `for` goes through is a table of sizes, unless that line says `# fixed`.
 - A function that's never called, or is passed around, is checked for any arguments. Any other is checked for the script's own calls.
 - A number that isn't known to be whole may be a length. So dividing it is only checked if that's rounded down, as by `//` or `int(n / 2)`, and not if it's a product or has a measurement's name. But a division that's checked for one count is checked for all that reach it, except where its remainder is kept.
-- A kept remainder excuses the division that it's worked out from, and only on the same route. One that names none, such as `n % 3`, excuses the last `n // 3` before it, or else the first after. If it comes after exactly one division for each piece, as a center stitch does after two halves, it excuses them all.
+- A kept remainder excuses the division that it's worked out from, and only on the same route. One in a loop, a `try` or other code that may be skipped only excuses a division in that code. One that names none, such as `n % 3`, excuses the last `n // 3` before it, or else the first after. If it comes after exactly one division for each piece, as a center stitch does after two halves, it excuses them all.
 - A conflict is about one route through the script that reaches all of its checks, and isn't named if meeting the others keeps the script away from one of them. The count that it names may be any whole number, while the others keep their roundings. A test that isn't of a remainder, such as `if cropped`, may go either way each time, even if it's written twice.
 - A rounding is only suggested where a count is rounded already, or may not be whole. The one that fixes most wins, and then the later line. Several suggestions each work alone, and all together.
 - A suggestion gives whole lines, comments included, to paste at the first one's indent. A line gets only one suggestion, and none if it has a control character other than a tab. None is given that would stop a guaranteed check from being reached.

@@ -89,6 +89,8 @@ fn Tracer.run_entry_points(edit self) {
       @bind(parameter.target, @algebra.any_value())
     }
 
+    start = @progress()
     _ = @run_function(id)
+    @confine_leftovers(start)
   }
 }

@@ -4,12 +4,21 @@ import /src/checks { Check, Visit }
 
 // A stored count that's some number less one or more equal pieces of it, as in `right = n - left`.
 internal data Leftover {
-  division: Visit,  // the visit of a division that would give one such piece
-  pieces: Size,     // how many pieces it leaves out
-  own: List<Int>,   // the divisions that its statement makes
-  used: List<Int>,  // the earlier divisions that its variables come from
-  is_new: Bool,     // false if it only passes on an earlier remainder
-  position: Size,   // how many visits came before it
+  division: Visit,       // the visit of a division that would give one such piece
+  pieces: Size,          // how many pieces it leaves out
+  own: List<Int>,        // the divisions that its statement makes
+  used: List<Int>,       // the earlier divisions that its variables come from
+  is_new: Bool,          // false if it only passes on an earlier remainder
+  position: Size,        // how many visits came before it
+  block: Block? = none,  // the innermost one around it that may be skipped
+}
+
+// The positions of the visits that a block of code made.
+internal data Block { start: Size, end: Size }
+
+// A loop or a `try` may be skipped with no test that a path could show.
+fn Leftover.reaches(self, at: Int) -> Bool {
+  if @block is some(block) { block.start <= at < block.end } else { true }
 }
 
 // Returns the divisions that drop no stitch, because what they leave is kept.
@@ -40,13 +49,17 @@ internal fn excused(visits: [(Check, Visit)], leftovers: [Leftover]) -> Set<Int>
 }
 
 internal spec fn is_kept(at: Int, visits: [(Check, Visit)], leftovers: [Leftover]) -> Bool {
-  0 <= at < visits.size
-    and visits[at].0.demand is :division(_, _)
-    and any leftover in leftovers { leftover.division == visits[at].1 }
+  0 <= at < visits.size and visits[at].0.demand is :division(_, _) and any leftover in leftovers {
+    leftover.division == visits[at].1
+      and if leftover.block is some(block) { block.start <= at < block.end } else { true }
+  }
 }
 
 fn Leftover.fits(self, visits: [(Check, Visit)], at: Int) -> Bool {
-  visits.get(at) is some((check, visit)) and check.demand is :division(_, _) and visit == @division
+  visits.get(at) is some((check, visit))
+    and check.demand is :division(_, _)
+    and visit == @division
+    and @reaches(at)
 }
 
 fn Leftover.its_pieces(self, sources: [Int], visits: [(Check, Visit)]) -> List<Int> {

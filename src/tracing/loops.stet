@@ -112,15 +112,14 @@ fn Tracer.summarize(edit self, repeated: Loop, range: Range?) {
   }
 
   // Trial rounds widen the drifts until a round stays within them.
-  (visit_count, length_count) = (@visits.size, @lengths.size)
-  (kept_count, return_count) = (@kept.size, @returns.size)
+  (start, length_count, return_count) = (@progress(), @lengths.size, @returns.size)
   loop {
     @start_round(entry, drifts, none)
     before = copy @state
     @run_round(repeated, range, @algebra.any_sum())
-    @visits.truncate(visit_count)
+    @visits.truncate(start.visits)
     @lengths.truncate(length_count)
-    @kept.truncate(kept_count)
+    @kept.truncate(start.kept)
     @returns.truncate(return_count)
     @breaks.clear()
     if not @state.is_live or not @widen(edit drifts, before) { break }
@@ -129,6 +128,7 @@ fn Tracer.summarize(edit self, repeated: Loop, range: Range?) {
   round = @algebra.any_sum()
   @start_round(entry, drifts, round)
   @run_round(repeated, range, round)
+  @confine_leftovers(start)
 
   rounds = if range is some(known) { known.rounds } else { @algebra.any_sum() }
   @start_round(entry, drifts, rounds)

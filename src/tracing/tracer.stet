@@ -12,7 +12,7 @@ import /src/script/syntax {
 }
 import /src/script/wording
 import ./algebra { Algebra, Count, Value }
-import ./leftovers { Leftover }
+import ./leftovers { Block, Leftover }
 import ./states { State }
 
 // Calls within calls and loops within loops multiply, so a short script could take forever.
@@ -216,8 +216,9 @@ fn Tracer.visit(edit self, value: Value, multiple: Multiple) -> Visit {
 }
 
 fn Tracer.visit_requirement(edit self, id: Size, count: Expression) {
-  path = @state.path
+  (path, start) = (@state.path, @progress())
   value = @evaluate(count)
+  @confine_leftovers(start)
   if not @state.is_live {
     fail Refusal { line: count.line, reason: "this count can't be worked out" }
   }
@@ -241,9 +242,9 @@ fn Tracer.run(edit self, block: [Statement]) {
       :evaluate(expression) => _ = @evaluate(expression)
       :branch(branch) => {
         var other = if branch.test is some(test) { @fork(@test(test)) } else { copy @state }
-        @run(branch.yes)
+        @run_side(branch.yes, branch)
         swap(edit @state, edit other)
-        @run(branch.no)
+        @run_side(branch.no, branch)
         @rejoin([other])
       }
       :stop => @state = states.dead
@@ -258,6 +259,12 @@ fn Tracer.run(edit self, block: [Statement]) {
       }
     }
   }
+}
+
+fn Tracer.run_side(edit self, block: [Statement], branch: syntax.Branch) {
+  start = @progress()
+  @run(block)
+  if branch.test is none { @confine_leftovers(start) }
 }
 
 fn Tracer.assign(edit self, assignment: Assignment) {
