@@ -42,6 +42,12 @@ test "a function that may be called from elsewhere gets any arguments" {
   expect verdicts([start, elsewhere]) == "sometimes"
 }
 
+test "a function that only a comment or its own class calls gets any arguments" {
+  half = "def half(v): return v // 2"
+  expect verdicts([half, "# require half(4 * n): even"]) == "maybe_fractional guaranteed"
+  expect verdicts(["class A:", "  {half}", "  k = half(2 * n)", "A.half(n)"]) == "maybe_fractional"
+}
+
 test "recursion covers every level" {
   expect verdicts(["def f(v):", "  v = round(v)  # require: even", "  if x: f(v - 1)", "f(2 * n)"])
     == "sometimes"
