@@ -48,6 +48,15 @@ test "a function that only a comment or its own class calls gets any arguments" 
   expect verdicts(["class A:", "  {half}", "  k = half(2 * n)", "A.half(n)"]) == "maybe_fractional"
 }
 
+test "adding a requirement doesn't change the verdict on any other check" {
+  helper = each("def f(v): return v // 2", "def g(v): return v // 2\ndef f(v): return g(v)")
+  use = each("pass", "f(2 * n)", "f(2 * n + 1)", "if 0: f(n)")
+  subject = each("f(4 * n)", "f(n)", "n + f(2 * n + 1)")
+  alone = verdicts([helper, use]).words().map(word => copy word)
+  with_note = verdicts([helper, use, "# require {subject}: even"]).words().map(word => copy word)
+  expect with_note[..with_note.size - 1] == alone
+}
+
 test "recursion covers every level" {
   expect verdicts(["def f(v):", "  v = round(v)  # require: even", "  if x: f(v - 1)", "f(2 * n)"])
     == "sometimes"
