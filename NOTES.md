@@ -22,7 +22,7 @@
 - Where its name doesn't say, a 0 that's assigned is fixed, as is a number that's worked out from fixed ones.
 - A number that's written as a call's first argument is a measurement, whatever its name. Later ones go by their names, and if those don't say, they're fixed only when the first isn't written out, as a number, a text or a list of those is. For a parameter, `# fixed` goes on its line of the `def`, and `# measurement` there or beside the argument.
 - A list of numbers that a `for` goes through is a table of sizes, unless that line says `# fixed`.
-- A function that's never called, or is passed around, is checked for any arguments. Any other is checked for the script's own calls.
+- A method, or a function that's never called or is passed around, is checked for any arguments. Any other is checked for the script's own calls. A call in a comment doesn't count.
 - A number that isn't known to be whole may be a length. So dividing it is only checked if that's rounded down, as by `//` or `int(n / 2)`, and not if it's a product or has a measurement's name. But a division that's checked for one count is checked for all that reach it, except where its remainder is kept.
 - A kept remainder excuses the division that it's worked out from, and only on the same route. One in a loop, a `try` or other code that may be skipped only excuses a division in that code. One that names none, such as `n % 3`, excuses the last `n // 3` before it, or else the first after. If it comes after exactly one division for each piece, as a center stitch does after two halves, it excuses them all.
 - A conflict is about one route through the script that reaches all of its checks, and isn't named if meeting the others keeps the script away from one of them. The count that it names may be any whole number, while the others keep their roundings. A test that isn't of a remainder, such as `if cropped`, may go either way each time, even if it's written twice.

@@ -95,11 +95,6 @@ fn Tracer.spot_leftover(edit self, stored: Expression, value: Value) {
   }
 }
 
-// How many visits and kept remainders had been noted at some point.
-data Progress { visits: Size, kept: Size }
-
-fn Tracer.progress(self) -> Progress { Progress { visits: @visits.size, kept: @kept.size } }
-
 // Ends a block that may be skipped, so what it keeps can't excuse a division outside it.
 fn Tracer.confine_leftovers(edit self, since: Progress) {
   block = Block { start: since.visits, end: @visits.size }

@@ -112,14 +112,12 @@ fn Tracer.summarize(edit self, repeated: Loop, range: Range?) {
   }
 
   // Trial rounds widen the drifts until a round stays within them.
-  (start, length_count, return_count) = (@progress(), @lengths.size, @returns.size)
+  (start, return_count) = (@progress(), @returns.size)
   loop {
     @start_round(entry, drifts, none)
     before = copy @state
     @run_round(repeated, range, @algebra.any_sum())
-    @visits.truncate(start.visits)
-    @lengths.truncate(length_count)
-    @kept.truncate(start.kept)
+    @rewind(start)
     @returns.truncate(return_count)
     @breaks.clear()
     if not @state.is_live or not @widen(edit drifts, before) { break }

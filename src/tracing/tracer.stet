@@ -215,16 +215,31 @@ fn Tracer.visit(edit self, value: Value, multiple: Multiple) -> Visit {
   Visit { path: @state.path, is_whole: @algebra.is_whole(value), fits }
 }
 
+// How much had been noted at some point.
+data Progress { visits: Size, lengths: Size, kept: Size }
+
+fn Tracer.progress(self) -> Progress {
+  Progress { visits: @visits.size, lengths: @lengths.size, kept: @kept.size }
+}
+
+fn Tracer.rewind(edit self, to: Progress) {
+  @visits.truncate(to.visits)
+  @lengths.truncate(to.lengths)
+  @kept.truncate(to.kept)
+}
+
 fn Tracer.visit_requirement(edit self, id: Size, count: Expression) {
-  (path, start) = (@state.path, @progress())
+  (path, followed, start) = (@state.path, @followed, @progress())
   value = @evaluate(count)
-  @confine_leftovers(start)
   if not @state.is_live {
     fail Refusal { line: count.line, reason: "this count can't be worked out" }
   }
 
-  // Python never runs a comment, so a call in one can't rule anything out by raising.
+  // Python never runs a comment, so a call in one reaches no check, and rules nothing out by
+  // raising.
   @state.path = path
+  @followed = followed
+  @rewind(start)
   for multiple in copy @requirements[id].multiples {
     visit = @visit(value, multiple)
     @visits.push((@check_for(id, multiple), visit))

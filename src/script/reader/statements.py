@@ -57,7 +57,9 @@ class ScriptReader(ExpressionReader):
 
     def script(self):
         body = self.block(self.tree.body) + [self.check(note) for note in self.notes]
-        passed_around = {meaning for symbol in self.read for meaning in symbol.meanings}
+        classes = [scope for node, scope in self.scopes.of_node.items() if isinstance(node, ast.ClassDef)]
+        exposed = self.read.union(*(scope.symbols.values() for scope in classes))
+        passed_around = {meaning for symbol in exposed for meaning in symbol.meanings}
         functions = [
             Function(*self.functions[node], node not in self.called or node in passed_around)
             for node in self.function_ids
@@ -119,7 +121,9 @@ class ScriptReader(ExpressionReader):
             for name in (part.id for part in ast.walk(node) if isinstance(part, ast.Name)):
                 if not self.scopes.is_bound_by_line(name, self.scope, note.line):
                     raise Refusal(note.line, f"no count named '{name}' has been worked out by this line")
+            uses = set(self.called), set(self.read)
             subject, count = note.subject, self.expression(node)
+            self.called, self.read = uses  # A comment isn't one of a function's callers.
         elif assigned:
             subject, count = assigned.name, made_up(Form.variable(assigned.id))
         else:
