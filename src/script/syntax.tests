@@ -56,6 +56,8 @@ test "a script that's wrong, or can't be followed, is refused" {
     "break",
     "from sizes import *",
     "exec('n = 1')",
+    "from builtins import exec; exec('n = 1')",
+    "from builtins import globals as names; names()['n'] = 1",
     "globals()['n'] = 1",
     "import math; math.ceil = abs",
   )
