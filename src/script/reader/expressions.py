@@ -99,11 +99,11 @@ class ExpressionReader:
                 return Form.number(int(value))
             case ast.Constant():
                 return Form.apply(Operation.literal, [])
+            case ast.Name() | ast.Attribute() if self.reaches_variables(node):
+                raise Refusal(node.lineno, f"'{ast.unparse(node)}' could change any count")
             case ast.Name(name) if symbol := self.scopes.find(name, self.scope):
                 self.read.add(symbol)
                 return Form.variable(symbol.id)
-            case ast.Name() | ast.Attribute() if self.reaches_variables(node):
-                raise Refusal(node.lineno, f"'{ast.unparse(node)}' could change any count")
             case ast.BinOp(whole, ast.Mult(), ast.Constant(0.5)) | ast.BinOp(ast.Constant(0.5), ast.Mult(), whole):
                 return Form.apply(Operation.divide, [self.expression(whole), made_up(Form.number(2))])
             case ast.Subscript(pair, ast.Constant(0)) if quotient := self.quotient_in(pair):

@@ -61,7 +61,8 @@ def names_bound_by(node):
         case ast.ImportFrom(_, [ast.alias("*")]):
             raise Refusal(node.lineno, "'import *' could replace any name, so list the names")
         case ast.ImportFrom(module, names, level):
-            return [(each.asname or each.name, f"{'.' * level}{module}.{each.name}") for each in names]
+            prefix = f"{'.' * level}{module}.".removeprefix("builtins.")
+            return [(each.asname or each.name, prefix + each.name) for each in names]
         case ast.ExceptHandler() | ast.MatchAs() | ast.MatchStar() if node.name:
             return [(node.name, None)]
         case ast.MatchMapping() if node.rest:
