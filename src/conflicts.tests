@@ -29,6 +29,11 @@ test "a count that isn't rounded yet can conflict too" {
     == [[1, 2]]
 }
 
+test "a count that has a measurement's name can conflict too" {
+  expect conflicts(["width = SIZES[x]  # require: even", "panel = width + 1  # require: even"])
+    == [[1, 2]]
+}
+
 test "an odd count can't be halved" {
   expect conflicts(["n = round(x)  # require: odd", "half = n // 2"]) == [[1, 2]]
 }
