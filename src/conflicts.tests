@@ -34,6 +34,22 @@ test "a count that has a measurement's name can conflict too" {
     == [[1, 2]]
 }
 
+test "what an unknown count is called makes no difference to its conflicts" {
+  name = each("n", "body_sts", "width", "chest", "size")
+  start = each(
+    "N = x * g",
+    "N = SIZES[x]",
+    "N = round(x)",
+    "from sizes import N",
+    "for N in x:",
+    "def f(N):",
+  )
+  indent = if start.ends_with(":") { "  " } else { "" }
+  (first, second) = each(("N", "N + 1"), ("N - 3", "2 + N"), ("N + 1", "N * 3"))
+  lines = [start, "{indent}a = {first}  # require: even", "{indent}b = {second}  # require: even"]
+  expect conflicts([lines.join("\n").replace("N", name)]) == [[2, 3]]
+}
+
 test "an odd count can't be halved" {
   expect conflicts(["n = round(x)  # require: odd", "half = n // 2"]) == [[1, 2]]
 }
