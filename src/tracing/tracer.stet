@@ -375,11 +375,7 @@ fn Tracer.bind(edit self, target: Target, take value: Value) {
   }
 
   count = @algebra.count(value)
-  if count.kind is not :unsure
-      or not naming.is_only_a_measurement(@script.variables[variable].name) {
-    @counts.get_or_insert(target, Set()).extend(count.sum.unknowns())
-  }
-
+  @counts.get_or_insert(target, Set()).extend(count.sum.unknowns())
   @state.values[variable] = value
 
   // A `try` is followed along several paths, so even a single assignment may come up twice.
