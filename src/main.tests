@@ -146,6 +146,13 @@ test "a script that can't be checked" with scenarios {
   })
 }
 
+test "a long chain of `elif` is refused in words" with scenarios {
+  with_tool(() => {
+    expect run_command("-", input: "if x: pass\n{"elif x: pass\n".repeat(130)}")
+      == CommandResult { exit_code: 2, stderr: "stitchcheck: the script is nested too deeply\n" }
+  })
+}
+
 const sweater: [u8] = embed "../examples/sweater.py"
 
 test "the README's example" with scenarios {
