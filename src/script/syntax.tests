@@ -117,3 +117,21 @@ test "a requirement that can't be placed is refused" {
   )
   expect Python.parse(source) fails Refusal { line: some(1), .. }
 }
+
+test "a script of any depth is read or refused" {
+  (start, link, end) = each(
+    ("if x: pass\n", "elif x: pass\n", ""),
+    ("match x:\n", "  case 1: pass\n", ""),
+    ("try: pass\n", "except Odd: pass\n", ""),
+    ("n = ", "x and ", "x"),
+    ("n = ", "x + ", "x"),
+    ("n = ", "x if x != x else ", "x"),
+    ("n = x", ".y", ""),
+    ("def f(n=", "1 + ", "1): pass"),
+    ("# require ", "-", "1: even"),
+  )
+  length = each(100, 122, 123, 124, 125, 126, 127, 128, 300, 3000)
+  _ = Python.parse("{start}{link.repeat(length)}{end}") catch refusal {
+    expect length > 100 and refusal.reason == "the script is nested too deeply"
+  }
+}
