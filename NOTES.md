@@ -30,4 +30,4 @@
 - A suggestion gives whole lines, comments included, to paste at the first one's indent. A line gets only one suggestion, and none if it has a control character other than a tab. None is given that would stop a guaranteed check from being reached.
 - A rounding may be missed if one check alone needs a multiple of hundreds of stitches, or depends on very many branches.
 - A search that takes too long gives up, and the report says "undecided", or that there may be more conflicts.
-- A script is refused if it uses `exec`, `eval`, `globals`, `locals()` or `vars()` at the top level, `import *` from anything but math, or `break` or `continue` inside a `try` that has a `finally`. So is one that replaces a function of math's, nests hundreds deep, or takes millions of steps to follow.
+- A script is refused if it uses `exec`, `eval`, `globals`, `locals()` or `vars()` at the top level, `import *` from anything but math, or `break` or `continue` inside a `try` that has a `finally`. So is one that replaces a function of math's, nests more than about 120 deep (each `elif`, `case` or `+` in a chain counts, and a call counts for more), or takes millions of steps to follow.

@@ -5,6 +5,8 @@ import warnings
 from reader.statements import ScriptReader
 from stet import Refusal
 
+MAX_DEPTH = 256  # A value that's any deeper can't be passed to Stet.
+
 warnings.simplefilter("ignore")  # The compiler's remarks on a script's style aren't ours to print.
 
 
@@ -19,11 +21,24 @@ def decode(source):
         raise Refusal(None, str(error))
 
 
+def depth(script):
+    """Counts the levels of records and cases, one inside another."""
+    levels, level = 0, [script]
+    while level:
+        fields = [getattr(each, name) for each in level for name in each.__match_args__]
+        parts = [part for field in fields for part in (field if isinstance(field, list) else [field])]
+        levels, level = levels + 1, [part for part in parts if hasattr(part, "__match_args__")]
+    return levels
+
+
 def parse(text):
     try:
         compile(text, "script", "exec", dont_inherit=True)  # This finds what ast doesn't, such as a stray `break`.
-        return ScriptReader(text).script()
+        script = ScriptReader(text).script()
     except SyntaxError as error:
         raise Refusal(error.lineno, error.msg)
     except (RecursionError, MemoryError):
+        script = None
+    if script is None or depth(script) > MAX_DEPTH:
         raise Refusal(None, "the script is nested too deeply")
+    return script
