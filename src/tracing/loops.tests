@@ -81,3 +81,11 @@ test "a list that's marked as fixed is followed" {
     "# require n: multiple of 8 plus 4",
   ]) == "guaranteed"
 }
+
+test "a tuple that keeps doubling isn't followed for ever" {
+  doubling = each(
+    "for _ in range(60): t = (t, t)",
+    "def f(v): return v, v\nt = {"f(".repeat(60)}t{")".repeat(60)}",
+  )
+  expect verdicts(["t = (n, n)", doubling, "a, b = 2 * n, t", "# require a: even"]) == "guaranteed"
+}
