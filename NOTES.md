@@ -29,5 +29,6 @@
 - A rounding is only suggested where a count is rounded already, or may not be whole. The one that fixes most wins, and then the later line. Several suggestions each work alone, and all together.
 - A suggestion gives whole lines, comments included, to paste at the first one's indent. A line gets only one suggestion, and none if it has a control character other than a tab. None is given that would stop a guaranteed check from being reached.
 - A rounding may be missed if one check alone needs a multiple of hundreds of stitches, or depends on very many branches.
+- A tuple of a thousand values or more, counting those in the tuples that it holds, may be anything.
 - A search that takes too long gives up, and the report says "undecided", or that there may be more conflicts.
 - A script is refused if it uses `exec`, `eval`, `globals`, `locals()` or `vars()` at the top level, `import *` from anything but math, or `break` or `continue` inside a `try` that has a `finally`. So is one that replaces a function of math's, nests more than about 120 deep (each `elif`, `case` or `+` in a chain counts, and a call counts for more), or takes millions of steps to follow.

@@ -107,6 +107,17 @@ pub fn Algebra.number(edit self, n: Int) -> Value {
   :count(Count { kind: :written, sum: constant(small) })
 }
 
+// A tuple that holds another twice over could double at each step.
+const max_tuple_size = 1000
+
+pub fn Algebra.tuple(edit self, items: [Value]) -> Value {
+  if items.sum(item => item.size()) < max_tuple_size { :tuple(items) } else { @any_value() }
+}
+
+fn Value.size(self) -> Int {
+  if self is :tuple(items) { 1 + items.sum(item => item.size()) } else { 1 }
+}
+
 // Returns left + right if the sign is 1, and left - right if it's -1.
 pub fn Algebra.add(edit self, left: Value, sign: Small, right: Value) -> Value {
   require sign.abs() == 1

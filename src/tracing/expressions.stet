@@ -91,7 +91,7 @@ fn apply(operation: Operation, operands: [Value], edit algebra: Algebra) -> Valu
       chosen
     }
     (:length, _) => algebra.any_value(:whole)
-    (:tuple, _) => :tuple(operands)
+    (:tuple, _) => algebra.tuple(operands)
     else => algebra.any_value()
   }
 }
