@@ -35,7 +35,7 @@ pub fn role_of_name(name: Str) -> Role? {
 
 // True of `chest`, but not of `chest_sts`.
 pub fn is_only_a_measurement(name: Str) -> Bool {
-  has_measurement_word(name) and not has_word(name, stitch_words)
+  has_word(name, measurement_words) and not has_word(name, stitch_words)
 }
 
 // A comment such as `# fixed` or `# measurement (cm)` overrides the names on its line. Less may

@@ -25,6 +25,7 @@ test "a division is checked where it's reached" {
 }
 
 test "an unknown count or divisor may drop a stitch" {
+  expect verdicts(["width2 = x", "h = width2 // 2"]) == "maybe_fractional"
   expect verdicts([each("h = x // 2", "h = n // round(y)", "h = sizes[0] // 2")])
     == "maybe_fractional"
 }
