@@ -90,3 +90,12 @@ test "a call that's all written out is one size, however it's written" {
     "f({first.replace("#", part)}, {later})",
   ]) == "sometimes"
 }
+
+test "a neck of 40 is one size, though the chest is worked out" {
+  (preset, call) = each(("", "f(x, 40)"), ("", "f(x, neck=40)"), ("=40", "f(x)"))
+  expect verdicts([
+    "def f(chest, neck{preset}):",
+    "  collar = round(neck * 2)  # require: multiple of 4",
+    call,
+  ]) == "sometimes"
+}
