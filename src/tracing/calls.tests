@@ -99,3 +99,13 @@ test "a neck of 40 is one size, though the chest is worked out" {
     call,
   ]) == "sometimes"
 }
+
+test "a parameter's number has the role that a variable's would, whatever else is passed" {
+  (name, mark) = (each("neck", "m", "ease", "multiple"), each("", "# fixed", "# measurement"))
+  first = each("x", "n", "2 * n", "x.chest", "96", "'M'")
+  (parameter, later) =
+    each((name, ", 40"), (name, ", {name}=40"), ("*, {name}", ", {name}=4 * 10"), ("{name}=40", ""))
+  check = "k = round({name})  # require: even"
+  expect verdicts(["def f(v, {parameter}): {mark}", "  {check}", "f({first}{later})"])
+    == verdicts(["{name} = 40 {mark}", check])
+}
