@@ -1,7 +1,6 @@
 # Notes
 
 ## Open questions
-- **Which of a script's numbers are measurements?** SPEC.md doesn't say, and `chest = 96` looks just like `repeat = 8`. A wrong "guaranteed" is the worse mistake, so a number is a measurement unless its name or a comment says otherwise. There are exceptions that can give a guarantee for one size only: the 40 in `sweater(chest, 40)`, which looks like the 4 in `round_to(body, 4)`, and a number with no name, such as the 96 of `return 96`. Should those be measurements too, at the cost of more false alarms?
 - **How is a requirement written?** SPEC.md says only that it's in a comment. Here it's `# require: multiple of 8 plus 3`.
 - **Which divisions share out stitches?** `round(n / 2)` may halve a count or round a length. If n isn't known to be whole, as when it comes from a table, that isn't checked, and nor is `n * 3 // 4`. Nor are `int(n * 0.25)` and `n >> 1`. A remainder that's stored or returned counts as kept, even if it's never used, though the `_` of `half, _ = divmod(n, 2)` doesn't.
 - **Is it a conflict if only one route can't be met?** Here it is, though sizes that take another route, or reach the checks on different rounds of a loop, may be fine. Rules 4 and 5 are read that way. A conflict also takes its count to be whole, though a fraction might meet it.
@@ -21,7 +20,7 @@
 - A requirement in code that can't run is "never reached", which doesn't count as guaranteed.
 - An `assert` is neither checked nor relied on. An `if` that raises is relied on.
 - Where its name doesn't say, a 0 that's assigned is fixed, as is a number that's worked out from fixed ones.
-- A number that's written as a call's first argument is a measurement, whatever its name. Later ones go by their names, and if those don't say, they're fixed only when the first isn't written out, as a number, a text or a list of those is. For a parameter, `# fixed` goes on its line of the `def`, and `# measurement` there or beside the argument.
+- A number that's written as a call's first argument is a measurement, whatever its name. Later ones and defaults go by their parameters' names, and are measurements if those don't say, even a 0. For a parameter, `# fixed` goes on its line of the `def`, and `# measurement` there or beside the argument.
 - A list of numbers that a `for` goes through is a table of sizes, unless that line says `# fixed`.
 - A method, or a function that's never called or is passed around, is checked for any arguments. Any other is checked for the script's own calls. A call in a comment doesn't count.
 - A number that isn't known to be whole may be a length. So dividing it is only checked if that's rounded down, as by `//` or `int(n / 2)`, and not if it's a product or has a measurement's name. But a division that's checked for one count is checked for all that reach it, except where its remainder is kept.

@@ -16,7 +16,7 @@ Sighting = namedtuple("Sighting", "count is_met")
 
 START = """\
 import math
-def round_to(v, m): return m * round(v / m)
+def round_to(v, m): return m * round(v / m)  # fixed
 def fit(v):
     if v % 3 == 0: return v
     return 3 * v + 6

@@ -78,15 +78,6 @@ pub fn Expression.operands(self) -> [Expression] {
   if @form is :apply(_, operands) { operands } else { [] }
 }
 
-// True of `96.5`, `"M"` and `[38 * 2.54, 30]`, but not if it depends on a name.
-pub fn Expression.is_written_out(self) -> Bool {
-  match @form {
-    :number(_) | :apply(:literal, _) => true
-    :apply(_, operands) => not operands.is_empty() and operands.all(each => each.is_written_out())
-    :variable(_) | :call(_, _) => false
-  }
-}
-
 pub type Form =
   | number(Int)
   | variable(VariableId)

@@ -11,9 +11,6 @@ fn Tracer.call(edit self, id: FunctionId, arguments: [Argument]) -> Value {
 
   function = @script.functions[id]
   @forget(function.locals)
-
-  // The 4 in `round_to(body, 4)` is fixed, but the numbers in `sweater(96, 30)` are one size.
-  var usual = Role.measurement
   for at, parameter in function.parameters {
     name = @script.variables[parameter.target.variable].name
     is_positional =
@@ -35,7 +32,6 @@ fn Tracer.call(edit self, id: FunctionId, arguments: [Argument]) -> Value {
     var is_measurement = false
     if given is some(index) {
       argument = arguments[index].value
-      if at == 0 and kind is not :written and not argument.is_written_out() { usual = :fixed }
       is_size = at == 0 and kind is :written and @marks.get(parameter.target.line) != :fixed
       is_marked = kind is :written | :fixed and @marks.get(argument.line) == :measurement
       is_measurement = is_size or is_marked
@@ -44,7 +40,7 @@ fn Tracer.call(edit self, id: FunctionId, arguments: [Argument]) -> Value {
     if is_measurement {
       @bind(parameter.target, @as_measurement(parameter.target))
     } else {
-      @bind(parameter.target, @named(parameter.target, value, usual))
+      @bind(parameter.target, @named(parameter.target, value, :measurement))
     }
   }
 

@@ -2,7 +2,7 @@ import ./helpers { verdicts }
 
 test "a helper is followed with each call's own arguments" {
   expect verdicts([
-    "def round_to(v, m=2, k=0): return m * round((v - k) / m) + k",
+    "def round_to(v, m=2, k=0): return m * round((v - k) / m) + k  # fixed",
     "a = round_to(x * 2.2, 8, 3)  # require: multiple of 8 plus 3",
     "b = round_to(y, k=1)  # require: odd",
     "c = round_to(y)  # require: multiple of 4",
