@@ -118,6 +118,23 @@ test "a comment that sounds like a requirement isn't skipped in silence" with sc
     """)
 }
 
+test "a comment that isn't checked fails the run" with scenarios {
+  script = """
+    # Round to a multiple of 4 (not a requirement)
+    body = 4 * round(chest * 2.2 / 4)  # require: even
+    panel = body - 2  # lace needs multiples of 8
+    """
+
+  expect_report(script, 1, """
+    line 2: guaranteed: body is even
+
+    line 3: not checked, as it doesn't begin with 'require:': lace needs multiples of 8
+
+    1 of 1 check guaranteed.
+    1 comment not checked.
+    """)
+}
+
 test "one kept remainder doesn't hide a stitch that's lost elsewhere" with scenarios {
   script = """
     n = round(chest)
