@@ -69,6 +69,13 @@ fn check(source: Str) -> u8 {
     }
   }
 
+  // Nor does it give 0 if the report lists a comment as not checked.
+  claim if succeeds and result == 0 {
+    any Analysis.of(given) returned checked {
+      given == source and report.unchecked_comments(checked).is_empty()
+    }
+  }
+
   checked = Analysis.of(source)
   found = conflicts.find(checked)
   suggested = suggestions.find(checked)

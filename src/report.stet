@@ -90,7 +90,7 @@ fn explanation(check: Check, verdict: Verdict, analysis: Analysis) -> Text {
   if known.of == 1 { "{subject} always something else" } else { "{subject} always {known}" }
 }
 
-fn unchecked_comments(analysis: Analysis) -> List<Text> {
+pub fn unchecked_comments(analysis: Analysis) -> List<Text> {
   likely =
     analysis.script.comments.filter(comment => wording.sounds_like_a_requirement(comment.text))
   likely.map(
