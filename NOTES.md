@@ -1,10 +1,8 @@
 # Notes
 
 ## Open questions
-- **How is a requirement written?** SPEC.md says only that it's in a comment. Here it's `# require: multiple of 8 plus 3`.
 - **Which divisions share out stitches?** `round(n / 2)` may halve a count or round a length. If n isn't known to be whole, as when it comes from a table, that isn't checked, and nor is `n * 3 // 4`. Nor are `int(n * 0.25)` and `n >> 1`. A remainder that's stored or returned counts as kept, even if it's never used, though the `_` of `half, _ = divmod(n, 2)` doesn't.
 - **Is it a conflict if only one route can't be met?** Here it is, though sizes that take another route, or reach the checks on different rounds of a loop, may be fine. Rules 4 and 5 are read that way. A conflict also takes its count to be whole, though a fraction might meet it.
-- **Should a comment that's listed as "not checked" fail the run?** Here it doesn't, so the exit code can be 0 with such a line in the report.
 
 ## Rules that must always hold
 1. If it says that a requirement is guaranteed, it holds for any measurements, including sizes that I haven't published.
@@ -14,9 +12,10 @@
 5. I'm never told that requirements conflict when some number meets them all.
 6. A requirement that I wrote is never skipped in silence.
 7. My script is only read. It's never run or changed.
+8. Exit code 0 means that every check is guaranteed and no comment is listed as not checked.
 
 ## Other rules
-- A `# require` comment that can't be understood or placed stops the check. Any other comment that sounds like a requirement is listed as not checked.
+- A `# require` comment that can't be understood or placed stops the check. Each `#` with no digit after it begins a comment of its own, so `(not a requirement)`, in capitals or not, only speaks for the last one before it.
 - A requirement in code that can't run is "never reached", which doesn't count as guaranteed.
 - An `assert` is neither checked nor relied on. An `if` that raises is relied on.
 - Where its name doesn't say, a 0 that's assigned is fixed, as is a number that's worked out from fixed ones.

@@ -1,7 +1,7 @@
 // stitchcheck SCRIPT
 //
-// Exits with 0 if every check is guaranteed, 1 if any isn't, 2 if the script can't be checked, and
-// 3 if the report was lost.
+// Exits with 0 if every check is guaranteed, 1 if any isn't or a comment is listed as not checked,
+// 2 if the script can't be checked, and 3 if the report was lost.
 import cli
 import io
 import system
@@ -80,5 +80,9 @@ fn check(source: Str) -> u8 {
   found = conflicts.find(checked)
   suggested = suggestions.find(checked)
   io.write_stdout(report.text(report.lines(checked, found, suggested)))
-  if checked.problems().is_empty() { 0 } else { 1 }
+  if checked.problems().is_empty() and report.unchecked_comments(checked).is_empty() {
+    0
+  } else {
+    1
+  }
 }

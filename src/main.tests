@@ -111,10 +111,11 @@ test "each verdict is explained" with scenarios {
 }
 
 test "a comment that sounds like a requirement isn't skipped in silence" with scenarios {
-  expect_report("n = round(x)  # lace needs a multiple of 8", 0, """
+  expect_report("n = round(x)  # lace needs a multiple of 8", 1, """
     line 1: not checked, as it doesn't begin with 'require:': lace needs a multiple of 8
 
     Nothing to check. Write a requirement as '# require: multiple of 8 plus 3'.
+    1 comment not checked.
     """)
 }
 
@@ -133,6 +134,41 @@ test "a comment that isn't checked fails the run" with scenarios {
     1 of 1 check guaranteed.
     1 comment not checked.
     """)
+}
+
+test "each comment that isn't checked is counted" with scenarios {
+  expect_report("# must be odd\n# needs an even count", 1, """
+    line 1: not checked, as it doesn't begin with 'require:': must be odd
+    line 2: not checked, as it doesn't begin with 'require:': needs an even count
+
+    Nothing to check. Write a requirement as '# require: multiple of 8 plus 3'.
+    2 comments not checked.
+    """)
+}
+
+test "a comment that says it isn't a requirement lets the run pass" with scenarios {
+  script = """
+    # Round to a multiple of 4 (not a requirement)
+    body = 4 * round(chest * 2.2 / 4)  # require: even
+    """
+
+  expect_report(script, 0, """
+    line 2: guaranteed: body is even
+
+    1 of 1 check guaranteed.
+    """)
+}
+
+test "a `# require` comment can't say that it isn't one" with scenarios {
+  expect_report("n = 2 * len(a)  # require: odd (not a requirement)", 1, """
+    line 1: never met: n must be odd (not a requirement), but it's always even
+
+    0 of 1 check guaranteed.
+    """)
+
+  with_tool(
+    () => expect run_command("-", input: "# require odd (not a requirement)").exit_code == 2
+  )
 }
 
 test "one kept remainder doesn't hide a stitch that's lost elsewhere" with scenarios {

@@ -20,12 +20,18 @@ pub fn lines(analysis: Analysis, found: Conflicts, suggested: [Suggestion]) -> L
     every line in suggestion_lines(suggestion) { result.has(line) }
   }
 
+  unchecked = unchecked_comments(analysis)
+  var totals: List<Text> = [summary(analysis)]
+  if not unchecked.is_empty() {
+    totals.push("{unchecked.size.with_noun("comment", "comments")} not checked.")
+  }
+
   sections: List<List<Text>> = [
-    unchecked_comments(analysis),
+    unchecked,
     conflict_lines(found, analysis),
     suggested.flat_map(suggestion_lines),
     assumptions(analysis),
-    [summary(analysis)],
+    totals,
   ]
 
   var report = analysis.verdicts.map((check, verdict) => verdict_line(check, verdict, analysis))

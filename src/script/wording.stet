@@ -48,6 +48,7 @@ fn spelled_out(text: Str) -> Text {
 
 // "Work even" and "odd rows" aren't about a count, so those two words go by their neighbors.
 pub fn sounds_like_a_requirement(comment: Str) -> Bool {
+  if comment.lower_ascii().ends_with("(not a requirement)") { return false }
   var text = ""
   for c in comment.lower_ascii().replace(":", " : ").chars {
     text.push_char(if c is 'a'..='z' | ':' { c } else { ' ' })

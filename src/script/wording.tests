@@ -92,3 +92,9 @@ test "any rule that could be read is noticed, whatever leads up to it" {
 expect not sounds_like_a_requirement(
   each("decrease on odd rows", "multiple sizes", "even if it's cropped")
 )
+
+test "a comment can say at its end that it isn't a requirement" {
+  (comment, ending) = (each("multiple of 4", "must be even"), "(not a requirement)")
+  expect not sounds_like_a_requirement("{comment} {each(ending, ending.upper_ascii())}")
+  expect sounds_like_a_requirement(each("{ending} {comment}", "{comment} {ending}, but {comment}"))
+}
