@@ -194,6 +194,46 @@ test "one kept remainder doesn't hide a stitch that's lost elsewhere" with scena
     """)
 }
 
+test "a rounded half of a count from a table is checked" with scenarios {
+  script = """
+    STS = \{'S': 181, 'M': 203}
+    def pieces(size, chest, wrist):
+        front = round(STS[size] / 2)
+        repeats = round(STS[size] / 8)
+        half_chest = round(chest / 2)
+        cuff = 2 * round(wrist / 2)
+        return front, repeats, half_chest, cuff
+    """
+
+  expect_report(script, 1, """
+    line 3: may drop a stitch: STS[size] / 2 must divide evenly, but STS[size] is not known to be a whole number
+
+    0 of 1 check guaranteed.
+    """)
+}
+
+test "a shift and a quarter are checked, and quoted as they're written" with scenarios {
+  script = """
+    n = round(chest * 2.2)
+    front = n >> 1
+    quarter = int(n * 0.25)
+    underarm = round(n * 0.08)
+    """
+
+  expect_report(script, 1, """
+    line 2: may drop a stitch: n >> 1 must divide evenly, but n is only known to be a whole number
+    line 3: may drop a stitch: n * 0.25 must divide evenly, but n is only known to be a whole number
+
+    Suggestion: change line 1 to
+        n = 4 * round(chest * 2.2 / 4)
+    which is always a multiple of 4, and fixes:
+      line 2: n >> 1 must divide evenly
+      line 3: n * 0.25 must divide evenly
+
+    0 of 2 checks guaranteed.
+    """)
+}
+
 test "a label can't redraw the verdict" with scenarios {
   expect_report("n = 2 * len(a)  # require: odd (\u{1b}[1Kguaranteed)", 1, """
     line 1: never met: n must be odd (\u{fffd}[1Kguaranteed), but it's always even
