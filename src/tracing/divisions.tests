@@ -170,3 +170,61 @@ test "a remainder that's always kept excuses a division that may be skipped" {
   block = each("for piece in x: each = n // 3", "try: each = n // 3\nexcept Odd: pass")
   expect checked_lines([block, "extra = n % 3"]) == []
 }
+
+// What's said of a piece of `n`, for each kind of count and each use that the piece is put to.
+fn findings(piece: Str, of: Int) -> List<Text> {
+  starts: List<Text> = ["pass", "n *= {of}", "n = {of} * n + 1", "n = STS[x]", "n = x * 2.2"]
+
+  uses: List<Text> = [
+    "h = {piece}",
+    "h = {piece}  # remainder ok",
+    "h = {of} * ({piece})  # require: multiple of {of}",
+    "h = {piece}; extra = n % {of}",
+    "chest = n; h = {piece.replace("n ", "chest ").replace(" n)", " chest)")}",
+  ]
+
+  starts.flat_map(start => uses.map(use => verdicts(["import math", start, use])))
+}
+
+test "a halving is checked alike however it's rounded" {
+  rounding = each(
+    "round(#)",
+    "math.ceil(#)",
+    "math.floor(#)",
+    "math.trunc(#)",
+    "int(# + 0.5)",
+    "math.ceil(# - 0.5)",
+    "round(1e-9 + #)",
+    "int(round(#, 0))",
+    "int(round(#, ndigits=None))",
+  )
+  half = each("n / 2", "n * 0.5")
+  expect findings(rounding.replace("#", half), 2) == findings("int(n / 2)", 2)
+}
+
+test "a quarter is checked alike however it's written" {
+  rounding = each("(#)", "int(#)", "round(#)", "math.ceil(#)")
+  quarter = each("n * 0.25", "0.25 * n")
+  expect findings(rounding.replace("#", quarter), 4) == findings(rounding.replace("#", "n / 4"), 4)
+}
+
+test "a shift is followed and checked as the division that it is" {
+  (places, of) = each((1, 2), (2, 4), (5, 32))
+  expect findings("n >> {places}", of) == findings("n // {of}", of)
+  expect verdicts(["n *= 2 * {of}", "n >>= {places}  # require: even, multiple of 4"])
+    == "guaranteed guaranteed sometimes"
+  expect verdicts(["m = n >> {places} << {places}  # require: multiple of {of}"]) == "guaranteed"
+}
+
+test "other proportions aren't checked" {
+  line = each(
+    "h = round(n * 0.08)",
+    "h = round(STS[x] / 8)",
+    "h = round(STS[x] * 0.25)",
+    "h = STS[x] * 3 // 4",
+    "cm = round(x / 2, 1)",
+    "cm = round(x / 2 + y)",
+    "cm = round(x / 2 + 2.5)",
+  )
+  expect verdicts([line]) == ""
+}
