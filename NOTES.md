@@ -1,8 +1,7 @@
 # Notes
 
 ## Open questions
-- **Which divisions share out stitches?** `round(n / 2)` may halve a count or round a length. If n isn't known to be whole, as when it comes from a table, that isn't checked, and nor is `n * 3 // 4`. Nor are `int(n * 0.25)` and `n >> 1`. A remainder that's stored or returned counts as kept, even if it's never used, though the `_` of `half, _ = divmod(n, 2)` doesn't.
-- **Is it a conflict if only one route can't be met?** Here it is, though sizes that take another route, or reach the checks on different rounds of a loop, may be fine. Rules 4 and 5 are read that way. A conflict also takes its count to be whole, though a fraction might meet it.
+None.
 
 ## Rules that must always hold
 1. If it says that a requirement is guaranteed, it holds for any measurements, including sizes that I haven't published.
@@ -22,9 +21,11 @@
 - A number that's written as a call's first argument is a measurement, whatever its name. Later ones and defaults go by their parameters' names, and are measurements if those don't say, even a 0. For a parameter, `# fixed` goes on its line of the `def`, and `# measurement` there or beside the argument.
 - A list of numbers that a `for` goes through is a table of sizes, unless that line says `# fixed`.
 - A method, or a function that's never called or is passed around, is checked for any arguments. Any other is checked for the script's own calls. A call in a comment doesn't count.
-- A number that isn't known to be whole may be a length. So dividing it is only checked if that's rounded down, as by `//` or `int(n / 2)`, and not if it's a product or has a measurement's name. But a division that's checked for one count is checked for all that reach it, except where its remainder is kept.
+- A number that isn't known to be whole may be a length. So dividing it is only checked if that's rounded down, as by `//` or `int(n / 8)`, or is a halving that's rounded in any way, as by `round(n / 2, 0)` or `int(n / 2 + 0.5)`, and not if it's a product or has a measurement's name. But a division that's checked for one count is checked for all that reach it, except where its remainder is kept.
+- A shift is only followed if its number of places is written out. `n >> 2 << 2` is a rounding, and any other `<<` may give anything.
+- A remainder that's stored or returned counts as kept, even if it's never used, though the `_` of `half, _ = divmod(n, 2)` doesn't.
 - A kept remainder excuses the division that it's worked out from, and only on the same route. One in a loop, a `try` or other code that may be skipped only excuses a division in that code. One that names none, such as `n % 3`, excuses the last `n // 3` before it, or else the first after. If it comes after exactly one division for each piece, as a center stitch does after two halves, it excuses them all. So a center stitch that's written between the two halves excuses only the first.
-- A conflict is about one route through the script that reaches all of its checks, and isn't named if meeting the others keeps the script away from one of them. The count that it names may be any whole number, while the others keep their roundings. A test that isn't of a remainder, such as `if cropped`, may go either way each time, even if it's written twice.
+- A conflict is about one route through the script that reaches all of its checks, and rules 4 and 5 are read that way. Sizes that take another route, or reach the checks on different rounds of a loop, may be fine. It isn't named if meeting the others keeps the script away from one of them. The count that it names may be any whole number, but not a fraction, while the others keep their roundings. A test that isn't of a remainder, such as `if cropped`, may go either way each time, even if it's written twice.
 - A rounding is only suggested where a count is rounded already, or may not be whole. The one that fixes most wins, and then the later line. Several suggestions each work alone, and all together.
 - A suggestion gives whole lines, comments included, to paste at the first one's indent. A line gets only one suggestion, and none if it has a control character other than a tab. None is given that would stop a guaranteed check from being reached.
 - A rounding may be missed if one check alone needs a multiple of hundreds of stitches, or depends on very many branches.

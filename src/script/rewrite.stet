@@ -49,7 +49,13 @@ pub fn rounding(script: Script, value: Expression, to: Multiple) -> Edit {
   code = script.code(amount.span)
   if to.of == 1 { return Edit { span: value.span, code: "{function}({code})" } }
 
-  binding = if amount.form is :apply(operation, _) { binding_of(operation) } else { Binding.tight }
+  binding: Binding = match amount.form {
+    // A shift is read as one of these, with a power of two that has no code.
+    :apply(:floor_divide | :multiply, [_, by]) if script.code(by.span).is_empty() => :loose
+    :apply(operation, _) => binding_of(operation)
+    else => :tight
+  }
+
   dividend: Text = match (binding, to.plus) {
     (:tight, 0) => code
     (_, 0) => "({code})"

@@ -22,6 +22,8 @@ test "anything else keeps its meaning" {
   expect rewritten("round(x) + 2", 4, 0) == "n = 4 * round((round(x) + 2) / 4)"
   expect rewritten("int(input())", 4, 0) == "n = 4 * round(int(input()) / 4)"
   expect rewritten("x if y else z", 4, 1) == "n = 4 * round(((x if y else z) - 1) / 4) + 1"
+  expect rewritten("x >> 1", 4, 0) == "n = 4 * round((x >> 1) / 4)"
+  expect rewritten("x >> 1 << 1", 4, 1) == "n = 4 * round(((x >> 1 << 1) - 1) / 4) + 1"
   expect rewritten("round(  # body\n  x)", 4, 0) == "n = 4 * round(round(  # body\n  x) / 4)"
 }
 

@@ -101,7 +101,7 @@ pub type Operation =
   | both
   | either
   | choose  // the test, and then the two values
-  | round
+  | round   // With `ndigits` as a second operand, its result isn't followed.
   | floor
   | ceil
   | truncate

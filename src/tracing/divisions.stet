@@ -16,9 +16,9 @@ fn Tracer.visit_division(edit self, division: Expression, values: [Value]) {
     (:floor_divide, :unsure) => not @is_length(operand)
     (:floor_divide, _) => true
 
-    // `int(n / 2)` loses as much as `n // 2` does.
-    (_, :unsure) => @rounded_down.has(division.span)
-      and divisor.as_divisor() is not none
+    // `int(n / 8)` loses as much as `n // 8` does, and two halves miss an odd count either way.
+    (_, :unsure) => divisor.as_divisor() is some(of)
+      and (@rounded_down.has(division.span) or (of == 2 and @rounded.has(division.span)))
       and not @is_length(operand)
     else => @algebra.count(divisor).kind is not :unsure  // Dividing by a gauge gives a length.
   }
@@ -51,11 +51,20 @@ fn Tracer.is_length(self, expression: Expression) -> Bool {
   }
 }
 
+// Adding a fraction, as in `int(n / 2 + 0.5)`, only chooses which way a half goes.
+fn Tracer.spot_rounded(edit self, amount: Expression) {
+  @rounded.add(amount.span)
+  if amount.form is :apply(:add | :subtract, terms)
+      and terms.any(term => @code(term).to_float() is some(number) and number < 1.0) {
+    @rounded.extend(terms.map(term => term.span))
+  }
+}
+
 // A division that's multiplied straight back, as in `8 * round(n / 8)`, is meant as a rounding.
 fn Tracer.spot_rounding(edit self, scaled: Expression, factor: Expression) {
   :apply(operation, operands) = scaled.form else return
   match operation {
-    // The 2 that `n * 0.5` divides by has no code.
+    // The 2 that `n * 0.5` or `n >> 1` divides by has no code.
     :divide | :floor_divide => if operands[1].form == factor.form
         or @code(operands[1]) == @code(factor) {
       @rounding_divisions.add(scaled.span)

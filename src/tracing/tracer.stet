@@ -60,6 +60,7 @@ data Tracer {
   lengths: List<(Check, Visit)> = [],  // divisions of what didn't seem to be stitches
   rounding_divisions: Set<Span> = Set(),
   rounded_down: Set<Span> = Set(),  // what's passed to `int` or `math.floor`
+  rounded: Set<Span> = Set(),       // what's rounded in any way
   kept: List<Leftover> = [],
   // The positions in `visits` of the divisions behind each variable, and of those that each
   // division or call made when it last ran.

@@ -53,6 +53,10 @@ def perhaps(*parts):
     return made_up(Form.apply(Operation.both, [unknown(), unknown(*parts)]))
 
 
+def power_of_two(places):
+    return made_up(Form.number(2**places)) if places < 53 else unknown()
+
+
 def is_plain_function(node):
     """Says whether calling this definition just runs its body, with one value for each parameter."""
     return (
@@ -104,8 +108,16 @@ class ExpressionReader:
             case ast.Name(name) if symbol := self.scopes.find(name, self.scope):
                 self.read.add(symbol)
                 return Form.variable(symbol.id)
-            case ast.BinOp(whole, ast.Mult(), ast.Constant(0.5)) | ast.BinOp(ast.Constant(0.5), ast.Mult(), whole):
-                return Form.apply(Operation.divide, [self.expression(whole), made_up(Form.number(2))])
+            case (
+                ast.BinOp(whole, ast.Mult(), ast.Constant(0.5 | 0.25 as share))
+                | ast.BinOp(ast.Constant(0.5 | 0.25 as share), ast.Mult(), whole)
+            ):
+                return Form.apply(Operation.divide, [self.expression(whole), made_up(Form.number(int(1 / share)))])
+            case ast.BinOp(whole, ast.RShift(), ast.Constant(int(places))):
+                return Form.apply(Operation.floor_divide, [self.expression(whole), power_of_two(places)])
+            case ast.BinOp(ast.BinOp(_, ast.RShift(), ast.Constant(int(places))) as piece, ast.LShift(), ast.Constant(back)):
+                if back == places:  # It's a rounding, like `n // 4 * 4`.
+                    return Form.apply(Operation.multiply, [self.expression(piece), power_of_two(places)])
             case ast.Subscript(pair, ast.Constant(0)) if quotient := self.quotient_in(pair):
                 return self.form(quotient)
             case ast.BinOp(left, op, right) | ast.Compare(left, [op], [right]) if type(op) in OPERATORS:
@@ -162,6 +174,9 @@ class ExpressionReader:
             operation, fewest, most = LIBRARY[meaning]
             if fewest <= len(node.args) <= most:
                 return Form.apply(operation, self.expressions(node.args))
+        match meaning, node.args + [each.value for each in node.keywords if each.arg == "ndigits"]:
+            case "round", [_, ast.Constant(0 | None)] as arguments:
+                return Form.apply(Operation.round, self.expressions(arguments))
         if is_plain_function(meaning):
             self.called.add(meaning)
             arguments = [Argument(None, self.expression(each)) for each in node.args]
