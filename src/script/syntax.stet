@@ -110,8 +110,7 @@ pub type Operation =
   | length
   | range
   | tuple
-  | literal  // a fraction, a text or any other constant that isn't a `number`
-  | other    // anything whose result isn't followed
+  | other  // anything whose result isn't followed
 
 pub data Refusal { line: Int?, reason: Text }
 

@@ -21,7 +21,7 @@ fn reduced(source: Str) -> Text {
 }
 
 test "arithmetic and roundings are recognized, by whatever name" {
-  expect reduced("x = 1\nn = 4 * round(x / 2.5)") == "multiply(4 round(divide(x literal())))"
+  expect reduced("x = 1\nn = 4 * round(x / 2.5)") == "multiply(4 round(divide(x other())))"
   expect reduced("import math as m\nn = m.ceil(3)") == "ceil(3)"
   expect reduced("from math import floor as down\nn = down(-3)") == "floor(subtract(0 3))"
   expect reduced("def f(): pass\nn = f()") == "function 0"

@@ -101,8 +101,6 @@ class ExpressionReader:
         match node:
             case ast.Constant(value) if type(value) in (int, float) and value < 2**53 and value == int(value):
                 return Form.number(int(value))
-            case ast.Constant():
-                return Form.apply(Operation.literal, [])
             case ast.Name() | ast.Attribute() if self.reaches_variables(node):
                 raise Refusal(node.lineno, f"'{ast.unparse(node)}' could change any count")
             case ast.Name(name) if symbol := self.scopes.find(name, self.scope):
