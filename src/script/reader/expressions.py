@@ -4,6 +4,7 @@ import itertools
 
 from stet import Argument, Expression, Form, Operation, Refusal, Span
 
+from .callees import callee
 from .scopes import Scopes, split_scope
 
 NO_SPAN = Span(0, 0)
@@ -24,21 +25,6 @@ OPERATORS = {
 
 NEGATED = {ast.NotEq: Operation.equal, ast.GtE: Operation.less, ast.LtE: Operation.greater}
 
-# Each has its operation, and the fewest and the most arguments with which it means that.
-LIBRARY = {
-    "round": (Operation.round, 1, 1),
-    "int": (Operation.truncate, 1, 1),
-    "math.trunc": (Operation.truncate, 1, 1),
-    "math.floor": (Operation.floor, 1, 1),
-    "math.ceil": (Operation.ceil, 1, 1),
-    "abs": (Operation.absolute, 1, 1),
-    "len": (Operation.length, 1, 1),
-    "divmod": (Operation.divide_with_remainder, 2, 2),
-    "range": (Operation.range, 1, 3),
-    "min": (Operation.one_of, 2, float("inf")),
-    "max": (Operation.one_of, 2, float("inf")),
-}
-
 
 def made_up(form):
     return Expression(form, 0, NO_SPAN)
@@ -55,15 +41,6 @@ def perhaps(*parts):
 
 def power_of_two(places):
     return made_up(Form.number(2**places)) if places < 53 else unknown()
-
-
-def is_plain_function(node):
-    """Says whether calling this definition just runs its body, with one value for each parameter."""
-    return (
-        isinstance(node, ast.FunctionDef)
-        and not (node.decorator_list or node.args.vararg or node.args.kwarg)
-        and not any(isinstance(part, (ast.Yield, ast.YieldFrom)) for part in ast.walk(node))
-    )
 
 
 class ExpressionReader:
@@ -162,22 +139,17 @@ class ExpressionReader:
         return meaning in ("exec", "eval", "globals") or meaning == "locals" and self.scope is self.scopes.module
 
     def known_call(self, node):
-        if any(isinstance(each, ast.Starred) for each in node.args) or any(not each.arg for each in node.keywords):
-            return None
-
         meaning = self.scopes.meaning(node.func, self.scope)
-        if meaning == "vars" and not node.args and self.scope is self.scopes.module:
+        if meaning == "vars" and not (node.args or node.keywords) and self.scope is self.scopes.module:
             raise Refusal(node.lineno, "'vars()' could change any count")
-        if meaning in LIBRARY and not node.keywords:
-            operation, fewest, most = LIBRARY[meaning]
-            if fewest <= len(node.args) <= most:
-                return Form.apply(operation, self.expressions(node.args))
-        match meaning, node.args + [each.value for each in node.keywords if each.arg == "ndigits"]:
-            case "round", [_, ast.Constant(0 | None)] as arguments:
-                return Form.apply(Operation.round, self.expressions(arguments))
-        if is_plain_function(meaning):
-            self.called.add(meaning)
-            arguments = [Argument(None, self.expression(each)) for each in node.args]
-            arguments += [Argument(each.arg, self.expression(each.value)) for each in node.keywords]
-            return Form.call(self.function_id(meaning), arguments)
-        return None
+
+        match callee(node, meaning):
+            case None:
+                return None
+            case ast.FunctionDef():
+                self.called.add(meaning)
+                arguments = [Argument(None, self.expression(each)) for each in node.args]
+                arguments += [Argument(each.arg, self.expression(each.value)) for each in node.keywords]
+                return Form.call(self.function_id(meaning), arguments)
+            case operation:
+                return Form.apply(operation, self.expressions(node.args + node.keywords))
