@@ -12,6 +12,7 @@ pub data Script {
   body: List<Statement>,
   requirements: List<Requirement>,
   comments: List<Comment>,  // those that aren't requirements
+  has_lazy_code: Bool,  // Unpacking a value may run code that isn't followed, as with a generator.
 }
 
 pub data Requirement { line: Int, subject: Text, wording: Text }
@@ -47,8 +48,9 @@ pub type Statement =
   | evaluate(Expression)
   | branch(Branch)
   | repeat(Loop)
-  | leave(Expression)  // return
-  | stop               // raise
+  | cleaned_up(List<Statement>)  // A jump out of this block runs code that isn't followed.
+  | leave(Expression)            // return
+  | stop                         // raise
   | break_loop
   | continue_loop
 
@@ -110,7 +112,8 @@ pub type Operation =
   | length
   | range
   | tuple
-  | other  // anything whose result isn't followed
+  | other   // anything whose result isn't followed
+  | unseen  // the same, and it then runs code that isn't followed
 
 pub data Refusal { line: Int?, reason: Text }
 

@@ -28,10 +28,36 @@ test "arithmetic and roundings are recognized, by whatever name" {
 }
 
 test "a name that may mean something else isn't trusted" {
-  expect reduced("round = print\nn = round(3)") == "other(round 3)"
-  expect reduced("from mine import ceil\nn = ceil(3)") == "other(ceil 3)"
-  expect reduced("def f(): pass\ndef f(): pass\nn = f()") == "other(f)"
-  expect reduced("@cache\ndef f(): pass\nn = f()") == "other(f)"
+  expect reduced("round = print\nn = round(3)") == "unseen(round 3)"
+  expect reduced("from mine import ceil\nn = ceil(3)") == "unseen(ceil 3)"
+  expect reduced("def f(): pass\ndef f(): pass\nn = f()") == "unseen(f)"
+  expect reduced("@cache\ndef f(): pass\nn = f()") == "unseen(f)"
+}
+
+test "code that isn't followed is marked, even where no call is written" {
+  value = each("adjust(x)", "x.half", "[x.half for _ in x]", "[0 for x.n in x]", "1 < f() < 3")
+  start = "def f(): x.n = 1\nclass A:\n  @property\n  def half(self): pass"
+  expect reduced("{start}\nn = {value}").contains("unseen")
+}
+
+test "code that can't change a field or an item isn't marked" {
+  value = each("x.n", "x[n]", "[f(v) for v in x]", "1 < f(x) < 3", "n in x", "[*x]")
+  expect not reduced("def f(v): return round(v)\nn = {value}").contains("unseen")
+}
+
+test "going through a value only runs code if the script may have made it lazy" {
+  (start, is_lazy) = each(
+    ("def g(): yield", true),
+    ("g = (adjust(v) for v in x)", true),
+    ("g = map(adjust, x)", true),
+    ("from itertools import starmap as each\ng = each(adjust, x)", true),
+    ("from fitting import steps\ng = steps(x)", true),
+    ("g = (round(v) for v in x)", false),
+    ("from fitting import adjust\nadjust(x)", false),
+  )
+  expect Python.parse(start).has_lazy_code == is_lazy
+  value = each("[*g]", "1 in g", "[v for v in g]")
+  expect reduced("{start}\nn = {value}").contains("unseen") == is_lazy
 }
 
 test "a function has unseen callers if it's never called, or is passed around" {

@@ -265,6 +265,7 @@ fn Tracer.run(edit self, block: [Statement]) {
       }
       :stop => @state = states.dead
       :repeat(repeated) => @repeat(repeated)
+      :cleaned_up(inner) => @run(inner)
       :break_loop => @breaks.push(@leave())
       :continue_loop => @continues.push(@leave())
       :leave(result) => {

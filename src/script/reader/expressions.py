@@ -6,6 +6,7 @@ from stet import Argument, Expression, Form, Operation, Refusal, Span
 
 from .callees import callee
 from .scopes import Scopes, split_scope
+from .unseen import UnseenCode
 
 NO_SPAN = Span(0, 0)
 
@@ -34,9 +35,9 @@ def unknown(*parts):
     return made_up(Form.apply(Operation.other, list(parts)))
 
 
-def perhaps(*parts):
-    """Makes an expression that may or may not evaluate its parts."""
-    return made_up(Form.apply(Operation.both, [unknown(), unknown(*parts)]))
+def unseen(*parts):
+    """Makes an expression that evaluates its parts, and then runs code that isn't followed."""
+    return made_up(Form.apply(Operation.unseen, list(parts)))
 
 
 def power_of_two(places):
@@ -47,6 +48,7 @@ class ExpressionReader:
     def __init__(self, text, tree):
         self.scopes = Scopes(tree)
         self.scope = self.scopes.module
+        self.unseen = UnseenCode(self.scopes)
         self.line_starts = [0, *itertools.accumulate(len(line) + 1 for line in text.encode().split(b"\n"))]
         self.function_ids = {}
         self.called = set()  # definitions that are called by name
@@ -73,6 +75,16 @@ class ExpressionReader:
             is_expression = isinstance(node, ast.expr)
             found += [self.expression(node)] if is_expression else self.expressions(ast.iter_child_nodes(node))
         return found
+
+    def outcome(self, node, parts):
+        """Makes an expression for a node whose result isn't followed."""
+        return unseen(*parts) if self.unseen.runs_at(node) else unknown(*parts)
+
+    def perhaps(self, node, parts):
+        """Makes an expression for a node that may evaluate each of these any number of times, or never."""
+        if not self.unseen.is_calm(node):
+            parts = [unseen(), *map(unseen, parts)]
+        return made_up(Form.apply(Operation.both, [unknown(), unknown(*parts)]))
 
     def form(self, node):
         match node:
@@ -101,7 +113,7 @@ class ExpressionReader:
                 opposite = Form.apply(NEGATED[type(op)], self.expressions([left, right]))
                 return Form.apply(Operation.negate, [made_up(opposite)])
             case ast.Compare(left, _, others):
-                return perhaps(*self.expressions([left, *others])).form
+                return self.perhaps(node, self.expressions([left, *others])).form
             case ast.UnaryOp(ast.USub() | ast.UAdd() as op, operand):
                 operation = Operation.subtract if isinstance(op, ast.USub) else Operation.add
                 return Form.apply(operation, [made_up(Form.number(0)), self.expression(operand)])
@@ -125,8 +137,10 @@ class ExpressionReader:
                 self.scope = self.scopes.of_node[node]
                 repeated = self.expressions(inside)
                 self.scope = self.scope.parent
-                return unknown(*self.expressions(outside), perhaps(*repeated)).form
-        return unknown(*self.expressions(ast.iter_child_nodes(node))).form
+                return unknown(*self.expressions(outside), self.perhaps(node, repeated)).form
+            case ast.Dict(keys, values):
+                return unknown(*self.expressions(part for pair in zip(keys, values) for part in pair if part)).form
+        return self.outcome(node, self.expressions(ast.iter_child_nodes(node))).form
 
     def quotient_in(self, node):
         """Returns `a // b` if the node is `divmod(a, b)`."""

@@ -6,7 +6,8 @@ from dataclasses import dataclass, field
 
 from stet import Refusal
 
-DEFINITIONS = (ast.FunctionDef, ast.AsyncFunctionDef, ast.ClassDef)
+FUNCTIONS = (ast.FunctionDef, ast.AsyncFunctionDef)
+DEFINITIONS = (*FUNCTIONS, ast.ClassDef)
 COMPREHENSIONS = (ast.ListComp, ast.SetComp, ast.DictComp, ast.GeneratorExp)
 LOOPS = (ast.For, ast.AsyncFor, ast.While)
 
@@ -75,6 +76,7 @@ class Scopes:
         self.symbols = []
         self.module = Scope(tree, None)
         self.of_node = {}
+        self.around = {}  # the scope that each node is in
 
         # Binding comes second, since `nonlocal` may refer to a name that's bound further down.
         self.bindings = []
@@ -83,6 +85,7 @@ class Scopes:
             self.bind(*binding)
 
     def visit(self, node, scope, is_in_loop):
+        self.around[node] = scope
         for name, meaning in names_bound_by(node):
             self.bindings.append((name, scope, node, meaning, is_in_loop))
 
@@ -138,6 +141,20 @@ class Scopes:
     def find(self, name, scope):
         """Returns None for a builtin, or a name that's never bound."""
         return self.owner(name, scope).symbols.get(name)
+
+    def scope_of(self, node):
+        return self.around.get(node, self.module)  # An annotation isn't visited.
+
+    def is_in_class(self, node):
+        return isinstance(self.scope_of(node).node, ast.ClassDef)
+
+    def field_name(self, name, node):
+        """Inside `class Cuff`, Python takes `__body` to mean `_Cuff__body`."""
+        scope = self.scope_of(node)
+        while scope and not isinstance(scope.node, ast.ClassDef):
+            scope = scope.parent
+        owner = scope.node.name.lstrip("_") if scope else ""
+        return f"_{owner}{name}" if owner and name.startswith("__") and not name.endswith("__") else name
 
     def is_bound_by_line(self, name, scope, line):
         if name in scope.symbols:

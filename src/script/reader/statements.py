@@ -9,8 +9,10 @@ from stet import (
 )
 
 from .comments import read_comments
-from .expressions import NO_SPAN, ExpressionReader, made_up, perhaps, unknown
+from .expressions import NO_SPAN, ExpressionReader, made_up, unknown, unseen
 from .scopes import DEFINITIONS, names_bound_by, split_scope
+
+UNSEEN = Statement.evaluate(unseen())
 
 
 def one_of(*blocks):
@@ -65,7 +67,9 @@ class ScriptReader(ExpressionReader):
             for node in self.function_ids
         ]
         variables = [Variable(each.name, each.is_set_once, each.is_volatile) for each in self.scopes.symbols]
-        return Script(self.text, variables, functions, body, self.requirements, self.comments)
+        return Script(
+            self.text, variables, functions, body, self.requirements, self.comments, self.unseen.has_lazy_code
+        )
 
     def block(self, nodes):
         """Reads statements, and puts a check wherever a requirement stands among them."""
@@ -118,6 +122,7 @@ class ScriptReader(ExpressionReader):
     def check(self, note, assigned=None):
         if note.subject:
             node = note.subject_node()
+            self.scopes.visit(node, self.scope, is_in_loop=False)
             for name in (part.id for part in ast.walk(node) if isinstance(part, ast.Name)):
                 if not self.scopes.is_bound_by_line(name, self.scope, note.line):
                     raise Refusal(note.line, f"no count named '{name}' has been worked out by this line")
@@ -137,7 +142,7 @@ class ScriptReader(ExpressionReader):
             case ast.Assign(targets, value):
                 return self.assignment(node, targets, value)
             case ast.AnnAssign(target, _, value):
-                return self.assignment(node, [target], value) if value else []
+                return (self.assignment(node, [target], value) if value else []) + self.unseen_at(node)
             case ast.AugAssign(target, op, value):
                 result = self.expression(ast.copy_location(ast.BinOp(target, op, value), node))
                 return [Statement.assign(Assignment([self.pattern(target, [])], result, NO_SPAN))]
@@ -152,9 +157,9 @@ class ScriptReader(ExpressionReader):
             case ast.Continue():
                 return [Statement.continue_loop]
             case ast.Raise():
-                return [*self.evaluate(ast.iter_child_nodes(node)), Statement.stop]
+                return [*self.evaluate(ast.iter_child_nodes(node)), *self.unseen_at(node), Statement.stop]
             case ast.Assert():
-                return [Statement.evaluate(perhaps(*self.expressions(ast.iter_child_nodes(node))))]
+                return [Statement.evaluate(self.perhaps(node, self.expressions(ast.iter_child_nodes(node))))]
             case ast.Try() | ast.TryStar():
                 return self.attempt(node)
             case ast.With() | ast.AsyncWith():
@@ -162,13 +167,21 @@ class ScriptReader(ExpressionReader):
             case ast.Match(subject, cases):
                 # A case may bind some names and then fail to match.
                 start = self.evaluate([subject]) + self.evaluate([case.pattern for case in cases])
+                start += self.unseen_unless_calm(*(part for case in cases for part in (case.pattern, case.guard)))
                 arms = [self.evaluate([case.guard] if case.guard else []) + self.block(case.body) for case in cases]
                 is_total = ast.unparse(cases[-1].pattern) == "_" and not cases[-1].guard
                 return start + (one_of(*arms) if is_total else one_of(*arms, []))
             case ast.FunctionDef() | ast.AsyncFunctionDef() | ast.ClassDef():
-                definition = unknown(*self.define(node))
+                definition = self.outcome(node, self.define(node))
                 return [Statement.evaluate(definition), *forget([self.assign(node.name)], node.lineno)]
-        return self.evaluate([node])
+        return self.evaluate([node]) + self.unseen_at(node)
+
+    def unseen_at(self, node):
+        return [UNSEEN] if self.unseen.runs_at(node) else []
+
+    def unseen_unless_calm(self, *nodes):
+        """Stands for code that may have run by now, though it's only followed on another route."""
+        return [] if self.unseen.is_calm(*nodes) else [UNSEEN]
 
     def evaluate(self, nodes):
         """Reads nodes that hold no statements, and forgets the names that they bind."""
@@ -224,7 +237,8 @@ class ScriptReader(ExpressionReader):
             case ast.While(test):
                 header = Header.as_long_as(self.expression(test))
             case _:
-                header = Header.over(self.pattern(node.target, body), self.expression(as_tuple(node.iter)))
+                pattern, source = self.pattern(node.target, body), self.expression(as_tuple(node.iter))
+                header = Header.over(pattern, unseen(source) if self.unseen.runs_at(node) else source)
         body += self.block(node.body)
         changed = self.assigned_since(mark)
         return [Statement.repeat(Loop(header, body, self.block(node.orelse), changed))]
@@ -239,6 +253,9 @@ class ScriptReader(ExpressionReader):
                 self.assign(handler.name)
             handlers.append(self.evaluate([handler.type] if handler.type else []) + self.block(handler.body))
         interrupted = forget(self.assigned_since(mark), node.lineno)
+        interrupted += self.unseen_unless_calm(*(each.type for each in node.handlers))
+        if isinstance(node, ast.TryStar):  # Its handlers may run one after another.
+            interrupted += self.unseen_unless_calm(*node.handlers)
         block = interruptible(body, self.block(node.orelse), [interrupted + handler for handler in handlers])
         if not node.finalbody:
             return block
@@ -247,7 +264,7 @@ class ScriptReader(ExpressionReader):
             raise Refusal(node.lineno, "'break' and 'continue' can't be followed through 'finally'")
         interrupted = forget(self.assigned_since(mark), node.lineno)
         final = self.block(node.finalbody)
-        return one_of(block + final, [*interrupted, *final, Statement.stop])
+        return one_of([Statement.cleaned_up(block), *final], [*interrupted, UNSEEN, *final, Statement.stop])
 
     def context(self, node):
         """A context manager may swallow an exception, and so cut its block short. A file doesn't."""
@@ -257,7 +274,8 @@ class ScriptReader(ExpressionReader):
         managers = [item.context_expr for item in node.items]
         if all(isinstance(each, ast.Call) and self.scopes.meaning(each.func, self.scope) == "open" for each in managers):
             return start + body
-        return start + interruptible(body, [], [forget(self.assigned_since(mark), node.lineno)])
+        block = interruptible(body, [], [forget(self.assigned_since(mark), node.lineno)])
+        return [*start, UNSEEN, Statement.cleaned_up(block), UNSEEN]
 
     def define(self, node):
         self.function_id(node)
@@ -266,6 +284,8 @@ class ScriptReader(ExpressionReader):
         parameters = self.parameters(node.args, inner) if hasattr(node, "args") else []
         self.scope = inner
         body = self.block(inside) if isinstance(node, DEFINITIONS) else self.evaluate(inside)
+        if isinstance(node, ast.GeneratorExp):  # It may pause, and then go on from any of its parts.
+            body = [statement for part in body for statement in (part, UNSEEN)]
         self.scope = inner.parent
         self.functions[node] = parameters, [symbol.id for symbol in inner.symbols.values()], body
         return self.expressions(outside)
