@@ -234,6 +234,51 @@ test "a shift and a quarter are checked, and quoted as they're written" with sce
     """)
 }
 
+test "two requirements on one field can conflict" with scenarios {
+  script = """
+    class Sweater:
+        def cast_on(self, chest):
+            self.body = round(chest * 2.2)  # require: even (rib)
+            # require self.body: multiple of 8 plus 3 (lace)
+    """
+
+  expect_report(script, 1, """
+    line 3: not guaranteed: self.body must be even (rib), but it's only known to be a whole number
+    line 4: not guaranteed: self.body must be a multiple of 8 plus 3 (lace), but it's only known to be a whole number
+
+    Conflict: no whole number can meet these together:
+      line 3: self.body must be even (rib)
+      line 4: self.body must be a multiple of 8 plus 3 (lace)
+
+    Suggestion: change line 3 to
+        self.body = 2 * round(chest * 2.2 / 2)  # require: even (rib)
+    which is always even, and fixes:
+      line 3: self.body must be even (rib)
+
+    0 of 2 checks guaranteed.
+    """)
+}
+
+test "an item keeps its count until a call that isn't followed" with scenarios {
+  script = """
+    from fitting import adjust
+    sts = \{}
+    sts['body'] = 4 * round(chest * 2.2 / 4)
+    front = sts['body'] // 2
+    sts['body'] += 2  # require: multiple of 4 plus 2
+    adjust(sts)
+    # require sts['body']: even
+    """
+
+  expect_report(script, 1, """
+    line 4: guaranteed: sts['body'] // 2 divides evenly
+    line 5: guaranteed: sts['body'] is a multiple of 4 plus 2
+    line 7: not guaranteed: sts['body'] must be even, but it's not known to be a whole number
+
+    2 of 3 checks guaranteed.
+    """)
+}
+
 test "a label can't redraw the verdict" with scenarios {
   expect_report("n = 2 * len(a)  # require: odd (\u{1b}[1Kguaranteed)", 1, """
     line 1: never met: n must be odd (\u{fffd}[1Kguaranteed), but it's always even
