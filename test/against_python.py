@@ -90,6 +90,10 @@ def block(rng, depth, is_in_loop):
     return lines
 
 
+def script(rng):
+    return START.splitlines() + [f"{name} = {rounding(rng)}" for name in "abc"] + block(rng, 0, False)
+
+
 DIVISION = r"\b([abc]) (//?) (\d)"
 SUGGESTION = r"change line (\d+) to\n    (.*)\nwhich is always (.*), and fixes:\n((?:  line.*\n)+)"
 REQUIREMENT = r"# require (\w): multiple of (\d) plus (\d)"
@@ -197,7 +201,7 @@ def check_conflicts(lines, report, rng, tally):
 
 def check(seed, tally):
     rng = random.Random(seed)
-    lines = START.splitlines() + [f"{name} = {rounding(rng)}" for name in "abc"] + block(rng, 0, False)
+    lines = script(rng)
     with report_on(lines, seed) as report:
         check_verdicts(lines, report, sightings(lines, rng), tally)
         check_suggestions(lines, report, rng, tally)
