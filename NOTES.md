@@ -12,6 +12,7 @@ None.
 6. A requirement that I wrote is never skipped in silence.
 7. My script is only read. It's never run or changed.
 8. Exit code 0 means that every check is guaranteed and no comment is listed as not checked.
+9. A guarantee about a field or an item is true, however else my script reaches it.
 
 ## Other rules
 - A `# require` comment that can't be understood or placed stops the check. Each `#` with no digit after it begins a comment of its own, so `(not a requirement)`, in capitals or not, only speaks for the last one before it.
@@ -19,8 +20,12 @@ None.
 - An `assert` is neither checked nor relied on. An `if` that raises is relied on.
 - Where its name doesn't say, a 0 that's assigned is fixed, as is a number that's worked out from fixed ones.
 - A number that's written as a call's first argument is a measurement, whatever its name. Later ones and defaults go by their parameters' names, and are measurements if those don't say, even a 0. For a parameter, `# fixed` goes on its line of the `def`, and `# measurement` there or beside the argument.
+- A number in a field or an item is only fixed if the field's name or the key says so, and the rest has no word for a measurement. So `self.repeat = 8` is fixed, and `sts['body'] = 96` and `chest['step'] = 4` aren't.
 - A list of numbers that a `for` goes through is a table of sizes, unless that line says `# fixed`.
 - A method, or a function that's never called or is passed around, is checked for any arguments. Any other is checked for the script's own calls. A call in a comment doesn't count.
+- Any two names may be for one object. So a write to `other.body` or `other['body']` loses `self.body` or `sts['body']`, unless it's of the same count, and a write by any number loses another name's numbered items. Fields and items only reach each other in a script that has `vars` or `__dict__`. Those of a name that `global`, `nonlocal` or `:=` assigns aren't read back.
+- These count as calls that aren't followed: a property, a `class`, a decorator, an import other than math, `yield`, `await`, entering or leaving a `with`, and reaching a `finally` early. So do looping over a value, unpacking it, `in` and `+=`, if the script has a `yield`, a generator expression that may change something, `map`, `filter` or the like, or keeps the result of passing something to a module that isn't Python's own. A list or a `range` that's written on the spot is safe.
+- No field or item is read back in a script with a special method that stands in for reading or writing one, or that may change one (other than `__init__` and the like), or that uses threads, `sys.modules` or another of the back doors in [slots.py](src/script/reader/slots.py).
 - A number that isn't known to be whole may be a length. So dividing it is only checked if that's rounded down, as by `//` or `int(n / 8)`, or is a halving that's rounded in any way, as by `round(n / 2, 0)` or `int(n / 2 + 0.5)`, and not if it's a product or has a measurement's name. But a division that's checked for one count is checked for all that reach it, except where its remainder is kept.
 - A shift is only followed if its number of places is written out. `n >> 2 << 2` is a rounding, and any other `<<` may give anything.
 - A remainder that's stored or returned counts as kept, even if it's never used, though the `_` of `half, _ = divmod(n, 2)` doesn't.

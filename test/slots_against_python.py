@@ -38,7 +38,7 @@ class Fitting:
     def __exit__(self, *error): spoil()
 class Odd(Exception):
     def __init__(self): spoil()
-def spoil(*unused): piece.a = piece.b = sts['a'] = sts['b'] = row[0] = row[-1] = 1
+def spoil(*unused): piece.a = piece.b = sts['a'] = sts['b'] = row[0] = row[-1] = 1; return 1
 def grow(): SLOT += 2
 def reset(): SLOT = 8 * round(x)
 def put(into, key): into[key] = 1
@@ -74,10 +74,11 @@ MEDDLING = [("", line) for line in [
 ]] + [
     ("fields = vars(piece)", "fields['a'] = 1"),
     ("sts = piece.__dict__", "other.a = 1"),
-    ("steps = (spoil() for _ in row * 99)", "for _ in steps: break"),
-    ("steps = map(spoil, row * 99)", "None in steps"),
-    ("steps = map(spoil, row * 99)", "also += steps"),
-    ("steps = map(spoil, row * 99)", "[*unused] = steps"),
+    ("steps = (spoil() for _ in range(99))", "for _ in steps: break"),
+    ("steps = map(spoil, range(99))", "None in steps"),
+    ("steps = map(spoil, range(99))", "also += steps"),
+    ("steps = map(spoil, range(99))", "[*unused] = steps"),
+    ("def paused():\n    try: yield\n    finally: spoil()\nheld = paused()\nnext(held)", "held = None"),
     ("class Bent:\n    def __neg__(self): spoil()\nbent = Bent()", "-bent"),
     ("Piece.a = property(lambda self: 1, lambda self, count: None)", "pass"),
     ("class Tight(dict):\n    def __getitem__(self, key): return 1\nsts = Tight()", "pass"),
@@ -96,7 +97,7 @@ def block(rng, slots, meddling, depth, is_in_loop):
             case 0 | 1 | 2:
                 lines += [f"{slot} = 8 * round(y)"]
             case 3:
-                lines += [f"{slot} += {rng.choice([2, 4])}"]
+                lines += [f"{slot} += {rng.choice([1, 2, 4])}"]
             case 4 | 5 | 6:
                 lines += [rng.choice(meddling)]
             case 7:
@@ -120,8 +121,14 @@ def block(rng, slots, meddling, depth, is_in_loop):
 def check_against_python(seed, tally):
     rng = random.Random(seed)
     slots = rng.sample(SLOTS, 2)
-    setups, meddling = zip(MEDDLING[seed % len(MEDDLING)], *rng.sample(MEDDLING, 2))
-    lines = "\n".join([START.replace("SLOT", slots[0]), *setups]).splitlines() + block(rng, slots, meddling, 0, False)
+
+    # Each way of meddling has its turn at every slot, in a script with no other setup to give it away.
+    setup, first = MEDDLING[seed % len(MEDDLING)]
+    meddling = [first, *rng.sample([line for needs, line in MEDDLING if not needs], 2)]
+    lines = START.replace("SLOT", slots[0]).splitlines()
+    for slot in SLOTS:
+        lines += [*setup.splitlines(), f"{slot} = 8 * round(y)", first, f"# require {slot}: multiple of 4 plus 0"]
+    lines += block(rng, slots, meddling, 0, False)
 
     requirement = r"^( *)# require (\S+): multiple of (\d) plus 0"
     watched = [re.sub(requirement, rf"\1see({number}, \2, \3)", line) for number, line in enumerate(lines, 1)]

@@ -15,6 +15,7 @@ const measurement_words = """
   """
 
 const digits = ascii_set("0123456789")
+const punctuation = ascii_set_where(c => c is not 'a'..='z' | 'A'..='Z' | '0'..='9')
 
 fn has_word(name: Str, words: Str) -> Bool {
   name.lower_ascii().split('_').any(part => {
@@ -22,15 +23,18 @@ fn has_word(name: Str, words: Str) -> Bool {
   })
 }
 
-// A number may run into the word, as in `sts_per_10cm`.
+// Makes a name of the words in some code, such as `['edge sts']`.
+pub fn words_in(code: Str) -> Text { code.split_in(punctuation).list().join("_") }
+
+// A number or a dot may run into the word, as in `sts_per_10cm` or `self.chest_sts`.
 fn has_measurement_word(name: Str) -> Bool {
-  name.split_in(digits).any(part => has_word(part, measurement_words))
+  words_in(name).split_in(digits).any(part => has_word(part, measurement_words))
 }
 
-// Returns none if the name doesn't say.
-pub fn role_of_name(name: Str) -> Role? {
+// Returns none if the name doesn't say. Of a field or an item, only `own_name` can make it fixed.
+pub fn role_of_name(name: Str, own_name: Str? = none) -> Role? {
   if has_measurement_word(name) { return :measurement }
-  if has_word(name, stitch_words) { :fixed } else { none }
+  if has_word(own_name else name, stitch_words) { :fixed } else { none }
 }
 
 // True of `chest`, but not of `chest_sts`.

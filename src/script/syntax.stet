@@ -22,7 +22,19 @@ pub data Variable {
   name: Text,
   is_set_once: Bool,  // a global with one assignment, which isn't in a loop
   is_volatile: Bool,  // `global`, `nonlocal` or `:=` may change it at any time
+  slot: Slot?,        // if it's a field or an item
 }
+
+// A field of a plain name, or its item under a key that's written out.
+pub data Slot { owner: VariableId, key: Key }
+
+pub type Key =
+  | field(Text)
+  | index(Int)
+  | label(Text)  // any other key, or a field if the script can reach those as items
+  | any_index    // These last three say how far a write may reach, and are never a slot's.
+  | any_item
+  | anything
 
 // Lambdas, comprehensions and the bodies of classes are functions too.
 pub data Function {
@@ -46,6 +58,7 @@ pub type Statement =
   | assign(Assignment)
   | check(Size, Expression)  // a requirement's position in the Script, and its count
   | evaluate(Expression)
+  | overwrite(Key)  // a write or a `del` that isn't followed
   | branch(Branch)
   | repeat(Loop)
   | cleaned_up(List<Statement>)  // A jump out of this block runs code that isn't followed.
@@ -54,8 +67,12 @@ pub type Statement =
   | break_loop
   | continue_loop
 
-// The span is empty unless the script has it as a plain `=`.
-pub data Assignment { patterns: List<Pattern>, value: Expression, span: Span }
+pub data Assignment {
+  patterns: List<Pattern>,
+  value: Expression,
+  span: Span,             // empty unless the script has it as a plain `=`
+  in_place: Key? = none,  // what a `+=` or the like may change, if it isn't of a number
+}
 
 // With no test, the script may take `yes`, or give up on it at any point and take `no`.
 pub data Branch { test: Expression?, yes: List<Statement>, no: List<Statement> }

@@ -6,6 +6,7 @@ fn Tracer.call(edit self, id: FunctionId, arguments: [Argument]) -> Value {
   values = arguments.map(argument => @evaluate(argument.value))
   if @running.has(id) {
     @entry_points.add(id)  // That covers every level of the recursion.
+    @overwrite(:anything)
     return @algebra.any_value()
   }
 
@@ -62,7 +63,10 @@ fn Tracer.run_function(edit self, id: FunctionId) -> Value {
 }
 
 fn Tracer.forget(edit self, variables: [VariableId]) {
-  for variable in variables { _ = @state.values.swap_remove(variable) }
+  for variable in variables {
+    _ = @state.values.swap_remove(variable)
+    @disown(variable)
+  }
 }
 
 fn Tracer.run_entry_points(edit self) {

@@ -45,7 +45,9 @@ fn Tracer.visit_division(edit self, division: Expression, values: [Value]) {
 // Says whether an expression is a measurement or a product, as in `chest * 22 // 10`.
 fn Tracer.is_length(self, expression: Expression) -> Bool {
   match expression.form {
-    :variable(variable) => naming.is_only_a_measurement(@script.variables[variable].name)
+    :variable(variable) => not @is_lost(variable)
+      and naming.is_only_a_measurement(@own_name(variable))
+      and naming.is_only_a_measurement(naming.words_in(@script.variables[variable].name))
     :apply(operation, _) => operation is :multiply
     :number(_) | :call(_, _) => false
   }

@@ -44,6 +44,7 @@ fn Tracer.evaluate(edit self, expression: Expression) -> Value {
       if operation is :floor | :truncate { @rounded_down.add(operands[0].span) }
       if operation is :floor | :truncate | :round | :ceil { @spot_rounded(operands[0]) }
       values = operands.map(operand => @evaluate(operand))
+      if operation is :unseen { @overwrite(:anything) }
       if operation is :divide | :floor_divide { @visit_division(expression, values) }
       if @is_rounding(expression, values) { @times_rounded += 1 }
       apply(operation, values, edit @algebra)

@@ -18,8 +18,10 @@ fn Tracer.repeat(edit self, repeated: Loop) {
   match repeated.header {
     :as_long_as(_) => @summarize(repeated, none)
     :over(pattern, source) => {
+      // `few_items` may evaluate it again, which mustn't change a slot twice.
+      first = @changed.size
       range = @range(source)
-      if @few_items(pattern, source, range) is some(items) {
+      if @changed.size == first and @few_items(pattern, source, range) is some(items) {
         @step_through(repeated, pattern, items)
       } else {
         @summarize(repeated, range)
@@ -115,12 +117,14 @@ fn Tracer.summarize(edit self, repeated: Loop, range: Range?) {
   (start, return_count) = (@progress(), @returns.size)
   loop {
     @start_round(entry, drifts, none)
-    before = copy @state
+    (before, first) = (copy @state, @changed.size)
     @run_round(repeated, range, @algebra.any_sum())
     @rewind(start)
     @returns.truncate(return_count)
     @breaks.clear()
-    if not @state.is_live or not @widen(edit drifts, before) { break }
+    if not @state.is_live { break }
+    has_new_slots = @let_slots_drift(edit entry, edit drifts, first)
+    if not @widen(edit drifts, before) and not has_new_slots { break }
   }
 
   round = @algebra.any_sum()
@@ -131,6 +135,25 @@ fn Tracer.summarize(edit self, repeated: Loop, range: Range?) {
   rounds = if range is some(known) { known.rounds } else { @algebra.any_sum() }
   @start_round(entry, drifts, rounds)
   if repeated.header is :as_long_as(test) { _ = @fork(@test(test).opposite()) }
+}
+
+// Only a round shows which other slots a loop changes, since a call or another name may reach them.
+// Returns false if all that have changed since `first` were allowed for already.
+fn Tracer.let_slots_drift(
+  edit self,
+  edit entry: State,
+  edit drifts: Map<VariableId, Drift>,
+  first: Size,
+) -> Bool {
+  entry.slots.add_all(@state.slots)
+  var has_new = false
+  for slot in copy @changed[first..] {
+    value = entry.values.swap_remove(slot) else continue
+    has_new = true
+    if @state.slots.has(slot) { drifts[slot] = Drift { start: @algebra.count(value) } }
+  }
+
+  has_new
 }
 
 // If the number of rounds so far is given, counts that change steadily are worked out from it.

@@ -6,8 +6,10 @@ import ./algebra { Algebra, Value }
 
 internal data State {
   values: Map<VariableId, Value> = Map(),  // Nothing is known of a variable that's left out.
-  path: List<Fact> = [],  // what has to hold for the script to get here
-  is_live: Bool = true,  // false if it never does
+  // The fields and items that may have been assigned since they were last changed out of sight.
+  slots: Set<VariableId> = Set(),
+  path: List<Fact> = [],       // what has to hold for the script to get here
+  is_live: Bool = true,        // false if it never does
   result: Value = :tuple([]),  // what an expression or a function gives, while paths are merged
 }
 
@@ -20,6 +22,13 @@ internal fn State.assume(edit self, fact: Fact, algebra: Algebra) {
   }
 }
 
+internal fn State.lose(edit self, slots: [VariableId]) {
+  for slot in slots {
+    _ = @slots.swap_remove(slot)
+    _ = @values.swap_remove(slot)
+  }
+}
+
 // Returns a state that covers both.
 internal fn merge(take first: State, take second: State, edit algebra: Algebra) -> State {
   if not first.is_live { return second }
@@ -27,7 +36,7 @@ internal fn merge(take first: State, take second: State, edit algebra: Algebra) 
 
   var at = 0
   while first.path.get(at) is some(fact) and second.path.get(at) == fact { at += 1 }
-  var merged = State { path: first.path[..at] }
+  var merged = State { path: first.path[..at], slots: first.slots.union(second.slots) }
 
   // If the paths parted at a test, that test says which side each value comes from.
   has_test = first.path.get(at) is some(test) and second.path.get(at) == test.opposite()

@@ -1,5 +1,5 @@
 // Steps through a script with its measurements unknown, and notes each visit to a check.
-part calls, divisions, expressions, loops
+part calls, divisions, expressions, loops, slots
 
 import /src/arithmetic/multiples { Divisor, Modulus, Multiple, Small }
 import /src/arithmetic/sums { Fact, Sum, Unknown, constant }
@@ -7,8 +7,8 @@ import /src/arithmetic/unknowns { Definition, Known }
 import /src/checks { Check, Visit }
 import /src/script/naming { Role }
 import /src/script/syntax {
-  Argument, Assignment, Expression, FunctionId, Loop, Operation, Pattern, Refusal, Script, Span,
-  Statement, Target, VariableId,
+  Argument, Assignment, Expression, FunctionId, Key, Loop, Operation, Pattern, Refusal, Script,
+  Slot, Span, Statement, Target, VariableId,
 }
 import /src/script/wording
 import ./algebra { Algebra, Count, Value }
@@ -50,6 +50,7 @@ data Tracer {
   breaks: List<State> = [],  // the states at each `break` of the innermost loop, and so on
   continues: List<State> = [],
   returns: List<State> = [],
+  changed: List<VariableId> = [],  // each slot that has been assigned or lost, in order
   stepped_rounds: Int = 1,
   steps: Int = 0,
   running: List<FunctionId> = [],
@@ -231,7 +232,7 @@ fn Tracer.rewind(edit self, to: Progress) {
 
 fn Tracer.visit_requirement(edit self, id: Size, count: Expression) {
   (path, followed, start) = (@state.path, @followed, @progress())
-  value = @evaluate(count)
+  value = @evaluate_comment(count)
   if not @state.is_live {
     fail Refusal { line: count.line, reason: "this count can't be worked out" }
   }
@@ -256,16 +257,22 @@ fn Tracer.run(edit self, block: [Statement]) {
       :assign(assignment) => @assign(assignment)
       :check(id, count) => @visit_requirement(id, count)
       :evaluate(expression) => _ = @evaluate(expression)
+      :overwrite(key) => @overwrite(key)
       :branch(branch) => {
         var other = if branch.test is some(test) { @fork(@test(test)) } else { copy @state }
+        first = @changed.size
         @run_side(branch.yes, branch)
+        if branch.test is none {
+          for slot in @changed[first..] { _ = other.values.swap_remove(slot) }
+        }
+
         swap(edit @state, edit other)
         @run_side(branch.no, branch)
         @rejoin([other])
       }
       :stop => @state = states.dead
       :repeat(repeated) => @repeat(repeated)
-      :cleaned_up(inner) => @run(inner)
+      :cleaned_up(inner) => @run_cleaned_up(inner)
       :break_loop => @breaks.push(@leave())
       :continue_loop => @continues.push(@leave())
       :leave(result) => {
@@ -287,6 +294,10 @@ fn Tracer.run_side(edit self, block: [Statement], branch: syntax.Branch) {
 fn Tracer.assign(edit self, assignment: Assignment) {
   (times_rounded, first_new) = (@times_rounded, @algebra.definitions.size)
   value = @evaluate(assignment.value)
+  if assignment.in_place is some(key) and value is :count(Count { kind: :unsure, .. }) {
+    @overwrite(key)
+  }
+
   @spot_leftover(assignment.value, value)
   for pattern in assignment.patterns { @note_divisions(pattern, assignment.value) }
 
@@ -336,6 +347,7 @@ fn Tracer.unpack(edit self, pattern: Pattern, value: Value) {
       item = if value is :tuple(items) and items.size == parts.size {
         items[at]
       } else {
+        if at == 0 and @script.has_lazy_code { @overwrite(:anything) }
         @algebra.any_value()
       }
 
@@ -366,7 +378,7 @@ fn Tracer.as_measurement(edit self, target: Target) -> Value {
 fn Tracer.role(self, target: Target) -> Role? {
   if @marks.get(target.line) is some(mark) { return mark }
   if @marked.get(target.variable) is some(earlier_mark) { return earlier_mark }
-  naming.role_of_name(@script.variables[target.variable].name)
+  naming.role_of_name(@script.variables[target.variable].name, @own_name(target.variable))
 }
 
 fn Tracer.bind(edit self, target: Target, take value: Value) {
@@ -378,6 +390,7 @@ fn Tracer.bind(edit self, target: Target, take value: Value) {
 
   count = @algebra.count(value)
   @counts.get_or_insert(target, Set()).extend(count.sum.unknowns())
+  @note_write(variable, value)
   @state.values[variable] = value
 
   // A `try` is followed along several paths, so even a single assignment may come up twice.
@@ -387,7 +400,7 @@ fn Tracer.bind(edit self, target: Target, take value: Value) {
 }
 
 fn Tracer.look_up(edit self, variable: VariableId) -> Value {
-  if @script.variables[variable].is_volatile { return @algebra.any_value() }
+  if @script.variables[variable].is_volatile or @is_lost(variable) { return @algebra.any_value() }
   if not @state.values.has(variable) { @state.values[variable] = @algebra.any_value() }
   @state.values.get(variable) else panic("it was just added")
 }

@@ -6,6 +6,7 @@ from stet import Argument, Expression, Form, Operation, Refusal, Span
 
 from .callees import callee
 from .scopes import Scopes, split_scope
+from .slots import Slots
 from .unseen import UnseenCode
 
 NO_SPAN = Span(0, 0)
@@ -49,6 +50,7 @@ class ExpressionReader:
         self.scopes = Scopes(tree)
         self.scope = self.scopes.module
         self.unseen = UnseenCode(self.scopes)
+        self.slots = Slots(self.unseen)
         self.line_starts = [0, *itertools.accumulate(len(line) + 1 for line in text.encode().split(b"\n"))]
         self.function_ids = {}
         self.called = set()  # definitions that are called by name
@@ -105,6 +107,8 @@ class ExpressionReader:
             case ast.BinOp(ast.BinOp(_, ast.RShift(), ast.Constant(int(places))) as piece, ast.LShift(), ast.Constant(back)):
                 if back == places:  # It's a rounding, like `n // 4 * 4`.
                     return Form.apply(Operation.multiply, [self.expression(piece), power_of_two(places)])
+            case ast.Attribute() | ast.Subscript() if symbol := self.slot(node):
+                return Form.variable(symbol.id)
             case ast.Subscript(pair, ast.Constant(0)) if quotient := self.quotient_in(pair):
                 return self.form(quotient)
             case ast.BinOp(left, op, right) | ast.Compare(left, [op], [right]) if type(op) in OPERATORS:
@@ -141,6 +145,12 @@ class ExpressionReader:
             case ast.Dict(keys, values):
                 return unknown(*self.expressions(part for pair in zip(keys, values) for part in pair if part)).form
         return self.outcome(node, self.expressions(ast.iter_child_nodes(node))).form
+
+    def slot(self, node):
+        """Returns the symbol of a field or an item that's followed, and counts that as a use of its owner."""
+        if symbol := self.slots.find(node):
+            self.expression(node.value)
+        return symbol
 
     def quotient_in(self, node):
         """Returns `a // b` if the node is `divmod(a, b)`."""

@@ -4,7 +4,7 @@ import builtins
 import math
 from dataclasses import dataclass, field
 
-from stet import Refusal
+from stet import Refusal, Slot
 
 FUNCTIONS = (ast.FunctionDef, ast.AsyncFunctionDef)
 DEFINITIONS = (*FUNCTIONS, ast.ClassDef)
@@ -21,6 +21,7 @@ class Symbol:
     first_line: float = math.inf
     is_set_once: bool = False
     is_volatile: bool = False
+    slot: Slot | None = None
 
     def meaning(self):
         return self.meanings[0] if len(set(self.meanings)) == 1 and not self.is_volatile else None

@@ -11,6 +11,7 @@ from stet import (
 from .comments import read_comments
 from .expressions import NO_SPAN, ExpressionReader, made_up, unknown, unseen
 from .scopes import DEFINITIONS, names_bound_by, split_scope
+from .unseen import is_write
 
 UNSEEN = Statement.evaluate(unseen())
 
@@ -41,6 +42,13 @@ def as_tuple(node):
     return ast.copy_location(ast.Tuple(node.elts), node) if isinstance(node, ast.List) else node
 
 
+def in_turn(targets, lookups):
+    """Python works out each target's index between one write and the next, and here they're all done last."""
+    parts = [part for target in targets for part in ast.walk(target)]
+    has_work = any(isinstance(part, (ast.BinOp, ast.Call)) for part in parts)
+    return [UNSEEN, *lookups, UNSEEN] if has_work and sum(map(is_write, parts)) > 1 else lookups
+
+
 def no_subject(note):
     return Refusal(note.line, "say which count this is about, as in '# require body: even'")
 
@@ -66,7 +74,9 @@ class ScriptReader(ExpressionReader):
             Function(*self.functions[node], node not in self.called or node in passed_around)
             for node in self.function_ids
         ]
-        variables = [Variable(each.name, each.is_set_once, each.is_volatile) for each in self.scopes.symbols]
+        variables = [
+            Variable(each.name, each.is_set_once, each.is_volatile, each.slot) for each in self.scopes.symbols
+        ]
         return Script(
             self.text, variables, functions, body, self.requirements, self.comments, self.unseen.has_lazy_code
         )
@@ -115,8 +125,11 @@ class ScriptReader(ExpressionReader):
         block, assigned = self.statement(node), None
         if isinstance(node, (ast.Assign, ast.AnnAssign, ast.AugAssign)):
             match block:
-                case [Statement.assign(Assignment([Pattern.single(target), *_])), *_]:
+                case [Statement.assign(Assignment([Pattern.single(target), *others] as patterns)), *_]:
                     assigned = self.scopes.symbols[target.variable]
+                    if notes and others and assigned.slot:  # The other targets may change it again.
+                        assigned = self.scopes.new_symbol(assigned.name)
+                        patterns.insert(0, Pattern.single(Target(assigned.id, target.line)))
         return block + [self.check(note, assigned) for note in notes]
 
     def check(self, note, assigned=None):
@@ -145,7 +158,11 @@ class ScriptReader(ExpressionReader):
                 return (self.assignment(node, [target], value) if value else []) + self.unseen_at(node)
             case ast.AugAssign(target, op, value):
                 result = self.expression(ast.copy_location(ast.BinOp(target, op, value), node))
-                return [Statement.assign(Assignment([self.pattern(target, [])], result, NO_SPAN))]
+                lookups = []  # All but the write itself are in the result already.
+                assignment = Assignment([self.pattern(target, lookups)], result, NO_SPAN, self.slots.changed_in_place(node))
+                return [Statement.assign(assignment), *lookups[-1:]]
+            case ast.Delete(targets):
+                return [statement for target in targets for statement in self.deletion(target)]
             case ast.Return(value):
                 return [Statement.leave(self.expression(value) if value else unknown())]
             case ast.If(test, yes, no):
@@ -194,6 +211,15 @@ class ScriptReader(ExpressionReader):
                         block += forget([self.assign(name)], part.lineno)
         return block
 
+    def deletion(self, target):
+        if isinstance(target, (ast.Tuple, ast.List)):
+            return self.statement(ast.Delete(target.elts))
+        return self.write(target) if is_write(target) else self.evaluate([ast.Delete([target])])
+
+    def write(self, node):
+        """Reads a write to a field or an item, which isn't to be read back."""
+        return [*self.evaluate([node]), Statement.overwrite(self.slots.key(node))]
+
     def assign(self, name):
         self.assigned.append(self.scopes.find(name, self.scope).id)
         return self.assigned[-1]
@@ -211,7 +237,7 @@ class ScriptReader(ExpressionReader):
         result = self.expression(as_tuple(value) if is_unpacked else value)
         lookups = []
         patterns = [self.pattern(target, lookups) for target in targets]
-        return [Statement.assign(Assignment(patterns, result, self.span(node))), *lookups]
+        return [Statement.assign(Assignment(patterns, result, self.span(node))), *in_turn(targets, lookups)]
 
     def pattern(self, node, lookups):
         """Adds to `lookups` what a target evaluates, such as the index in `counts[n // 2]`."""
@@ -225,8 +251,12 @@ class ScriptReader(ExpressionReader):
             case ast.Attribute(value) if self.scopes.meaning(value, self.scope) in ("math", "builtins"):
                 raise Refusal(node.lineno, f"replacing '{ast.unparse(node)}' could change any count")
 
-        # An item or a field gets a variable of its own, which the script never reads back.
-        lookups += self.evaluate([node])
+        if symbol := self.slot(node):
+            self.assigned.append(symbol.id)
+            return Pattern.single(Target(symbol.id, node.lineno))
+
+        # Any other item or field gets a variable of its own, which the script never reads back.
+        lookups += self.write(node)
         return Pattern.single(Target(self.scopes.new_symbol(ast.unparse(node)).id, node.lineno))
 
     def loop(self, node):
@@ -239,6 +269,7 @@ class ScriptReader(ExpressionReader):
             case _:
                 pattern, source = self.pattern(node.target, body), self.expression(as_tuple(node.iter))
                 header = Header.over(pattern, unseen(source) if self.unseen.runs_at(node) else source)
+                body = in_turn([node.target], body)
         body += self.block(node.body)
         changed = self.assigned_since(mark)
         return [Statement.repeat(Loop(header, body, self.block(node.orelse), changed))]
