@@ -148,3 +148,36 @@ test "a slot that has a measurement's name is a length, as a variable is" {
   slot = each("sts['chest']", "size.body")
   expect verdicts(["{slot} = x", "h = {slot} // 2"]) == "maybe_fractional"
 }
+
+test "code that's followed out of its order gives no wrong guarantee" {
+  setup = "def odd(): sts['a'] = 2 * n + 1\ndef even(): sts['a'] = 2 * n\nclass Odd: pass"
+  lines = each(
+    "x < odd() < even()",
+    "other[odd()], sts['a'] = 0, sts['a']",
+    "match x:\n  case 1 if odd(): raise\n  case _: pass",
+    "try: 1 / x\nexcept odd(): raise\nexcept E: pass",
+    "try: 1 / x\nexcept* E: odd(); raise\nexcept* F: pass",
+    "try: raise Odd\nexcept E: pass",
+    "def f(v: odd()): pass",
+    "m: odd() = 1",
+    "@other\ndef f(): pass",
+  )
+  expect after("sts['a']", lines, setup) == "maybe_fractional"
+  expect after("sts['a']", "\{0: even(), odd(): 0}", setup) == "never_met"
+}
+
+test "a `finally` allows for an exception at any point" {
+  attempt = "try: x.a = 2 * n + 1; 1 / y; x.a = 2 * n\nfinally: m = x.a  # require: even"
+  expect verdicts(["x.a = 2 * n", attempt]) == "maybe_fractional"
+}
+
+test "an index that's worked out between two writes doesn't see the second" {
+  expect verdicts(["x.a = n", "y[x.a // 2], x.a = 0, 2 * n"]) == "maybe_fractional"
+}
+
+test "a generator expression may pause between its parts" {
+  expect verdicts([
+    "def even(): x.a = 2 * len(y); return 1",
+    "g = (x.a // 2 for u in y if even() for v in y)",
+  ]) == "maybe_fractional"
+}
