@@ -42,7 +42,7 @@ test "code that isn't followed is marked, even where no call is written" {
 
 test "code that can't change a field or an item isn't marked" {
   value = each("x.n", "x[n]", "[f(v) for v in x]", "1 < f(x) < 3", "n in x", "[*x]")
-  expect not reduced("def f(v): return round(v)\nn = {value}").contains("unseen")
+  expect not reduced("x.m = 1\ndef f(v): return round(v)\nn = {value}").contains("unseen")
 }
 
 test "going through a value only runs code if the script may have made it lazy" {
@@ -55,9 +55,9 @@ test "going through a value only runs code if the script may have made it lazy" 
     ("g = (round(v) for v in x)", false),
     ("from fitting import adjust\nadjust(x)", false),
   )
-  expect Python.parse(start).has_lazy_code == is_lazy
+  expect Python.parse("x.n = 1\n{start}").has_lazy_code == is_lazy
   value = each("[*g]", "1 in g", "[v for v in g]")
-  expect reduced("{start}\nn = {value}").contains("unseen") == is_lazy
+  expect reduced("x.n = 1\n{start}\nn = {value}").contains("unseen") == is_lazy
 }
 
 test "a function has unseen callers if it's never called, or is passed around" {

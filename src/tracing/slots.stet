@@ -52,7 +52,7 @@ fn Tracer.lose(edit self, slots: [VariableId]) {
   @changed.extend(slots)
 }
 
-// An exception or a `return` may leave a `with` or a `try`, which then runs code of its own.
+// A `return`, a `break` or a `continue` still runs a `finally`, or the end of a `with`.
 fn Tracer.run_cleaned_up(edit self, block: [Statement]) {
   (breaks, continues, returns) = (@breaks.size, @continues.size, @returns.size)
   @run(block)

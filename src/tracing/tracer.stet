@@ -262,6 +262,8 @@ fn Tracer.run(edit self, block: [Statement]) {
         var other = if branch.test is some(test) { @fork(@test(test)) } else { copy @state }
         first = @changed.size
         @run_side(branch.yes, branch)
+
+        // What gives up on `yes` may find any of its changes made.
         if branch.test is none {
           for slot in @changed[first..] { _ = other.values.swap_remove(slot) }
         }

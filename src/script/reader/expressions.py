@@ -45,6 +45,14 @@ def power_of_two(places):
     return made_up(Form.number(2**places)) if places < 53 else unknown()
 
 
+def is_shifted_by(node, places):
+    """Shifting such a count back, as in `n >> 2 << 2`, rounds it."""
+    match node:
+        case ast.BinOp(_, ast.RShift(), ast.Constant(int(shift))):
+            return shift == places
+    return False
+
+
 class ExpressionReader:
     def __init__(self, text, tree):
         self.scopes = Scopes(tree)
@@ -104,9 +112,8 @@ class ExpressionReader:
                 return Form.apply(Operation.divide, [self.expression(whole), made_up(Form.number(int(1 / share)))])
             case ast.BinOp(whole, ast.RShift(), ast.Constant(int(places))):
                 return Form.apply(Operation.floor_divide, [self.expression(whole), power_of_two(places)])
-            case ast.BinOp(ast.BinOp(_, ast.RShift(), ast.Constant(int(places))) as piece, ast.LShift(), ast.Constant(back)):
-                if back == places:  # It's a rounding, like `n // 4 * 4`.
-                    return Form.apply(Operation.multiply, [self.expression(piece), power_of_two(places)])
+            case ast.BinOp(piece, ast.LShift(), ast.Constant(int(places))) if is_shifted_by(piece, places):
+                return Form.apply(Operation.multiply, [self.expression(piece), power_of_two(places)])
             case ast.Attribute() | ast.Subscript() if symbol := self.slot(node):
                 return Form.variable(symbol.id)
             case ast.Subscript(pair, ast.Constant(0)) if quotient := self.quotient_in(pair):
@@ -142,7 +149,7 @@ class ExpressionReader:
                 repeated = self.expressions(inside)
                 self.scope = self.scope.parent
                 return unknown(*self.expressions(outside), self.perhaps(node, repeated)).form
-            case ast.Dict(keys, values):
+            case ast.Dict(keys, values):  # Python evaluates each key just before its value.
                 return unknown(*self.expressions(part for pair in zip(keys, values) for part in pair if part)).form
         return self.outcome(node, self.expressions(ast.iter_child_nodes(node))).form
 

@@ -1,10 +1,12 @@
 """Gives a variable to each field or item that's assigned, such as `self.body` or `sts['body']`."""
 import ast
+import re
+from functools import cached_property
 
 from stet import Key, Slot
 
 from .scopes import FUNCTIONS
-from .unseen import spelling
+from .unseen import is_write, spelling
 
 # Python only runs these methods at a call, a `with` or a loop, where they're allowed for. The rest aren't methods.
 HARMLESS = {
@@ -26,7 +28,7 @@ BACK_DOOR_FIELDS = {"__globals__", "f_globals", "f_locals", "default_factory"}
 
 
 def is_special(name):
-    return name.startswith("__") and name.endswith("__") and name[2:-2].replace("_", "").isalpha() and name not in HARMLESS
+    return bool(re.fullmatch(r"__[a-z][a-z_]*__", name)) and name not in HARMLESS
 
 
 def has_hooks(unseen):
@@ -71,16 +73,21 @@ class Slots:
         self.labels = {}  # Python's own dictionary knows that `(1, 2)` and `(1.0, 2)` are one key.
         self.unbound = {}
         self.symbols = {}
-        self.are_fields_items = any(
-            spelling(node) in ("__dict__", "__getstate__") or unseen.mentions(node, {"vars"}) for node in unseen.nodes
-        )
 
-        assigned = [node for node in unseen.nodes if self.identity(node) and isinstance(node.ctx, ast.Store)]
+        writes = filter(is_write, unseen.nodes)
+        assigned = [node for node in writes if isinstance(node.ctx, ast.Store) and self.identity(node)]
         for node in [] if assigned and has_hooks(unseen) else assigned:
             owner, _, key = identity = self.identity(node)
             if identity not in self.symbols:
                 self.symbols[identity] = self.scopes.new_symbol(ast.unparse(node))
                 self.symbols[identity].slot = Slot(owner.id, key)
+
+    @cached_property
+    def are_fields_items(self):
+        return any(
+            spelling(node) in ("__dict__", "__getstate__") or self.unseen.mentions(node, {"vars"})
+            for node in self.unseen.nodes
+        )
 
     def find(self, node):
         """Returns the symbol of a field or an item, if it's followed."""

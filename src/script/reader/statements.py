@@ -159,7 +159,8 @@ class ScriptReader(ExpressionReader):
             case ast.AugAssign(target, op, value):
                 result = self.expression(ast.copy_location(ast.BinOp(target, op, value), node))
                 lookups = []  # All but the write itself are in the result already.
-                assignment = Assignment([self.pattern(target, lookups)], result, NO_SPAN, self.slots.changed_in_place(node))
+                pattern = self.pattern(target, lookups)
+                assignment = Assignment([pattern], result, NO_SPAN, self.slots.changed_in_place(node))
                 return [Statement.assign(assignment), *lookups[-1:]]
             case ast.Delete(targets):
                 return [statement for target in targets for statement in self.deletion(target)]

@@ -27,7 +27,9 @@ def is_write(node):
 class UnseenCode:
     def __init__(self, scopes):
         self.scopes = scopes
-        self.nodes = list(scopes.around)
+
+        # The searches take time, and none of them matters unless the script writes a field or an item.
+        self.nodes = list(scopes.around) if any(map(is_write, scopes.around)) else []
 
         # Any decorator may make a method into a property.
         self.properties = {
@@ -48,6 +50,8 @@ class UnseenCode:
 
     def mentions(self, node, names):
         """Says whether a node may mean one of these dotted names, or something in one of these modules."""
+        if not isinstance(node, (ast.Name, ast.Attribute)):
+            return False
         symbol = isinstance(node, ast.Name) and self.scopes.find(node.id, self.scopes.scope_of(node))
         meanings = symbol.meanings if symbol else [self.meaning(node)]
         return any(each in names or each.split(".")[0] in names for each in meanings if isinstance(each, str))
