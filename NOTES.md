@@ -1,7 +1,9 @@
 # Notes
 
 ## Open questions
-None.
+- Is a cap such as `if chest > 120: chest = 120` meant to stand when `chest` is a column? The ticket says that a column takes the size's number wherever it's given a plain number, so it doesn't. `chest = min(chest, 120)` does.
+- Is `chest = int(input())` a place for a column? `int` is followed, so it's taken as a count that the script works out, and the column is refused. `float(input())` is a place.
+- Should a `raise` that the script catches still give `?` throughout? The ticket makes no exception, so it does.
 
 ## Rules that must always hold
 1. If it says that a requirement is guaranteed, it holds for any measurements, including sizes that I haven't published.
@@ -13,6 +15,9 @@ None.
 7. My script is only read. It's never run or changed.
 8. Exit code 0 means that every check is guaranteed and no comment is listed as not checked.
 9. A guarantee about a field or an item is true, however else my script reaches it.
+10. A count that's shown for a size is exactly what running my script with that size's measurements gives there, ties and inexact fractions included.
+11. A guaranteed check never fails in a size.
+12. `--sizes` changes no verdict, conflict or suggestion, nor a report's exit code.
 
 ## Other rules
 - A `# require` comment that can't be understood or placed stops the check. Each `#` with no digit after it begins a comment of its own, so `(not a requirement)`, in capitals or not, only speaks for the last one before it.
@@ -37,3 +42,10 @@ None.
 - A tuple of a thousand values or more, counting those in the tuples that it holds, may be anything.
 - A search that takes too long gives up, and the report says "undecided", or that there may be more conflicts.
 - A script is refused if it uses `exec`, `eval`, `globals`, `locals()` or `vars()` at the top level, `import *` from anything but math, or `break` or `continue` inside a `try` that has a `finally`. So is one that replaces a function of math's, nests more than about 120 deep (each `elif`, `case` or `+` in a chain counts, and a call counts for more), or takes millions of steps to follow.
+- A chart is UTF-8, and its first cell is `size` in small letters. A row of nothing but commas is a blank line. A number has no exponent, and `96.0` is the whole number 96.
+- A `raise` is a size's own doing unless the last test that decided on it can't be worked out, or it's in a function that's only taken as called and no test decided on it. A division by zero always is, as is a fraction in a `range` or a shift, or a number of over 300 digits. An `assert` never is.
+- A size is too long to follow after some five million steps, or calls that nest some hundreds deep.
+- A division whose divisor can't be worked out is `?`, unless its count isn't whole. A size's remainder is kept at just the calls and rounds where the verdict takes it as kept.
+- The first round of a loop that can't be worked out is taken as reached, so its count can fail a size. So is an `except` block. A `while` can't be worked out from the round in which it may or may not be left.
+- A function that's taken as called gets a parameter's default, unless the script may pass it something else. A function that calls itself is followed for as long as its tests can be worked out.
+- A check that's never reached is `-`, and a guaranteed one is `?` where its count would fail, since code that's only taken as reached may in fact be ruled out.
