@@ -91,7 +91,22 @@ pub data Span { start: Size, end: Size }
 
 pub fn Script.code(self, span: Span) -> Str { @text[span.start..span.end] }
 
-pub data Expression { form: Form, line: Int, span: Span }
+pub data Expression { form: Form, line: Int, span: Span, detail: Detail = :plain }
+
+// What a form leaves out, since it only matters to a size's real numbers.
+pub type Detail =
+  | plain
+  | float(F64)  // a number that's written with a point or an exponent
+  | truth(Bool)  // `True` or `False`
+  | path(Text)  // a name, a field or an item, as in `size.chest`
+  | greatest  // `max` and not `min`
+  | shift  // It's only for ints.
+  | comparisons(List<Comparison>)  // a chain of them, or an `in`
+  | closure(List<VariableId>)  // a lambda or a generator, and the variables that it reads
+  | earlier  // one of the values that its variable has had, as after an exception
+  | definition  // a function or a class
+
+pub data Comparison { operation: Operation, is_negated: Bool }
 
 pub fn Expression.operands(self) -> [Expression] {
   if @form is :apply(_, operands) { operands } else { [] }
@@ -116,6 +131,7 @@ pub type Operation =
   | equal
   | less
   | greater
+  | member  // `in`, which is only in a Comparison
   | negate
   | both
   | either

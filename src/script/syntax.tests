@@ -27,6 +27,26 @@ test "arithmetic and roundings are recognized, by whatever name" {
   expect reduced("def f(): pass\nn = f()") == "function 0"
 }
 
+test "what a form leaves out is kept beside it" {
+  (code, detail) = each(
+    ("2", Detail.plain),
+    ("2.0", :float(2.0)),
+    ("2.2", :float(2.2)),
+    ("1e999", :plain),
+    ("False", :truth(false)),
+    ("wedges", :path("wedges")),
+    (`sizes[ "M" ].chest`, :path("sizes['M'].chest")),
+    ("sizes[0x{"f".repeat(5000)}]", :plain),
+    ("min(1, 2)", :plain),
+    ("max(1, 2)", :greatest),
+    ("n >> 1", :shift),
+    ("n not in [1]", :comparisons([Comparison { operation: :member, is_negated: true }])),
+    ("1 < n is None", :plain),
+    ("lambda: n + wedges", :closure([0])),
+  )
+  expect last_value(Python.parse("n = {code}")).detail == detail
+}
+
 test "a name that may mean something else isn't trusted" {
   expect reduced("round = print\nn = round(3)") == "unseen(round 3)"
   expect reduced("from mine import ceil\nn = ceil(3)") == "unseen(ceil 3)"

@@ -1,8 +1,9 @@
 """Reduces expressions. One that isn't followed is still searched for calls and divisions."""
 import ast
 import itertools
+import math
 
-from stet import Argument, Expression, Form, Operation, Refusal, Span
+from stet import Argument, Comparison, Detail, Expression, Form, Operation, Refusal, Span
 
 from .callees import callee
 from .scopes import Scopes, split_scope
@@ -27,6 +28,13 @@ OPERATORS = {
 
 NEGATED = {ast.NotEq: Operation.equal, ast.GtE: Operation.less, ast.LtE: Operation.greater}
 
+COMPARISONS = {
+    **{op: Comparison(OPERATORS[op], False) for op in (ast.Eq, ast.Lt, ast.Gt)},
+    **{op: Comparison(opposite, True) for op, opposite in NEGATED.items()},
+    ast.In: Comparison(Operation.member, False),
+    ast.NotIn: Comparison(Operation.member, True),
+}
+
 
 def made_up(form):
     return Expression(form, 0, NO_SPAN)
@@ -39,6 +47,22 @@ def unknown(*parts):
 def unseen(*parts):
     """Makes an expression that evaluates its parts, and then runs code that isn't followed."""
     return made_up(Form.apply(Operation.unseen, list(parts)))
+
+
+def unknown_but(detail):
+    return Expression(Form.apply(Operation.other, []), 0, NO_SPAN, detail)
+
+
+def as_tuple(node):
+    """A list that's unpacked, searched or looped over right where it's written can't change, so it's like a tuple."""
+    return ast.copy_location(ast.Tuple(node.elts), node) if isinstance(node, ast.List) else node
+
+
+def path(node):
+    try:
+        return Detail.path(ast.unparse(node))
+    except ValueError:  # Python can't write out every number or f-string that it can read.
+        return Detail.plain
 
 
 def power_of_two(places):
@@ -76,7 +100,30 @@ class ExpressionReader:
         return Span(start + node.col_offset, end + node.end_col_offset)
 
     def expression(self, node):
-        return Expression(self.form(node), node.lineno, self.span(node))
+        return Expression(self.form(node), node.lineno, self.span(node), self.detail(node))
+
+    def detail(self, node):
+        match node:
+            case ast.Constant(float(value)) if math.isfinite(value):
+                return Detail.float(value)
+            case ast.Constant(bool(value)):
+                return Detail.truth(value)
+            case ast.Name(name) if not self.scopes.find(name, self.scope):
+                return Detail.path(name)
+            case ast.Attribute() | ast.Subscript():
+                return path(node)
+            case ast.Call(function) if self.scopes.meaning(function, self.scope) == "max":
+                return Detail.greatest
+            case ast.BinOp(op=ast.RShift() | ast.LShift()):
+                return Detail.shift
+            case ast.Compare(_, ops) if len(ops) > 1 or isinstance(ops[0], (ast.In, ast.NotIn)):
+                if all(type(op) in COMPARISONS for op in ops) and self.unseen.is_calm(node):
+                    return Detail.comparisons([COMPARISONS[type(op)] for op in ops])
+            case ast.Lambda() | ast.GeneratorExp():
+                names = (part.id for part in ast.walk(node) if isinstance(part, ast.Name))
+                symbols = (self.scopes.find(name, self.scopes.of_node[node]) for name in names)
+                return Detail.closure([symbol.id for symbol in symbols if symbol])
+        return Detail.plain
 
     def expressions(self, nodes):
         """Reads the outermost expressions in nodes of any kind."""
@@ -123,7 +170,9 @@ class ExpressionReader:
             case ast.Compare(left, [op], [right]) if type(op) in NEGATED:
                 opposite = Form.apply(NEGATED[type(op)], self.expressions([left, right]))
                 return Form.apply(Operation.negate, [made_up(opposite)])
-            case ast.Compare(left, _, others):
+            case ast.Compare(left, ops, others):
+                if isinstance(ops[-1], (ast.In, ast.NotIn)):
+                    others = [*others[:-1], as_tuple(others[-1])]
                 return self.perhaps(node, self.expressions([left, *others])).form
             case ast.UnaryOp(ast.USub() | ast.UAdd() as op, operand):
                 operation = Operation.subtract if isinstance(op, ast.USub) else Operation.add

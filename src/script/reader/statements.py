@@ -4,12 +4,12 @@ import itertools
 from collections import deque
 
 from stet import (
-    Assignment, Branch, Form, Function, Header, Loop, Parameter, Pattern, Refusal, Requirement, Script,
+    Assignment, Branch, Detail, Form, Function, Header, Loop, Parameter, Pattern, Refusal, Requirement, Script,
     Statement, Target, Variable,
 )
 
 from .comments import read_comments
-from .expressions import NO_SPAN, ExpressionReader, made_up, unknown, unseen
+from .expressions import NO_SPAN, ExpressionReader, as_tuple, made_up, unknown, unknown_but, unseen
 from .scopes import DEFINITIONS, names_bound_by, split_scope
 from .unseen import is_write
 
@@ -31,15 +31,10 @@ def interruptible(body, after, recoveries):
     return [Statement.branch(Branch(None, body + after, one_of(*recoveries)))]
 
 
-def forget(variables, line):
+def forget(variables, line, detail=Detail.earlier):
     """Makes a block after which nothing is known of the variables."""
     patterns = [Pattern.single(Target(variable, line)) for variable in variables]
-    return [Statement.assign(Assignment([pattern], unknown(), NO_SPAN)) for pattern in patterns]
-
-
-def as_tuple(node):
-    """A list that's unpacked or looped over right where it's written can't change, so it's like a tuple."""
-    return ast.copy_location(ast.Tuple(node.elts), node) if isinstance(node, ast.List) else node
+    return [Statement.assign(Assignment([pattern], unknown_but(detail), NO_SPAN)) for pattern in patterns]
 
 
 def in_turn(targets, lookups):
@@ -191,7 +186,7 @@ class ScriptReader(ExpressionReader):
                 return start + (one_of(*arms) if is_total else one_of(*arms, []))
             case ast.FunctionDef() | ast.AsyncFunctionDef() | ast.ClassDef():
                 definition = self.outcome(node, self.define(node))
-                return [Statement.evaluate(definition), *forget([self.assign(node.name)], node.lineno)]
+                return [Statement.evaluate(definition), *forget([self.assign(node.name)], node.lineno, Detail.definition)]
         return self.evaluate([node]) + self.unseen_at(node)
 
     def unseen_at(self, node):
@@ -209,7 +204,8 @@ class ScriptReader(ExpressionReader):
             for part in [] if isinstance(node, (ast.expr, ast.Expr)) else ast.walk(node):
                 for name, _ in names_bound_by(part):
                     if name in self.scope.symbols:
-                        block += forget([self.assign(name)], part.lineno)
+                        detail = Detail.earlier if isinstance(node, ast.Delete) else Detail.plain
+                        block += forget([self.assign(name)], part.lineno, detail)
         return block
 
     def deletion(self, target):
