@@ -36,6 +36,22 @@ pub type Key =
   | any_item
   | anything
 
+// Says whether a write under this key may change what's held under another.
+pub table Key.may_change(self, held: Key) -> Bool {
+  :anything               | _         => true
+  :any_item               | :field(_) => false
+  :any_item               | _         => true
+  :any_index or :index(_) | :index(_) => true
+  _                       | _         => self == held
+}
+
+// Two indexes of one list can only meet if one counts from its end.
+pub fn Slot.may_change(self, held: Slot) -> Bool {
+  are_apart =
+    @owner == held.owner and (@key, held.key) is (:index(i), :index(j)) and (i < 0) == (j < 0)
+  @key.may_change(held.key) and not are_apart
+}
+
 // Lambdas, comprehensions and the bodies of classes are functions too.
 pub data Function {
   parameters: List<Parameter>,
@@ -45,6 +61,12 @@ pub data Function {
 }
 
 pub data Parameter { target: Target, is_positional: Bool, preset: Expression? }
+
+// Finds which of a call's arguments is for the parameter at this position.
+pub fn Script.argument_for(self, parameter: Parameter, at: Size, arguments: [Argument]) -> Int? {
+  if parameter.is_positional and at < arguments.size and arguments[at].keyword is none { return at }
+  arguments.find_where(each => each.keyword == @variables[parameter.target.variable].name)
+}
 
 // A place where a variable is given a value.
 pub data Target { variable: VariableId, line: Int }

@@ -13,15 +13,7 @@ fn Tracer.call(edit self, id: FunctionId, arguments: [Argument]) -> Value {
   function = @script.functions[id]
   @forget(function.locals)
   for at, parameter in function.parameters {
-    name = @script.variables[parameter.target.variable].name
-    is_positional =
-      parameter.is_positional and at < arguments.size and arguments[at].keyword is none
-    given: Int? = if is_positional {
-      at
-    } else {
-      arguments.find_where(each => each.keyword == name)
-    }
-
+    given = @script.argument_for(parameter, at, arguments)
     value = if given is some(index) {
       @note_divisions(:single(parameter.target), arguments[index].value)
       values[index]
@@ -30,13 +22,13 @@ fn Tracer.call(edit self, id: FunctionId, arguments: [Argument]) -> Value {
     }
 
     kind = @algebra.count(value).kind
-    var is_measurement = false
-    if given is some(index) {
-      argument = arguments[index].value
-      is_size = at == 0 and kind is :written and @marks.get(parameter.target.line) != :fixed
-      is_marked = kind is :written | :fixed and @marks.get(argument.line) == :measurement
-      is_measurement = is_size or is_marked
-    }
+    is_measurement = given is some(index)
+      and kind is :written | :fixed
+      and @naming.is_passed_as_size(
+        parameter.target,
+        arguments[index].value.line,
+        at == 0 and kind is :written,
+      )
 
     if is_measurement {
       @bind(parameter.target, @as_measurement(parameter.target))

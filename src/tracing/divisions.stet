@@ -46,7 +46,7 @@ fn Tracer.visit_division(edit self, division: Expression, values: [Value]) {
 fn Tracer.is_length(self, expression: Expression) -> Bool {
   match expression.form {
     :variable(variable) => not @is_lost(variable)
-      and naming.is_only_a_measurement(@own_name(variable))
+      and naming.is_only_a_measurement(@naming.own_name(variable))
       and naming.is_only_a_measurement(naming.words_in(@script.variables[variable].name))
     :apply(operation, _) => operation is :multiply
     :number(_) | :call(_, _) => false

@@ -74,7 +74,7 @@ fn Tracer.few_items(
   range: Range?,
 ) -> List<Value>? {
   :single(target) = pattern else return none
-  mark = @marks.get(target.line)
+  mark = @naming.mark_on(target.line)
   limit = max_stepped_rounds / @stepped_rounds
   if source.form is :apply(:tuple, items) and mark == :fixed and items.size <= limit {
     return items.map(item => @evaluate(item))
@@ -87,7 +87,7 @@ fn Tracer.few_items(
 }
 
 fn Tracer.is_fixed(self, pattern: Pattern) -> Bool {
-  pattern is :single(target) and @role(target) == :fixed
+  pattern is :single(target) and @naming.of(target) == :fixed
 }
 
 fn Tracer.item(edit self, range: Range, round: Sum) -> Value {

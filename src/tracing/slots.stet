@@ -11,22 +11,8 @@ fn Tracer.is_lost(self, variable: VariableId) -> Bool {
   @script.variables[variable].slot is not none and not @state.slots.has(variable)
 }
 
-// Says whether a write under one key may change what's held under another.
-table may_change(written: Key, held: Key) -> Bool {
-  :anything               | _         => true
-  :any_item               | :field(_) => false
-  :any_item               | _         => true
-  :any_index or :index(_) | :index(_) => true
-  _                       | _         => written == held
-}
-
-// Two indexes of one list can only meet if one counts from its end.
-fn are_apart(a: Slot, b: Slot) -> Bool {
-  a.owner == b.owner and (a.key, b.key) is (:index(i), :index(j)) and (i < 0) == (j < 0)
-}
-
 fn Tracer.overwrite(edit self, key: Key) {
-  @lose(@state.slots.keys().filter(held => may_change(key, @slot(held).key)))
+  @lose(@state.slots.keys().filter(held => key.may_change(@slot(held).key)))
 }
 
 // Loses the slots of a name that no longer means the same object.
@@ -38,9 +24,7 @@ fn Tracer.disown(edit self, owner: VariableId) {
 fn Tracer.note_write(edit self, variable: VariableId, value: Value) {
   written = @script.variables[variable].slot else return @disown(variable)
   @lose(@state.slots.keys().filter(held => {
-    may_change(written.key, @slot(held).key)
-      and not are_apart(written, @slot(held))
-      and @state.values.get(held) != value
+    written.may_change(@slot(held)) and @state.values.get(held) != value
   }))
 
   @state.slots.add(variable)
@@ -81,12 +65,4 @@ fn Tracer.evaluate_comment(edit self, count: Expression) -> Value {
 
   @state.slots = slots
   value
-}
-
-// What a variable's name is judged by. For `sts['body']` that's `body`, since a table of stitches
-// may well hold one size's.
-fn Tracer.own_name(self, variable: VariableId) -> Text {
-  name = @script.variables[variable].name
-  slot = @script.variables[variable].slot else return name
-  naming.words_in(name[@script.variables[slot.owner].name.size..])
 }

@@ -6,6 +6,7 @@ import /src/arithmetic/sums { Fact, Sum, Unknown, constant }
 import /src/arithmetic/unknowns { Definition, Known }
 import /src/checks { Check, Visit }
 import /src/script/naming { Role }
+import /src/script/roles { Roles }
 import /src/script/syntax {
   Argument, Assignment, Expression, FunctionId, Key, Loop, Operation, Pattern, Refusal, Script,
   Slot, Span, Statement, Target, VariableId,
@@ -43,7 +44,7 @@ data Tracer {
   freeing: Target?,
   promises: [Promise],
   requirements: List<wording.Wording>,
-  marks: Map<Int, Role>,    // by line
+  naming: Roles,
   excused_lines: Set<Int>,  // those marked `# remainder ok`
   algebra: Algebra = Algebra(),
   state: State = State {},
@@ -68,7 +69,6 @@ data Tracer {
   divisions_behind: Map<VariableId, List<Int>> = Map(),
   divisions_made: Map<Span, List<Int>> = Map(),
   roles: Set<(VariableId, Role)> = Set(),
-  marked: Map<VariableId, Role> = Map(),
   counts: Map<Target, Set<Unknown>> = Map(),
   freed: Set<Unknown> = Set(),
   roundings: Map<Target, Assignment> = Map(),
@@ -107,11 +107,6 @@ fn Tracer.new(script: Script, freeing: Target?, promises: [Promise]) -> Tracer {
     }
   })
 
-  var marks = Map<Int, Role>()
-  for comment in script.comments {
-    if naming.role_in_comment(comment.text) is some(role) { marks[comment.line] = role }
-  }
-
   excuses =
     script.comments.filter(comment => comment.text.lower_ascii().starts_with("remainder ok"))
   Tracer {
@@ -119,7 +114,7 @@ fn Tracer.new(script: Script, freeing: Target?, promises: [Promise]) -> Tracer {
     freeing,
     promises,
     requirements,
-    marks,
+    naming: Roles(script),
     excused_lines: Set.of(excuses.map(excuse => excuse.line)),
   }
 }
@@ -361,11 +356,11 @@ fn Tracer.unpack(edit self, pattern: Pattern, value: Value) {
 // Replaces a number that's written in the script with an unknown, if it's a measurement. `usual` is
 // its role if neither a comment nor its name gives one.
 fn Tracer.named(edit self, target: Target, value: Value, usual: Role) -> Value {
-  if @marks.get(target.line) is some(mark) { @marked[target.variable] = mark }
+  @naming.note_mark(target)
   :count(count) = value else return value
   if count.kind is :whole | :unsure { return value }
 
-  role: Role = @role(target) else if count.kind is :fixed { :fixed } else { usual }
+  role: Role = @naming.of(target) else if count.kind is :fixed { :fixed } else { usual }
 
   if role is :measurement { return @as_measurement(target) }
   if count.kind is :written { @roles.add((target.variable, role)) }
@@ -375,12 +370,6 @@ fn Tracer.named(edit self, target: Target, value: Value, usual: Role) -> Value {
 fn Tracer.as_measurement(edit self, target: Target) -> Value {
   @roles.add((target.variable, :measurement))
   @algebra.any_value()
-}
-
-fn Tracer.role(self, target: Target) -> Role? {
-  if @marks.get(target.line) is some(mark) { return mark }
-  if @marked.get(target.variable) is some(earlier_mark) { return earlier_mark }
-  naming.role_of_name(@script.variables[target.variable].name, @own_name(target.variable))
 }
 
 fn Tracer.bind(edit self, target: Target, take value: Value) {
