@@ -71,7 +71,9 @@ fn Tracer.run_entry_points(edit self) {
     // What's left at the end is only called from code that never runs, or from itself.
     if done == @entry_points.size {
       ids = List.filled_by(@script.functions.size, id => id)
-      @entry_points.add(ids.first_where(id => not @followed.has(id)) else return)
+      left = ids.first_where(id => not @followed.has(id)) else return
+      @entry_points.add(left)
+      @uncalled.add(left)
     }
 
     id = @entry_points.key_at(done)

@@ -34,6 +34,7 @@ fn Tracer.visit_division(edit self, division: Expression, values: [Value]) {
     none => @visit(@algebra.any_value(), multiples.any_whole)  // The quotient is unknown.
   }
 
+  @note_passage(division.span, check, if is_of_stitches { @visits.size } else { none })
   if is_of_stitches {
     @divisions_made[division.span] = [@visits.size]
     @visits.push((check, visit))

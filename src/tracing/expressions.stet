@@ -18,7 +18,9 @@ fn Tracer.evaluate(edit self, expression: Expression) -> Value {
     :variable(variable) => @look_up(variable)
     :call(function, arguments) => {
       first = @visits.size
+      @route.push(expression.span)
       value = @call(function, arguments)
+      _ = @route.pop()
       @divisions_made[expression.span] = List.filled_by(@visits.size - first, at => first + at)
       value
     }

@@ -22,7 +22,7 @@ fn Tracer.repeat(edit self, repeated: Loop) {
       first = @changed.size
       range = @range(source)
       if @changed.size == first and @few_items(pattern, source, range) is some(items) {
-        @step_through(repeated, pattern, items)
+        @step_through(repeated, pattern, source.span, items)
       } else {
         @summarize(repeated, range)
       }
@@ -94,12 +94,14 @@ fn Tracer.item(edit self, range: Range, round: Sum) -> Value {
   :count(Count { ..range.first, sum: @algebra.add_scaled(range.first.sum, range.step, round) })
 }
 
-fn Tracer.step_through(edit self, repeated: Loop, pattern: Pattern, items: [Value]) {
+fn Tracer.step_through(edit self, repeated: Loop, pattern: Pattern, source: Span, items: [Value]) {
   outer = @stepped_rounds
   @stepped_rounds *= items.size
-  for item in items {
+  for index, item in items {
     @unpack(pattern, item)
+    @rounds.push(Round { source, index })
     @run(repeated.body)
+    _ = @rounds.pop()
     @rejoin(replace(edit @continues, []))
   }
 

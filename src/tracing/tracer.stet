@@ -1,5 +1,5 @@
 // Steps through a script with its measurements unknown, and notes each visit to a check.
-part calls, divisions, expressions, loops, slots
+part calls, divisions, expressions, loops, outline, slots
 
 import /src/arithmetic/multiples { Divisor, Modulus, Multiple, Small }
 import /src/arithmetic/sums { Fact, Sum, Unknown, constant }
@@ -55,8 +55,12 @@ data Tracer {
   stepped_rounds: Int = 1,
   steps: Int = 0,
   running: List<FunctionId> = [],
+  route: Route = [],
+  rounds: List<Round> = [],
+  passages: List<Passage> = [],
   followed: Set<FunctionId> = Set(),
   entry_points: Set<FunctionId> = Set(),
+  uncalled: Set<FunctionId> = Set(),          // the entry points that no followed code calls
   constants: Map<VariableId, Value> = Map(),  // globals that are the same whenever they're read
   visits: List<(Check, Visit)> = [],
   lengths: List<(Check, Visit)> = [],  // divisions of what didn't seem to be stitches
@@ -90,14 +94,17 @@ pub fn follow(script: Script, freeing: Target? = none, promises: [Promise] = [])
   }
 
   var tracer = Tracer(script, freeing, promises)
+  tracer.run_script()
+  tracer.finish()
+}
+
+fn Tracer.run_script(edit self) {
   {
-    tracer.run(script.body)
-    tracer.run_entry_points()
+    @run(@script.body)
+    @run_entry_points()
   } catch TooDeep(_) {
     fail Refusal { line: none, reason: "the script is nested too deeply" }
   }
-
-  tracer.finish()
 }
 
 fn Tracer.new(script: Script, freeing: Target?, promises: [Promise]) -> Tracer {
@@ -213,16 +220,22 @@ fn Tracer.visit(edit self, value: Value, multiple: Multiple) -> Visit {
 }
 
 // How much had been noted at some point.
-data Progress { visits: Size, lengths: Size, kept: Size }
+data Progress { visits: Size, lengths: Size, kept: Size, passages: Size }
 
 fn Tracer.progress(self) -> Progress {
-  Progress { visits: @visits.size, lengths: @lengths.size, kept: @kept.size }
+  Progress {
+    visits: @visits.size,
+    lengths: @lengths.size,
+    kept: @kept.size,
+    passages: @passages.size,
+  }
 }
 
 fn Tracer.rewind(edit self, to: Progress) {
   @visits.truncate(to.visits)
   @lengths.truncate(to.lengths)
   @kept.truncate(to.kept)
+  @passages.truncate(to.passages)
 }
 
 fn Tracer.visit_requirement(edit self, id: Size, count: Expression) {
