@@ -1,0 +1,81 @@
+part of runner
+
+fn Runner.evaluate(edit self, expression: Expression) -> Value {
+  max_depth 2000
+
+  @spend(1)
+  if not @state.is_live { return unknown() }
+  match (expression.form, expression.detail) {
+    (_, :float(x)) => Value { content: :number(:float(x)), origin: :written }
+    (_, :truth(holds)) => values.boolean(holds, :given)
+    (:number(n), _) => Value { content: :number(Number.of(n)), origin: :written }
+    (:variable(variable), _) => @look_up(variable)
+    (:call(_, _), _) => fail Stopped {}
+    (:apply(_, [_, compared]), :comparisons(chain)) => @compare(chain, compared.operands())
+    (:apply(:choose | :both | :either, _), _) => {
+      chart_tests = @chart_tests
+      value = @choose(expression)
+      if @chart_tests > chart_tests { value.with_origin(:charted) } else { value }
+    }
+    (:apply(operation, operands), detail) => {
+      parts = operands.map(operand => @evaluate(operand))
+      if not @state.is_live { return unknown() }
+      if operation is :divide | :floor_divide {
+        @visit_division(expression.span, parts[0], parts[1])
+      }
+
+      value = values.apply(operation, detail, parts) else {
+        @crash()
+        return unknown()
+      }
+
+      if detail is :path(path) and operation is :other | :unseen {
+        @read_path(path, value)
+      } else {
+        value
+      }
+    }
+  }
+}
+
+// Evaluates `a if test else b`, `test and a` or `test or a`.
+fn Runner.choose(edit self, expression: Expression) -> Value {
+  test = @evaluate(expression.operands()[0])
+  if @decide(test) is some(holds) { return @evaluate_side(expression, holds, test) }
+
+  var other = @fork()
+  @state.result = @evaluate_side(expression, true, test)
+  swap(edit @state, edit other)
+  @is_assumed = true
+  @state.result = @evaluate_side(expression, false, test)
+  @rejoin(other)
+  replace(edit @state.result, unknown())
+}
+
+fn Runner.evaluate_side(edit self, expression: Expression, holds: Bool, test: Value) -> Value {
+  match (expression.form, holds) {
+    (:apply(:choose, [_, side, _]), true) | (:apply(:choose, [_, _, side]), false) =>
+      @evaluate(side)
+    (:apply(:both, [_, side]), true) | (:apply(:either, [_, side]), false) => @evaluate(side)
+    else => if test.content is :unknown { Value { ..test, content: :truth(holds) } } else { test }
+  }
+}
+
+// As in `a < b <= c`, which stops at the first that's false.
+fn Runner.compare(edit self, chain: [Comparison], operands: [Expression]) -> Value {
+  var parts: List<Value> = [@evaluate(operands[0])], holds: Bool? = true
+  var cut_short = states.dead
+  for at, comparison in chain {
+    if holds is none { cut_short = states.merge(cut_short, @fork()) }
+    parts.push(@evaluate(operands[at + 1]))
+    found = values.compare(comparison.operation, parts[at], parts[at + 1])
+    if found is none { holds = none }
+    if found == comparison.is_negated {
+      holds = false
+      break
+    }
+  }
+
+  @rejoin(cut_short)
+  values.answer(holds, parts)
+}

@@ -1,0 +1,197 @@
+// Steps through a script with one size's numbers, and notes the count at each check. Where a test
+// can't be worked out it takes both ways, and then keeps only what they agree on.
+part columns, expressions
+
+import /src/checks { Check }
+import /src/script/naming { Role }
+import /src/script/roles { Roles }
+import /src/script/syntax {
+  Assignment, Branch, Comparison, Expression, Pattern, Script, Span, Statement, Target, VariableId,
+}
+import /src/tracing/tracer { Outline, Route }
+import ./chart
+import ./numbers { Number }
+import ./readings { Reading }
+import ./states { State }
+import ./values { Origin, Value, unknown }
+
+const max_steps = 5_000_000
+
+// A script, with what every size's run of it shares.
+pub type Course {
+  script: read Script,
+  outline: Outline,
+  columns: [Text],
+  column_of: List<Size?>,  // by variable
+}
+
+pub fn Course.new(script: Script, columns: [Text]) -> Course {
+  column_of = script.variables.map(variable => find_column(columns, variable.name))
+  Course { script, outline: tracer.outline(script), columns, column_of }
+}
+
+pub data Run {
+  readings: Map<Check, Reading> = Map(),  // A check that's left out isn't reached.
+  placed: Set<Size> = Set(),  // the columns whose numbers were put somewhere
+  is_stopped: Bool = false,  // by an error that the size leads to, or by taking too long
+}
+
+pub fn Run.at(self, check: Check) -> Reading {
+  if @is_stopped { :unknown } else { @readings.get(check) else :unreached }
+}
+
+type Stopped {}
+
+data Runner {
+  course: read Course,
+  script: read Script,
+  size: [Number]?,
+  naming: Roles,
+  roles: Map<Target, Role?> = Map(),  // as `naming` gave them, since that's slow
+  found: Run = Run {},
+  state: State = State {},
+  route: Route = [],
+  steps: Int = 0,
+  chart_tests: Int = 0,  // how many tests have depended on the chart
+  // The last test that decided on coming here can't be worked out.
+  is_assumed: Bool = false,
+  is_in_comment: Bool = false,
+}
+
+// With no size, it takes every test both ways, which finds the places that the columns have.
+pub fn Course.run(self, size: [Number]?) -> Run {
+  var runner = Runner { course: self, script: @script, size, naming: Roles(@script) }
+  runner.run(@script.body) catch _ { runner.found.is_stopped = true }
+  runner.found
+}
+
+fn Runner.spend(edit self, steps: Int) {
+  @steps += steps
+  if @steps > max_steps { fail Stopped {} }
+}
+
+// Ends a path at an error that the size's own numbers lead to. Python never runs a comment.
+fn Runner.crash(edit self) {
+  if @size is not none and not @is_in_comment { fail Stopped {} }
+  @state = states.dead
+}
+
+fn Runner.run(edit self, block: [Statement]) {
+  max_depth 900
+
+  for statement in block {
+    if not @state.is_live { return }
+    was_assumed = @is_assumed
+    @step(statement)
+
+    // What follows a statement only depends on the tests in it if it can be jumped out of.
+    if (@state.is_live and @is_assumed == was_assumed) or may_jump(statement) { continue }
+    @is_assumed = was_assumed
+    if not @state.is_live and not was_assumed { @crash() }
+  }
+}
+
+fn may_jump(statement: Statement) -> Bool {
+  match statement {
+    :leave(_) | :break_loop | :continue_loop => true
+    :branch(branch) => branch.yes.any(may_jump) or branch.no.any(may_jump)
+    :repeat(repeated) => repeated.body.any(may_jump) or repeated.otherwise.any(may_jump)
+    :cleaned_up(inner) => inner.any(may_jump)
+    :assign(_) | :check(_, _) | :evaluate(_) | :overwrite(_) | :stop => false
+  }
+}
+
+fn Runner.step(edit self, statement: Statement) {
+  @spend(1)
+  match statement {
+    :assign(assignment) => @assign(assignment)
+    :check(id, count) => @visit_requirement(id, count)
+    :evaluate(expression) => _ = @evaluate(expression)
+    :overwrite(_) => {}
+    :branch(branch) => @branch(branch.test else fail Stopped {}, branch)
+    :stop => @state = states.dead
+    else => fail Stopped {}
+  }
+}
+
+fn Runner.branch(edit self, test: Expression, branch: Branch) {
+  if @decide(@evaluate(test)) is some(holds) {
+    return @run(if holds { branch.yes } else { branch.no })
+  }
+
+  var other = @fork()
+  @run(branch.yes)
+  swap(edit @state, edit other)
+  @is_assumed = true
+  @run(branch.no)
+  @rejoin(other)
+  @is_assumed = true
+}
+
+// Returns none if the test has to be taken both ways.
+fn Runner.decide(edit self, test: Value) -> Bool? {
+  if test.origin.is_from_chart() { @chart_tests += 1 }
+  holds = if @size is none { none } else { test.truth() }
+  @is_assumed = holds is none
+  holds
+}
+
+fn Runner.fork(edit self) -> State {
+  @spend(@state.values.size / 4)
+  @state
+}
+
+fn Runner.rejoin(edit self, take other: State) { @state = states.merge(@leave(), other) }
+
+fn Runner.leave(edit self) -> State { replace(edit @state, states.dead) }
+
+fn Runner.assign(edit self, assignment: Assignment) {
+  value = @evaluate(assignment.value)
+  if not @state.is_live { return }
+  for pattern in assignment.patterns { @unpack(pattern, value) }
+}
+
+fn Runner.unpack(edit self, pattern: Pattern, value: Value) {
+  match pattern {
+    :single(target) => {
+      is_empty_tally = value.origin is :written and value.truth() == false
+      @bind(target, @named(target, value, if is_empty_tally { :fixed } else { :measurement }))
+    }
+    :rest(inner) => @unpack(inner, values.unfollowed([value]))
+    :several(parts) => for at, part in parts {
+      if value.content is :tuple(items) and items.size == parts.size {
+        @unpack(part, items[at])
+      } else {
+        @unpack(part, values.unfollowed([value]))
+      }
+    }
+  }
+}
+
+fn Runner.visit_requirement(edit self, id: Size, count: Expression) {
+  if @is_in_comment { return }
+  before = if count.form is :variable(_) { none } else { @fork() }
+  @is_in_comment = true
+  value = @evaluate(count)
+  @is_in_comment = false
+  number = if @state.is_live { value.number() } else { none }
+  if take before is some(state) { @state = state }
+  for check in @course.outline.requirements[id] {
+    :requirement(multiple, _) = check.demand else panic("it's a requirement's check")
+    @note(check, readings.of_requirement(number, multiple))
+  }
+}
+
+fn Runner.visit_division(edit self, span: Span, count: Value, divisor: Value) {
+  if @is_in_comment { return }
+  for division in @course.outline.divisions.get(@route + [span]) else return {
+    :division(_, fixed) = division.check.demand else panic("it's a division's check")
+    by = divisor.number() else fixed.map(n => Number.of(n))
+    @note(division.check, readings.of_division(count.number(), by))
+  }
+}
+
+fn Runner.note(edit self, check: Check, reading: Reading) {
+  edit so_far = @found.readings.get_or_insert(check, :unreached)
+  so_far = so_far.then(reading)
+}
