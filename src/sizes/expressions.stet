@@ -66,7 +66,7 @@ fn Runner.compare(edit self, chain: [Comparison], operands: [Expression]) -> Val
   var parts: List<Value> = [@evaluate(operands[0])], holds: Bool? = true
   var cut_short = states.dead
   for at, comparison in chain {
-    if holds is none { cut_short = states.merge(cut_short, @fork()) }
+    if holds is none { cut_short.take_in(@fork()) }
     parts.push(@evaluate(operands[at + 1]))
     found = values.compare(comparison.operation, parts[at], parts[at + 1])
     if found is none { holds = none }

@@ -1,14 +1,15 @@
 // Steps through a script with one size's numbers, and notes the count at each check. Where a test
 // can't be worked out it takes both ways, and then keeps only what they agree on.
-part columns, expressions
+part columns, expressions, loops
 
 import /src/checks { Check }
 import /src/script/naming { Role }
 import /src/script/roles { Roles }
 import /src/script/syntax {
-  Assignment, Branch, Comparison, Expression, Pattern, Script, Span, Statement, Target, VariableId,
+  Assignment, Branch, Comparison, Expression, Loop, Pattern, Script, Span, Statement, Target,
+  VariableId,
 }
-import /src/tracing/tracer { Outline, Route }
+import /src/tracing/tracer { Outline, Round, Route }
 import ./chart
 import ./numbers { Number }
 import ./readings { Reading }
@@ -42,6 +43,13 @@ pub fn Run.at(self, check: Check) -> Reading {
 
 type Stopped {}
 
+// The states in which the innermost loop or function has been left.
+data Jumps {
+  broken: State = states.dead,
+  continued: State = states.dead,
+  returned: State = states.dead,
+}
+
 data Runner {
   course: read Course,
   script: read Script,
@@ -50,7 +58,9 @@ data Runner {
   roles: Map<Target, Role?> = Map(),  // as `naming` gave them, since that's slow
   found: Run = Run {},
   state: State = State {},
+  jumps: Jumps = Jumps {},
   route: Route = [],
+  rounds: List<Round> = [],
   steps: Int = 0,
   chart_tests: Int = 0,  // how many tests have depended on the chart
   // The last test that decided on coming here can't be worked out.
@@ -79,26 +89,28 @@ fn Runner.crash(edit self) {
 fn Runner.run(edit self, block: [Statement]) {
   max_depth 900
 
-  for statement in block {
+  for at, statement in block {
     if not @state.is_live { return }
     was_assumed = @is_assumed
     @step(statement)
 
     // What follows a statement only depends on the tests in it if it can be jumped out of.
-    if (@state.is_live and @is_assumed == was_assumed) or may_jump(statement) { continue }
+    if (@state.is_live and @is_assumed == was_assumed) or may_jump(block[at..at + 1]) { continue }
     @is_assumed = was_assumed
     if not @state.is_live and not was_assumed { @crash() }
   }
 }
 
-fn may_jump(statement: Statement) -> Bool {
-  match statement {
-    :leave(_) | :break_loop | :continue_loop => true
-    :branch(branch) => branch.yes.any(may_jump) or branch.no.any(may_jump)
-    :repeat(repeated) => repeated.body.any(may_jump) or repeated.otherwise.any(may_jump)
-    :cleaned_up(inner) => inner.any(may_jump)
+// `is_in_loop` says that a `break` or a `continue` doesn't count, since it stays inside.
+fn may_jump(block: [Statement], is_in_loop: Bool = false) -> Bool {
+  block.any(statement => match statement {
+    :leave(_) => true
+    :break_loop | :continue_loop => not is_in_loop
+    :branch(branch) => may_jump(branch.yes, is_in_loop) or may_jump(branch.no, is_in_loop)
+    :repeat(repeated) => may_jump(repeated.body, true) or may_jump(repeated.otherwise, is_in_loop)
+    :cleaned_up(inner) => may_jump(inner, is_in_loop)
     :assign(_) | :check(_, _) | :evaluate(_) | :overwrite(_) | :stop => false
-  }
+  })
 }
 
 fn Runner.step(edit self, statement: Statement) {
@@ -110,6 +122,9 @@ fn Runner.step(edit self, statement: Statement) {
     :overwrite(_) => {}
     :branch(branch) => @branch(branch.test else fail Stopped {}, branch)
     :stop => @state = states.dead
+    :repeat(repeated) => @repeat(repeated)
+    :break_loop => @jumps.broken.take_in(@leave())
+    :continue_loop => @jumps.continued.take_in(@leave())
     else => fail Stopped {}
   }
 }
@@ -141,7 +156,7 @@ fn Runner.fork(edit self) -> State {
   @state
 }
 
-fn Runner.rejoin(edit self, take other: State) { @state = states.merge(@leave(), other) }
+fn Runner.rejoin(edit self, take other: State) { @state.take_in(other) }
 
 fn Runner.leave(edit self) -> State { replace(edit @state, states.dead) }
 
@@ -185,6 +200,12 @@ fn Runner.visit_requirement(edit self, id: Size, count: Expression) {
 fn Runner.visit_division(edit self, span: Span, count: Value, divisor: Value) {
   if @is_in_comment { return }
   for division in @course.outline.divisions.get(@route + [span]) else return {
+    @spend(1)
+    is_other_round = division.rounds.any(its => {
+      @rounds.any(round => round.source == its.source and round.index != its.index)
+    })
+
+    if is_other_round { continue }
     :division(_, fixed) = division.check.demand else panic("it's a division's check")
     by = divisor.number() else fixed.map(n => Number.of(n))
     @note(division.check, readings.of_division(count.number(), by))

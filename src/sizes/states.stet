@@ -11,19 +11,32 @@ internal data State {
 
 internal const dead = State { is_live: false }
 
-// Returns a state that covers both.
-internal fn merge(take first: State, take second: State) -> State {
-  if not first.is_live { return second }
-  if not second.is_live { return first }
-  for variable, edit value in first.values {
-    if not second.values.has(variable) { value.content = :unknown }
+// Makes this state cover another too.
+internal fn State.take_in(edit self, take other: State) {
+  if not other.is_live { return }
+  if not @is_live {
+    self = other
+    return
   }
 
-  for variable, value in second.values {
-    edit merged = first.values.get_or_insert(variable, values.unknown(value.origin))
+  for variable, edit value in @values {
+    if not other.values.has(variable) { value.content = :unknown }
+  }
+
+  for variable, value in other.values {
+    edit merged = @values.get_or_insert(variable, values.unknown(value.origin))
     if merged != value { merged = merged.either(value) }
   }
 
-  first.result = first.result.either(second.result)
-  first
+  @result = @result.either(other.result)
+}
+
+// A loop's body is taken as reached, so a variable that only some rounds have keeps its value.
+internal fn State.take_in_round(edit self, take other: State) {
+  if @is_live and other.is_live {
+    for variable, value in other.values { _ = @values.get_or_insert(variable, value) }
+    for variable, value in @values { _ = other.values.get_or_insert(variable, value) }
+  }
+
+  @take_in(other)
 }

@@ -1,0 +1,122 @@
+// A loop is stepped through for as long as its rounds can be worked out. From then on, it's run
+// until what's known at its start covers any number of further rounds.
+part of runner
+
+fn Runner.repeat(edit self, repeated: Loop) {
+  outer = replace(edit @jumps, Jumps {})
+  match repeated.header {
+    :as_long_as(test) => @repeat_while(repeated, test)
+    :over(pattern, source) => if source.form is :apply(:range, arguments) {
+      @repeat_over_range(repeated, pattern, source.span, arguments.map(each => @evaluate(each)))
+    } else {
+      @repeat_over(repeated, pattern, source.span, @evaluate(source))
+    }
+  }
+
+  inner = replace(edit @jumps, outer)
+  @jumps.returned.take_in(inner.returned)
+  @run(repeated.otherwise)
+  @state.take_in_round(inner.broken)
+}
+
+fn Runner.run_round(edit self, repeated: Loop) {
+  @run(repeated.body)
+  @rejoin(replace(edit @jumps.continued, states.dead))
+}
+
+fn Runner.repeat_while(edit self, repeated: Loop, test: Expression) {
+  while @state.is_live {
+    if @jumps.broken.is_live or @jumps.returned.is_live { return @summarize(repeated, unknown()) }
+    holds = @decide(@evaluate(test)) else return @summarize(repeated, unknown(), is_tested: true)
+    if not holds { return }
+    @run_round(repeated)
+  }
+}
+
+// A list of numbers is a table of sizes, unless a comment says that it's fixed.
+fn Runner.repeat_over(edit self, repeated: Loop, pattern: Pattern, source: Span, all: Value) {
+  :tuple(items) = all.content else return @summarize(repeated, values.unfollowed([all]))
+  is_fixed = pattern is :single(target) and @naming.mark_on(target.line) == :fixed
+  for index, item in items {
+    is_size = not is_fixed and item.origin is :written | :fixed
+    @take_round(
+      repeated,
+      pattern,
+      Round { source, index },
+      if is_size { item.with_origin(:given) } else { copy item },
+    )
+  }
+}
+
+fn Runner.repeat_over_range(
+  edit self,
+  repeated: Loop,
+  pattern: Pattern,
+  source: Span,
+  arguments: [Value],
+) {
+  (zero, one) = (Number.of(0), Number.of(1))
+  first = if arguments.size > 1 { copy arguments[0].number() } else { copy zero }
+  step = if arguments.size > 2 { copy arguments[2].number() } else { copy one }
+  is_index = step == one and (first == zero or first == one)
+  is_fixed = is_index or (pattern is :single(target) and @role(target) == :fixed)
+  any_item = values.unfollowed(arguments)
+  origin: Origin = if is_fixed and any_item.origin is :given { :fixed } else { any_item.origin }
+
+  if step == zero or arguments.any(each => each.number() is some(:float(_))) { return @crash() }
+  (some(start), some(end), some(by), some(_)) = (
+    first,
+    arguments[min(arguments.size - 1, 1)].number(),
+    step,
+    @size,
+  ) else return @summarize(repeated, unknown(origin))
+  var item = start, index = 0
+  while @state.is_live and end.compare(item) == by.compare(zero) {
+    @take_round(
+      repeated,
+      pattern,
+      Round { source, index },
+      Value { content: :number(item), origin },
+    )
+    item = item.add(by) else return @crash()
+    index += 1
+  }
+}
+
+fn Runner.take_round(edit self, repeated: Loop, pattern: Pattern, round: Round, item: Value) {
+  @spend(1)
+  if not @state.is_live { return }
+  @unpack(pattern, item)
+  @rounds.push(round)
+  @run_round(repeated)
+  _ = @rounds.pop()
+}
+
+// `is_tested` says that a `while` has just had its test, which couldn't be worked out.
+fn Runner.summarize(edit self, repeated: Loop, item: Value, is_tested: Bool = false) {
+  var start = states.dead, finished = states.dead, skips_test = is_tested
+  while @state.is_live {
+    // What's known at the start only ever shrinks, so this soon stops changing it.
+    if not skips_test {
+      @state.take_in_round(copy start)
+      if @state == start { break }
+      start = @fork()
+    }
+
+    holds = if repeated.header is :as_long_as(test) and not skips_test {
+      @decide(@evaluate(test))
+    } else {
+      none
+    }
+
+    skips_test = false
+    if holds != true { finished.take_in_round(@fork()) }
+    if holds == false or not @state.is_live { break }
+    @is_assumed = true
+    if repeated.header is :over(pattern, _) { @unpack(pattern, item) }
+    @run_round(repeated)
+  }
+
+  @state = finished
+  @is_assumed = true
+}
