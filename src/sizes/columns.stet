@@ -28,11 +28,20 @@ fn Runner.role(edit self, target: Target) -> Role? {
 
 fn Runner.bind(edit self, target: Target, take value: Value) {
   variable = target.variable
-  if @course.column_of[variable] is some(column) { value = @placed(column, value) }
+  value = @taken_by(variable, value)
+  @history.add(:assigned(variable), value)
   if @script.variables[variable].slot is none { @state.values[variable] = value }
 }
 
-// What a column's name has, when it's given this value.
+// What a variable has, when it's given this value.
+fn Runner.taken_by(edit self, variable: VariableId, take value: Value) -> Value {
+  if value.content is :unknown and @history.get(:passed(variable)) is some(passed) {
+    value.origin = value.origin.either(passed.origin)
+  }
+
+  if @course.column_of[variable] is some(column) { @placed(column, value) } else { value }
+}
+
 fn Runner.placed(edit self, column: Size, take value: Value) -> Value {
   is_replaced = value.origin is :given or value.origin == :column(column)
   if value.content is :tuple(_) or not is_replaced { return value }
@@ -43,12 +52,27 @@ fn Runner.placed(edit self, column: Size, take value: Value) -> Value {
 }
 
 fn Runner.look_up(edit self, variable: VariableId) -> Value {
-  if @script.variables[variable].is_volatile or @script.variables[variable].slot is not none {
-    return unknown()
+  if @script.variables[variable].slot is not none { return unknown() }
+  is_volatile = @script.variables[variable].is_volatile
+  var value = if not is_volatile and @state.values.get(variable) is some(known) {
+    copy known
+  } else if is_volatile or @is_out_of_scope(variable) {
+    held = @history.get(:assigned(variable)) else return unknown()
+    if is_volatile { held.out_of_sight() } else { held }
+  } else {
+    return @taken_by(variable, unknown())
   }
 
-  if @state.values.get(variable) is some(value) { return value }
-  if @course.column_of[variable] is some(column) { @placed(column, unknown()) } else { unknown() }
+  if value.content is :unknown and value.origin is :column(_) {
+    @taken_by(variable, value)
+  } else {
+    value
+  }
+}
+
+// Notes that code which isn't followed gives this to a variable.
+fn Runner.pass(edit self, variable: VariableId, value: Value) {
+  if value.origin.is_from_chart() { @history.add(:passed(variable), value.out_of_sight()) }
 }
 
 // Reads a name that's never assigned, or a field or an item that isn't followed.

@@ -10,12 +10,18 @@ fn Runner.evaluate(edit self, expression: Expression) -> Value {
     (_, :truth(holds)) => values.boolean(holds, :given)
     (:number(n), _) => Value { content: :number(Number.of(n)), origin: :written }
     (:variable(variable), _) => @look_up(variable)
-    (:call(_, _), _) => fail Stopped {}
+    (:call(function, arguments), _) => {
+      chart_tests = @chart_tests
+      @route.push(expression.span)
+      value = @call(function, arguments)
+      _ = @route.pop()
+      @chosen_since(chart_tests, value)
+    }
     (:apply(_, [_, compared]), :comparisons(chain)) => @compare(chain, compared.operands())
     (:apply(:choose | :both | :either, _), _) => {
       chart_tests = @chart_tests
       value = @choose(expression)
-      if @chart_tests > chart_tests { value.with_origin(:charted) } else { value }
+      @chosen_since(chart_tests, value)
     }
     (:apply(operation, operands), detail) => {
       parts = operands.map(operand => @evaluate(operand))
@@ -36,6 +42,11 @@ fn Runner.evaluate(edit self, expression: Expression) -> Value {
       }
     }
   }
+}
+
+// A number that's picked by a test of the chart's is worked out from the chart.
+fn Runner.chosen_since(self, chart_tests: Int, take value: Value) -> Value {
+  if @chart_tests > chart_tests { value.with_origin(:charted) } else { value }
 }
 
 // Evaluates `a if test else b`, `test and a` or `test or a`.

@@ -95,6 +95,7 @@ fn Runner.take_round(edit self, repeated: Loop, pattern: Pattern, round: Round, 
 // `is_tested` says that a `while` has just had its test, which couldn't be worked out.
 fn Runner.summarize(edit self, repeated: Loop, item: Value, is_tested: Bool = false) {
   var start = states.dead, finished = states.dead, skips_test = is_tested
+  @choices += 1
   while @state.is_live {
     // What's known at the start only ever shrinks, so this soon stops changing it.
     if not skips_test {

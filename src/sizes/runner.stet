@@ -1,16 +1,17 @@
 // Steps through a script with one size's numbers, and notes the count at each check. Where a test
 // can't be worked out it takes both ways, and then keeps only what they agree on.
-part columns, expressions, loops
+part calls, columns, expressions, loops
 
 import /src/checks { Check }
 import /src/script/naming { Role }
 import /src/script/roles { Roles }
 import /src/script/syntax {
-  Assignment, Branch, Comparison, Expression, Loop, Pattern, Script, Span, Statement, Target,
-  VariableId,
+  Argument, Assignment, Branch, Comparison, Expression, FunctionId, Loop, Parameter, Pattern,
+  Script, Span, Statement, Target, VariableId,
 }
 import /src/tracing/tracer { Outline, Round, Route }
 import ./chart
+import ./history { History }
 import ./numbers { Number }
 import ./readings { Reading }
 import ./states { State }
@@ -58,21 +59,37 @@ data Runner {
   roles: Map<Target, Role?> = Map(),  // as `naming` gave them, since that's slow
   found: Run = Run {},
   state: State = State {},
+  history: History = History(),
+  entry_points: Set<FunctionId> = Set(),
+  frames: List<Frame> = [],
   jumps: Jumps = Jumps {},
   route: Route = [],
   rounds: List<Round> = [],
   steps: Int = 0,
+  choices: Int = 0,      // how many tests have been taken both ways
   chart_tests: Int = 0,  // how many tests have depended on the chart
   // The last test that decided on coming here can't be worked out.
   is_assumed: Bool = false,
   is_in_comment: Bool = false,
+  is_in_entry_point: Bool = false,
 }
 
 // With no size, it takes every test both ways, which finds the places that the columns have.
 pub fn Course.run(self, size: [Number]?) -> Run {
   var runner = Runner { course: self, script: @script, size, naming: Roles(@script) }
-  runner.run(@script.body) catch _ { runner.found.is_stopped = true }
+  runner.run_script() catch _ { runner.found.is_stopped = true }
   runner.found
+}
+
+fn Runner.run_script(edit self) {
+  loop {
+    @found = Run { placed: @found.placed }
+    @entry_points = Set.of(@course.outline.entry_points)
+    (@state, @steps, @is_assumed, @is_in_entry_point) = (State {}, 0, false, false)
+    @run(@script.body)
+    @run_entry_points()
+    if @history.settle() { return }
+  }
 }
 
 fn Runner.spend(edit self, steps: Int) {
@@ -125,7 +142,11 @@ fn Runner.step(edit self, statement: Statement) {
     :repeat(repeated) => @repeat(repeated)
     :break_loop => @jumps.broken.take_in(@leave())
     :continue_loop => @jumps.continued.take_in(@leave())
-    else => fail Stopped {}
+    :leave(result) => {
+      @state.result = @evaluate(result)
+      @jumps.returned.take_in(@leave())
+    }
+    :cleaned_up(_) => fail Stopped {}
   }
 }
 
@@ -148,6 +169,7 @@ fn Runner.decide(edit self, test: Value) -> Bool? {
   if test.origin.is_from_chart() { @chart_tests += 1 }
   holds = if @size is none { none } else { test.truth() }
   @is_assumed = holds is none
+  if @is_assumed { @choices += 1 }
   holds
 }
 

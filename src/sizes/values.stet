@@ -66,6 +66,11 @@ pub fn unfollowed(parts: [Value]) -> Value {
   unknown(if parts.any(part => part.origin.is_from_chart()) { :charted } else { :given })
 }
 
+// What's known of it after it has only been passed on by such code.
+pub fn Value.out_of_sight(self) -> Value {
+  unknown(if @origin.is_from_chart() { @origin } else { :given })
+}
+
 pub fn Value.number(self) -> read Number? {
   if @content is :number(n) { n } else { none }
 }
