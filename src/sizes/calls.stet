@@ -19,6 +19,7 @@ fn Runner.call(edit self, id: FunctionId, arguments: [Argument]) -> Value {
     }
 
     @entry_points.add(id)
+    @overwrite(:anything)
     return values.unfollowed(passed)
   }
 
@@ -68,6 +69,7 @@ fn Runner.run_function(edit self, id: FunctionId) -> Value {
 
 // Returns the values that they had.
 fn Runner.forget(edit self, variables: [VariableId]) -> Map<VariableId, Value> {
+  @lose((held, _) => variables.has(held.owner))
   var had = Map<VariableId, Value>()
   for variable in variables {
     if @state.values.swap_remove(variable) is some(value) { had[variable] = value }

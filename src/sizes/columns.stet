@@ -29,8 +29,20 @@ fn Runner.role(edit self, target: Target) -> Role? {
 fn Runner.bind(edit self, target: Target, take value: Value) {
   variable = target.variable
   value = @taken_by(variable, value)
-  @history.add(:assigned(variable), value)
-  if @script.variables[variable].slot is none { @state.values[variable] = value }
+  name = @script.variables[variable].name
+  if is_plain_name(name) {
+    @history.add(:assigned(variable), value)
+  } else if value.origin.is_from_chart() {
+    @history.add(:path(name), value.out_of_sight())
+  }
+
+  @store(variable, value)
+}
+
+// Leaves a variable with any of the values that it has had.
+fn Runner.rewind(edit self, variable: VariableId) {
+  _ = @state.slots.swap_remove(variable)
+  if @history.get(:assigned(variable)) is some(held) { @store(variable, held) }
 }
 
 // What a variable has, when it's given this value.
@@ -52,7 +64,12 @@ fn Runner.placed(edit self, column: Size, take value: Value) -> Value {
 }
 
 fn Runner.look_up(edit self, variable: VariableId) -> Value {
-  if @script.variables[variable].slot is not none { return unknown() }
+  if @script.variables[variable].slot is some(slot) {
+    if @state.slots.get(variable) is some(known) { return known }
+    owner = @look_up(slot.owner)
+    return @read_path(@script.variables[variable].name, values.unfollowed([owner]))
+  }
+
   is_volatile = @script.variables[variable].is_volatile
   var value = if not is_volatile and @state.values.get(variable) is some(known) {
     copy known
@@ -77,6 +94,7 @@ fn Runner.pass(edit self, variable: VariableId, value: Value) {
 
 // Reads a name that's never assigned, or a field or an item that isn't followed.
 fn Runner.read_path(edit self, path: Str, take value: Value) -> Value {
+  if @history.get(:path(path)) is some(stored) { value.origin = value.origin.either(stored.origin) }
   column = find_column(@course.columns, path) else return value
   is_assigned = not is_plain_name(path) and @course.column_of.has(column)
   if is_assigned { value } else { @placed(column, value) }

@@ -8,6 +8,7 @@ fn Runner.evaluate(edit self, expression: Expression) -> Value {
   match (expression.form, expression.detail) {
     (_, :float(x)) => Value { content: :number(:float(x)), origin: :written }
     (_, :truth(holds)) => values.boolean(holds, :given)
+    (_, :definition) => unknown(:derived)
     (:number(n), _) => Value { content: :number(Number.of(n)), origin: :written }
     (:variable(variable), _) => @look_up(variable)
     (:call(function, arguments), _) => {
@@ -26,6 +27,7 @@ fn Runner.evaluate(edit self, expression: Expression) -> Value {
     (:apply(operation, operands), detail) => {
       parts = operands.map(operand => @evaluate(operand))
       if not @state.is_live { return unknown() }
+      if operation is :unseen { @overwrite(:anything) }
       if operation is :divide | :floor_divide {
         @visit_division(expression.span, parts[0], parts[1])
       }

@@ -5,6 +5,7 @@ import ./values { Value }
 
 internal type Place =
   | assigned(VariableId)
+  | path(Text)          // a field or an item, in any function
   | passed(VariableId)  // by code that isn't followed
 
 internal type History {

@@ -1,13 +1,13 @@
 // Steps through a script with one size's numbers, and notes the count at each check. Where a test
 // can't be worked out it takes both ways, and then keeps only what they agree on.
-part calls, columns, expressions, loops
+part calls, columns, expressions, loops, slots
 
 import /src/checks { Check }
 import /src/script/naming { Role }
 import /src/script/roles { Roles }
 import /src/script/syntax {
-  Argument, Assignment, Branch, Comparison, Expression, FunctionId, Loop, Parameter, Pattern,
-  Script, Span, Statement, Target, VariableId,
+  Argument, Assignment, Branch, Comparison, Expression, FunctionId, Key, Loop, Slot, Parameter,
+  Pattern, Script, Span, Statement, Target, VariableId,
 }
 import /src/tracing/tracer { Outline, Round, Route }
 import ./chart
@@ -63,6 +63,7 @@ data Runner {
   entry_points: Set<FunctionId> = Set(),
   frames: List<Frame> = [],
   jumps: Jumps = Jumps {},
+  changed: Set<VariableId> = Set(),  // the slots assigned or lost since the innermost `try` began
   route: Route = [],
   rounds: List<Round> = [],
   steps: Int = 0,
@@ -136,8 +137,12 @@ fn Runner.step(edit self, statement: Statement) {
     :assign(assignment) => @assign(assignment)
     :check(id, count) => @visit_requirement(id, count)
     :evaluate(expression) => _ = @evaluate(expression)
-    :overwrite(_) => {}
-    :branch(branch) => @branch(branch.test else fail Stopped {}, branch)
+    :overwrite(key) => @overwrite(key)
+    :branch(branch) => if branch.test is some(test) {
+      @branch(test, branch)
+    } else {
+      @attempt(branch)
+    }
     :stop => @state = states.dead
     :repeat(repeated) => @repeat(repeated)
     :break_loop => @jumps.broken.take_in(@leave())
@@ -146,7 +151,7 @@ fn Runner.step(edit self, statement: Statement) {
       @state.result = @evaluate(result)
       @jumps.returned.take_in(@leave())
     }
-    :cleaned_up(_) => fail Stopped {}
+    :cleaned_up(inner) => @run_cleaned_up(inner)
   }
 }
 
@@ -155,12 +160,17 @@ fn Runner.branch(edit self, test: Expression, branch: Branch) {
     return @run(if holds { branch.yes } else { branch.no })
   }
 
-  var other = @fork()
+  other = @fork()
   @run(branch.yes)
-  swap(edit @state, edit other)
+  @run_otherwise(branch.no, other)
+}
+
+// Takes the other way from where it forked off, and joins the two.
+fn Runner.run_otherwise(edit self, block: [Statement], take fork: State) {
+  first = replace(edit @state, fork)
   @is_assumed = true
-  @run(branch.no)
-  @rejoin(other)
+  @run(block)
+  @rejoin(first)
   @is_assumed = true
 }
 
@@ -174,7 +184,7 @@ fn Runner.decide(edit self, test: Value) -> Bool? {
 }
 
 fn Runner.fork(edit self) -> State {
-  @spend(@state.values.size / 4)
+  @spend((@state.values.size + @state.slots.size) / 4)
   @state
 }
 
@@ -183,8 +193,13 @@ fn Runner.rejoin(edit self, take other: State) { @state.take_in(other) }
 fn Runner.leave(edit self) -> State { replace(edit @state, states.dead) }
 
 fn Runner.assign(edit self, assignment: Assignment) {
+  if assignment.value.detail is :earlier and assignment.patterns is [:single(target)] {
+    return @rewind(target.variable)
+  }
+
   value = @evaluate(assignment.value)
   if not @state.is_live { return }
+  if assignment.in_place is some(key) and value.number() is none { @overwrite(key) }
   for pattern in assignment.patterns { @unpack(pattern, value) }
 }
 
@@ -199,6 +214,7 @@ fn Runner.unpack(edit self, pattern: Pattern, value: Value) {
       if value.content is :tuple(items) and items.size == parts.size {
         @unpack(part, items[at])
       } else {
+        if at == 0 and @script.has_lazy_code { @overwrite(:anything) }
         @unpack(part, values.unfollowed([value]))
       }
     }

@@ -4,6 +4,7 @@ import ./values { Value }
 
 internal data State {
   values: Map<VariableId, Value> = Map(),  // A variable that's left out hasn't been assigned.
+  slots: Map<VariableId, Value> = Map(),   // A field or an item that's left out may be anything.
   is_live: Bool = true,                    // false if the run never gets here
   // what an expression or a function gives, while paths are merged
   result: Value = values.unknown(),
@@ -26,6 +27,11 @@ internal fn State.take_in(edit self, take other: State) {
   for variable, value in other.values {
     edit merged = @values.get_or_insert(variable, values.unknown(value.origin))
     if merged != value { merged = merged.either(value) }
+  }
+
+  @slots.retain((slot, _) => other.slots.has(slot))
+  for slot, value in other.slots {
+    if edit @slots.get(slot) is some(merged) { merged = merged.either(value) }
   }
 
   @result = @result.either(other.result)
