@@ -2,6 +2,7 @@
 import ./analysis { Analysis }
 import ./checks { Check, Verdict }
 import ./conflicts { Conflicts }
+import ./fits { Fit, Standing }
 import ./printable
 import ./script/naming { Role }
 import ./script/wording
@@ -9,7 +10,12 @@ import ./suggestions { Rounding, Suggestion }
 
 const may_be_more = "There may be more conflicts, since there were too many remainders to try."
 
-pub fn lines(analysis: Analysis, found: Conflicts, suggested: [Suggestion]) -> List<Text> {
+pub fn lines(
+  analysis: Analysis,
+  found: Conflicts,
+  suggested: [Suggestion],
+  sizes: [Fit],
+) -> List<Text> {
   // Nothing that was found is left out.
   claim every check, verdict in analysis.verdicts {
     result.has(verdict_line(check, verdict, analysis))
@@ -31,10 +37,16 @@ pub fn lines(analysis: Analysis, found: Conflicts, suggested: [Suggestion]) -> L
     conflict_lines(found, analysis),
     suggested.flat_map(suggestion_lines),
     assumptions(analysis),
+    standings(sizes, analysis),
     totals,
   ]
 
-  var report = analysis.verdicts.map((check, verdict) => verdict_line(check, verdict, analysis))
+  var report = List<Text>()
+  for check, verdict in analysis.verdicts {
+    report.push(verdict_line(check, verdict, analysis))
+    if not sizes.is_empty() { report.push(counts_line(check, verdict, sizes)) }
+  }
+
   for at, section in sections {
     invariant every done in sections[..at] {
       every line in done { report.has(line) }
@@ -82,6 +94,18 @@ fn verdict_line(check: Check, verdict: Verdict, analysis: Analysis) -> Text {
     :unreached => "{start}: {describe(check)}"
     else => "{start}: {describe(check)}, but {explanation(check, verdict, analysis)}"
   }
+}
+
+fn counts_line(check: Check, verdict: Verdict, sizes: [Fit]) -> Text {
+  "  {sizes.map(size => "{size.name} {size.at(check, verdict)}").join(", ")}"
+}
+
+fn standings(sizes: [Fit], analysis: Analysis) -> List<Text> {
+  if analysis.verdicts.is_empty() { return [] }
+  Standing.all.filter_map(standing => {
+    listed = sizes.filter(size => size.standing(analysis) == standing).map(size => copy size.name)
+    if listed.is_empty() { none } else { "{standing.heading}: {listed.join(", ")}" }
+  })
 }
 
 fn explanation(check: Check, verdict: Verdict, analysis: Analysis) -> Text {

@@ -67,7 +67,7 @@ fn Runner.look_up(edit self, variable: VariableId) -> Value {
   if @script.variables[variable].slot is some(slot) {
     if @state.slots.get(variable) is some(known) { return known }
     owner = @look_up(slot.owner)
-    return @read_path(@script.variables[variable].name, values.unfollowed([owner]))
+    return @read_path(@script.variables[variable].name, owner.any_part())
   }
 
   is_volatile = @script.variables[variable].is_volatile

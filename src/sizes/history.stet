@@ -17,7 +17,7 @@ internal type History {
 internal fn History.new() -> History { History {} }
 
 internal fn History.add(edit self, place: Place, value: Value) {
-  earlier = @held.get(place)
+  earlier: read Value? = @held.get(place)
   if earlier == value { return }
   both = if earlier is some(other) { other.either(value) } else { copy value }
   if earlier == both { return }

@@ -35,7 +35,7 @@ fn Runner.repeat_while(edit self, repeated: Loop, test: Expression) {
 
 // A list of numbers is a table of sizes, unless a comment says that it's fixed.
 fn Runner.repeat_over(edit self, repeated: Loop, pattern: Pattern, source: Span, all: Value) {
-  :tuple(items) = all.content else return @summarize(repeated, values.unfollowed([all]))
+  :tuple(items) = all.content else return @summarize(repeated, all.any_part())
   is_fixed = pattern is :single(target) and @naming.mark_on(target.line) == :fixed
   for index, item in items {
     is_size = not is_fixed and item.origin is :written | :fixed
@@ -70,15 +70,11 @@ fn Runner.repeat_over_range(
     step,
     @size,
   ) else return @summarize(repeated, unknown(origin))
-  var item = start, index = 0
+  var item = copy start, index = 0
   while @state.is_live and end.compare(item) == by.compare(zero) {
-    @take_round(
-      repeated,
-      pattern,
-      Round { source, index },
-      Value { content: :number(item), origin },
-    )
-    item = item.add(by) else return @crash()
+    next = item.add(by) else return @crash()
+    value = Value { content: :number(replace(edit item, next)), origin }
+    @take_round(repeated, pattern, Round { source, index }, value)
     index += 1
   }
 }

@@ -209,13 +209,13 @@ fn Runner.unpack(edit self, pattern: Pattern, value: Value) {
       is_empty_tally = value.origin is :written and value.truth() == false
       @bind(target, @named(target, value, if is_empty_tally { :fixed } else { :measurement }))
     }
-    :rest(inner) => @unpack(inner, values.unfollowed([value]))
+    :rest(inner) => @unpack(inner, value.any_part())
     :several(parts) => for at, part in parts {
       if value.content is :tuple(items) and items.size == parts.size {
         @unpack(part, items[at])
       } else {
         if at == 0 and @script.has_lazy_code { @overwrite(:anything) }
-        @unpack(part, values.unfollowed([value]))
+        @unpack(part, value.any_part())
       }
     }
   }

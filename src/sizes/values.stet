@@ -66,7 +66,12 @@ pub fn unfollowed(parts: [Value]) -> Value {
   unknown(if parts.any(part => part.origin.is_from_chart()) { :charted } else { :given })
 }
 
-// What's known of it after it has only been passed on by such code.
+// An item or a field of it, which isn't followed.
+pub fn Value.any_part(self) -> Value {
+  unknown(if @origin.is_from_chart() { :charted } else { :given })
+}
+
+// What's known of it after it has only been passed on by code that isn't followed.
 pub fn Value.out_of_sight(self) -> Value {
   unknown(if @origin.is_from_chart() { @origin } else { :given })
 }
@@ -91,7 +96,7 @@ pub fn Value.either(self, other: Value) -> Value {
   }
 
   origin = @origin.either(other.origin)
-  if @content == other.content { return Value { content: @content, origin } }
+  if @content == other.content { return Value { content: copy @content, origin } }
   if @truth() is some(holds) and other.truth() == holds {
     return Value { content: :truth(holds), origin }
   }
@@ -127,7 +132,7 @@ pub fn answer(holds: Bool?, operands: [Value]) -> Value {
 pub fn apply(operation: Operation, detail: syntax.Detail, operands: [Value]) -> Value? {
   match (operation, operands) {
     (:other | :unseen | :range, _) => unfollowed(operands)
-    (:tuple, _) => tuple(operands)
+    (:tuple, _) => tuple(copy operands)
     (:negate, [a]) => answer(a.truth().map(holds => not holds), operands)
     (:equal | :less | :greater, [a, b]) => answer(compare(operation, a, b), operands)
     (:length, [a]) => Value {
