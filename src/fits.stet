@@ -1,11 +1,17 @@
 // Works a checked script out in each of the chart's sizes.
 import ./analysis { Analysis }
 import ./checks { Check, Verdict }
+import ./script/syntax { Python, Target }
 import ./sizes/chart { Chart }
 import ./sizes/readings { Reading }
 import ./sizes/runner { Course, Run }
+import ./suggestions { Suggestion }
 
-pub type Fit { pub readonly name: Text, run: Run }
+pub type Fit {
+  pub readonly name: Text,
+  run: Run,
+  pasted: Map<Target, Reading>,  // each suggestion's count, with only that one pasted
+}
 
 pub data NoPlace { column: Text }
 
@@ -16,7 +22,7 @@ pub table Standing | heading: Str {
 }
 
 // With no chart, there are no sizes.
-pub fn work_out(analysis: Analysis, published: Chart?) -> List<Fit> {
+pub fn work_out(analysis: Analysis, suggested: [Suggestion], published: Chart?) -> List<Fit> {
   // No size is left out or moved.
   claim if succeeds and published is none { result.is_empty() }
   claim if succeeds and published is some(all) {
@@ -24,10 +30,24 @@ pub fn work_out(analysis: Analysis, published: Chart?) -> List<Fit> {
   }
 
   chart = published else return []
-  course = Course(analysis.script, chart.columns)
-  fits = chart.sizes.map(size => Fit { name: size.name, run: course.run(size.numbers) })
+  places = suggested.map(each => each.rounding.promise.place)
+  moved = suggested.map(each => after_pasting(each, analysis, chart))
+  course = Course(analysis.script, chart.columns, places)
+  fits = List.filled_by(chart.sizes.size, at => Fit {
+    name: chart.sizes[at].name,
+    run: course.run(chart.sizes[at].numbers),
+    pasted: Map.of_pairs(List.filled_by(places.size, each => (places[each], copy moved[each][at]))),
+  })
+
   if unplaced(course, chart, fits) is some(column) { fail NoPlace { column } }
   fits
+}
+
+fn after_pasting(suggestion: Suggestion, analysis: Analysis, chart: Chart) -> List<Reading> {
+  script = Python.parse(suggestions.edited(analysis.script, [suggestion.rounding]))
+  places = [suggestion.rounding.promise.place]
+  course = Course(script, chart.columns, places)
+  chart.sizes.map(size => course.run(size.numbers).last_at(places[0]))
 }
 
 // A column's place may be in code that none of these sizes gets to.
@@ -50,6 +70,12 @@ pub fn Fit.at(self, check: Check, verdict: Verdict) -> Reading {
     :unreached if not @run.is_stopped => :unreached
     else => reading
   }
+}
+
+// A suggestion's count before and after it's pasted.
+pub fn Fit.change(self, suggestion: Suggestion) -> (Reading, Reading) {
+  place = suggestion.rounding.promise.place
+  (@run.last_at(place), @pasted.get(place) else panic("each suggestion was pasted"))
 }
 
 pub fn Fit.standing(self, analysis: Analysis) -> Standing {

@@ -73,10 +73,11 @@ fn check(source: Str, published: Chart?) -> u8 {
       given == source
         and last conflicts.find(searched) returned found
         and last suggestions.find(mended) returned suggested
-        and last fits.work_out(sized, sizes) returned fitted
+        and last fits.work_out(sized, pasted, sizes) returned fitted
         and identical(searched, checked)
         and identical(mended, checked)
         and identical(sized, checked)
+        and pasted == suggested
         and identical(sizes, published)
         and printed == report.text(report.lines(checked, found, suggested, fitted)).bytes
     }
@@ -114,7 +115,7 @@ fn check(source: Str, published: Chart?) -> u8 {
   checked = Analysis.of(source)
   found = conflicts.find(checked)
   suggested = suggestions.find(checked)
-  fitted = fits.work_out(checked, published)
+  fitted = fits.work_out(checked, suggested, published)
   io.write_stdout(report.text(report.lines(checked, found, suggested, fitted)))
   if checked.problems().is_empty() and report.unchecked_comments(checked).is_empty() {
     0

@@ -575,3 +575,88 @@ test "a size isn't failed by code that the verdicts rule out" with scenarios {
     1 of 2 checks guaranteed.
     """)
 }
+
+test "a chart shows which sizes fail, and how far a suggestion moves them" with scenarios {
+  script = """
+    GAUGE = 2.2
+    EDGE_STS = 5
+    chest = 96
+    body = round(chest * GAUGE)  # require: even (rib)
+    front = body // 2
+    panel = front - 2 * EDGE_STS  # require: multiple of 8 plus 3 (lace)
+    """
+
+  expect_sizes(script, "size,chest\nS,86\nM,97.5\nL,106\nXL,121\n", 1, """
+    line 4: not guaranteed: body must be even (rib), but it's only known to be a whole number
+      S 189 fails, M 215 fails, L 233 fails, XL 266
+    line 5: may drop a stitch: body // 2 must divide evenly, but body is only known to be a whole number
+      S 189 fails, M 215 fails, L 233 fails, XL 266
+    line 6: not guaranteed: panel must be a multiple of 8 plus 3 (lace), but it's only known to be a whole number
+      S 84 fails, M 97 fails, L 106 fails, XL 123
+
+    Suggestion: change line 4 to
+        body = 16 * round((chest * GAUGE - 10) / 16) + 10  # require: even (rib)
+    which is always a multiple of 16 plus 10, and fixes:
+      line 4: body must be even (rib)
+      line 5: body // 2 must divide evenly
+      line 6: panel must be a multiple of 8 plus 3 (lace)
+      in your sizes: S 189 to 186, M 215 to 218, L 233 to 234, XL 266 to 266
+
+    Taken as measurements, which can be anything: chest
+    Taken as fixed in every size: EDGE_STS
+    To change that, put '# fixed' or '# measurement' on a number's line.
+
+    Sizes that work: XL
+    Sizes that fail: S, M, L
+
+    0 of 3 checks guaranteed.
+    """)
+}
+
+test "a count that isn't whole is shown as Python would print it" with scenarios {
+  script = """
+    chest = 100
+    body = chest * 2.2  # require: even
+    """
+
+  expect_sizes(script, "size,chest\nS,80\nM,96\nL,100\n", 1, """
+    line 2: not guaranteed: body must be even, but it's not known to be a whole number
+      S 176, M 211.20000000000002 fails, L 220.00000000000003 fails
+
+    Suggestion: change line 2 to
+        body = 2 * round(chest * 2.2 / 2)  # require: even
+    which is always even, and fixes:
+      line 2: body must be even
+      in your sizes: S 176 to 176, M 211.20000000000002 to 212, L 220.00000000000003 to 220
+
+    Taken as measurements, which can be anything: chest
+    To change that, put '# fixed' or '# measurement' on a number's line.
+
+    Sizes that work: S
+    Sizes that fail: M, L
+
+    0 of 1 check guaranteed.
+    """)
+}
+
+test "each suggestion's counts are those of its last run, when it's pasted alone" with scenarios {
+  script = """
+    def piece(width):
+        sts = round(width * 2.2)  # require: multiple of 4
+    if chest > 90:
+        piece(chest)
+        piece(adjust(chest) if chest > 100 else chest / 2)
+    hem = round(chest * 2.2)
+    hem += 2  # require: multiple of 3
+    band = round(hem * 1.5)  # require: even
+    if hem == 191: raise Odd
+    """
+
+  with_chart(script, "size,chest\nXS,80\nS,86\nM,96\nL,106", ran => {
+    expect ran.stdout.lines().filter(line => line.starts_with("  in your sizes")) == [
+      "  in your sizes: XS - to -, S ? to ?, M 106 to 104, L ? to ?",
+      "  in your sizes: XS 176 to 175, S ? to 190, M 211 to 211, L 233 to 232",
+      "  in your sizes: XS 267 to 268, S ? to ?, M 320 to 320, L 352 to 352",
+    ]
+  })
+}

@@ -35,7 +35,7 @@ pub fn lines(
   sections: List<List<Text>> = [
     unchecked,
     conflict_lines(found, analysis),
-    suggested.flat_map(suggestion_lines),
+    suggested.flat_map(each => suggestion_lines(each) + change_lines(each, sizes)),
     assumptions(analysis),
     standings(sizes, analysis),
     totals,
@@ -180,6 +180,16 @@ fn suggestion_lines(suggestion: Suggestion) -> List<Text> {
   section.append(change.code.map(line => "    {line}"))
   section.push("which is always {promise.multiple}, and fixes:")
   section + bullets(suggestion.fixes)
+}
+
+fn change_lines(suggestion: Suggestion, sizes: [Fit]) -> List<Text> {
+  if sizes.is_empty() { return [] }
+  changes = sizes.map(size => {
+    (before, after) = size.change(suggestion)
+    "{size.name} {before} to {after}"
+  })
+
+  ["  in your sizes: {changes.join(", ")}"]
 }
 
 fn assumptions(analysis: Analysis) -> List<Text> {

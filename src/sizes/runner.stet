@@ -25,21 +25,28 @@ pub type Course {
   outline: Outline,
   columns: [Text],
   column_of: List<Size?>,  // by variable
+  watched: [Target],
 }
 
-pub fn Course.new(script: Script, columns: [Text]) -> Course {
+// A run also notes the last count that's assigned at each of the `watched` places.
+pub fn Course.new(script: Script, columns: [Text], watched: [Target] = []) -> Course {
   column_of = script.variables.map(variable => find_column(columns, variable.name))
-  Course { script, outline: tracer.outline(script), columns, column_of }
+  Course { script, outline: tracer.outline(script), columns, column_of, watched }
 }
 
 pub data Run {
   readings: Map<Check, Reading> = Map(),  // A check that's left out isn't reached.
+  assigned: Map<Target, Reading> = Map(),
   placed: Set<Size> = Set(),  // the columns whose numbers were put somewhere
-  is_stopped: Bool = false,  // by an error that the size leads to, or by taking too long
+  is_stopped: Bool = false,   // by an error that the size leads to, or by taking too long
 }
 
 pub fn Run.at(self, check: Check) -> Reading {
   if @is_stopped { :unknown } else { @readings.get(check) else :unreached }
+}
+
+pub fn Run.last_at(self, place: Target) -> Reading {
+  if @is_stopped { :unknown } else { @assigned.get(place) else :unreached }
 }
 
 type Stopped {}
@@ -201,6 +208,16 @@ fn Runner.assign(edit self, assignment: Assignment) {
   if not @state.is_live { return }
   if assignment.in_place is some(key) and value.number() is none { @overwrite(key) }
   for pattern in assignment.patterns { @unpack(pattern, value) }
+  is_plain = assignment.span.start < assignment.span.end
+  if is_plain and assignment.patterns is [:single(target)] { @watch(target) }
+}
+
+fn Runner.watch(edit self, place: Target) {
+  if @is_in_comment or not @course.watched.has(place) { return }
+  value = @state.values.get(place.variable)
+    else @state.slots.get(place.variable)
+    else panic("it was just assigned")
+  @found.assigned[place] = if value.number() is some(count) { :met(count) } else { :unknown }
 }
 
 fn Runner.unpack(edit self, pattern: Pattern, value: Value) {
