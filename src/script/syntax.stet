@@ -12,11 +12,15 @@ pub data Script {
   body: List<Statement>,
   requirements: List<Requirement>,
   comments: List<Comment>,  // those that aren't requirements
+  flows: List<Flow>,
   has_lazy_code: Bool,  // Unpacking a value may run code that isn't followed, as with a generator.
 }
 
 pub data Requirement { line: Int, subject: Text, wording: Text }
 pub data Comment { line: Int, text: Text }
+
+// Code that isn't followed may give the value of an expression to a variable, or put it inside one.
+pub data Flow { source: Span, target: Target }
 
 pub data Variable {
   name: Text,
@@ -60,7 +64,12 @@ pub data Function {
   has_unseen_callers: Bool,
 }
 
-pub data Parameter { target: Target, is_positional: Bool, preset: Expression? }
+pub data Parameter {
+  target: Target,
+  is_positional: Bool,
+  preset: Expression?,
+  may_be_passed: Bool,  // by some code in the script, whether or not that's followed
+}
 
 // Finds which of a call's arguments is for the parameter at this position.
 pub fn Script.argument_for(self, parameter: Parameter, at: Size, arguments: [Argument]) -> Int? {

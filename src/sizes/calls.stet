@@ -15,7 +15,7 @@ fn Runner.call(edit self, id: FunctionId, arguments: [Argument]) -> Value {
   if outer is some(frame) and frame.choices != @choices {
     for at, parameter in function.parameters {
       index = @script.argument_for(parameter, at, arguments) else continue
-      @pass(parameter.target.variable, passed[index])
+      @pass(parameter.target, passed[index])
     }
 
     @entry_points.add(id)
@@ -86,7 +86,14 @@ fn Runner.run_entry_points(edit self) {
     done += 1
     @state = State {}
     @is_assumed = true
-    for parameter in @script.functions[id].parameters { @bind(parameter.target, unknown()) }
+    for parameter in @script.functions[id].parameters {
+      if parameter.may_be_passed {
+        @bind(parameter.target, unknown())
+      } else {
+        @bind_preset(parameter)
+      }
+    }
+
     _ = @run_function(id)
   }
 }

@@ -108,3 +108,19 @@ test "a call in a comment reaches no check, and stops no size" {
     "# require f(n + 20): even",
   ]) == "86, 87 fails, ?"
 }
+
+test "a function that's taken as called has its defaults, unless the script may pass something else" {
+  (use, expected) = each(
+    ("pass", "172, 258"),
+    ("s.fit(96); sweater(96)", "172, 258"),
+    ("s.fit(96, 4); sweater(*size)", "?, ?"),
+    ("s.fit(**size); later(sweater)", "?, ?"),
+    ("getattr(s, 'fit')", "172, ?"),
+  )
+  expect counts("chest=86", [
+    "def sweater(chest, gauge=2): return chest * gauge #",
+    "class Sweater:",
+    "  def fit(self, chest, gauge=3): return chest * gauge #",
+    use,
+  ]) == expected
+}

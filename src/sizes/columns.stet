@@ -47,10 +47,7 @@ fn Runner.rewind(edit self, variable: VariableId) {
 
 // What a variable has, when it's given this value.
 fn Runner.taken_by(edit self, variable: VariableId, take value: Value) -> Value {
-  if value.content is :unknown and @history.get(:passed(variable)) is some(passed) {
-    value.origin = value.origin.either(passed.origin)
-  }
-
+  value = @with_passed(variable, value)
   if @course.column_of[variable] is some(column) { @placed(column, value) } else { value }
 }
 
@@ -80,16 +77,30 @@ fn Runner.look_up(edit self, variable: VariableId) -> Value {
     return @taken_by(variable, unknown())
   }
 
-  if value.content is :unknown and value.origin is :column(_) {
+  if value.content is not :unknown { return value }
+  if value.origin is :column(_) {
     @taken_by(variable, value)
   } else {
-    value
+    @with_passed(variable, value)
   }
 }
 
 // Notes that code which isn't followed gives this to a variable.
-fn Runner.pass(edit self, variable: VariableId, value: Value) {
-  if value.origin.is_from_chart() { @history.add(:passed(variable), value.out_of_sight()) }
+fn Runner.pass(edit self, target: Target, value: Value) {
+  if not @state.is_live { return }
+  if @script.variables[target.variable].is_volatile {
+    @bind(target, unknown(value.origin.either(:given)))
+  } else if value.origin.is_from_chart() {
+    @history.add(:passed(target.variable), value.out_of_sight())
+  }
+}
+
+fn Runner.with_passed(edit self, variable: VariableId, take value: Value) -> Value {
+  if value.content is :unknown and @history.get(:passed(variable)) is some(passed) {
+    value.origin = value.origin.either(passed.origin)
+  }
+
+  value
 }
 
 // Reads a name that's never assigned, or a field or an item that isn't followed.

@@ -70,3 +70,57 @@ test "a column may name a field or an item that's only read" {
 }
 
 expect counts("size.chest=86", ["size = grown(size.chest)", "n = size.chest #"]) == "?"
+
+test "nor is it replaced after going through code that isn't followed" {
+  start = """
+    class Sweater:
+      def __init__(self, name, chest=96): self.fit(name, chest)
+      def fit(self, name, chest):
+        n = chest #
+    class Cardigan(Sweater): pass
+    def sweater(chest, *more): Sweater(0, chest)
+    """
+  line = each(
+    "Sweater(0, VALUE)",
+    "Cardigan(0, chest=VALUE)",
+    "s.fit(chest + 1, VALUE)",
+    "Sweater.fit(s, 0, VALUE)",
+    "sweater(VALUE, chest + 1)",
+    "[sweater(c) for c in (VALUE,)]",
+    "if c := VALUE: sweater(c)",
+    "match VALUE:\n  case c: sweater(c)",
+    "def f(c=VALUE if 1 else 0): sweater(c)\nf()",
+    "f = lambda c: sweater(c)\nf(VALUE)",
+  )
+  (value, expected) = each(("100", "86"), ("chest", "86"), ("chest + 8", "?"), ("hip", "?"))
+  expect counts("chest=86 hip=90", [start, "chest, hip = 96, 100", line.replace("VALUE", value)])
+    == expected
+}
+
+test "nor after it's put in something" {
+  line = each(
+    "sweater(*[VALUE])",
+    "sweater(**\{'chest': VALUE})",
+    "map(sweater, [VALUE])",
+    "all = []; all.append(VALUE); sweater(all[0])",
+    "all = \{}; all[key] = VALUE; sweater(all['M'])",
+    "with fitted(VALUE) as c: sweater(c)",
+    "f = lambda: VALUE; sweater(f())",
+    "sweater(sum(VALUE for _ in x))",
+  )
+  (value, expected) = each(("100", "86"), ("chest + 8", "?"))
+  expect counts("chest=86", [
+    "def sweater(chest): return chest #",
+    "chest = 96",
+    line.replace("VALUE", value),
+  ]) == expected
+}
+
+test "a comprehension's variable and a `:=` are places" {
+  line = each(
+    "[chest * 1 // 1 + round(chest) // 2 for chest in SIZES]",
+    "if (chest := ask()): round(chest) // 2",
+  )
+  expect counts("chest=87", [line]) == "87 fails" and has_place("chest", [line])
+  expect not has_place("body", ["print(body := round(x))"])
+}

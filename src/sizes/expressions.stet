@@ -5,10 +5,23 @@ fn Runner.evaluate(edit self, expression: Expression) -> Value {
 
   @spend(1)
   if not @state.is_live { return unknown() }
+  value = @value_of(expression)
+  if @course.flows.get(expression.span) is some(targets) {
+    for target in targets { @pass(target, value) }
+  }
+
+  value
+}
+
+fn Runner.value_of(edit self, expression: Expression) -> Value {
   match (expression.form, expression.detail) {
     (_, :float(x)) => Value { content: :number(:float(x)), origin: :written }
     (_, :truth(holds)) => values.boolean(holds, :given)
     (_, :definition) => unknown(:derived)
+    (:apply(_, operands), :closure(variables)) => {
+      parts = operands.map(operand => @evaluate(operand))
+      values.unfollowed(parts + variables.filter_map(variable => @history.get(:assigned(variable))))
+    }
     (:number(n), _) => Value { content: :number(Number.of(n)), origin: :written }
     (:variable(variable), _) => @look_up(variable)
     (:call(function, arguments), _) => {

@@ -25,13 +25,16 @@ pub type Course {
   outline: Outline,
   columns: [Text],
   column_of: List<Size?>,  // by variable
+  flows: Map<Span, List<Target>>,
   watched: [Target],
 }
 
 // A run also notes the last count that's assigned at each of the `watched` places.
 pub fn Course.new(script: Script, columns: [Text], watched: [Target] = []) -> Course {
   column_of = script.variables.map(variable => find_column(columns, variable.name))
-  Course { script, outline: tracer.outline(script), columns, column_of, watched }
+  var flows = Map<Span, List<Target>>()
+  for flow in script.flows { flows.get_or_insert(flow.source, []).push(flow.target) }
+  Course { script, outline: tracer.outline(script), columns, column_of, flows, watched }
 }
 
 pub data Run {

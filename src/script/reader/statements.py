@@ -4,12 +4,13 @@ import itertools
 from collections import deque
 
 from stet import (
-    Assignment, Branch, Detail, Form, Function, Header, Loop, Parameter, Pattern, Refusal, Requirement, Script,
-    Statement, Target, Variable,
+    Assignment, Branch, Detail, Flow, Form, Function, Header, Loop, Parameter, Pattern, Refusal, Requirement,
+    Script, Statement, Target, Variable,
 )
 
 from .comments import read_comments
 from .expressions import NO_SPAN, ExpressionReader, as_tuple, made_up, unknown, unknown_but, unseen
+from .flows import Flows
 from .scopes import DEFINITIONS, names_bound_by, split_scope
 from .unseen import is_write
 
@@ -53,6 +54,7 @@ class ScriptReader(ExpressionReader):
         self.text = text
         self.tree = ast.parse(text)
         super().__init__(text, self.tree)
+        self.flows = Flows(self.scopes)
         self.functions = {}
         self.assigned = []  # the variable of each assignment that has been read
         notes, self.comments = read_comments(text)
@@ -72,8 +74,9 @@ class ScriptReader(ExpressionReader):
         variables = [
             Variable(each.name, each.is_set_once, each.is_volatile, each.slot) for each in self.scopes.symbols
         ]
+        flows = [Flow(self.span(source), target) for source, target in self.flows.found]
         return Script(
-            self.text, variables, functions, body, self.requirements, self.comments, self.unseen.has_lazy_code
+            self.text, variables, functions, body, self.requirements, self.comments, flows, self.unseen.has_lazy_code
         )
 
     def block(self, nodes):
@@ -322,7 +325,12 @@ class ScriptReader(ExpressionReader):
         positional = node.posonlyargs + node.args
         presets = [None] * (len(positional) - len(node.defaults)) + node.defaults + node.kw_defaults
         return [
-            Parameter(Target(inner.symbols[each.arg].id, each.lineno), each in positional, self.preset(preset))
+            Parameter(
+                Target(inner.symbols[each.arg].id, each.lineno),
+                each in positional,
+                self.preset(preset),
+                each in self.flows.passed,
+            )
             for each, preset in zip(positional + node.kwonlyargs, presets)
         ]
 
