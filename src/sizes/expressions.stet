@@ -89,11 +89,13 @@ fn Runner.evaluate_side(edit self, expression: Expression, holds: Bool, test: Va
 
 // As in `a < b <= c`, which stops at the first that's false.
 fn Runner.compare(edit self, chain: [Comparison], operands: [Expression]) -> Value {
-  var parts: List<Value> = [@evaluate(operands[0])], holds: Bool? = true
+  // If the chain may change a field or an item, `unseen` comes first, and around each operand.
+  is_marked = operands.size > chain.size + 1
+  var parts: List<Value> = [@evaluate_compared(operands, 0, is_marked)], holds: Bool? = true
   var cut_short = states.dead
   for at, comparison in chain {
     if holds is none { cut_short.take_in(@fork()) }
-    parts.push(@evaluate(operands[at + 1]))
+    parts.push(@evaluate_compared(operands, at + 1, is_marked))
     found = values.compare(comparison.operation, parts[at], parts[at + 1])
     if found is none { holds = none }
     if found == comparison.is_negated {
@@ -104,4 +106,11 @@ fn Runner.compare(edit self, chain: [Comparison], operands: [Expression]) -> Val
 
   @rejoin(cut_short)
   values.answer(holds, parts)
+}
+
+fn Runner.evaluate_compared(edit self, operands: [Expression], at: Size, is_marked: Bool) -> Value {
+  if not is_marked { return @evaluate(operands[at]) }
+  value = @evaluate(operands[at + 1].operands()[0])
+  @overwrite(:anything)
+  value
 }

@@ -20,6 +20,7 @@ test "a test goes the way that the size's numbers say" {
     ("chest >= 96", "4"),
     ("90 < chest <= 96", "4"),
     ("90 < chest < 96", "-"),
+    ("90 < chest + 8 < 96 < adjust(chest)", "-"),
     ("chest in [86, 96]", "4"),
     ("chest not in (86, 96)", "-"),
     ("not chest % 2 or cropped", "4"),

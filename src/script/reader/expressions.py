@@ -117,7 +117,7 @@ class ExpressionReader:
             case ast.BinOp(op=ast.RShift() | ast.LShift()):
                 return Detail.shift
             case ast.Compare(_, ops) if len(ops) > 1 or isinstance(ops[0], (ast.In, ast.NotIn)):
-                if all(type(op) in COMPARISONS for op in ops) and self.unseen.is_calm(node):
+                if all(type(op) in COMPARISONS for op in ops):
                     return Detail.comparisons([COMPARISONS[type(op)] for op in ops])
             case ast.Lambda() | ast.GeneratorExp():
                 names = (part.id for part in ast.walk(node) if isinstance(part, ast.Name))
