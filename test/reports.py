@@ -8,9 +8,10 @@ from contextlib import contextmanager
 
 
 @contextmanager
-def report_on(lines, seed):
+def report_on(lines, seed, options=()):
     """Gives the report on a script, and shows both if an assertion about it fails."""
-    done = subprocess.run([os.environ["PROGRAM"], "-"], input="\n".join(lines), capture_output=True, text=True)
+    command = [os.environ["PROGRAM"], "-", *options]
+    done = subprocess.run(command, input="\n".join(lines), capture_output=True, text=True)
     try:
         verdicts = re.findall(r"^line \d+: ([a-z ]+):", done.stdout, re.M)
         assert done.returncode == (0 if set(verdicts) <= {"guaranteed"} else 1), f"exit code {done.returncode}"

@@ -118,8 +118,7 @@ def block(rng, slots, meddling, depth, is_in_loop):
     return lines
 
 
-def check_against_python(seed, tally):
-    rng = random.Random(seed)
+def script(seed, rng):
     slots = rng.sample(SLOTS, 2)
 
     # Each way of meddling has its turn at every slot, in a script with no other setup to give it away.
@@ -128,8 +127,12 @@ def check_against_python(seed, tally):
     lines = START.replace("SLOT", slots[0]).splitlines()
     for slot in SLOTS:
         lines += [*setup.splitlines(), f"{slot} = 8 * round(y)", first, f"# require {slot}: multiple of 4 plus 0"]
-    lines += block(rng, slots, meddling, 0, False)
+    return lines + block(rng, slots, meddling, 0, False)
 
+
+def check_against_python(seed, tally):
+    rng = random.Random(seed)
+    lines = script(seed, rng)
     requirement = r"^( *)# require (\S+): multiple of (\d) plus 0"
     watched = [re.sub(requirement, rf"\1see({number}, \2, \3)", line) for number, line in enumerate(lines, 1)]
     code, seen = compile("\n".join(watched), "script", "exec"), defaultdict(list)
