@@ -87,7 +87,7 @@ fn Runner.run_entry_points(edit self) {
     @state = State {}
     @is_assumed = true
     for parameter in @script.functions[id].parameters {
-      if parameter.may_be_passed {
+      if parameter.may_be_passed or @course.column_of[parameter.target.variable] is not none {
         @bind(parameter.target, unknown())
       } else {
         @bind_preset(parameter)

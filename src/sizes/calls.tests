@@ -124,3 +124,5 @@ test "a function that's taken as called has its defaults, unless the script may 
     use,
   ]) == expected
 }
+
+expect counts("chest=86 repeat=4", ["def f(chest, repeat=8): return chest + repeat #"]) == "90"

@@ -11,6 +11,7 @@ test "a column replaces a measurement, a value that isn't followed, or nothing" 
     "chest = m['chest']",
     "chest, hip = m",
     "chest = float(input())",
+    "chest = next(chest for name, chest in SIZES)",
     "from sizes import chest",
     "pass",
     "chest = chest + 0",

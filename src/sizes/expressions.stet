@@ -46,8 +46,11 @@ fn Runner.value_of(edit self, expression: Expression) -> Value {
       }
 
       value = values.apply(operation, detail, parts) else {
-        @crash()
-        return unknown()
+        // Fixed numbers in code that's only taken as reached say nothing of the size.
+        is_own =
+          @chart_tests > 0 or parts[parts.size - 1].origin.is_from_chart() or detail is :shift
+        if is_own or not @is_assumed { @crash() }
+        return values.unfollowed(parts)
       }
 
       if detail is :path(path) and operation is :other | :unseen {

@@ -66,6 +66,12 @@ test "a `raise` that may or may not happen only ends its own path" {
   expect counts("chest=96", [line, "n = chest #"]) == "96"
 }
 
+test "a division by zero that may not happen only stops a size that has a part in it" {
+  (start, expected) =
+    each(("k = 0", "96"), ("k = chest - 96", "?"), ("k = 0\nif chest > 100: k = 2", "?"))
+  expect counts("chest=96", [start, "if cropped: m = chest % k", "n = chest #"]) == expected
+}
+
 test "an error in a comment only makes its own count unknown" {
   expect counts("chest=96", ["n = chest", "# require n // (n - 96): even", "# require n: even"])
     == "?, 96"

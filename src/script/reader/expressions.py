@@ -121,7 +121,8 @@ class ExpressionReader:
                     return Detail.comparisons([COMPARISONS[type(op)] for op in ops])
             case ast.Lambda() | ast.GeneratorExp():
                 names = (part.id for part in ast.walk(node) if isinstance(part, ast.Name))
-                symbols = (self.scopes.find(name, self.scopes.of_node[node]) for name in names)
+                inner = self.scopes.of_node[node]
+                symbols = (self.scopes.find(name, inner) for name in names if name not in inner.symbols)
                 return Detail.closure([symbol.id for symbol in symbols if symbol])
         return Detail.plain
 
