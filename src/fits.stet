@@ -32,7 +32,8 @@ pub fn work_out(analysis: Analysis, suggested: [Suggestion], published: Chart?) 
   chart = published else return []
   places = suggested.map(each => each.rounding.promise.place)
   moved = suggested.map(each => after_pasting(each, analysis, chart))
-  course = Course(analysis.script, chart.columns, places)
+  script = Python.parse_in_detail(analysis.script.text)
+  course = Course(script, chart.columns, places)
   fits = List.filled_by(chart.sizes.size, at => Fit {
     name: chart.sizes[at].name,
     run: course.run(chart.sizes[at].numbers),
@@ -44,7 +45,7 @@ pub fn work_out(analysis: Analysis, suggested: [Suggestion], published: Chart?) 
 }
 
 fn after_pasting(suggestion: Suggestion, analysis: Analysis, chart: Chart) -> List<Reading> {
-  script = Python.parse(suggestions.edited(analysis.script, [suggestion.rounding]))
+  script = Python.parse_in_detail(suggestions.edited(analysis.script, [suggestion.rounding]))
   places = [suggestion.rounding.promise.place]
   course = Course(script, chart.columns, places)
   chart.sizes.map(size => course.run(size.numbers).last_at(places[0]))

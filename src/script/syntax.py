@@ -32,9 +32,17 @@ def depth(script):
 
 
 def parse(text):
+    return read(text, is_detailed=False)
+
+
+def parse_in_detail(text):
+    return read(text, is_detailed=True)
+
+
+def read(text, is_detailed):
     try:
         compile(text, "script", "exec", dont_inherit=True)  # This finds what ast doesn't, such as a stray `break`.
-        script = ScriptReader(text).script()
+        script = ScriptReader(text, is_detailed).script()
     except SyntaxError as error:
         raise Refusal(error.lineno, error.msg)
     except (RecursionError, MemoryError):

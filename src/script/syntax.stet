@@ -187,4 +187,7 @@ pub port Python {
 
   // The script is only parsed, and never run.
   parse(text: Str) readonly -> Script fails Refusal
+
+  // The same script, with the details and flows that only a size's run needs. They take time.
+  parse_in_detail(text: Str) readonly -> Script fails Refusal
 }

@@ -44,7 +44,7 @@ test "what a form leaves out is kept beside it" {
     ("1 < n is None", :plain),
     ("lambda: n + wedges", :closure([0])),
   )
-  expect last_value(Python.parse("n = {code}")).detail == detail
+  expect last_value(Python.parse_in_detail("n = {code}")).detail == detail
 }
 
 test "a name that may mean something else isn't trusted" {

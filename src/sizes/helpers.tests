@@ -20,5 +20,5 @@ pub fn has_place(column: Text, lines: [Str]) -> Bool {
 }
 
 fn parsed(lines: [Str]) -> syntax.Script {
-  Python.parse("{lines.join("\n")}\n".replace("#\n", "# require: even\n"))
+  Python.parse_in_detail("{lines.join("\n")}\n".replace("#\n", "# require: even\n"))
 }

@@ -19,7 +19,7 @@ import ./values { Origin, Value, unknown }
 
 const max_steps = 5_000_000
 
-// A script, with what every size's run of it shares.
+// A script that was parsed in detail, with what every size's run of it shares.
 pub type Course {
   script: read Script,
   outline: Outline,

@@ -78,7 +78,8 @@ def is_shifted_by(node, places):
 
 
 class ExpressionReader:
-    def __init__(self, text, tree):
+    def __init__(self, text, tree, is_detailed):
+        self.is_detailed = is_detailed
         self.scopes = Scopes(tree)
         self.scope = self.scopes.module
         self.unseen = UnseenCode(self.scopes)
@@ -100,7 +101,8 @@ class ExpressionReader:
         return Span(start + node.col_offset, end + node.end_col_offset)
 
     def expression(self, node):
-        return Expression(self.form(node), node.lineno, self.span(node), self.detail(node))
+        form = self.form(node)
+        return Expression(form, node.lineno, self.span(node), self.detail(node) if self.is_detailed else Detail.plain)
 
     def detail(self, node):
         match node:

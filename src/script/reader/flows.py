@@ -30,15 +30,16 @@ class Flows:
         self.passed = set()  # the parameters that the script may give something other than their defaults
         self.methods, self.lambdas, self.calls = defaultdict(list), defaultdict(list), {}
 
-        for node in scopes.around:
+    def find(self):
+        for node in self.scopes.around:
             match node:
-                case ast.FunctionDef() | ast.AsyncFunctionDef() if scopes.is_in_class(node):
+                case ast.FunctionDef() | ast.AsyncFunctionDef() if self.scopes.is_in_class(node):
                     self.methods[node.name].append(node)
                 case ast.Assign([ast.Name() as name], ast.Lambda() as function):
                     self.lambdas[self.symbol(name)].append(function)
                 case ast.Call(function, arguments, keywords):
                     self.calls.update(dict.fromkeys([function, *arguments, *(each.value for each in keywords)], node))
-        for node in scopes.around:
+        for node in self.scopes.around:
             self.note_bindings(node)
             for function in self.functions_meant_by(node):
                 self.note_use(function, node)

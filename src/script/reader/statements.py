@@ -50,11 +50,13 @@ def no_subject(note):
 
 
 class ScriptReader(ExpressionReader):
-    def __init__(self, text):
+    def __init__(self, text, is_detailed):
         self.text = text
         self.tree = ast.parse(text)
-        super().__init__(text, self.tree)
+        super().__init__(text, self.tree, is_detailed)
         self.flows = Flows(self.scopes)
+        if is_detailed:
+            self.flows.find()
         self.functions = {}
         self.assigned = []  # the variable of each assignment that has been read
         notes, self.comments = read_comments(text)
