@@ -84,6 +84,10 @@ test "nor is it replaced after going through code that isn't followed" {
   line = each(
     "Sweater(0, VALUE)",
     "Cardigan(0, chest=VALUE)",
+    "def of(cls): return cls(0, VALUE)",
+    "type(s)(0, VALUE)",
+    "class Vest(Cardigan):\n  def __init__(self): super().__init__(0, VALUE)",
+    "class Piece: pass\nPiece(0, chest + 8); Sweater(0, VALUE)",
     "s.fit(chest + 1, VALUE)",
     "Sweater.fit(s, 0, VALUE)",
     "sweater(VALUE, chest + 1)",

@@ -85,15 +85,35 @@ class Flows:
             case ast.FunctionDef(name) | ast.AsyncFunctionDef(name):  # Python or a decorator may call it.
                 is_special = name.startswith("__") and name not in CONSTRUCTORS
                 return [node] if is_special or decorators_of(node) - {"staticmethod", "classmethod"} else []
+            case ast.Attribute(ast.Call(ast.Name("super")), name) if owner := self.class_around(node):
+                return self.inherited(owner, {name})
+            case ast.Name("cls") | ast.Attribute(_, "__class__") | ast.Call(ast.Name("type"), [_]):
+                return [each for name in sorted(CONSTRUCTORS) for each in self.methods.get(name, [])]
             case ast.Attribute(_, name) | ast.Constant(str(name)):
                 return self.methods.get(name, [])
             case ast.Name(ctx=ast.Load()) if symbol := self.symbol(node):
                 functions = [each for each in symbol.meanings if isinstance(each, FUNCTIONS)]
                 for meaning in (each for each in symbol.meanings if isinstance(each, ast.ClassDef)):
-                    every = [each for name in sorted(CONSTRUCTORS) for each in self.methods.get(name, [])]
-                    functions += [each for each in every if each in meaning.body] or every
+                    functions += self.own(meaning, CONSTRUCTORS) or self.inherited(meaning, CONSTRUCTORS)
                 return functions + self.lambdas.get(symbol, [])
         return []
+
+    def class_around(self, node):
+        scope = self.scopes.scope_of(node)
+        while scope and not isinstance(scope.node, ast.ClassDef):
+            scope = scope.parent
+        return scope and scope.node
+
+    def own(self, owner, names):
+        return [each for name in sorted(names) for each in self.methods.get(name, []) if self.class_around(each) is owner]
+
+    def inherited(self, owner, names):
+        family = [owner]
+        for member in family:
+            symbols = [self.symbol(base) for base in member.bases if isinstance(base, ast.Name)]
+            bases = [each for symbol in symbols if symbol for each in symbol.meanings if isinstance(each, ast.ClassDef)]
+            family += [each for each in bases if each not in family]
+        return [method for base in family[1:] for method in self.own(base, names)]
 
     def note_use(self, function, mention):
         call = self.calls.get(mention)
