@@ -43,7 +43,7 @@
 - A search that takes too long gives up, and the report says "undecided", or that there may be more conflicts.
 - A script is refused if it uses `exec`, `eval`, `globals`, `locals()` or `vars()` at the top level, `import *` from anything but math, or `break` or `continue` inside a `try` that has a `finally`. So is one that replaces a function of math's, nests more than about 120 deep (each `elif`, `case` or `+` in a chain counts, and a call counts for more), or takes millions of steps to follow.
 - A chart is UTF-8, and its first cell is `size` in small letters. A row of nothing but commas is a blank line. A number has no exponent, and `96.0` is the whole number 96.
-- A `raise` is a size's own doing unless the last test that decided on it can't be worked out, or it's in a function that's only taken as called and no test decided on it. A division by zero always is, as is a fraction in a `range` or a shift, or a number of over 300 digits. An `assert` never is.
+- A `raise` is a size's own doing unless the last test that decided on it can't be worked out, or it's in a function that's only taken as called and no test decided on it. So is a division by zero, a fraction in a `range` or a shift, or a number of over 300 digits, except that a division by a fixed zero in code that's only taken as reached, before any test of the chart's numbers, is just `?`.
 - A size is too long to follow after some five million steps, or calls that nest some hundreds deep.
 - A division whose divisor can't be worked out is `?`, unless its count isn't whole. A size's remainder is kept at just the calls and rounds where the verdict takes it as kept.
 - The first round of a loop that can't be worked out is taken as reached, so its count can fail a size. So is an `except` block. A `while` can't be worked out from the round in which it may or may not be left.

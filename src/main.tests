@@ -660,3 +660,12 @@ test "each suggestion's counts are those of its last run, when it's pasted alone
     ]
   })
 }
+
+const sweater_sizes: [u8] = embed "../examples/sizes.csv"
+
+test "the README's chart" with scenarios {
+  with_chart(sweater.utf8_lossy(), sweater_sizes.utf8_lossy(), ran => {
+    expect ran.stdout.lines()[1] == "  S 189 fails, M 211 fails, L 233 fails"
+    expect ran.stdout.contains("\n  in your sizes: S 189 to 186, M 211 to 218, L 233 to 234\n")
+  })
+}

@@ -20,3 +20,15 @@ test "$code" = 1
 test "$(grep -c '^Suggestion' out)" = 25
 test "$(grep -c '^Conflict' out)" = 25
 grep -qx '25 of 125 checks guaranteed.' out
+
+# The same with a chart of 40 sizes, one of which has loops that are too long to follow.
+echo size,chest,wrist,arm > chart.csv
+for n in $(seq 39); do echo "s$n,$((70 + n)).5,17,60"; done >> chart.csv
+echo endless,96,17,1000000000 >> chart.csv
+
+code=0
+"$PROGRAM" sizes.py --sizes chart.csv > out || code=$?
+test "$code" = 1
+test "$(grep -c '^  s1 .*, endless ?$' out)" = 125
+test "$(grep -c '^  in your sizes: s1 157 to 154, .*, endless ? to ?$' out)" = 25
+grep -qx 'Sizes not worked out: endless' out

@@ -27,6 +27,11 @@ expect_exit 0 "$PROGRAM" sizes.py
 expect_text out 'line 2: guaranteed: body is even'
 test ! -e was-run
 
+printf 'size,chest\r\nS,86\r\n' > chart.csv
+expect_exit 0 "$PROGRAM" sizes.py --sizes chart.csv
+expect_text out '  S 188'
+test ! -e was-run
+
 echo 'body = round(chest * 2.2)  # require: even' > sizes.py
 expect_exit 1 "$PROGRAM" sizes.py
 expect_text out 'line 1: not guaranteed'
