@@ -21,6 +21,11 @@ pub fn lines(
     result.has(verdict_line(check, verdict, analysis))
   }
 
+  claim every check, verdict in analysis.verdicts {
+    sizes.is_empty() or result.has(counts_line(check, verdict, sizes))
+  }
+
+  claim every line in standings(sizes, analysis) { result.has(line) }
   claim every line in conflict_lines(found, analysis) { result.has(line) }
   claim every suggestion in suggested {
     every line in suggestion_lines(suggestion) { result.has(line) }
