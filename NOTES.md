@@ -1,9 +1,9 @@
 # Notes
 
 ## Open questions
-- Is a cap such as `if chest > 120: chest = 120` meant to stand when `chest` is a column? The ticket says that a column takes the size's number wherever it's given a plain number, so it doesn't. `chest = min(chest, 120)` does.
-- Is `chest = int(input())` a place for a column? `int` is followed, so it's taken as a count that the script works out, and the column is refused. `float(input())` is a place.
-- Should a `raise` that the script catches still give `?` throughout? The ticket makes no exception, so it does.
+- May a rule name a number that's taken as a measurement, as `N = 8` is? It's refused until its line says `# fixed`, since rule 1 asks for every size, and such a number may differ between them.
+- May a rule's name have several numbers, as a helper's `repeat` does if it's passed 4 and then 6? The ticket speaks of the one number that the script gives it, so that's refused.
+- Should a conflict be pinned on a constant that its own rules name? With the numbers typed, `8 * m + EDGE_STS` can't be "plus 3" while `8 * n + EDGE_STS` is even, whatever `EDGE_STS` is. With "plus EDGE_STS", a 2 meets both. Rule 5 outranks "as if I'd typed the number", so such a conflict is left out.
 
 ## Rules that must always hold
 1. If it says that a requirement is guaranteed, it holds for any measurements, including sizes that I haven't published.
@@ -18,9 +18,14 @@
 10. A count that's shown for a size is exactly what running my script with that size's measurements gives there, ties and inexact fractions included.
 11. A guaranteed check never fails in a size.
 12. `--sizes` changes no verdict, conflict or suggestion, nor a report's exit code.
+13. When I change a constant and check again, every requirement that names it follows.
+14. A name that can't be used is never passed over in silence.
 
 ## Other rules
 - A `# require` comment that can't be understood or placed stops the check. Each `#` with no digit after it begins a comment of its own, so `(not a requirement)`, in capitals or not, only speaks for the last one before it.
+- A name in a rule is looked up as Python would from the comment's place, and has the number that it holds there. A variable that's assigned in only one place also has its number above that line, and in code that's never reached. `8.0` is whole, and a name after `plus` or `minus` may be negative.
+- Where a rule's number belongs, a word such as `sts`, `a` or `multiple` is a name, if nothing else there could be the number.
+- A label that begins with `plus` or `minus` and a variable's name is refused, as `(plus 3)` is, unless that's a measurement's name, as in `(plus size)`.
 - A requirement in code that can't run is "never reached", which doesn't count as guaranteed.
 - An `assert` is neither checked nor relied on. An `if` that raises is relied on.
 - Where its name doesn't say, a 0 that's assigned is fixed, as is a number that's worked out from fixed ones.
