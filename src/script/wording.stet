@@ -1,7 +1,12 @@
-// Reads the words of a requirement, such as "even, multiple of 8 plus 2 (lace)".
-import /src/arithmetic/multiples { Divisor, Multiple }
+// Reads the words of a requirement, such as "even, multiple of REPEAT plus 2 (lace)".
+import /src/arithmetic/multiples { Divisor, Multiple, Whole }
 
-pub data Wording { multiples: List<Multiple>, label: Text? = none }
+pub data Wording { rules: List<Rule>, label: Text? = none }
+pub data Rule { of: Amount, extra: Amount = :number(0), is_minus: Bool = false }
+pub type Amount = number(Int) | name(Text)
+
+// The number that each of a requirement's names stands for.
+pub type Numbers = Map<Text, Int>
 
 pub table BadWording | message: Str {
   unknown_words      | "expected 'even', 'odd', 'multiple of N' or 'multiple of N plus K'"
@@ -11,17 +16,44 @@ pub table BadWording | message: Str {
 }
 
 pub fn parse(text: Str) -> Wording {
-  claim if succeeds { result.multiples.size > 0 }
+  claim if succeeds { result.rules.size > 0 }
 
   (rules, rest) = text.trim().cut('(')
-  var wording = Wording { multiples: [] }
+  var wording = Wording { rules: [] }
   if rest is some(label) { wording.label = parse_label(label) }
 
-  for rule in spelled_out(rules).replace(", and ", ",").replace(" and ", ",").split(',') {
-    wording.multiples.push(parse_rule(rule.words().filter(word => not is_filler(word))))
+  spaced = rules.replace("+", " + ").replace("-", " - ").replace(",", " , ")
+  var words = Words { all: spaced.words().list() }
+  loop {
+    wording.rules.push(words.read_rule())
+    has_comma = words.accept([","])
+    if not words.accept(["and"]) and not has_comma { break }
   }
 
+  if words.past_fillers() < words.all.size { fail BadWording.unknown_words }
   wording
+}
+
+pub fn Wording.names(self) -> List<Text> {
+  @rules.flat_map(rule => [rule.of, rule.extra].filter_map(amount => amount.as_name()))
+}
+
+fn Amount.as_name(self) -> Text? {
+  if self is :name(name) { name } else { none }
+}
+
+pub fn Amount.value(self, numbers: Numbers) -> Int? {
+  match self {
+    :number(n) => n
+    :name(name) => numbers.get(name)
+  }
+}
+
+// Returns none if a name has no number, or one that nothing can be a multiple of.
+pub fn Rule.multiple(self, numbers: Numbers) -> Multiple? {
+  of = try Divisor.of(try @of.value(numbers))
+  extra = (try @extra.value(numbers)).floor_mod(of)
+  Multiple(of, if @is_minus { -extra } else { extra })
 }
 
 // Takes all that follows the first parenthesis. The report shows a label beside "guaranteed", so it
@@ -74,19 +106,49 @@ pub fn sounds_like_a_requirement(comment: Str) -> Bool {
   false
 }
 
-fn is_filler(word: Str) -> Bool { word is "a" | "st" | "sts" | "stitch" | "stitches" }
+// A name may be spelled like any of a rule's own words, as `MULTIPLE` and `sts` are. So it's told
+// from them by where it stands.
+data Words { all: List<Str>, at: Size = 0 }
 
-fn parse_rule(words: [Str]) -> Multiple {
-  match words {
-    ["even"] => multiples.even
-    ["odd"] => multiples.odd
-    ["multiple", "of", of] | ["divisible", "by", of] => Multiple(divisor(of), 0)
-    ["multiple", "of", of, "plus", extra] => Multiple(divisor(of), number(extra))
-    ["multiple", "of", of, "minus", fewer] => Multiple(divisor(of), -number(fewer))
-    else => fail BadWording.unknown_words
-  }
+fn is_filler(word: Str) -> Bool {
+  word.lower_ascii() is "a" | "st" | "sts" | "stitch" | "stitches"
 }
 
-fn number(word: Str) -> Int { word.to_int() else fail BadWording.unknown_words }
+fn Words.past_fillers(self) -> Size {
+  @at + (@all[@at..].find_where(word => not is_filler(word)) else @all.size - @at)
+}
 
-fn divisor(word: Str) -> Divisor { Divisor.of(number(word)) else fail BadWording.out_of_range }
+fn Words.has_next(self, wanted: [Str]) -> Bool {
+  @all.get(@past_fillers()) is some(word) and wanted.has(word.lower_ascii())
+}
+
+fn Words.accept(edit self, wanted: [Str]) -> Bool {
+  if not @has_next(wanted) { return false }
+  @at = @past_fillers() + 1
+  true
+}
+
+fn Words.read_rule(edit self) -> Rule {
+  if @accept(["even"]) { return Rule { of: :number(2) } }
+  if @accept(["odd"]) { return Rule { of: :number(2), extra: :number(1) } }
+
+  is_divisible = @accept(["divisible"])
+  has_start = if is_divisible { @accept(["by"]) } else { @accept(["multiple"]) and @accept(["of"]) }
+  if not has_start { fail BadWording.unknown_words }
+  of = @read_amount()
+  if of is :number(n) and Divisor.of(n) is none { fail BadWording.out_of_range }
+
+  is_minus = @has_next(["minus", "-"])
+  if is_divisible or not @accept(["plus", "+", "minus", "-"]) { return Rule { of } }
+  Rule { of, extra: @read_amount(), is_minus }
+}
+
+fn Words.read_amount(edit self) -> Amount {
+  has_only_fillers =
+    @past_fillers() == @all.size or @has_next(["plus", "+", "minus", "-", ",", "and"])
+  if not has_only_fillers { @at = @past_fillers() }
+  word = @all.get(@at) else fail BadWording.unknown_words
+  @at += 1
+  if word[0].is_letter() or word[0] == '_' or word[0] >= 0x80 { return :name(word) }
+  :number(word.to_int() else fail BadWording.unknown_words)
+}

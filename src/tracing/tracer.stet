@@ -11,7 +11,7 @@ import /src/script/syntax {
   Argument, Assignment, Expression, FunctionId, Key, Loop, Operation, Pattern, Refusal, Script,
   Slot, Span, Statement, Target, VariableId,
 }
-import /src/script/wording
+import /src/script/wording { Wording }
 import ./algebra { Algebra, Count, Value }
 import ./leftovers { Block, Leftover }
 import ./states { State }
@@ -39,11 +39,14 @@ pub fn Promise.check(self) -> Check {
   Check { line: @place.line, subject: "the rounding", demand: :requirement(@multiple, none) }
 }
 
+// What a requirement's words ask for.
+data Demands { wording: Wording, multiples: List<Multiple> }
+
 data Tracer {
   script: read Script,
   freeing: Target?,
   promises: [Promise],
-  requirements: List<wording.Wording>,
+  requirements: List<Demands>,
   naming: Roles,
   excused_lines: Set<Int>,  // those marked `# remainder ok`
   algebra: Algebra = Algebra(),
@@ -109,9 +112,16 @@ fn Tracer.run_script(edit self) {
 
 fn Tracer.new(script: Script, freeing: Target?, promises: [Promise]) -> Tracer {
   requirements = script.requirements.map(requirement => {
-    wording.parse(requirement.wording) catch e {
+    read = wording.parse(requirement.wording) catch e {
       fail Refusal { line: requirement.line, reason: e.message }
     }
+
+    multiples = read.rules.map(rule => {
+      rule.multiple(Map())
+        else fail Refusal { line: requirement.line, reason: "a name has no number" }
+    })
+
+    Demands { wording: read, multiples }
   })
 
   excuses =
@@ -210,7 +220,7 @@ fn Tracer.check_for(self, id: Size, multiple: Multiple) -> Check {
   Check {
     line: written.line,
     subject: written.subject,
-    demand: :requirement(multiple, @requirements[id].label),
+    demand: :requirement(multiple, @requirements[id].wording.label),
   }
 }
 
