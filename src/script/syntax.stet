@@ -16,7 +16,15 @@ pub data Script {
   has_lazy_code: Bool,  // Unpacking a value may run code that isn't followed, as with a generator.
 }
 
-pub data Requirement { line: Int, subject: Text, wording: Text }
+pub data Requirement { line: Int, subject: Text, wording: Text, mentions: List<Mention> }
+
+// A word of a requirement that's also the name of a variable, as seen from the comment's place.
+pub data Mention { word: Text, variable: VariableId }
+
+pub fn Requirement.variable_named(self, name: Str) -> VariableId? {
+  @mentions.first_where(mention => mention.word == name)?.variable
+}
+
 pub data Comment { line: Int, text: Text }
 
 // Code that isn't followed may give the value of an expression to a variable, or put it inside one.

@@ -17,6 +17,10 @@ pub fn Kind.mixed_with(self, other: Kind) -> Kind {
 
 pub data Count { kind: Kind, sum: Sum }
 
+pub fn Count.as_constant(self) -> Small? {
+  if @kind is :unsure { none } else { @sum.as_constant() }
+}
+
 pub type Value =
   | count(Count)
   | ratio(Sum, Divisor)  // what `/` gives for whole numbers
@@ -27,7 +31,7 @@ pub type Direction = nearest | down | up | toward_zero
 
 pub fn Value.as_divisor(self) -> Divisor? {
   :count(count) = self else return none
-  if count.kind is :unsure { none } else { Divisor.of(try count.sum.as_constant()) }
+  Divisor.of(try count.as_constant())
 }
 
 pub type Algebra {

@@ -21,7 +21,7 @@ pub data Division { check: Check, rounds: List<Round> }
 data Passage { route: Route, division: Division, position: Size? }
 
 pub fn outline(script: Script) -> Outline {
-  var tracer = Tracer(script, none, [])
+  var tracer = Tracer(script, read_requirements(script))
   tracer.run_script()
   checked = tracer.visits_by_check()
   excused = leftovers.excused(tracer.visits, tracer.kept)

@@ -1,5 +1,5 @@
 // Steps through a script with its measurements unknown, and notes each visit to a check.
-part calls, divisions, expressions, loops, outline, slots
+part calls, divisions, expressions, loops, names, outline, slots
 
 import /src/arithmetic/multiples { Divisor, Modulus, Multiple, Small }
 import /src/arithmetic/sums { Fact, Sum, Unknown, constant }
@@ -9,9 +9,9 @@ import /src/script/naming { Role }
 import /src/script/roles { Roles }
 import /src/script/syntax {
   Argument, Assignment, Expression, FunctionId, Key, Loop, Operation, Pattern, Refusal, Script,
-  Slot, Span, Statement, Target, VariableId,
+  Requirement, Slot, Span, Statement, Target, VariableId,
 }
-import /src/script/wording { Wording }
+import /src/script/wording { Numbers, Rule, Wording }
 import ./algebra { Algebra, Count, Value }
 import ./leftovers { Block, Leftover }
 import ./states { State }
@@ -39,9 +39,6 @@ pub fn Promise.check(self) -> Check {
   Check { line: @place.line, subject: "the rounding", demand: :requirement(@multiple, none) }
 }
 
-// What a requirement's words ask for.
-data Demands { wording: Wording, multiples: List<Multiple> }
-
 data Tracer {
   script: read Script,
   freeing: Target?,
@@ -66,6 +63,7 @@ data Tracer {
   uncalled: Set<FunctionId> = Set(),          // the entry points that no followed code calls
   constants: Map<VariableId, Value> = Map(),  // globals that are the same whenever they're read
   visits: List<(Check, Visit)> = [],
+  sightings: List<Sighting> = [],
   lengths: List<(Check, Visit)> = [],  // divisions of what didn't seem to be stitches
   rounding_divisions: Set<Span> = Set(),
   rounded_down: Set<Span> = Set(),  // what's passed to `int` or `math.floor`
@@ -96,7 +94,7 @@ pub fn follow(script: Script, freeing: Target? = none, promises: [Promise] = [])
     }
   }
 
-  var tracer = Tracer(script, freeing, promises)
+  var tracer = Tracer(script, read_requirements(script), freeing, promises)
   tracer.run_script()
   tracer.finish()
 }
@@ -110,20 +108,12 @@ fn Tracer.run_script(edit self) {
   }
 }
 
-fn Tracer.new(script: Script, freeing: Target?, promises: [Promise]) -> Tracer {
-  requirements = script.requirements.map(requirement => {
-    read = wording.parse(requirement.wording) catch e {
-      fail Refusal { line: requirement.line, reason: e.message }
-    }
-
-    multiples = read.rules.map(rule => {
-      rule.multiple(Map())
-        else fail Refusal { line: requirement.line, reason: "a name has no number" }
-    })
-
-    Demands { wording: read, multiples }
-  })
-
+fn Tracer.new(
+  script: Script,
+  take requirements: List<Demands>,
+  freeing: Target? = none,
+  promises: [Promise] = [],
+) -> Tracer {
   excuses =
     script.comments.filter(comment => comment.text.lower_ascii().starts_with("remainder ok"))
   Tracer {
@@ -230,11 +220,12 @@ fn Tracer.visit(edit self, value: Value, multiple: Multiple) -> Visit {
 }
 
 // How much had been noted at some point.
-data Progress { visits: Size, lengths: Size, kept: Size, passages: Size }
+data Progress { visits: Size, sightings: Size, lengths: Size, kept: Size, passages: Size }
 
 fn Tracer.progress(self) -> Progress {
   Progress {
     visits: @visits.size,
+    sightings: @sightings.size,
     lengths: @lengths.size,
     kept: @kept.size,
     passages: @passages.size,
@@ -243,12 +234,14 @@ fn Tracer.progress(self) -> Progress {
 
 fn Tracer.rewind(edit self, to: Progress) {
   @visits.truncate(to.visits)
+  @sightings.truncate(to.sightings)
   @lengths.truncate(to.lengths)
   @kept.truncate(to.kept)
   @passages.truncate(to.passages)
 }
 
 fn Tracer.visit_requirement(edit self, id: Size, count: Expression) {
+  @sight_names(id)
   (path, followed, start) = (@state.path, @followed, @progress())
   value = @evaluate_comment(count)
   if not @state.is_live {

@@ -34,6 +34,10 @@ class Note:
                 raise Refusal(self.line, f"work out '{self.subject}' in the script, and name it here")
         return node
 
+    def words(self):
+        """Returns each part of the wording that could be a name."""
+        return re.findall(r"[\w\x80-\U0010ffff]+", self.wording)
+
 
 def read_comments(text):
     """Returns the requirements' notes, and all of the other comments."""

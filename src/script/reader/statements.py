@@ -1,11 +1,12 @@
 """Reduces statements to assignments, branches and loops."""
 import ast
 import itertools
+import unicodedata
 from collections import deque
 
 from stet import (
-    Assignment, Branch, Detail, Flow, Form, Function, Header, Loop, Parameter, Pattern, Refusal, Requirement,
-    Script, Statement, Target, Variable,
+    Assignment, Branch, Detail, Flow, Form, Function, Header, Loop, Mention, Parameter, Pattern, Refusal,
+    Requirement, Script, Statement, Target, Variable,
 )
 
 from .comments import read_comments
@@ -147,8 +148,13 @@ class ScriptReader(ExpressionReader):
         else:
             raise no_subject(note)
 
-        self.requirements.append(Requirement(note.line, subject, note.wording))
+        self.requirements.append(Requirement(note.line, subject, note.wording, self.mentions(note)))
         return Statement.check(len(self.requirements) - 1, count)
+
+    def mentions(self, note):
+        """Python normalizes the names in code, so the same is done to those in a comment."""
+        found = ((word, self.scopes.find(unicodedata.normalize("NFKC", word), self.scope)) for word in note.words())
+        return [Mention(word, symbol.id) for word, symbol in found if symbol]
 
     def statement(self, node):
         match node:

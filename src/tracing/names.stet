@@ -1,0 +1,93 @@
+// Finds the numbers that the names in a requirement stand for. A script that has such names is
+// followed once just for that, so its checks are then made as if the numbers had been typed.
+part of tracer
+
+// What a requirement's words ask for, with a multiple for each rule.
+data Demands { wording: Wording, multiples: List<Multiple> = [] }
+
+// One time that a requirement with names was reached, and what each of them held, if that's known.
+data Sighting { requirement: Size, held: Map<VariableId, Count> }
+
+const only_names = "A rule takes numbers and variables' names, but no fields, items or arithmetic"
+const not_fixed = "isn't known to be the same whole number in every size"
+
+fn read_requirements(script: Script) -> List<Demands> {
+  unsettled = script.requirements.map(written => Demands { wording: read_wording(written) })
+  var scout = Tracer(script, unsettled)
+  if unsettled.any(each => not each.wording.names().is_empty()) { scout.run_script() }
+
+  List.filled_by(unsettled.size, id => {
+    (written, words) = (script.requirements[id], unsettled[id].wording)
+    var numbers: Numbers = Map()
+    for name in words.names() { numbers[name] = scout.number_for(id, name) }
+    Demands {
+      wording: words,
+      multiples: words.rules.map(rule => multiple_for(rule, numbers, written)),
+    }
+  })
+}
+
+fn read_wording(written: Requirement) -> Wording {
+  wording.parse(written.wording) catch e {
+    may_be_arithmetic = e is :unknown_words and not written.mentions.is_empty()
+    fail refusal(
+      written,
+      if may_be_arithmetic {
+        "{e.message}, and not '{written.wording}'. {only_names}"
+      } else {
+        e.message
+      },
+    )
+  }
+}
+
+fn refusal(written: Requirement, reason: Str) -> Refusal { Refusal { line: written.line, reason } }
+
+fn multiple_for(rule: Rule, numbers: Numbers, written: Requirement) -> Multiple {
+  if rule.multiple(numbers) is some(multiple) { return multiple }
+  :name(name) = rule.of else panic("a number that's typed is checked as it's read")
+  number = numbers.get(name) else panic("each name was given a number")
+  fail refusal(written, "'{name}' is {number}, but {wording.BadWording.out_of_range.message}")
+}
+
+fn Tracer.sight_names(edit self, id: Size) {
+  var held = Map<VariableId, Count>()
+  names = @requirements[id].wording.names()
+  if names.is_empty() { return }
+  for name in names {
+    variable = @script.requirements[id].variable_named(name) else continue
+    if @script.variables[variable].is_volatile { continue }
+    if @state.values.get(variable) is some(:count(count)) { held[variable] = count }
+  }
+
+  @sightings.push(Sighting { requirement: id, held })
+}
+
+// The name has to have this same number each time that the requirement is reached.
+fn Tracer.number_for(self, id: Size, name: Str) -> Int {
+  written = @script.requirements[id]
+  variable = written.variable_named(name) else {
+    hint = if name.bytes.any(byte => "./[*%".has(byte)) { ". {only_names}" } else { "" }
+    fail refusal(written, "the script has no variable named '{name}' here{hint}")
+  }
+
+  seen = @sightings.filter(each => each.requirement == id).map(each => @number_at(each, variable))
+  numbers = if seen.is_empty() { [@lasting_number(variable)] } else { seen }
+  if numbers.has(none) { fail refusal(written, "'{name}' {not_fixed}") }
+  first = numbers[0] else panic("none was ruled out")
+  if numbers.first_where(number => number != first) is some(some(other)) {
+    fail refusal(written, "'{name}' has more than one number here, such as {first} and {other}")
+  }
+
+  first
+}
+
+fn Tracer.number_at(self, sighting: Sighting, variable: VariableId) -> Int? {
+  sighting.held.get(variable)?.as_constant() else @lasting_number(variable)
+}
+
+// The only number that a variable is ever given, which also serves before that or in dead code.
+fn Tracer.lasting_number(self, variable: VariableId) -> Int? {
+  some(:count(count)) = @constants.get(variable) else return none
+  count.as_constant()
+}
