@@ -774,7 +774,7 @@ test "a name that can't be used stops the check, with a chart or without" with s
     ),
     (
       "EDGE_STS = 2.5\nbody = 8 * round(chest * 2.2 / 8)\npanel = body + 2  # require: multiple of 8 plus EDGE_STS\n",
-      "line 3: 'EDGE_STS' isn't known to be the same whole number in every size",
+      "line 3: 'EDGE_STS' is 2.5, which isn't a whole number",
     ),
   )
   with_chart(script, "size,chest\nS,86", ran => {

@@ -32,9 +32,10 @@ pub data Flow { source: Span, target: Target }
 
 pub data Variable {
   name: Text,
-  is_set_once: Bool,  // a global with one assignment, which isn't in a loop
-  is_volatile: Bool,  // `global`, `nonlocal` or `:=` may change it at any time
-  slot: Slot?,        // if it's a field or an item
+  is_bound_once: Bool,  // Only one place in the script gives it a value.
+  is_set_once: Bool,    // a global with one assignment, which isn't in a loop
+  is_volatile: Bool,    // `global`, `nonlocal` or `:=` may change it at any time
+  slot: Slot?,          // if it's a field or an item
 }
 
 // A field of a plain name, or its item under a key that's written out.
@@ -132,7 +133,8 @@ pub fn Script.code(self, span: Span) -> Str { @text[span.start..span.end] }
 
 pub data Expression { form: Form, line: Int, span: Span, detail: Detail = :plain }
 
-// What a form leaves out, since it only matters to a size's real numbers.
+// What a form leaves out, since it only matters to real numbers. A script that isn't parsed in
+// detail still has those that a constant's number may depend on.
 pub type Detail =
   | plain
   | float(F64)  // a number that's written with a point or an exponent

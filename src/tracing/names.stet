@@ -9,17 +9,19 @@ data Demands { wording: Wording, multiples: List<Multiple> = [] }
 data Sighting { requirement: Size, held: Map<VariableId, Count> }
 
 const only_names = "A rule takes numbers and variables' names, but no fields, items or arithmetic"
-const not_fixed = "isn't known to be the same whole number in every size"
 
 fn read_requirements(script: Script) -> List<Demands> {
   unsettled = script.requirements.map(written => Demands { wording: read_wording(written) })
-  var scout = Tracer(script, unsettled)
-  if unsettled.any(each => not each.wording.names().is_empty()) { scout.run_script() }
+  var scout = Tracer(script, unsettled), once: Constants = Map()
+  if unsettled.any(each => not each.wording.names().is_empty()) {
+    scout.run_script()
+    once = constants.find(script)
+  }
 
   List.filled_by(unsettled.size, id => {
     (written, words) = (script.requirements[id], unsettled[id].wording)
     var numbers: Numbers = Map()
-    for name in words.names() { numbers[name] = scout.number_for(id, name) }
+    for name in words.names() { numbers[name] = scout.number_for(id, name, once) }
     Demands {
       wording: words,
       multiples: words.rules.map(rule => multiple_for(rule, numbers, written)),
@@ -64,16 +66,20 @@ fn Tracer.sight_names(edit self, id: Size) {
 }
 
 // The name has to have this same number each time that the requirement is reached.
-fn Tracer.number_for(self, id: Size, name: Str) -> Int {
+fn Tracer.number_for(self, id: Size, name: Str, once: Constants) -> Int {
   written = @script.requirements[id]
   variable = written.variable_named(name) else {
     hint = if name.bytes.any(byte => "./[*%".has(byte)) { ". {only_names}" } else { "" }
     fail refusal(written, "the script has no variable named '{name}' here{hint}")
   }
 
-  seen = @sightings.filter(each => each.requirement == id).map(each => @number_at(each, variable))
-  numbers = if seen.is_empty() { [@lasting_number(variable)] } else { seen }
-  if numbers.has(none) { fail refusal(written, "'{name}' {not_fixed}") }
+  own = @sightings.filter(each => each.requirement == id)
+  seen = own.map(each => @number_at(each, variable, once))
+  numbers = if seen.is_empty() { [@lasting_number(variable, once)] } else { seen }
+  if numbers.has(none) {
+    fail refusal(written, "'{name}' {why_unusable(once.get(variable))}")
+  }
+
   first = numbers[0] else panic("none was ruled out")
   if numbers.first_where(number => number != first) is some(some(other)) {
     fail refusal(written, "'{name}' has more than one number here, such as {first} and {other}")
@@ -82,12 +88,24 @@ fn Tracer.number_for(self, id: Size, name: Str) -> Int {
   first
 }
 
-fn Tracer.number_at(self, sighting: Sighting, variable: VariableId) -> Int? {
-  sighting.held.get(variable)?.as_constant() else @lasting_number(variable)
+fn Tracer.number_at(self, sighting: Sighting, variable: VariableId, once: Constants) -> Int? {
+  sighting.held.get(variable)?.as_constant() else @lasting_number(variable, once)
 }
 
 // The only number that a variable is ever given, which also serves before that or in dead code.
-fn Tracer.lasting_number(self, variable: VariableId) -> Int? {
+fn Tracer.lasting_number(self, variable: VariableId, once: Constants) -> Int? {
+  if once.get(variable) is some(:whole(number)) { return (try number.as_whole()).to_int() }
   some(:count(count)) = @constants.get(variable) else return none
   count.as_constant()
+}
+
+fn why_unusable(constant: read Constant?) -> Text {
+  match constant {
+    some(:whole(number)) => "is {number}, which is too large"
+    some(:fraction(number)) => "is {number}, which isn't a whole number"
+    some(:measurement(line)) => "is taken as a measurement, which can be anything. "
+      + "If it's the same in every size, put '# fixed' on line {line}"
+    none => "isn't known to be the same whole number in every size. "
+      + "It may come from a measurement, or from code that isn't followed"
+  }
 }

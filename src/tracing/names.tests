@@ -25,6 +25,8 @@ test "a name's number may be worked out" {
     "RIB, CABLE = 2, 6\nR = RIB + CABLE",
     "RIB = 4\nR = 8 * (RIB // 4) if RIB > 2 else RIB",
     "RIB = 4\ndef twice(sts): return 2 * sts\nR = twice(RIB)",
+    "RIB = 4\nR = max(2 * RIB, 6)",
+    "try: R = 8  # fixed\nexcept E: pass",
     "R = 0\nfor _ in range(4): R += 2",
   )
   expect asked([definition, "#NR"]) == "a multiple of 8"
@@ -74,8 +76,29 @@ test "a name that may differ between sizes is refused" {
   expect asked([script]).starts_with("'rib' isn't known to be the same whole number in every size")
 }
 
+test "a number that's taken as a measurement is refused, until it's marked as fixed" {
+  name = each("chest", "N")
+  expect asked(["{name} = 8", "#N{name}"])
+    == "'{name}' is taken as a measurement, which can be anything. If it's the same in every size, put '# fixed' on line 2"
+  expect asked(["{name} = 8  # fixed", "#N{name}"]) == "a multiple of 8"
+}
+
+test "a function's constant serves where it isn't followed" {
+  rest =
+    each("  #Nrib\n  rib = 4", "  rib = 4\n  def g(): pass  #Nrib", "  return\n  rib = 4  #Nrib")
+  expect asked(["def f():", rest]) == "a multiple of 4"
+}
+
+test "a large number does what it would if it were typed" {
+  expect asked(["EDGE = 3000000001", "#N8 plus EDGE"]) == "a multiple of 8 plus 1"
+  expect asked(["EDGE = 3000000001", "#NEDGE"]).starts_with("'EDGE' is 3000000001, but")
+  expect asked(["EDGE = 10000000000 * 10000000000", "#N8 plus EDGE"])
+    == "'EDGE' is 100000000000000000000, which is too large"
+}
+
 test "a name is looked at even if its requirement is never reached" {
   expect asked(["RIB = 4", "if 0: pass  #NRIB"]) == "a multiple of 4"
+  expect asked(["def f(): return 4", "RIB = f()", "if 0: pass  #NRIB"]) == "a multiple of 4"
   expect asked(["RIB = 0", "if RIB: pass  #NRIB"]).starts_with("'RIB' is 0, but")
   expect asked(["RIB = x", "if 0: pass  #N8 plus RIB"]).starts_with("'RIB' isn't known")
   expect asked(["if 0: pass  #NRIB"]) == "the script has no variable named 'RIB' here"

@@ -5,6 +5,7 @@ import /src/arithmetic/multiples { Divisor, Modulus, Multiple, Small }
 import /src/arithmetic/sums { Fact, Sum, Unknown, constant }
 import /src/arithmetic/unknowns { Definition, Known }
 import /src/checks { Check, Visit }
+import /src/script/constants { Constant, Constants }
 import /src/script/naming { Role }
 import /src/script/roles { Roles }
 import /src/script/syntax {

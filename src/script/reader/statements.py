@@ -75,7 +75,8 @@ class ScriptReader(ExpressionReader):
             for node in self.function_ids
         ]
         variables = [
-            Variable(each.name, each.is_set_once, each.is_volatile, each.slot) for each in self.scopes.symbols
+            Variable(each.name, len(each.meanings) == 1, each.is_set_once, each.is_volatile, each.slot)
+            for each in self.scopes.symbols
         ]
         flows = [Flow(self.span(source), target) for source, target in self.flows.found]
         return Script(
