@@ -1,5 +1,8 @@
 // Reads the words of a requirement, such as "even, multiple of REPEAT plus 2 (lace)".
 import /src/arithmetic/multiples { Divisor, Multiple, Whole }
+import ./naming
+
+const not_in_names = ascii_set_where(c => c is not 'a'..='z' | 'A'..='Z' | '0'..='9' | '_')
 
 pub data Wording { rules: List<Rule>, label: Text? = none }
 pub data Rule { of: Amount, extra: Amount = :number(0), is_minus: Bool = false }
@@ -15,15 +18,15 @@ pub table BadWording | message: Str {
   rule_in_label      | "words in parentheses are only a label, so write 'multiple of N plus K'"
 }
 
-pub fn parse(text: Str) -> Wording {
+// `variables` has those of its words that are the names of the script's variables.
+pub fn parse(text: Str, variables: [Text] = []) -> Wording {
   claim if succeeds { result.rules.size > 0 }
 
   (rules, rest) = text.trim().cut('(')
   var wording = Wording { rules: [] }
-  if rest is some(label) { wording.label = parse_label(label) }
+  if rest is some(label) { wording.label = parse_label(label, variables) }
 
-  spaced = rules.replace("+", " + ").replace("-", " - ").replace(",", " , ")
-  var words = Words { all: spaced.words().list() }
+  var words = Words { all: words_of(rules) }
   loop {
     wording.rules.push(words.read_rule())
     has_comma = words.accept([","])
@@ -58,7 +61,7 @@ pub fn Rule.multiple(self, numbers: Numbers) -> Multiple? {
 
 // Takes all that follows the first parenthesis. The report shows a label beside "guaranteed", so it
 // mustn't hide a part of the requirement.
-fn parse_label(text: Str) -> Text {
+fn parse_label(text: Str, variables: [Text]) -> Text {
   label = text.strip_suffix(")") else fail BadWording.unknown_words
   var depth = 0
   for byte in label.bytes {
@@ -67,15 +70,23 @@ fn parse_label(text: Str) -> Text {
     if depth < 0 { fail BadWording.rule_after_label }
   }
 
-  if spelled_out(label).words().list() is ["plus" | "minus", word, ..] and word[0].is_digit() {
+  if words_of(label) is [sign, word, ..]
+      and sign.lower_ascii() is "plus" | "+" | "minus" | "-"
+      and may_be_amount(word, variables) {
     fail BadWording.rule_in_label
   }
 
   label
 }
 
-fn spelled_out(text: Str) -> Text {
-  text.lower_ascii().replace("+", " plus ").replace("-", " minus ")
+// "Plus size" is a label, even in a script that has a `size`.
+fn may_be_amount(word: Str, variables: [Text]) -> Bool {
+  name = word.split_in(not_in_names)[0]
+  word[0].is_digit() or (variables.has(name) and not naming.is_only_a_measurement(name))
+}
+
+fn words_of(text: Str) -> List<Text> {
+  text.replace("+", " + ").replace("-", " - ").replace(",", " , ").words().map(word => copy word)
 }
 
 // "Work even" and "odd rows" aren't about a count, so those two words go by their neighbors.
@@ -108,7 +119,7 @@ pub fn sounds_like_a_requirement(comment: Str) -> Bool {
 
 // A name may be spelled like any of a rule's own words, as `MULTIPLE` and `sts` are. So it's told
 // from them by where it stands.
-data Words { all: List<Str>, at: Size = 0 }
+data Words { all: List<Text>, at: Size = 0 }
 
 fn is_filler(word: Str) -> Bool {
   word.lower_ascii() is "a" | "st" | "sts" | "stitch" | "stitches"

@@ -30,7 +30,7 @@ fn read_requirements(script: Script) -> List<Demands> {
 }
 
 fn read_wording(written: Requirement) -> Wording {
-  wording.parse(written.wording) catch e {
+  wording.parse(written.wording, written.mentions.map(mention => copy mention.word)) catch e {
     may_be_arithmetic = e is :unknown_words and not written.mentions.is_empty()
     fail refusal(
       written,

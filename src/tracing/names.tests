@@ -109,3 +109,14 @@ test "a field, an item or arithmetic is refused, and quoted" {
   reason = asked(["RIB = self.rib = sts['rib'] = 4", "#N{amount}"])
   expect reason.contains("{amount}'") and reason.ends_with(only_names)
 }
+
+test "a name in parentheses isn't taken for a label" {
+  label = each("plus EDGE", "+EDGE", "Minus EDGE, lace", "plus EDGE sts", "plus größe")
+  expect asked(["EDGE = größe = {each("3", "2.5")}", "#N8 ({label})"])
+    == wording.BadWording.rule_in_label.message
+}
+
+test "any other label may have a variable's name in it" {
+  label = each("EDGE", "lace plus EDGE", "plus size", "plus-size", "plus edging")
+  expect asked(["EDGE = size = 3", "#N8 ({label})"]) == "a multiple of 8"
+}
