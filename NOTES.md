@@ -3,7 +3,7 @@
 ## Open questions
 - May a rule name a number that's taken as a measurement, as `N = 8` is? It's refused until its line says `# fixed`, since rule 1 asks for every size, and such a number may differ between them.
 - May a rule's name have several numbers, as a helper's `repeat` does if it's passed 4 and then 6? The ticket speaks of the one number that the script gives it, so that's refused.
-- Should a conflict be pinned on a constant that its own rules name? With the numbers typed, `8 * m + EDGE_STS` can't be "plus 3" while `8 * n + EDGE_STS` is even, whatever `EDGE_STS` is. With "plus EDGE_STS", a 2 meets both. Rule 5 outranks "as if I'd typed the number", so such a conflict is left out.
+- Should a conflict be pinned on a constant that its own rules name? With the numbers typed, `8 * m + EDGE_STS` can't be "plus 3" while `8 * n + EDGE_STS` is even, whatever `EDGE_STS` is. With "plus EDGE_STS", a 2 meets both. Rule 5 outranks "as if I'd typed the number", so a conflict is only named if it's true both of the numbers that the report gives and of the names.
 
 ## Rules that must always hold
 1. If it says that a requirement is guaranteed, it holds for any measurements, including sizes that I haven't published.

@@ -1,7 +1,7 @@
 // Finds checks that no whole number can meet together, however the script rounds it.
 import ./analysis { Analysis }
 import ./arithmetic/multiples { Whole }
-import ./arithmetic/search
+import ./arithmetic/search { Answer }
 import ./arithmetic/sums { Fact, Values }
 import ./arithmetic/unknowns { Definition }
 import ./checks { Check, Visit }
@@ -159,9 +159,29 @@ fn Conflicts.add(edit self, members: [Entry], place: Target?, traced: Trace) {
     return
   }
 
+  if place is not none {
+    as_named = meets_as_named(members, traced)
+    if as_named is :undecided { @is_complete = false }
+    if as_named is not :impossible { return }
+  }
+
   prove named.keys()[0] != named.keys()[1]
   @all.retain(known => not named.all(check => known.checks.has(check)))
   @all.push(Conflict { checks: named.keys().sorted_by(check => check.line), place })
+}
+
+// Another number in the freed place changes each rule that names it, and may then meet them all.
+fn meets_as_named(members: [Entry], traced: Trace) -> Answer {
+  if not members.any(member => traced.moved.has((member.check, member.visit))) {
+    return :impossible
+  }
+
+  facts = members.flat_map(member => {
+    fits = traced.moved.get((member.check, member.visit)) else member.visit.fits
+    Visit { ..member.visit, fits }.facts()
+  })
+
+  search.solve(traced.definitions, facts)
 }
 
 // Says whether meeting the other checks keeps the script away from one of them, as making `n` odd

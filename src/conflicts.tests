@@ -142,3 +142,40 @@ test "there's a conflict exactly when no number meets the requirements" (drawn: 
   expect found.is_empty() == can_be_met(rules)
   for lines in found { expect not can_be_met(lines.map(line => rules[line - 2])) }
 }
+
+test "a constant isn't blamed if another number for it would change a rule and meet them all" {
+  (start, name) =
+    each(("EDGE = 3", "EDGE"), ("EDGE = 3; K = EDGE + 8", "K"), ("EDGE = 3; K = max(EDGE, 1)", "K"))
+  lace = "a = 8 * round(x) + EDGE  # require: multiple of 8 plus"
+  rib = "b = 8 * round(y) + EDGE  # require: even"
+  expect conflicts([start, "{lace} 3", rib]) == [[2, 3]]
+  expect conflicts([start, "{lace} {name}", rib]) == []
+}
+
+test "nor if it's the rule's multiple that would change" {
+  (whole, rib) = ("a = 4 * round(x) + RIB  # require: multiple of", "# require RIB: odd")
+  expect conflicts(["RIB = 4", "{whole} 4", rib]) == [[2, 3]]
+  expect conflicts(["RIB = 4", "{whole} RIB", rib]) == []
+}
+
+test "a constant is blamed if no number for it would do, though a rule names it" {
+  (first, second) = each(
+    ("RIB * round(x) + 1  # require: multiple of RIB", "even"),
+    ("8 * round(x) + 2 * RIB  # require: multiple of 8 plus RIB", "odd"),
+    ("8 * round(x) + RIB  # require: multiple of 8 minus RIB", "odd"),
+  )
+  lines = ["RIB = 4", "a = {first}", "b = 2 * round(y) + RIB  # require: {second}"]
+  expect conflicts(lines) == [[2, 3]]
+}
+
+// The report would give "a multiple of 6 plus 2", which an odd RIB can meet.
+test "a constant isn't blamed if the numbers that the report gives can be met" {
+  lace = "a = 8 * round(x) + 2 * RIB  # require: multiple of 6 minus RIB"
+  expect conflicts(["RIB = 4", lace, "b = 2 * round(y) + RIB  # require: odd"]) == []
+}
+
+test "a conflict over a count is named, wherever its rules' constants are assigned" {
+  lines = "n = round(x)  # require: multiple of RIB\nm = n + 1  # require: multiple of 6"
+  definition = each("RIB = 4", "RIB = max(2, 4)", "def f(): return 4\nRIB = f()")
+  expect conflicts([lines, definition]) == [[1, 2]]
+}

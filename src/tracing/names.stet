@@ -6,7 +6,11 @@ part of tracer
 data Demands { wording: Wording, multiples: List<Multiple> = [] }
 
 // One time that a requirement with names was reached, and what each of them held, if that's known.
-data Sighting { requirement: Size, held: Map<VariableId, Count> }
+data Sighting {
+  requirement: Size,
+  held: Map<Text, Count>,
+  first_visit: Size,  // Each of its rules has one, in order.
+}
 
 const only_names = "A rule takes numbers and variables' names, but no fields, items or arithmetic"
 
@@ -53,16 +57,16 @@ fn multiple_for(rule: Rule, numbers: Numbers, written: Requirement) -> Multiple 
 }
 
 fn Tracer.sight_names(edit self, id: Size) {
-  var held = Map<VariableId, Count>()
+  var held = Map<Text, Count>()
   names = @requirements[id].wording.names()
   if names.is_empty() { return }
   for name in names {
     variable = @script.requirements[id].variable_named(name) else continue
     if @script.variables[variable].is_volatile { continue }
-    if @state.values.get(variable) is some(:count(count)) { held[variable] = count }
+    if @state.values.get(variable) is some(:count(count)) { held[name] = count }
   }
 
-  @sightings.push(Sighting { requirement: id, held })
+  @sightings.push(Sighting { requirement: id, held, first_visit: @visits.size })
 }
 
 // The name has to have this same number each time that the requirement is reached.
@@ -74,7 +78,7 @@ fn Tracer.number_for(self, id: Size, name: Str, once: Constants) -> Int {
   }
 
   own = @sightings.filter(each => each.requirement == id)
-  seen = own.map(each => @number_at(each, variable, once))
+  seen = own.map(each => @number_at(each, name, once))
   numbers = if seen.is_empty() { [@lasting_number(variable, once)] } else { seen }
   if numbers.has(none) {
     fail refusal(written, "'{name}' {why_unusable(once.get(variable))}")
@@ -88,8 +92,9 @@ fn Tracer.number_for(self, id: Size, name: Str, once: Constants) -> Int {
   first
 }
 
-fn Tracer.number_at(self, sighting: Sighting, variable: VariableId, once: Constants) -> Int? {
-  sighting.held.get(variable)?.as_constant() else @lasting_number(variable, once)
+fn Tracer.number_at(self, sighting: Sighting, name: Str, once: Constants) -> Int? {
+  variable = try @script.requirements[sighting.requirement].variable_named(name)
+  sighting.held.get(name)?.as_constant() else @lasting_number(variable, once)
 }
 
 // The only number that a variable is ever given, which also serves before that or in dead code.
@@ -108,4 +113,44 @@ fn why_unusable(constant: read Constant?) -> Text {
     none => "isn't known to be the same whole number in every size. "
       + "It may come from a measurement, or from code that isn't followed"
   }
+}
+
+// A check keeps the numbers that the script gives its names, even while a place is freed. This
+// notes what it would ask if the names followed that place instead.
+fn Tracer.note_moved_rules(edit self) {
+  if @sightings.is_empty() { return }
+  once = constants.find(@script, @freeing)
+  for sighting in copy @sightings {
+    words = copy @requirements[sighting.requirement].wording
+    var numbers: Numbers = Map()
+    for name in words.names() {
+      if @number_at(sighting, name, once) is some(number) { numbers[name] = number }
+    }
+
+    for at, rule in words.rules {
+      position = sighting.first_visit + at
+      if rule.multiple(numbers) == @visits[position].1.fits.multiple { continue }
+      of = @sum_for(rule.of, numbers, sighting)
+      extra = @sum_for(rule.extra, numbers, sighting)
+      @moved[@visits[position]] =
+        moved_fact(@visits[position].1.fits, of, extra, rule.is_minus, edit @algebra)
+    }
+  }
+}
+
+// A fact's multiple has to be fixed. Taking off the extra and some number of repeats leaves 0,
+// which is a multiple of anything, so this asks no more than the rule does.
+fn moved_fact(fits: Fact, of: Sum, extra: Sum, is_minus: Bool, edit algebra: Algebra) -> Fact {
+  repeats = algebra.product(of, algebra.any_sum())
+  without_extra = algebra.add_scaled(fits.sum, if is_minus { 1 } else { -1 }, extra)
+  Fact {
+    sum: algebra.add_scaled(without_extra, -1, repeats),
+    multiple: Multiple { of: fits.multiple.of },
+  }
+}
+
+fn Tracer.sum_for(edit self, amount: Amount, numbers: Numbers, sighting: Sighting) -> Sum {
+  if amount.value(numbers) is some(n) and Small.of(n) is some(small) { return constant(small) }
+  if amount is :name(name) and sighting.held.get(name) is some(count) { return count.sum }
+  @algebra.any_sum()
 }

@@ -12,7 +12,7 @@ import /src/script/syntax {
   Argument, Assignment, Expression, FunctionId, Key, Loop, Operation, Pattern, Refusal, Script,
   Requirement, Slot, Span, Statement, Target, VariableId,
 }
-import /src/script/wording { Numbers, Rule, Wording }
+import /src/script/wording { Amount, Numbers, Rule, Wording }
 import ./algebra { Algebra, Count, Value }
 import ./leftovers { Block, Leftover }
 import ./states { State }
@@ -28,6 +28,9 @@ pub type Trace {
   // each place that names a count, and the unknowns in that count
   pub readonly counts: Map<Target, Set<Unknown>>,
   pub readonly freed: Set<Unknown>,
+  // what a visit asks in place of its `fits`, if its rule names a number that the freed place
+  // changes
+  pub readonly moved: Map<(Check, Visit), Fact>,
   pub readonly roundings: Map<Target, Assignment>,  // where a count is rounded, or should be
 }
   claim @known.follows_from(@definitions)
@@ -77,6 +80,7 @@ data Tracer {
   roles: Set<(VariableId, Role)> = Set(),
   counts: Map<Target, Set<Unknown>> = Map(),
   freed: Set<Unknown> = Set(),
+  moved: Map<(Check, Visit), Fact> = Map(),
   roundings: Map<Target, Assignment> = Map(),
   times_rounded: Int = 0,
 }
@@ -97,6 +101,7 @@ pub fn follow(script: Script, freeing: Target? = none, promises: [Promise] = [])
 
   var tracer = Tracer(script, read_requirements(script), freeing, promises)
   tracer.run_script()
+  if freeing is not none { tracer.note_moved_rules() }
   tracer.finish()
 }
 
@@ -202,6 +207,7 @@ fn Tracer.finish(self) -> Trace {
     roles: @roles,
     counts: @counts,
     freed: @freed,
+    moved: @moved,
     roundings: @roundings,
   }
 }
