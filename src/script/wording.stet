@@ -1,5 +1,5 @@
 // Reads the words of a requirement, such as "even, multiple of REPEAT plus 2 (lace)".
-import /src/arithmetic/multiples { Divisor, Multiple, Whole }
+import /src/arithmetic/multiples { Divisor, Multiple, Whole, divides }
 import ./naming
 
 const not_in_names = ascii_set_where(c => c is not 'a'..='z' | 'A'..='Z' | '0'..='9' | '_')
@@ -54,6 +54,16 @@ pub fn Amount.value(self, numbers: Numbers) -> Int? {
 
 // Returns none if a name has no number, or one that nothing can be a multiple of.
 pub fn Rule.multiple(self, numbers: Numbers) -> Multiple? {
+  // It's just the counts that leave whole repeats once the extra is allowed for.
+  claim if result is some(multiple) {
+    @of.value(numbers) is some(repeat) and @extra.value(numbers) is some(more) and every x: Whole {
+      multiple.has(x.n) == divides(repeat, if @is_minus { x.n + more } else { x.n - more })
+    }
+  }
+
+  claim (result is not none)
+    == (@of.value(numbers) is some(1..=1_000_000_000) and @extra.value(numbers) is not none)
+
   of = try Divisor.of(try @of.value(numbers))
   extra = (try @extra.value(numbers)).floor_mod(of)
   Multiple(of, if @is_minus { -extra } else { extra })

@@ -15,6 +15,12 @@ data Sighting {
 const only_names = "A rule takes numbers and variables' names, but no fields, items or arithmetic"
 
 fn read_requirements(script: Script) -> List<Demands> {
+  // No requirement is passed over, nor any of its rules.
+  claim if succeeds {
+    result.size == script.requirements.size
+      and every demands in result { demands.multiples.size == demands.wording.rules.size > 0 }
+  }
+
   unsettled = script.requirements.map(written => Demands { wording: read_wording(written) })
   var scout = Tracer(script, unsettled), once: Constants = Map()
   if unsettled.any(each => not each.wording.names().is_empty()) {
@@ -34,6 +40,8 @@ fn read_requirements(script: Script) -> List<Demands> {
 }
 
 fn read_wording(written: Requirement) -> Wording {
+  claim if succeeds { result.rules.size > 0 }
+
   wording.parse(written.wording, written.mentions.map(mention => copy mention.word)) catch e {
     may_be_arithmetic = e is :unknown_words and not written.mentions.is_empty()
     fail refusal(
@@ -50,6 +58,8 @@ fn read_wording(written: Requirement) -> Wording {
 fn refusal(written: Requirement, reason: Str) -> Refusal { Refusal { line: written.line, reason } }
 
 fn multiple_for(rule: Rule, numbers: Numbers, written: Requirement) -> Multiple {
+  claim if succeeds { rule.multiple(numbers) == result }
+
   if rule.multiple(numbers) is some(multiple) { return multiple }
   :name(name) = rule.of else panic("a number that's typed is checked as it's read")
   number = numbers.get(name) else panic("each name was given a number")
@@ -69,8 +79,14 @@ fn Tracer.sight_names(edit self, id: Size) {
   @sightings.push(Sighting { requirement: id, held, first_visit: @visits.size })
 }
 
-// The name has to have this same number each time that the requirement is reached.
 fn Tracer.number_for(self, id: Size, name: Str, once: Constants) -> Int {
+  // It's a variable's name, and has this same number each time that the requirement is reached.
+  claim if succeeds {
+    @script.requirements[id].variable_named(name) is not none and every sighting in @sightings {
+      if sighting.requirement == id { @number_at(sighting, name, once) == result }
+    }
+  }
+
   written = @script.requirements[id]
   variable = written.variable_named(name) else {
     hint = if name.bytes.any(byte => "./[*%".has(byte)) { ". {only_names}" } else { "" }
