@@ -32,3 +32,14 @@ test "$code" = 1
 test "$(grep -c '^  s1 .*, endless ?$' out)" = 125
 test "$(grep -c '^  in your sizes: s1 157 to 154, .*, endless ? to ?$' out)" = 25
 grep -qx 'Sizes not worked out: endless' out
+
+# The same with its numbers named. The constants come last, so that the lines keep their numbers.
+mv out typed
+sed 's/multiple of 8 plus 3/multiple of LACE plus EDGE/; s/multiple of 4/multiple of RIB/' sizes.py > named.py
+echo 'RIB = 4; LACE = 2 * RIB; EDGE = 3' >> named.py
+
+code=0
+"$PROGRAM" named.py --sizes chart.csv > out || code=$?
+test "$code" = 1
+grep -v '^    \|^Taken\|^To change\|^$' typed > expected
+grep -v '^    \|^Taken\|^To change\|^$' out | cmp - expected
