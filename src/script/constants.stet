@@ -16,6 +16,7 @@ pub type Constants = Map<VariableId, Constant>
 
 data Reader { script: read Script, freeing: Target?, naming: Roles, found: Constants = Map() }
 
+// It relies on the details that a script has if a requirement mentions a variable.
 // With `freeing`, that place's number is left out, and so is all that's worked out from it.
 pub fn find(script: Script, freeing: Target? = none) -> Constants {
   var reader = Reader { script, freeing, naming: Roles(script) }

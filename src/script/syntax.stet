@@ -133,8 +133,8 @@ pub fn Script.code(self, span: Span) -> Str { @text[span.start..span.end] }
 
 pub data Expression { form: Form, line: Int, span: Span, detail: Detail = :plain }
 
-// What a form leaves out, since it only matters to real numbers. A script that isn't parsed in
-// detail still has those that a constant's number may depend on.
+// What a form leaves out, since it only matters to real numbers. It's only read for a size's run,
+// or if a requirement mentions a variable, whose number may depend on it.
 pub type Detail =
   | plain
   | float(F64)  // a number that's written with a point or an exponent

@@ -102,24 +102,22 @@ class ExpressionReader:
 
     def expression(self, node):
         form = self.form(node)
-        return Expression(form, node.lineno, self.span(node), self.detail(node))
+        return Expression(form, node.lineno, self.span(node), self.detail(node) if self.is_detailed else Detail.plain)
 
     def detail(self, node):
         match node:
             case ast.Constant(float(value)) if math.isfinite(value):
                 return Detail.float(value)
-            case ast.Call(function) if self.scopes.meaning(function, self.scope) == "max":
-                return Detail.greatest
-            case ast.BinOp(op=ast.RShift() | ast.LShift()):
-                return Detail.shift
-            case _ if not self.is_detailed:
-                return Detail.plain
             case ast.Constant(bool(value)):
                 return Detail.truth(value)
             case ast.Name(name) if not self.scopes.find(name, self.scope):
                 return Detail.path(name)
             case ast.Attribute() | ast.Subscript():
                 return path(node)
+            case ast.Call(function) if self.scopes.meaning(function, self.scope) == "max":
+                return Detail.greatest
+            case ast.BinOp(op=ast.RShift() | ast.LShift()):
+                return Detail.shift
             case ast.Compare(_, ops) if len(ops) > 1 or isinstance(ops[0], (ast.In, ast.NotIn)):
                 if all(type(op) in COMPARISONS for op in ops):
                     return Detail.comparisons([COMPARISONS[type(op)] for op in ops])

@@ -46,6 +46,11 @@ def in_turn(targets, lookups):
     return [UNSEEN, *lookups, UNSEEN] if has_work and sum(map(is_write, parts)) > 1 else lookups
 
 
+def as_name(word):
+    """Python normalizes the names in code, so the same is done to those in a comment."""
+    return unicodedata.normalize("NFKC", word)
+
+
 def no_subject(note):
     return Refusal(note.line, "say which count this is about, as in '# require body: even'")
 
@@ -63,6 +68,8 @@ class ScriptReader(ExpressionReader):
         notes, self.comments = read_comments(text)
         self.notes = deque(notes)  # those that haven't been placed, so blocks have to be read in order
         self.requirements = []
+        names = {symbol.name for symbol in self.scopes.symbols}
+        self.is_detailed |= any(as_name(word) in names for note in notes for word in note.words())
         self.indent = -1
 
     def script(self):
@@ -153,8 +160,7 @@ class ScriptReader(ExpressionReader):
         return Statement.check(len(self.requirements) - 1, count)
 
     def mentions(self, note):
-        """Python normalizes the names in code, so the same is done to those in a comment."""
-        found = ((word, self.scopes.find(unicodedata.normalize("NFKC", word), self.scope)) for word in note.words())
+        found = ((word, self.scopes.find(as_name(word), self.scope)) for word in note.words())
         return [Mention(word, symbol.id) for word, symbol in found if symbol]
 
     def statement(self, node):
