@@ -129,3 +129,10 @@ test "a comprehension's variable and a `:=` are places" {
   expect counts("chest=87", [line]) == "87 fails" and has_place("chest", [line])
   expect not has_place("body", ["print(body := round(x))"])
 }
+
+test "the limits that the owner has settled" {
+  expect counts("chest=130", ["chest = 96", "if chest > 120: chest = 120", "n = chest #"]) == "130"
+  expect not has_place("chest", ["chest = int(input())", "n = chest"])
+  caught = ["n = chest #", "try:", "  if chest > 100: raise Large", "except Large: pass"]
+  expect counts("chest=101", caught) == "?" and counts("chest=96", caught) == "96"
+}
