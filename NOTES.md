@@ -1,9 +1,7 @@
 # Notes
 
 ## Open questions
-- May a rule name a number that's taken as a measurement, as `N = 8` is? It's refused until its line says `# fixed`, since rule 1 asks for every size, and such a number may differ between them.
-- May a rule's name have several numbers, as a helper's `repeat` does if it's passed 4 and then 6? The ticket speaks of the one number that the script gives it, so that's refused.
-- Should a conflict be pinned on a constant that its own rules name? With the numbers typed, `8 * m + EDGE_STS` can't be "plus 3" while `8 * n + EDGE_STS` is even, whatever `EDGE_STS` is. With "plus EDGE_STS", a 2 meets both. Rule 5 outranks "as if I'd typed the number", so a conflict is only named if it's true both of the numbers that the report gives and of the names.
+None.
 
 ## Rules that must always hold
 1. If it says that a requirement is guaranteed, it holds for any measurements, including sizes that I haven't published.
@@ -20,6 +18,9 @@
 12. `--sizes` changes no verdict, conflict or suggestion, nor a report's exit code.
 13. When I change a constant and check again, every requirement that names it follows.
 14. A name that can't be used is never passed over in silence.
+15. A requirement is only called guaranteed of the count that I wrote it about.
+16. Rounding a count never turns a kept remainder into a dropped stitch.
+17. A suggestion never rounds what my script shows isn't a number.
 
 ## Other rules
 - A `# require` comment that can't be understood or placed stops the check. Each `#` with no digit after it begins a comment of its own, so `(not a requirement)`, in capitals or not, only speaks for the last one before it.
@@ -41,6 +42,7 @@
 - A remainder that's stored or returned counts as kept, even if it's never used, though the `_` of `half, _ = divmod(n, 2)` doesn't.
 - A kept remainder excuses the division that it's worked out from, and only on the same route. One in a loop, a `try` or other code that may be skipped only excuses a division in that code. One that names none, such as `n % 3`, excuses the last `n // 3` before it, or else the first after. If it comes after exactly one division for each piece, as a center stitch does after two halves, it excuses them all. So a center stitch that's written between the two halves excuses only the first.
 - A conflict is about one route through the script that reaches all of its checks, and rules 4 and 5 are read that way. Sizes that take another route, or reach the checks on different rounds of a loop, may be fine. It isn't named if meeting the others keeps the script away from one of them. The count that it names may be any whole number, but not a fraction, while the others keep their roundings. A test that isn't of a remainder, such as `if cropped`, may go either way each time, even if it's written twice.
+- A conflict is left out if another number for a constant that its rules name would end it.
 - A conflict over a constant may be missed if a rule's multiple comes from that constant, since other multiples are only tried by their remainders by the script's own.
 - A rounding is only suggested where a count is rounded already, or may not be whole. The one that fixes most wins, and then the later line. Several suggestions each work alone, and all together.
 - A suggestion gives whole lines, comments included, to paste at the first one's indent. A line gets only one suggestion, and none if it has a control character other than a tab. None is given that would stop a guaranteed check from being reached.
