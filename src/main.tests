@@ -782,3 +782,27 @@ test "a name that can't be used stops the check, with a chart or without" with s
     expect run_command("size.py") == ran
   })
 }
+
+test "a count that is shared among wedges by `int` is checked" with scenarios {
+  script = """
+    head = 56
+    wedges = 6
+    crown = 4 * round(head * 2.2 / 4)  # require: multiple of 4
+    per_wedge = int(crown / wedges)
+    """
+
+  expect_sizes(script, "size,head\nS,52\nM,54\nL,56\n", 1, """
+    line 3: guaranteed: crown is a multiple of 4
+      S 116, M 120, L 124
+    line 4: may drop a stitch: crown / wedges must divide evenly, but the divisor isn't a fixed number
+      S 116 fails, M 120, L 124 fails
+
+    Taken as measurements, which can be anything: head, wedges
+    To change that, put '# fixed' or '# measurement' on a number's line.
+
+    Sizes that work: M
+    Sizes that fail: S, L
+
+    1 of 2 checks guaranteed.
+    """)
+}
