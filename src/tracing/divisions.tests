@@ -228,3 +228,40 @@ test "other proportions aren't checked" {
   )
   expect verdicts([line]) == ""
 }
+
+// What's said of a statement, for each kind of divisor that it could have in place of `D`.
+fn by_divisor(start: Str, statement: Str, divisors: [Str]) -> List<Text> {
+  names = "import math\nwedges = 6\ngauge = 2.2\nREPEAT = 8\nsize.panels = y\nsize.row_gauge = y"
+  divisors.map(divisor => verdicts([names, start, statement.replace("D", divisor)]))
+}
+
+const counted_divisors: List<Text> = [
+  "6", "2.5", "REPEAT", "wedges", "decreases", "round(y)", "(wedges + 2)", "size.wedges",
+  "size.panels", "m['wedges']", "PIECES[size]", "pieces_for(head)",
+]
+
+const measured_divisors: List<Text> = [
+  "gauge", "sts_per_10cm", "size.gauge", "size.row_gauge", "m['row gauge']", "GAUGES[yarn]",
+  "gauge.sts",
+]
+
+test "a division that's rounded down is checked just where `//` is" {
+  start = each("pass", "n *= 24", "n = STS[x]", "n = x * 2.2", "REST_STS = 7; n = REST_STS")
+  use = each("h = @", "h = @  # remainder ok", "h = D * (@)", "h = @; extra = n % D")
+  count = each("n", "(n * 3)")
+  divisors = counted_divisors + measured_divisors
+  floored = by_divisor(start, use.replace("@", "{count} // D"), divisors)
+  for function in ["int", "math.floor"] {
+    expect by_divisor(start, use.replace("@", "{function}({count} / D)"), divisors) == floored
+  }
+}
+
+test "a whole count is checked however its share is rounded, unless that gives a length" {
+  start = each("pass", "n *= 24", "REST_STS = 7; n = REST_STS")
+  share = each("round(n / D)", "math.ceil(n / D)", "round(n / D, 0)", "int(n / D + 0.5)")
+  floored = by_divisor(start, "h = n // D", counted_divisors)
+  expect not floored.has("") and by_divisor(start, "h = {share}", counted_divisors) == floored
+  expect by_divisor(start, "cm = {share}", measured_divisors).join("") == ""
+  expect by_divisor(start, "m = D * {share}", counted_divisors).join("") == ""
+  expect by_divisor("n = STS[x]", "h = {share}", counted_divisors).join("") == ""
+}
