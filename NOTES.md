@@ -38,6 +38,7 @@ None.
 - These count as calls that aren't followed: a property, a `class`, a decorator, an import other than math, `yield`, `await`, entering or leaving a `with`, and reaching a `finally` early. So do looping over a value, unpacking it, `in` and `+=`, if the script has a `yield`, a generator expression that may change something, `map`, `filter` or the like, or keeps the result of passing something to a module that isn't Python's own. A list or a `range` that's written on the spot is safe.
 - No field or item is read back in a script with a special method that stands in for reading or writing one, or that may change one (other than `__init__` and the like), or that uses threads, `sys.modules` or another of the back doors in [slots.py](src/script/reader/slots.py).
 - A number that isn't known to be whole may be a length. So dividing it is only checked if that's rounded down, as by `//` or `int(n / 8)`, or is a halving that's rounded in any way, as by `round(n / 2, 0)` or `int(n / 2 + 0.5)`, and not if it's a product or has a measurement's name. But a division that's checked for one count is checked for all that reach it, except where its remainder is kept.
+- A divisor is named as a measurement if its name has a word for one, as `sts_per_cm` does. A field or an item goes by its own name, or by its table's if the key isn't written out, and any part of a gauge counts, as in `gauge.sts`. Arithmetic or a call has no name, so `round(n / (gauge / 10))` is checked. So is any division of a whole count by a whole divisor, whatever its name.
 - A shift is only followed if its number of places is written out. `n >> 2 << 2` is a rounding, and any other `<<` may give anything.
 - A remainder that's stored or returned counts as kept, even if it's never used, though the `_` of `half, _ = divmod(n, 2)` doesn't.
 - A kept remainder excuses the division that it's worked out from, and only on the same route. One in a loop, a `try` or other code that may be skipped only excuses a division in that code. One that names none, such as `n % 3`, excuses the last `n // 3` before it, or else the first after. If it comes after exactly one division for each piece, as a center stitch does after two halves, it excuses them all. So a center stitch that's written between the two halves excuses only the first.

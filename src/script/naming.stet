@@ -31,6 +31,8 @@ fn has_measurement_word(name: Str) -> Bool {
   words_in(name).split_in(digits).any(part => has_word(part, measurement_words))
 }
 
+pub fn has_gauge_word(code: Str) -> Bool { has_word(words_in(code), "gauge tension") }
+
 // Returns none if the name doesn't say. Of a field or an item, only `own_name` can make it fixed.
 pub fn role_of_name(name: Str, own_name: Str? = none) -> Role? {
   if has_measurement_word(name) { return :measurement }

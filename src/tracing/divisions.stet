@@ -2,7 +2,7 @@
 part of tracer
 
 fn Tracer.visit_division(edit self, division: Expression, values: [Value]) {
-  (:apply(operation, [operand, _]), [dividend, divisor]) = (division.form, values) else return
+  (:apply(operation, [operand, by]), [dividend, divisor]) = (division.form, values) else return
   code = @code(division)
   if not @state.is_live
       or code.is_empty()
@@ -11,16 +11,20 @@ fn Tracer.visit_division(edit self, division: Expression, values: [Value]) {
     return
   }
 
-  is_of_stitches = match (operation, @algebra.count(dividend).kind) {
+  // `int(n / d)` loses as much as `n // d` does.
+  is_floored = operation is :floor_divide or @rounded_down.has(division.span)
+  is_rounded = @rounded.has(division.span)
+  is_of_stitches = match (is_floored, @algebra.count(dividend).kind) {
     (_, :written) => false
-    (:floor_divide, :unsure) => not @is_length(operand)
-    (:floor_divide, _) => true
+    (true, :unsure) => not @is_length(operand)
+    (true, _) => true
 
-    // `int(n / 8)` loses as much as `n // 8` does, and two halves miss an odd count either way.
-    (_, :unsure) => divisor.as_divisor() is some(of)
-      and (@rounded_down.has(division.span) or (of == 2 and @rounded.has(division.span)))
-      and not @is_length(operand)
-    else => @algebra.count(divisor).kind is not :unsure  // Dividing by a gauge gives a length.
+    // Two halves miss an odd count, whichever way they're rounded.
+    (false, :unsure) => is_rounded and divisor.as_divisor() == 2 and not @is_length(operand)
+
+    // Dividing by a gauge gives a length.
+    (false, _) => @algebra.count(divisor).kind is not :unsure
+      or (is_rounded and not @is_named_as_measurement(by))
   }
 
   check = Check {
@@ -52,6 +56,27 @@ fn Tracer.is_length(self, expression: Expression) -> Bool {
     :apply(operation, _) => operation is :multiply
     :number(_) | :call(_, _) => false
   }
+}
+
+// A field or an item goes by its own name, so `size.wedges` isn't one, but any part of a gauge is.
+// Under a key that isn't written out, as in `GAUGES[yarn]`, it goes by its table's.
+fn Tracer.is_named_as_measurement(self, expression: Expression) -> Bool {
+  code = @code(expression)
+  own_name: Text = match expression.form {
+    :variable(variable) => @naming.own_name(variable)
+    :apply(:other | :unseen, []) => code
+    :apply(:other | :unseen, [owner, ..]) => {
+      key = code.trim_prefix(@code(owner))
+      if not [".", "['", "[\""].any(start => key.starts_with(start)) {
+        return key.starts_with("[") and @is_named_as_measurement(owner)
+      }
+
+      key
+    }
+    else => return false
+  }
+
+  naming.role_of_name(own_name) == :measurement or naming.has_gauge_word(code)
 }
 
 // Adding a fraction, as in `int(n / 2 + 0.5)`, only chooses which way a half goes.
