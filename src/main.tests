@@ -10,6 +10,14 @@ fn expect_report(script: Str, exit_code: u8, expected: Str) {
   })
 }
 
+fn expect_refusal(script: Str, message: Str) {
+  with_tool(() => {
+    write_file("sizes.py", script)
+    expect run_command("sizes.py")
+      == CommandResult { exit_code: 2, stderr: "stitchcheck: {message}\n" }
+  })
+}
+
 test "a script whose requirements all hold" with scenarios {
   script = """
     chest = 96
@@ -804,5 +812,55 @@ test "a count that is shared among wedges by `int` is checked" with scenarios {
     Sizes that fail: S, L
 
     1 of 2 checks guaranteed.
+    """)
+}
+
+const inside_a_statement =
+  "this is inside a longer statement, so name the count, as in '# require body: even'"
+
+test "a requirement on one term of a sum has to name its count" with scenarios {
+  script = """
+    front = round(chest * 1.1)
+    body = (
+        front  # require: even (front rib)
+        + front
+    )
+    """
+
+  expect_refusal(script, "line 3: {inside_a_statement}")
+}
+
+test "a requirement on a dictionary's entry has to name its count" with scenarios {
+  script = """
+    chest = 96
+    sts = \{
+        "body": 4 * round(chest * 2.2 / 4),  # require: multiple of 4
+        "cuff": 2 * round(chest * 0.2) + 1,
+    }
+    """
+
+  expect_refusal(script, "line 3: {inside_a_statement}")
+}
+
+test "a requirement may be on a statement's first line, its last, or its whole value's"
+    with scenarios {
+  script = """
+    front = round(chest * 1.1)
+    body = (
+        front + front  # require: even
+    )
+    hem = (front
+           + front)  # require: even
+    cuff = 2 * round(  # require: even
+        wrist
+    )
+    """
+
+  expect_report(script, 0, """
+    line 3: guaranteed: body is even
+    line 6: guaranteed: hem is even
+    line 7: guaranteed: cuff is even
+
+    3 of 3 checks guaranteed.
     """)
 }
