@@ -164,6 +164,54 @@ test "a requirement that can't be placed is refused" {
   expect Python.parse(source) fails Refusal { line: some(1), .. }
 }
 
+fn refused_line(source: Str) -> Int? {
+  _ = Python.parse(source) catch refusal { return refusal.line }
+  none
+}
+
+// Puts a comment at the end of each line in turn. A line that ends in `@` and a count takes a
+// requirement about that count, and any other refuses it.
+fn expect_places(lines: [Str], comment: Str, subject: Str? = none) {
+  for at, line in lines {
+    code = List.filled_by(lines.size, row => {
+      "{lines[row].cut('@').0}{if row == at { comment } else { "" }}"
+    })
+
+    source = "a = b = 1\n{code.join("\n")}\nlast = 2"
+    if (subject else line.cut('@').1) is some(count) {
+      expect Python.parse(source).requirements.map(each => copy each.subject) == [count]
+    } else {
+      expect refused_line(source) == at + 2
+    }
+  }
+}
+
+test "on any line of a longer statement, a requirement is about a whole count or is refused" {
+  statement = each(
+    "n = (@n\n  a\n  + b\n)@n",
+    "n = (@n\n\n  a + b@n\n\n)@n",
+    "n: int = (@n\n  (a + b)@n\n)@n",
+    "n = (a@n\n  + b\n  + 2)@n",
+    "n = \{@n\n  'a': a,\n  'b': b,\n}@n",
+    "n = round(@n\n  a * 2.2\n)@n",
+    "n = 4 * (@n\n  a + b\n)@n",
+    "n = (@n\n  a\n  if x\n  else b\n)@n",
+    "n = [@n\n  a\n  for a in x\n]@n",
+    "sts[@sts[a]\n  a\n] = (\n  b@sts[a]\n)@sts[a]",
+    "a += (@a\n  b\n)@a",
+    "def f(): return (@the result\n  a\n  + b\n)@the result",
+    "def f(): return (@the result\n  a + b@the result\n)@the result",
+    "n = (@n\n\n  a\n  + b\n); m = (@m\n  a\n  + b\n)@m",
+    "print(\n  a,\n)",
+    "if (\n\n  a\n):\n  n = 1@n",
+    "def f(\n\n  v,\n):\n  n = 1@n",
+  )
+  lines = statement.split('\n').list()
+  indent = each("", "  ")
+  expect_places(lines, "{indent}# require: even")
+  expect_places(lines, "{indent}# require b: even", "b")
+}
+
 test "a script of any depth is read or refused" {
   (start, link, end) = each(
     ("if x: pass\n", "elif x: pass\n", ""),
