@@ -8,6 +8,9 @@ from dataclasses import dataclass
 from stet import Comment, Refusal
 
 LAYOUT = (tokenize.NL, tokenize.NEWLINE, tokenize.INDENT, tokenize.DEDENT)
+BRACKETS = {
+    tokenize.LPAR: 1, tokenize.LSQB: 1, tokenize.LBRACE: 1, tokenize.RPAR: -1, tokenize.RSQB: -1, tokenize.RBRACE: -1,
+}
 
 
 @dataclass
@@ -17,6 +20,7 @@ class Note:
     line: int
     column: int
     follows: int  # the line of the last code before it, which is its own if it trails some
+    is_in_brackets: bool
     subject: str
     wording: str
 
@@ -41,7 +45,7 @@ class Note:
 
 def read_comments(text):
     """Returns the requirements' notes, and all of the other comments."""
-    notes, others, follows = [], [], 0
+    notes, others, follows, depth = [], [], 0, 0
     for token in tokenize.generate_tokens(io.StringIO(text).readline):
         if token.type == tokenize.COMMENT:
             line, column = token.start
@@ -52,7 +56,8 @@ def read_comments(text):
                 subject, colon, wording = part[len("require") :].partition(":")
                 if not colon:
                     raise Refusal(line, "a requirement needs a colon, as in '# require: multiple of 4'")
-                notes.append(Note(line, column, follows, subject.strip(), wording.strip()))
+                notes.append(Note(line, column, follows, depth > 0, subject.strip(), wording.strip()))
         elif token.type not in LAYOUT:
             follows = token.end[0]
+            depth += BRACKETS.get(token.exact_type, 0)
     return notes, others

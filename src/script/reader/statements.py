@@ -52,7 +52,17 @@ def as_name(word):
 
 
 def no_subject(note):
-    return Refusal(note.line, "say which count this is about, as in '# require body: even'")
+    advice = "say which count this is about"
+    if note.is_in_brackets:
+        advice = "this is inside a longer statement, so name the count"
+    return Refusal(note.line, f"{advice}, as in '# require body: even'")
+
+
+def stands_for_whole(statement, line):
+    """Says whether a line speaks for all of a statement's value. What follows `+=` is only a part of that."""
+    value = None if isinstance(statement, ast.AugAssign) else getattr(statement, "value", None)
+    holds_value = value is not None and value.lineno == line == value.end_lineno
+    return holds_value or not statement.lineno < line < statement.end_lineno
 
 
 class ScriptReader(ExpressionReader):
@@ -98,15 +108,17 @@ class ScriptReader(ExpressionReader):
         for node, following in itertools.zip_longest(nodes, nodes[1:]):
             own = []
             for note in self.take_notes(lambda note: note.line < node.lineno):
-                if note.subject or note.follows == note.line:
+                if note.subject or note.follows == note.line or note.is_in_brackets:
                     block.append(self.check(note))
                 elif note.column == self.indent:
                     own.append(note)
                 else:
                     raise no_subject(note)
             is_compound = hasattr(node, "body") or isinstance(node, ast.Match)
-            if not is_compound and not (following and following.lineno == node.end_lineno):
-                own += self.take_notes(lambda note: note.line <= node.end_lineno)
+            if not is_compound:
+                shares_last_line = following and following.lineno == node.end_lineno
+                last = node.end_lineno - 1 if shares_last_line else node.end_lineno
+                own += self.take_notes(lambda note: note.line <= last)
             block += self.checked_statement(node, own)
 
         # An `elif` is a block with no indent of its own, and the comments after it aren't in it.
@@ -122,6 +134,10 @@ class ScriptReader(ExpressionReader):
 
     def checked_statement(self, node, notes):
         """A note with no subject is about the value that the statement assigns or returns."""
+        for note in notes:
+            if not note.subject and not stands_for_whole(node, note.line):
+                raise no_subject(note)
+
         if notes and isinstance(node, ast.Return) and node.value:
             result = self.scopes.new_symbol("the result")
             pattern = Pattern.single(Target(result.id, node.lineno))
