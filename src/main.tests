@@ -864,3 +864,17 @@ test "a requirement may be on a statement's first line, its last, or its whole v
     3 of 3 checks guaranteed.
     """)
 }
+
+test "each count needs a requirement of its own" with scenarios {
+  script = """
+    chest = 96
+    BAND_STS = 7
+    body = 2 * round(chest * 1.1)
+    # require BAND_STS and body: even
+    """
+
+  expect_refusal(
+    script,
+    "line 4: 'BAND_STS and body' joins counts, so write a requirement for each",
+  )
+}
