@@ -83,3 +83,22 @@ test "a number that's marked as a measurement is one, wherever it gets its name"
   expect verdicts([script.replace("MARK", "")]) == "guaranteed"
   expect verdicts([script.replace("MARK", "# {mark}")]) == "sometimes"
 }
+
+test "of several counts in one requirement, none is passed over" {
+  joined = each("A and B", "A or B", "A, B", "A & B", "A, B and B", "B and A and B", "A and B or B")
+  use = each("@", "(@) + 2", "2 + (@)", "same(@)", "(@) if y else EVEN_STS", "max(@, 2)")
+  (first, second) = each(("ODD_STS", "EVEN_STS"), ("EVEN_STS", "ODD_STS"))
+  subject = use.replace("@", joined.replace("A", "1st").replace("B", "2nd"))
+  found = verdicts([
+    "def same(v): return v",
+    "ODD_STS, EVEN_STS = 7, 8",
+    "# require {subject.replace("1st", first).replace("2nd", second)}: even",
+  ]) catch refusal {
+    expect refusal.line == 5 and refusal.reason.ends_with("write a requirement for each")
+    return
+  }
+
+  expect found == "maybe_fractional"
+}
+
+expect verdicts(["# require 2 * n if x and y or n else 4: even"]) == "guaranteed"
