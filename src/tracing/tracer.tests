@@ -86,7 +86,7 @@ test "a number that's marked as a measurement is one, wherever it gets its name"
 
 test "of several counts in one requirement, none is passed over" {
   joined = each("A and B", "A or B", "A, B", "A & B", "A, B and B", "B and A and B", "A and B or B")
-  use = each("@", "(@) + 2", "2 + (@)", "same(@)", "(@) if y else EVEN_STS", "max(@, 2)")
+  use = each("@", "(@) + 2", "2 + (@)", "same((@))", "(@) if y else EVEN_STS", "max((@), 2)")
   (first, second) = each(("ODD_STS", "EVEN_STS"), ("EVEN_STS", "ODD_STS"))
   subject = use.replace("@", joined.replace("A", "1st").replace("B", "2nd"))
   found = verdicts([

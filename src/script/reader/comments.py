@@ -29,6 +29,8 @@ class Note:
             node = ast.parse(self.subject, mode="eval").body
         except SyntaxError:
             raise Refusal(self.line, f"'{self.subject}' isn't a count's name or a Python expression")
+        if joins_counts(node):
+            raise Refusal(self.line, f"'{self.subject}' joins counts, so write a requirement for each")
 
         # It isn't in the script's code, so its parts get empty spans.
         for part in ast.walk(node):
@@ -41,6 +43,18 @@ class Note:
     def words(self):
         """Returns each part of the wording that could be a name."""
         return re.findall(r"[\w\x80-\U0010ffff]+", self.wording)
+
+
+def joins_counts(node):
+    """To Python, `a and b` is just one of the two. In a test or a key, they aren't counts."""
+    match node:
+        case ast.BoolOp():
+            return True
+        case ast.IfExp(_, yes, no):
+            return joins_counts(yes) or joins_counts(no)
+        case ast.Subscript(table):
+            return joins_counts(table)
+    return any(map(joins_counts, ast.iter_child_nodes(node)))
 
 
 def read_comments(text):
