@@ -878,3 +878,13 @@ test "each count needs a requirement of its own" with scenarios {
     "line 4: 'BAND_STS and body' joins counts, so write a requirement for each",
   )
 }
+
+test "the requirement on a commented-out line isn't held against the next count" with scenarios {
+  script = """
+    # body = 4 * round(chest * 2.2 / 4)  # require: multiple of 4 (2x2 rib)
+    cuff = 4 * round(wrist * 2.2 / 4)
+    """
+
+  advice = "its line is commented out, so remove this or name the count"
+  expect_refusal(script, "line 1: {advice}, as in '# require body: even'")
+}
