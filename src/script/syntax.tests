@@ -212,6 +212,30 @@ test "on any line of a longer statement, a requirement is about a whole count or
   expect_places(lines, "{indent}# require b: even", "b")
 }
 
+test "commenting a statement out never gives its requirement to another count" {
+  statement = each(
+    "n = 4 * a@",
+    "n=a  # noqa@",
+    "n: int = a@",
+    "a //= 2@",
+    "sts['body'] = self.body = a@",
+    "if a: n = a@",
+    "return a@",
+    "n = (@\n  a\n)",
+    "n = (\n  a\n)@",
+  )
+  lines = statement.replace("@", "  # require: even").split('\n').list()
+  before = "def f(a):\n  {lines.join("\n  ")}\n  last = 2"
+  after = "def f(a):\n  # {lines.join("\n  # ")}\n  last = 2"
+  expect refused_line(after) == Python.parse(before).requirements[0].line
+}
+
+test "other words may come before a requirement" {
+  expect placed("# == Body ==  # require: even\nn = 1") == ".<n>"
+  expect placed("n = 2  # n = 1  # require: even") == ".<n>"
+  expect placed("n = 2\n# n = 1  # require n: even") == ".<n>"
+}
+
 test "a script of any depth is read or refused" {
   (start, link, end) = each(
     ("if x: pass\n", "elif x: pass\n", ""),
