@@ -24,6 +24,7 @@
 
 ## Other rules
 - A `# require` comment that can't be understood or placed stops the check. Each `#` with no digit after it begins a comment of its own, so `(not a requirement)`, in capitals or not, only speaks for the last one before it.
+- A requirement that names no count is refused on a commented-out line, which is one that reads like an assignment, a `return` or a closing bracket.
 - A requirement inside a longer statement that names its count is checked once the statement is done.
 - A name in a rule is looked up as Python would from the comment's place, and has the number that it holds there. A variable that's assigned in only one place, from numbers and other such variables, also has its number above that line and in code that's never reached. Only then are `min`, `max`, `abs` and the rounding of a fraction worked out for it. `8.0` is whole, and a name after `plus` or `minus` may be negative.
 - Where a rule's number belongs, a word such as `sts`, `a` or `multiple` is a name, if nothing else there could be the number.

@@ -12,6 +12,9 @@ BRACKETS = {
     tokenize.LPAR: 1, tokenize.LSQB: 1, tokenize.LBRACE: 1, tokenize.RPAR: -1, tokenize.RSQB: -1, tokenize.RBRACE: -1,
 }
 
+# What shows that a comment is a line of an assignment or a `return`.
+CODE = re.compile(r"^return\b|^[)\]}]|[\w\]] *[-+*/%>]*= *[^= ]")
+
 
 @dataclass
 class Note:
@@ -63,13 +66,18 @@ def read_comments(text):
     for token in tokenize.generate_tokens(io.StringIO(text).readline):
         if token.type == tokenize.COMMENT:
             line, column = token.start
+            is_commented_out = False
             for part in filter(None, map(str.strip, re.split(r"#(?!\d)", token.string))):
                 if not re.match(r"require\b", part, re.IGNORECASE):
                     others.append(Comment(line, part))
+                    is_commented_out |= follows != line and bool(CODE.search(part))
                     continue
                 subject, colon, wording = part[len("require") :].partition(":")
                 if not colon:
                     raise Refusal(line, "a requirement needs a colon, as in '# require: multiple of 4'")
+                if is_commented_out and not subject.strip():
+                    advice = "its line is commented out, so remove this or name the count"
+                    raise Refusal(line, f"{advice}, as in '# require body: even'")
                 notes.append(Note(line, column, follows, depth > 0, subject.strip(), wording.strip()))
         elif token.type not in LAYOUT:
             follows = token.end[0]
