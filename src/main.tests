@@ -888,3 +888,59 @@ test "the requirement on a commented-out line isn't held against the next count"
   advice = "its line is commented out, so remove this or name the count"
   expect_refusal(script, "line 1: {advice}, as in '# require body: even'")
 }
+
+test "an odd count that's split properly drops no stitch" with scenarios {
+  script = """
+    chest = 96
+    body = 2 * round(chest * 1.1) + 1  # require: odd
+    left = body // 2
+    right = body - left
+    yoke = body + 10
+    half = yoke // 2
+    center = yoke % 2
+    BAND_STS = 7
+    under = BAND_STS // 2
+    over = BAND_STS - under
+    """
+
+  expect_sizes(script, "size,chest\nS,86\nM,96\n", 0, """
+    line 2: guaranteed: body is odd
+      S 191, M 213
+
+    Taken as measurements, which can be anything: chest
+    Taken as fixed in every size: BAND_STS
+    To change that, put '# fixed' or '# measurement' on a number's line.
+
+    Sizes that work: S, M
+
+    1 of 1 check guaranteed.
+    """)
+}
+
+test "a count that's split properly may be rounded to be odd" with scenarios {
+  script = """
+    chest = 96
+    body = round(chest * 2.2)  # require: odd
+    left = body // 2
+    right = body - left
+    """
+
+  expect_sizes(script, "size,chest\nS,86\nM,91\n", 1, """
+    line 2: not guaranteed: body must be odd, but it's only known to be a whole number
+      S 189, M 200 fails
+
+    Suggestion: change line 2 to
+        body = 2 * round((chest * 2.2 - 1) / 2) + 1  # require: odd
+    which is always odd, and fixes:
+      line 2: body must be odd
+      in your sizes: S 189 to 189, M 200 to 201
+
+    Taken as measurements, which can be anything: chest
+    To change that, put '# fixed' or '# measurement' on a number's line.
+
+    Sizes that work: S
+    Sizes that fail: M
+
+    0 of 1 check guaranteed.
+    """)
+}
