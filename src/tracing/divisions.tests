@@ -1,3 +1,4 @@
+import /src/checks
 import ./helpers { verdicts }
 
 test "a division of stitches has to come out even" {
@@ -264,4 +265,77 @@ test "a whole count is checked however its share is rounded, unless that gives a
   expect by_divisor(start, "cm = {share}", measured_divisors).join("") == ""
   expect by_divisor(start, "m = D * {share}", counted_divisors).join("") == ""
   expect by_divisor("n = STS[x]", "h = {share}", counted_divisors).join("") == ""
+}
+
+// Lines that split `n` into OF pieces. Some keep what's left, and some only give the same number.
+table Step       | code: Str {
+  piece          | "left = n // OF"
+  floored_piece  | "left = math.floor(n / OF)"
+  helped_piece   | "left = part(n)"
+  other_piece    | "front = n // OF"
+  piece_of_piece | "side = right // 2; other = right - side"
+  rest           | "right = n - (OF - 1) * left"
+  rest_at_once   | "right = n - n // OF * (OF - 1)"
+  larger_piece   | "right = left + n % OF"
+  in_a_pair      | "left, right = pieces(n)"
+  center         | "center = n % OF"
+  rest_of_all    | "center = n - left * OF"
+  same_as_rest   | "seamed = left + 1"
+  same_as_center | "seam_sts = 1"
+  rest_of_twin   | "over = twin - (OF - 1) * left"
+  center_of_twin | "extra = twin % OF"
+}
+
+type Steps = List<Step> where it.size <= 6
+type Pieces = Int where 2 <= it <= 4
+type Extra = Int where 0 <= it <= 11
+
+// The lines that have a division to check, and whether that's exact.
+fn divisions_by_line(start: Str, steps: [Step], of: Pieces) -> Map<Int, Bool> {
+  script = """
+    import math
+    def part(v): return v // OF
+    def pieces(v): return v // OF, v - (OF - 1) * (v // OF)
+    {start}
+    left, right = round(x), round(y)
+    {steps.map(step => copy step.code).join("\n")}
+    """
+
+  traced = follow(syntax.Python.parse(script.replace("OF", "{of}")))
+  Map.of_pairs(
+    traced.visits.map(
+      (check, visits) => (check.line, checks.verdict(visits, traced.definitions) is :guaranteed)
+    )
+  )
+}
+
+test "however a count is rounded, the same remainders are kept" (
+  steps: Steps,
+  of: Pieces,
+  extra: Extra,
+) {
+  unrounded = divisions_by_line("n, twin = round(x), round(y)", steps, of)
+  starts: List<Text> = [
+    "n, twin = 24 * round(x) + {extra}, 24 * round(y) + {extra}",
+    "n, twin = 2 * round(x) + {extra}, 2 * round(y) + {extra}",
+    "n, twin = {24 + extra}, {24 + extra}  # fixed",
+  ]
+
+  for start in starts {
+    rounded = divisions_by_line(start, steps, of)
+    expect rounded.all((line, is_exact) => is_exact or unrounded.has(line))
+    expect unrounded.all((line, _) => rounded.has(line))
+  }
+}
+
+test "an exact division keeps its line, even if the script would keep a remainder" {
+  start = each("n *= 2", "n = 8  # fixed")
+  expect verdicts([start, "left = n // 2", each("right = n - left", "center = n % 2")])
+    == "guaranteed"
+}
+
+test "a number that only equals a remainder doesn't keep it" {
+  start = each("n = 2 * n + 1; twin = 2 * round(y) + 1", "n = twin = 7  # fixed")
+  line = each("right = left + 1", "center = 1", "right = twin - left", "center = twin % 2")
+  expect verdicts([start, "left = n // 2", line]) == "never_met"
 }
