@@ -44,11 +44,12 @@
 - A shift is only followed if its number of places is written out. `n >> 2 << 2` is a rounding, and any other `<<` may give anything.
 - A remainder that's stored or returned counts as kept, even if it's never used, though the `_` of `half, _ = divmod(n, 2)` doesn't.
 - A kept remainder excuses the division that it's worked out from, and only on the same route. One in a loop, a `try` or other code that may be skipped only excuses a division in that code. One that names none, such as `n % 3`, excuses the last `n // 3` before it, or else the first after. If it comes after exactly one division for each piece, as a center stitch does after two halves, it excuses them all. So a center stitch that's written between the two halves excuses only the first.
+- A remainder is kept by how it's worked out, and not by its number. So `left + 1` doesn't keep what an odd count leaves, and a constant's remainder doesn't excuse another constant that has the same number.
 - A conflict is about one route through the script that reaches all of its checks, and rules 4 and 5 are read that way. Sizes that take another route, or reach the checks on different rounds of a loop, may be fine. It isn't named if meeting the others keeps the script away from one of them. The count that it names may be any whole number, but not a fraction, while the others keep their roundings. A test that isn't of a remainder, such as `if cropped`, may go either way each time, even if it's written twice.
 - A conflict is left out if another number for a constant that its rules name would end it.
 - A conflict over a constant may be missed if a rule's multiple comes from that constant, since other multiples are only tried by their remainders by the script's own.
 - A rounding is only suggested where a count is rounded already, or may not be whole. The one that fixes most wins, and then the later line. Several suggestions each work alone, and all together.
-- A suggestion gives whole lines, comments included, to paste at the first one's indent. A line gets only one suggestion, and none if it has a control character other than a tab. None is given that would stop a guaranteed check from being reached.
+- A suggestion gives whole lines, comments included, to paste at the first one's indent. A line gets only one suggestion, and none if it has a control character other than a tab. None is given that would take away a guaranteed check, as by keeping the script from it, or by giving an exact division a remainder to keep.
 - A rounding may be missed if one check alone needs a multiple of hundreds of stitches, or depends on very many branches.
 - A tuple of a thousand values or more, counting those in the tuples that it holds, may be anything.
 - A search that takes too long gives up, and the report says "undecided", or that there may be more conflicts.

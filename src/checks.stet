@@ -1,7 +1,7 @@
 // What a script asks of its counts, and whether that always holds.
 import ./arithmetic/multiples { Divisor, Multiple }
 import ./arithmetic/search { Answer, all_hold }
-import ./arithmetic/sums { Fact, Values }
+import ./arithmetic/sums { Fact, Sum, Values }
 import ./arithmetic/unknowns { Definition, Known, follows }
 
 pub data Check { line: Int, subject: Text, demand: Demand }
@@ -11,7 +11,9 @@ pub type Demand =
   | division(Text, Divisor?)      // its code, and the divisor if that's fixed
 
 // One way of arriving at a check. It's met if the count is whole and its remainder fits.
-pub data Visit { path: List<Fact>, is_whole: Fact, fits: Fact } where fits.is_in
+// A division's `identity` tells apart fixed counts that are the same number.
+pub data Visit { path: List<Fact>, is_whole: Fact, fits: Fact, identity: Sum = Sum {} }
+  where fits.is_in
 
 pub fn Visit.facts(self) -> List<Fact> { @path + [@is_whole, @fits] }
 

@@ -76,3 +76,12 @@ test "the edited script isn't decoded a second time" {
   source = concat(["# coding: latin-1\nn = round(x * g)  # require: even (c", [0xf4], "tes)"])
   expect suggested([syntax.Python.decode(source)]) == ["n = 2 * round(x * g / 2) [2]"]
 }
+
+test "a count that's split properly may be rounded for a later check" {
+  expect suggested([
+    "body = round(x * g)",
+    "left = body // 2",
+    each("right = body - left", "center = body % 2"),
+    "panel = body - 10  # require: multiple of 8 plus 3",
+  ]) == ["body = 8 * round((x * g - 5) / 8) + 5 [4]"]
+}

@@ -15,7 +15,18 @@ pub fn Kind.mixed_with(self, other: Kind) -> Kind {
   if Int(self) < Int(other) { other } else { self }
 }
 
-pub data Count { kind: Kind, sum: Sum }
+// A sum doesn't show all that went into it, as when `(2a + 1) // 2` comes to plain `a`. The makeup
+// says how many times the count has each such part, by its position in the Algebra's parts.
+pub data Count { kind: Kind, sum: Sum, makeup: Sum = Sum {} }
+
+type Part =
+  | fixed_number(Size)     // that of one variable
+  | piece(Count, Divisor)  // a quotient that needs no unknown of its own
+
+// Tells apart counts that only happen to be the same number, such as two constants that are both 7.
+pub fn Count.identity(self) -> Sum {
+  if @sum.as_constant() is none { Sum {} } else { @makeup }
+}
 
 pub fn Count.as_constant(self) -> Small? {
   if @kind is :unsure { none } else { @sum.as_constant() }
@@ -23,7 +34,7 @@ pub fn Count.as_constant(self) -> Small? {
 
 pub type Value =
   | count(Count)
-  | ratio(Sum, Divisor)  // what `/` gives for whole numbers
+  | ratio(Count, Divisor)  // what `/` gives for whole numbers
   | truth(Fact)
   | tuple(List<Value>)
 
@@ -34,10 +45,21 @@ pub fn Value.as_divisor(self) -> Divisor? {
   Divisor.of(try count.as_constant())
 }
 
+// Leaves out what has no bearing on which number it is.
+pub fn Value.plain(self) -> Value {
+  match self {
+    :count(count) => :count(Count { kind: count.kind, sum: count.sum })
+    :ratio(count, divisor) => :ratio(Count { kind: :whole, sum: count.sum }, divisor)
+    :truth(_) => self
+    :tuple(items) => :tuple(items.map(item => item.plain()))
+  }
+}
+
 pub type Algebra {
   pub readonly definitions: List<Definition> = [],
   pub readonly known: Known = Known {},  // what holds whichever values the free unknowns have
   by_definition: Map<Definition, Unknown> = Map(),
+  parts: Map<Part, Size> = Map(),  // with their positions
 }
   claim @known.follows_from(@definitions)
   claim every definition, unknown in @by_definition { @definitions.get(unknown) == definition }
@@ -88,6 +110,61 @@ pub fn Algebra.quotient(edit self, sum: Sum, divisor: Divisor) -> Sum {
   sum.floor_div(divisor) else @define(:quotient(copy sum, divisor))
 }
 
+fn Algebra.makeup_of(edit self, part: Part) -> Sum {
+  next = @parts.size
+  Sum.of(@parts.get_or_insert(part, next))
+}
+
+// Returns left + factor * right. One that's too large to follow is left empty, and keeps nothing.
+fn combined(left: Sum, factor: Small, right: Sum) -> Sum {
+  left.add_scaled(factor, right) else Sum {}
+}
+
+// A number that's written in the script, once this variable has made it fixed.
+pub fn Algebra.fixed_number(edit self, sum: Sum, variable: Size) -> Value {
+  :count(Count { kind: :fixed, sum, makeup: @makeup_of(:fixed_number(variable)) })
+}
+
+// One of the equal pieces of a whole count, rounded down.
+fn Algebra.piece(edit self, count: Count, divisor: Divisor) -> Count {
+  makeup = if count.kind is :written or count.sum.floor_div(divisor) is none {
+    Sum {}
+  } else if count.sum.constant % divisor == 0 and count.makeup.floor_div(divisor) is some(share) {
+    share
+  } else {
+    @makeup_of(:piece(Count { kind: :whole, sum: count.sum, makeup: count.identity() }, divisor))
+  }
+
+  Count { kind: count.kind, sum: @quotient(count.sum, divisor), makeup }
+}
+
+// Says that a count is `whole - pieces * (whole // of)`.
+pub data Split { whole: Count, of: Divisor, pieces: Int }
+
+// Finds each way in which a count was worked out as another, less some equal pieces of it.
+pub fn Algebra.splits(self, count: Count) -> List<Split> {
+  var found = List<Split>()
+  for term in count.sum.terms {
+    :quotient(sum, of) = @definitions[term.unknown] else continue
+    if sum.add_scaled(term.factor, Sum.of(term.unknown)) == count.sum {
+      found.push(Split { whole: Count { kind: :whole, sum }, of, pieces: -term.factor })
+    }
+  }
+
+  for term in count.makeup.terms {
+    :piece(whole, of) = @parts.key_at(term.unknown) else continue
+    if whole.sum.constant % of == 0 { continue }  // It leaves nothing to keep.
+    piece = whole.sum.floor_div(of) else panic("it needed no unknown of its own")
+    sum = count.sum.add_scaled(-term.factor, piece) else continue
+    makeup = combined(count.makeup, -term.factor, Sum.of(term.unknown))
+    if sum == whole.sum and Count { kind: :whole, sum, makeup }.identity() == whole.identity() {
+      found.push(Split { whole, of, pieces: -term.factor })
+    }
+  }
+
+  found
+}
+
 pub fn Algebra.only_if(edit self, fact: Fact, sum: Sum) -> Sum {
   @define(:only_if(copy fact, copy sum))
 }
@@ -95,14 +172,14 @@ pub fn Algebra.only_if(edit self, fact: Fact, sum: Sum) -> Sum {
 pub fn Algebra.count(edit self, value: Value) -> Count {
   match value {
     :count(count) => count
-    :ratio(sum, divisor) => Count { kind: :unsure, sum: @quotient(sum, divisor) }
+    :ratio(whole, divisor) => Count { kind: :unsure, sum: @quotient(whole.sum, divisor) }
     :truth(fact) => Count { kind: :whole, sum: @only_if(fact, constant(1)) }
     :tuple(_) => Count { kind: :unsure, sum: @any_sum() }
   }
 }
 
 pub fn Algebra.is_whole(edit self, value: Value) -> Fact {
-  if value is :ratio(sum, divisor) { return Fact { sum, multiple: Multiple { of: divisor } } }
+  if value is :ratio(whole, of) { return Fact { sum: whole.sum, multiple: Multiple { of } } }
   if @count(value).kind is :unsure { @any_fact() } else { always_true }
 }
 
@@ -127,29 +204,47 @@ pub fn Algebra.add(edit self, left: Value, sign: Small, right: Value) -> Value {
   require sign.abs() == 1
 
   (a, b) = (@count(left), @count(right))
-  if left is :ratio(sum, divisor) and b.kind is not :unsure {
-    return :ratio(@add_scaled(sum, sign * divisor, b.sum), divisor)
+  if left is :ratio(whole, divisor) and b.kind is not :unsure {
+    return :ratio(@add_counts(whole, sign * divisor, b), divisor)
   }
 
   // Two fractions can add up to any whole number.
   if a.kind is :unsure and b.kind is :unsure { return @any_value() }
-  :count(Count { kind: a.kind.mixed_with(b.kind), sum: @add_scaled(a.sum, sign, b.sum) })
+  :count(@add_counts(a, sign, b))
+}
+
+fn Algebra.add_counts(edit self, left: Count, factor: Small, right: Count) -> Count {
+  Count {
+    kind: left.kind.mixed_with(right.kind),
+    sum: @add_scaled(left.sum, factor, right.sum),
+    makeup: combined(left.makeup, factor, right.makeup),
+  }
 }
 
 // A ratio isn't followed through this, since in Python `1 / 49 * 49` is less than 1.
 pub fn Algebra.multiply(edit self, left: Value, right: Value) -> Value {
   (a, b) = (@count(left), @count(right))
   kind = a.kind.mixed_with(b.kind)
-  if kind is :unsure { @any_value() } else { :count(Count { kind, sum: @product(a.sum, b.sum) }) }
+  if kind is :unsure { return @any_value() }
+  :count(Count { kind, sum: @product(a.sum, b.sum), makeup: @makeup_of_product(a, b) })
+}
+
+// One side says how many times the other is taken. Of two numbers, a piece is what's taken.
+fn Algebra.makeup_of_product(self, a: Count, b: Count) -> Sum {
+  has_piece = a.makeup.terms.any(term => @parts.key_at(term.unknown) is :piece(_, _))
+  match (a.as_constant(), b.as_constant()) {
+    (none, some(times)) => combined(Sum {}, times, a.makeup)
+    (_, some(times)) if has_piece or b.makeup == Sum {} => combined(Sum {}, times, a.makeup)
+    (some(times), _) => combined(Sum {}, times, b.makeup)
+    (none, none) => Sum {}
+  }
 }
 
 pub fn Algebra.divide(edit self, left: Value, right: Value) -> Value {
   count = @count(left)
   divisor = right.as_divisor() else return @any_value()
   if count.kind is :written | :unsure { return @any_value() }
-  if not Multiple(divisor, 0).includes(@known.of_sum(count.sum)) {
-    return :ratio(count.sum, divisor)
-  }
+  if not Multiple(divisor, 0).includes(@known.of_sum(count.sum)) { return :ratio(count, divisor) }
 
   @floor_divide(left, right)
 }
@@ -158,7 +253,7 @@ pub fn Algebra.floor_divide(edit self, left: Value, right: Value) -> Value {
   count = @count(left)
   divisor = right.as_divisor() else return @any_value(:whole)
   if count.kind is :unsure { return @any_value(:whole) }
-  :count(Count { ..count, sum: @quotient(count.sum, divisor) })
+  :count(@piece(count, divisor))
 }
 
 pub fn Algebra.remainder(edit self, left: Value, right: Value) -> Value {
@@ -167,22 +262,23 @@ pub fn Algebra.remainder(edit self, left: Value, right: Value) -> Value {
 }
 
 pub fn Algebra.round(edit self, value: Value, direction: Direction) -> Value {
-  :ratio(sum, divisor) = value else {
+  :ratio(whole, divisor) = value else {
     return if @count(value).kind is :unsure { @any_value(:whole) } else { value }
   }
 
-  down = @quotient(sum, divisor)
-  if direction is :down { return :count(Count { kind: :whole, sum: down }) }
+  down = @piece(whole, divisor)
+  if direction is :down { return :count(Count { ..down, kind: :whole }) }
 
   // Whether `round` and `int` go up depends on more than a remainder, so they may go either way.
   step = if direction is :up { constant(1) } else { @only_if(@any_fact(), constant(1)) }
   extra = @only_if(@is_whole(value).opposite(), step)
-  :count(Count { kind: :whole, sum: @add_scaled(down, 1, extra) })
+  :count(Count { kind: :whole, sum: @add_scaled(down.sum, 1, extra) })
 }
 
 pub fn Algebra.choose(edit self, test: Fact, yes: Value, no: Value) -> Value {
   if yes == no { return yes }
   match (yes, no) {
+    (:ratio(a, of), :ratio(b, other_of)) if a.sum == b.sum and of == other_of => yes
     (:tuple(these), :tuple(those)) if these.size == those.size => {
       :tuple(List.filled_by(these.size, at => @choose(test, these[at], those[at])))
     }
@@ -193,7 +289,8 @@ pub fn Algebra.choose(edit self, test: Fact, yes: Value, no: Value) -> Value {
         return :truth(Fact { sum, multiple: multiples.odd })
       }
 
-      :count(Count { kind: a.kind.mixed_with(b.kind), sum })
+      makeup = if a.makeup == b.makeup { a.makeup } else { Sum {} }
+      :count(Count { kind: a.kind.mixed_with(b.kind), sum, makeup })
     }
   }
 }

@@ -34,7 +34,7 @@ fn Tracer.visit_division(edit self, division: Expression, values: [Value]) {
   }
 
   visit = match divisor.as_divisor() {
-    some(of) => @visit(dividend, Multiple { of })
+    some(of) => @division_visit(dividend, of)
     none => @visit(@algebra.any_value(), multiples.any_whole)  // The quotient is unknown.
   }
 
@@ -45,6 +45,10 @@ fn Tracer.visit_division(edit self, division: Expression, values: [Value]) {
   } else {
     @lengths.push((check, visit))
   }
+}
+
+fn Tracer.division_visit(edit self, dividend: Value, of: Divisor) -> Visit {
+  Visit { ..@visit(dividend, Multiple { of }), identity: @algebra.count(dividend).identity() }
 }
 
 // Says whether an expression is a measurement or a product, as in `chest * 22 // 10`.
@@ -113,22 +117,20 @@ fn Tracer.spot_leftover(edit self, stored: Expression, value: Value) {
 
   :count(count) = value else return
   if stored.form is :variable(_) { return }
-  for term in count.sum.terms {
-    :quotient(dividend, of) = @algebra.definitions[term.unknown] else continue
-    if of - 1 <= -term.factor <= of
-        and dividend.add_scaled(term.factor, Sum.of(term.unknown)) == count.sum {
-      // What a call gives has been looked at already, where it was returned.
-      is_call = stored.form is :call(_, _)
-      fits = Fact { sum: dividend, multiple: Multiple { of } }
-      @kept.push(Leftover {
-        division: Visit { path: copy @state.path, is_whole: copy sums.always_true, fits },
-        pieces: -term.factor,
-        own: if is_call { [] } else { @divisions_in(stored) },
-        used: @divisions_before(stored),
-        is_new: not is_call and has_division(stored),
-        position: @visits.size,
-      })
-    }
+  for split in @algebra.splits(count) {
+    if not (split.of - 1 <= split.pieces <= split.of) { continue }
+
+    // What a call gives has been looked at already, where it was returned.
+    is_call = stored.form is :call(_, _)
+    division = @division_visit(:count(split.whole), split.of)
+    @kept.push(Leftover {
+      division,
+      pieces: split.pieces,
+      own: if is_call { [] } else { @divisions_in(stored) },
+      used: @divisions_before(stored),
+      is_new: not is_call and has_division(stored),
+      position: @visits.size,
+    })
   }
 }
 

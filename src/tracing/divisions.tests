@@ -291,7 +291,7 @@ type Pieces = Int where 2 <= it <= 4
 type Extra = Int where 0 <= it <= 11
 
 // The lines that have a division to check, and whether that's exact.
-fn divisions_by_line(start: Str, steps: [Step], of: Pieces) -> Map<Int, Bool> {
+fn divisions_by_line(start: Str, steps: [Step], of: Str) -> Map<Int, Bool> {
   script = """
     import math
     def part(v): return v // OF
@@ -301,7 +301,7 @@ fn divisions_by_line(start: Str, steps: [Step], of: Pieces) -> Map<Int, Bool> {
     {steps.map(step => copy step.code).join("\n")}
     """
 
-  traced = follow(syntax.Python.parse(script.replace("OF", "{of}")))
+  traced = follow(syntax.Python.parse(script.replace("OF", of)))
   Map.of_pairs(
     traced.visits.map(
       (check, visits) => (check.line, checks.verdict(visits, traced.definitions) is :guaranteed)
@@ -311,18 +311,20 @@ fn divisions_by_line(start: Str, steps: [Step], of: Pieces) -> Map<Int, Bool> {
 
 test "however a count is rounded, the same remainders are kept" (
   steps: Steps,
-  of: Pieces,
+  pieces: Pieces,
   extra: Extra,
 ) {
-  unrounded = divisions_by_line("n, twin = round(x), round(y)", steps, of)
+  (named, of) = ("REPEAT = {pieces}; ", each("{pieces}", "REPEAT"))
+  unrounded = divisions_by_line("{named}n, twin = round(x), round(y)", steps, of)
   starts: List<Text> = [
     "n, twin = 24 * round(x) + {extra}, 24 * round(y) + {extra}",
     "n, twin = 2 * round(x) + {extra}, 2 * round(y) + {extra}",
     "n, twin = {24 + extra}, {24 + extra}  # fixed",
+    "n, twin = 6 * REPEAT + {extra}, {6 * pieces + extra}  # fixed",
   ]
 
   for start in starts {
-    rounded = divisions_by_line(start, steps, of)
+    rounded = divisions_by_line(named + start, steps, of)
     expect rounded.all((line, is_exact) => is_exact or unrounded.has(line))
     expect unrounded.all((line, _) => rounded.has(line))
   }
@@ -335,7 +337,11 @@ test "an exact division keeps its line, even if the script would keep a remainde
 }
 
 test "a number that only equals a remainder doesn't keep it" {
-  start = each("n = 2 * n + 1; twin = 2 * round(y) + 1", "n = twin = 7  # fixed")
+  start = each(
+    "n = 2 * n + 1; twin = 2 * round(y) + 1",
+    "n = twin = 7  # fixed",
+    "A = B = 14  # fixed\nn, twin = A // 2, B // 2  # remainder ok",
+  )
   line = each("right = left + 1", "center = 1", "right = twin - left", "center = twin % 2")
   expect verdicts([start, "left = n // 2", line]) == "never_met"
 }

@@ -24,7 +24,7 @@ fn Tracer.disown(edit self, owner: VariableId) {
 fn Tracer.note_write(edit self, variable: VariableId, value: Value) {
   written = @script.variables[variable].slot else return @disown(variable)
   @lose(@state.slots.keys().filter(held => {
-    written.may_change(@slot(held)) and @state.values.get(held) != value
+    written.may_change(@slot(held)) and @state.values.get(held)?.plain() != value.plain()
   }))
 
   @state.slots.add(variable)

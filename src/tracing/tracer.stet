@@ -322,7 +322,7 @@ fn Tracer.assign(edit self, assignment: Assignment) {
   for pattern in assignment.patterns { @note_divisions(pattern, assignment.value) }
 
   // A count that only follows from others can't be rounded, since stitches would come from nowhere.
-  is_unrounded = value is :count(Count { kind: :unsure, sum })
+  is_unrounded = value is :count(Count { kind: :unsure, sum, .. })
     and sum.unknowns().any(unknown => unknown >= first_new)
   is_plain = assignment.span.start < assignment.span.end
   if assignment.patterns is [:single(target)]
@@ -386,8 +386,9 @@ fn Tracer.named(edit self, target: Target, value: Value, usual: Role) -> Value {
   role: Role = @naming.of(target) else if count.kind is :fixed { :fixed } else { usual }
 
   if role is :measurement { return @as_measurement(target) }
-  if count.kind is :written { @roles.add((target.variable, role)) }
-  :count(Count { ..count, kind: :fixed })
+  if count.kind is :fixed { return value }
+  @roles.add((target.variable, role))
+  @algebra.fixed_number(count.sum, target.variable)
 }
 
 fn Tracer.as_measurement(edit self, target: Target) -> Value {
