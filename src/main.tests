@@ -944,3 +944,16 @@ test "a count that's split properly may be rounded to be odd" with scenarios {
     0 of 1 check guaranteed.
     """)
 }
+
+test "no rounding is suggested for a list" with scenarios {
+  script = """
+    CHESTS = [86, 96, 106]
+    cast_on = [round(chest * 2.2) for chest in CHESTS]  # require: multiple of 4
+    """
+
+  expect_report(script, 1, """
+    line 2: not guaranteed: cast_on must be a multiple of 4, but it's not known to be a whole number
+
+    0 of 1 check guaranteed.
+    """)
+}

@@ -85,3 +85,12 @@ test "a count that's split properly may be rounded for a later check" {
     "panel = body - 10  # require: multiple of 8 plus 3",
   ]) == ["body = 8 * round((x * g - 5) / 8) + 5 [4]"]
 }
+
+test "`None` isn't rounded" {
+  expect suggested([
+    "cuff = None",
+    "if ribbed: cuff = 4 * round(wrist * 2.2 / 4)",
+    "if cuff is not None:",
+    "  pass  # require cuff: multiple of 4",
+  ]) == []
+}
