@@ -49,6 +49,7 @@
 - A conflict is left out if another number for a constant that its rules name would end it.
 - A conflict over a constant may be missed if a rule's multiple comes from that constant, since other multiples are only tried by their remainders by the script's own.
 - A rounding is only suggested where a count is rounded already, or may not be whole. The one that fixes most wins, and then the later line. Several suggestions each work alone, and all together.
+- No rounding is suggested where the script shows that the value may not be a number, on any route or call. That's followed through variables, arithmetic, branches, loops and the script's functions, and a test such as `if v` or `v is not None` rules out `None`. A call goes by the lists in [sorts.py](src/script/reader/sorts.py), or by what its `return`s show if it isn't followed. An item of a table, a field that isn't read back and the parameter of a function that's checked for any arguments are merely unknown, whatever their annotations.
 - A suggestion gives whole lines, comments included, to paste at the first one's indent. A line gets only one suggestion, and none if it has a control character other than a tab. None is given that would take away a guaranteed check, as by keeping the script from it, or by giving an exact division a remainder to keep.
 - A rounding may be missed if one check alone needs a multiple of hundreds of stitches, or depends on very many branches.
 - A tuple of a thousand values or more, counting those in the tuples that it holds, may be anything.

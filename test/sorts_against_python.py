@@ -38,7 +38,7 @@ OTHERS = [
     "{k: x for k in NAMES}", "(round(x), 2)", "(v for v in NAMES)", "'96'", "f'{round(x)} sts'", "b'96'", "...",
     "lambda: x", "list(STS)", "dict(body=x)", "sorted(NAMES)", "str(x)", "range(round(x))", "divmod(round(x), 2)",
     "'{} sts'.format(x)", "', '.join(NAMES)", "STS.values()", "NAMES.copy()", "NAMES[1:]", "NAMES + NAMES",
-    "NAMES * round(x)", "size * 2", "'%d sts' % x", "STS | {'L': 1}", "rows()", "announce(x)", "give_up()",
+    "NAMES * round(x)", "size * 2", "'%d sts' % x", "STS | STS", "rows()", "announce(x)", "give_up()",
     "maybe(x)", "cached()", "Piece()", "piece.counts()",
 ]
 
@@ -63,6 +63,7 @@ GUARDED = [
     "n = v or (@)", "n = v if v else (@)", "n = (@) if not v else v", "n = v if v is not None else (@)",
     "n = (@) if v is None else v", "n = (@) if v == None or flag else v", "n = v if flag and v != None else (@)",
     "if v is None: v = (@)\nn = v if flag else round(x)", "n = v * 2.2 if flag and ask else (@)",
+    "n = max(v, 3) if flag and ask else (@)",
 ]
 
 

@@ -131,10 +131,27 @@ pub data Span { start: Size, end: Size }
 
 pub fn Script.code(self, span: Span) -> Str { @text[span.start..span.end] }
 
-pub data Expression { form: Form, line: Int, span: Span, detail: Detail = :plain }
+pub data Expression {
+  form: Form,
+  line: Int,
+  span: Span,
+  detail: Detail = :plain,
+  sort: Sort = :number,  // what it shows by itself, whatever its variables and followed calls give
+}
+
+// What the script shows that a value may be. Each covers those before it.
+pub type Sort =
+  | number   // or anything that's merely unknown
+  | nothing  // `None`
+  | other    // a list, a dictionary, text and so on
+
+pub fn Sort.either(self, other: Sort) -> Sort {
+  if Int(self) < Int(other) { other } else { self }
+}
 
 // What a form leaves out, since it only matters to real numbers. It's only read for a size's run,
-// or if a requirement mentions a variable, whose number may depend on it.
+// or if a requirement mentions a variable, whose number may depend on it. But every script has the
+// last four.
 pub type Detail =
   | plain
   | float(F64)  // a number that's written with a point or an exponent
@@ -146,6 +163,8 @@ pub type Detail =
   | closure(List<VariableId>)  // a lambda or a generator, and the variables that it reads
   | earlier  // one of the values that its variable has had, as after an exception
   | definition  // a function or a class
+  | same_sort  // `:=`, `|` or `&`, which gives the sort of value that it's given
+  | none_test(VariableId, Bool)  // as in `v is None`, with its answer if the variable is `None`
 
 pub data Comparison { operation: Operation, is_negated: Bool }
 

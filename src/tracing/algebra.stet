@@ -3,6 +3,7 @@
 import /src/arithmetic/multiples { Divisor, Multiple, Small, floored }
 import /src/arithmetic/sums { Fact, Sum, Unknown, Values, always_true, constant }
 import /src/arithmetic/unknowns { Definition, Known, follows }
+import /src/script/syntax { Sort }
 
 // A result is of the last kind that went into it.
 pub type Kind =
@@ -17,7 +18,7 @@ pub fn Kind.mixed_with(self, other: Kind) -> Kind {
 
 // A sum doesn't show all that went into it, as when `(2a + 1) // 2` comes to plain `a`. The makeup
 // says how many times the count has each such part, by its position in the Algebra's parts.
-pub data Count { kind: Kind, sum: Sum, makeup: Sum = Sum {} }
+pub data Count { kind: Kind, sum: Sum, makeup: Sum = Sum {}, sort: Sort = :number }
 
 type Part =
   | fixed_number(Size)     // that of one variable
@@ -43,6 +44,23 @@ pub type Direction = nearest | down | up | toward_zero
 pub fn Value.as_divisor(self) -> Divisor? {
   :count(count) = self else return none
   Divisor.of(try count.as_constant())
+}
+
+pub fn Value.sort(self) -> Sort {
+  match self {
+    :count(count) => count.sort
+    :ratio(_, _) | :truth(_) => :number
+    :tuple(_) => :other
+  }
+}
+
+// Notes that it may also be of this sort, unless it's known to be a number.
+pub fn Value.allow(edit self, sort: Sort) {
+  if edit self is :count(count) and count.kind is :unsure { count.sort = count.sort.either(sort) }
+}
+
+pub fn Value.rule_out_none(edit self) {
+  if edit self is :count(count) and count.sort is :nothing { count.sort = :number }
 }
 
 // Leaves out what has no bearing on which number it is.
@@ -174,7 +192,7 @@ pub fn Algebra.count(edit self, value: Value) -> Count {
     :count(count) => count
     :ratio(whole, divisor) => Count { kind: :unsure, sum: @quotient(whole.sum, divisor) }
     :truth(fact) => Count { kind: :whole, sum: @only_if(fact, constant(1)) }
-    :tuple(_) => Count { kind: :unsure, sum: @any_sum() }
+    :tuple(_) => Count { kind: :unsure, sum: @any_sum(), sort: :other }
   }
 }
 
@@ -290,7 +308,7 @@ pub fn Algebra.choose(edit self, test: Fact, yes: Value, no: Value) -> Value {
       }
 
       makeup = if a.makeup == b.makeup { a.makeup } else { Sum {} }
-      :count(Count { kind: a.kind.mixed_with(b.kind), sum, makeup })
+      :count(Count { kind: a.kind.mixed_with(b.kind), sum, makeup, sort: a.sort.either(b.sort) })
     }
   }
 }

@@ -48,7 +48,8 @@ fn Tracer.run_function(edit self, id: FunctionId) -> Value {
   @run(function.body)
   _ = @running.pop()
 
-  @state.result = @algebra.any_value()  // Reaching the end returns None.
+  @state.result = @algebra.any_value()
+  @state.result.allow(:nothing)  // Reaching the end returns None.
   @rejoin(replace(edit @returns, outer))
   @forget(function.locals)
   replace(edit @state.result, :tuple([]))

@@ -25,7 +25,7 @@ fn Tracer.evaluate(edit self, expression: Expression) -> Value {
       value
     }
     :apply(:choose, [test, yes, no]) => {
-      var other = @fork(@test(test))
+      var other = @fork_on(test)
       @state.result = @evaluate(yes)
       swap(edit @state, edit other)
       @evaluate_and_rejoin(no, other)
@@ -35,6 +35,7 @@ fn Tracer.evaluate(edit self, expression: Expression) -> Value {
       is_true = @algebra.is_true(value)
       var cut_short = @fork(if operation is :both { is_true } else { is_true.opposite() })
       cut_short.result = value
+      if operation is :either { cut_short.result.rule_out_none() }
       @evaluate_and_rejoin(second, cut_short)
     }
     :apply(operation, operands) => {
@@ -49,7 +50,7 @@ fn Tracer.evaluate(edit self, expression: Expression) -> Value {
       if operation is :unseen { @overwrite(:anything) }
       if operation is :divide | :floor_divide { @visit_division(expression, values) }
       if @is_rounding(expression, values) { @times_rounded += 1 }
-      apply(operation, values, edit @algebra)
+      with_sort(apply(operation, values, edit @algebra), expression, values)
     }
   }
 }

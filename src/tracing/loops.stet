@@ -203,9 +203,12 @@ fn Tracer.widen(edit self, edit drifts: Map<VariableId, Drift>, before: State) -
     moved = @algebra.known.of_sum(@algebra.add_scaled(now.sum, -1, drift.start.sum))
     stride = drift.stride.gcd(moved.of).gcd(moved.plus)
     kind = drift.start.kind.mixed_with(now.kind)
-    is_wider = is_wider or stride != drift.stride or kind != drift.start.kind
+    sort = drift.start.sort.either(now.sort)
+    is_wider =
+      is_wider or (stride, kind, sort) != (drift.stride, drift.start.kind, drift.start.sort)
     drift.stride = stride
     drift.start.kind = kind
+    drift.start.sort = sort
     drift.per_round = @algebra.add_scaled(now.sum, -1, was.sum).as_constant()
   }
 

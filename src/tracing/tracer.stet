@@ -1,5 +1,5 @@
 // Steps through a script with its measurements unknown, and notes each visit to a check.
-part calls, divisions, expressions, loops, names, outline, slots
+part calls, divisions, expressions, loops, names, outline, slots, sorts
 
 import /src/arithmetic/multiples { Divisor, Modulus, Multiple, Small }
 import /src/arithmetic/sums { Fact, Sum, Unknown, constant }
@@ -10,7 +10,7 @@ import /src/script/naming { Role }
 import /src/script/roles { Roles }
 import /src/script/syntax {
   Argument, Assignment, Expression, FunctionId, Key, Loop, Operation, Pattern, Refusal, Script,
-  Requirement, Slot, Span, Statement, Target, VariableId,
+  Requirement, Slot, Sort, Span, Statement, Target, VariableId,
 }
 import /src/script/wording { Amount, Numbers, Rule, Wording }
 import ./algebra { Algebra, Count, Value }
@@ -82,6 +82,7 @@ data Tracer {
   freed: Set<Unknown> = Set(),
   moved: Map<(Check, Visit), Fact> = Map(),
   roundings: Map<Target, Assignment> = Map(),
+  non_numbers: Set<Target> = Set(),  // the places that may be given something else, at any time
   times_rounded: Int = 0,
 }
 
@@ -208,7 +209,7 @@ fn Tracer.finish(self) -> Trace {
     counts: @counts,
     freed: @freed,
     moved: @moved,
-    roundings: @roundings,
+    roundings: @roundings.filter((place, _) => not @non_numbers.has(place)),
   }
 }
 
@@ -277,7 +278,7 @@ fn Tracer.run(edit self, block: [Statement]) {
       :evaluate(expression) => _ = @evaluate(expression)
       :overwrite(key) => @overwrite(key)
       :branch(branch) => {
-        var other = if branch.test is some(test) { @fork(@test(test)) } else { copy @state }
+        var other = if branch.test is some(test) { @fork_on(test) } else { copy @state }
         first = @changed.size
         @run_side(branch.yes, branch)
 
@@ -362,7 +363,11 @@ fn Tracer.unpack(edit self, pattern: Pattern, value: Value) {
       is_empty_tally = value == @algebra.number(0)
       @bind(target, @named(target, value, if is_empty_tally { :fixed } else { :measurement }))
     }
-    :rest(inner) => @unpack(inner, @algebra.any_value())
+    :rest(inner) => {
+      var list = @algebra.any_value()
+      list.allow(:other)
+      @unpack(inner, list)
+    }
     :several(parts) => for at, part in parts {
       item = if value is :tuple(items) and items.size == parts.size {
         items[at]
@@ -405,6 +410,7 @@ fn Tracer.bind(edit self, target: Target, take value: Value) {
 
   count = @algebra.count(value)
   @counts.get_or_insert(target, Set()).extend(count.sum.unknowns())
+  if @state.is_live and value.sort() is not :number { @non_numbers.add(target) }
   @note_write(variable, value)
   @state.values[variable] = value
 

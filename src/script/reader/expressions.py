@@ -3,11 +3,12 @@ import ast
 import itertools
 import math
 
-from stet import Argument, Comparison, Detail, Expression, Form, Operation, Refusal, Span
+from stet import Argument, Comparison, Detail, Expression, Form, Operation, Refusal, Sort, Span
 
 from .callees import callee
 from .scopes import Scopes, split_scope
 from .slots import Slots
+from .sorts import Sorts
 from .unseen import UnseenCode
 
 NO_SPAN = Span(0, 0)
@@ -65,6 +66,10 @@ def path(node):
         return Detail.plain
 
 
+def nothing():
+    return Expression(Form.apply(Operation.other, []), 0, NO_SPAN, Detail.plain, Sort.nothing)
+
+
 def power_of_two(places):
     return made_up(Form.number(2**places)) if places < 53 else unknown()
 
@@ -84,6 +89,7 @@ class ExpressionReader:
         self.scope = self.scopes.module
         self.unseen = UnseenCode(self.scopes)
         self.slots = Slots(self.unseen)
+        self.sorts = Sorts(self.scopes)
         self.line_starts = [0, *itertools.accumulate(len(line) + 1 for line in text.encode().split(b"\n"))]
         self.function_ids = {}
         self.called = set()  # definitions that are called by name
@@ -102,7 +108,17 @@ class ExpressionReader:
 
     def expression(self, node):
         form = self.form(node)
-        return Expression(form, node.lineno, self.span(node), self.detail(node) if self.is_detailed else Detail.plain)
+        detail = self.sort_detail(node) or (self.detail(node) if self.is_detailed else Detail.plain)
+        return Expression(form, node.lineno, self.span(node), detail, self.sorts.of(node))
+
+    def sort_detail(self, node):
+        match node:
+            case ast.NamedExpr() | ast.BinOp(op=ast.BitOr() | ast.BitAnd()):
+                return Detail.same_sort
+            case ast.Compare(tested, [ast.Is() | ast.IsNot() | ast.Eq() | ast.NotEq() as op], [ast.Constant(None)]):
+                is_name = isinstance(tested, ast.Name)
+                if symbol := self.scopes.find(tested.id, self.scope) if is_name else self.slots.find(tested):
+                    return Detail.none_test(symbol.id, isinstance(op, (ast.Is, ast.Eq)))
 
     def detail(self, node):
         match node:

@@ -10,7 +10,7 @@ from stet import (
 )
 
 from .comments import read_comments
-from .expressions import NO_SPAN, ExpressionReader, as_tuple, made_up, unknown, unknown_but, unseen
+from .expressions import NO_SPAN, ExpressionReader, as_tuple, made_up, nothing, unknown, unknown_but, unseen
 from .flows import Flows
 from .scopes import DEFINITIONS, names_bound_by, split_scope
 from .unseen import is_write
@@ -194,7 +194,7 @@ class ScriptReader(ExpressionReader):
             case ast.Delete(targets):
                 return [statement for target in targets for statement in self.deletion(target)]
             case ast.Return(value):
-                return [Statement.leave(self.expression(value) if value else unknown())]
+                return [Statement.leave(self.expression(value) if value else nothing())]
             case ast.If(test, yes, no):
                 return [Statement.branch(Branch(self.expression(test), self.block(yes), self.block(no)))]
             case ast.While() | ast.For() | ast.AsyncFor():

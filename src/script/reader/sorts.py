@@ -1,0 +1,82 @@
+"""Says where an expression itself shows that its value isn't a number. The tracer follows that on."""
+import ast
+from collections import defaultdict
+
+from stet import Sort
+
+from .callees import callee
+from .scopes import COMPREHENSIONS, DEFINITIONS, FUNCTIONS
+
+DISPLAYS = (ast.List, ast.Tuple, ast.Set, ast.Dict, ast.JoinedStr, ast.Lambda, *COMPREHENSIONS)
+
+# Calling one of these never gives a number.
+BUILTINS = {
+    "list", "tuple", "set", "frozenset", "dict", "str", "repr", "format", "chr", "bytes", "input", "print", "open",
+    "range", "sorted", "reversed", "zip", "map", "filter", "enumerate", "iter",
+}
+MODULES = {"collections", "itertools"}
+METHODS = {
+    "join", "format", "split", "splitlines", "strip", "replace", "upper", "lower", "title", "read", "readline",
+    "keys", "values", "items", "fromkeys", "copy", "tolist", "append", "extend", "sort", "update",
+}
+
+
+def own_parts(node):
+    """Yields all that's in a function, but not in the definitions inside it."""
+    for child in ast.iter_child_nodes(node):
+        yield child
+        if not isinstance(child, (*DEFINITIONS, ast.Lambda)):
+            yield from own_parts(child)
+
+
+def has_yield(node):
+    return any(isinstance(part, (ast.Yield, ast.YieldFrom)) for part in own_parts(node))
+
+
+def widest(sorts):
+    return max(sorts, key=[Sort.number, Sort.nothing, Sort.other].index, default=Sort.number)
+
+
+class Sorts:
+    def __init__(self, scopes):
+        self.scopes = scopes
+        self.results = {}
+        self.methods = defaultdict(list)
+        for node in scopes.of_node:
+            if isinstance(node, FUNCTIONS) and scopes.is_in_class(node):
+                self.methods[node.name].append(node)
+
+    def of(self, node):
+        match node:
+            case None | ast.Constant(None):
+                return Sort.nothing
+            case ast.Constant(value):
+                return Sort.number if isinstance(value, (int, float)) else Sort.other
+            case ast.Subscript(_, ast.Slice()):
+                return Sort.other
+            case ast.Call():
+                return self.of_call(node)
+        return Sort.other if isinstance(node, DISPLAYS) else Sort.number
+
+    def of_call(self, call):
+        meaning = self.scopes.meaning(call.func, self.scopes.scope_of(call))
+        match meaning, call.func:
+            case ast.ClassDef(), _:
+                return Sort.other
+            case ast.FunctionDef() | ast.AsyncFunctionDef(), _:
+                return Sort.number if callee(call, meaning) else self.of_result(meaning)
+            case str(), _ if meaning in BUILTINS or meaning.split(".")[0] in MODULES:
+                return Sort.other
+            case _, ast.Attribute(_, name) if name in self.methods:
+                return widest(map(self.of_result, self.methods[name]))
+            case _, ast.Attribute(_, name) if name in METHODS:
+                return Sort.other
+        return Sort.number
+
+    def of_result(self, function):
+        """A function that isn't followed goes by what its `return`s show."""
+        if function not in self.results:
+            self.results[function] = Sort.number  # That stands where it calls itself.
+            returned = [part.value for part in own_parts(function) if isinstance(part, ast.Return)]
+            self.results[function] = Sort.other if has_yield(function) else widest(map(self.of, returned))
+        return self.results[function]
