@@ -957,3 +957,25 @@ test "no rounding is suggested for a list" with scenarios {
     0 of 1 check guaranteed.
     """)
 }
+
+test "an endless generator hides no size" with scenarios {
+  script = """
+    chest = 96
+    def rows():
+        while True:
+            yield 1
+    rib = 4 * round(chest / 2)  # require: multiple of 4
+    """
+
+  expect_sizes(script, "size,chest\nS,86\nM,96\n", 0, """
+    line 5: guaranteed: rib is a multiple of 4
+      S 172, M 192
+
+    Taken as measurements, which can be anything: chest
+    To change that, put '# fixed' or '# measurement' on a number's line.
+
+    Sizes that work: S, M
+
+    1 of 1 check guaranteed.
+    """)
+}
