@@ -33,7 +33,23 @@ test "$(grep -c '^  s1 .*, endless ?$' out)" = 125
 test "$(grep -c '^  in your sizes: s1 157 to 154, .*, endless ? to ?$' out)" = 25
 grep -qx 'Sizes not worked out: endless' out
 
-# The same with its numbers named. The constants come last, so that the lines keep their numbers.
+# Endless generators change nothing. Run to the limit of steps, each would take minutes.
+head -n 40 chart.csv > ordinary.csv
+head -n 21 sizes.py > short.py
+"$PROGRAM" short.py --sizes ordinary.csv > expected || test $? = 1
+cat >> short.py <<'END'
+def rows():
+    while True:
+        yield 1
+def increases(chest):
+    while chest > 0:
+        chest += 2
+        yield chest
+END
+timeout 30 "$PROGRAM" short.py --sizes ordinary.csv > with_generators || test $? = 1
+cmp with_generators expected
+
+# The long script with its numbers named. The constants come last, so the lines keep their numbers.
 mv out typed
 sed 's/multiple of 8 plus 3/multiple of LACE plus EDGE/; s/multiple of 4/multiple of RIB/' sizes.py > named.py
 echo 'RIB = 4; LACE = 2 * RIB; EDGE = 3' >> named.py

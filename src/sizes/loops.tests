@@ -80,3 +80,71 @@ test "a round whose remainder is kept doesn't count" {
     "  if row == 0: rest = n - half",
   ]) == "90"
 }
+
+// Each has `yield` once, and `n` to start from.
+const endless_loops: List<Text> = [
+  "while True: yield 1",
+  "while 1:\n    n += 2\n    yield n",
+  "while n > 0:\n    yield n\n    n += 2",
+  "while n > 0:\n    yield n\n    n *= n",
+  "while True:\n    yield n\n    n += 1\n    if n < 0: break",
+  "while True:\n    for row in range(4): yield row",
+  "while True:\n    while n: yield from [1, 2]",
+  "for row in range(2):\n    while True: n += (yield)",
+  "while True:\n    try: yield n\n    finally: n += 1",
+  "if n < 0: return\n  while True: yield n",
+  "if n > 0:\n    while n: yield n",
+]
+
+test "an endless generator changes no count that doesn't depend on it" {
+  body = each(endless_loops)
+  (definition, use) = each(
+    ("def rows(chest):", "pass"),
+    ("def rows(chest):", "for row in rows(chest):\n  if row: break"),
+    ("async def rows(chest):", "first = rows(96)"),
+    ("class Rows:\n def __iter__(chest):", "first = next(iter(Rows()))"),
+  )
+  expect counts("chest=86", [
+    "body = chest + 2 #",
+    definition,
+    "  n = chest #",
+    "  {body}",
+    use,
+    "def later(): return body + 1 #",
+  ]) == "88, 86, 89 fails"
+}
+
+test "an endless generator's own loop is one that can't be worked out" {
+  header = each("while True:", "while n > 0:")
+  expect counts("chest=86", [
+    "def rows(chest):",
+    "  n = chest",
+    "  {header}",
+    "    edge = chest + 2 #",
+    "    yield n",
+    "    n += 2 if n < 100 else 1 #",
+    "first = next(rows(chest)) #",
+  ]) == "88, ?, ?"
+}
+
+test "a generator that ends is followed to its end" {
+  shaping = each(
+    "while n < 5000:\n    n += 2 #\n    yield n",
+    "while True:\n    n += 2 #\n    yield n\n    if n == 5000: return",
+    "for _ in range(n, 5000, 2):\n    n += 2 #\n    yield n",
+  )
+  expect counts("chest=86", ["def rows(chest):", "  n = chest", "  {shaping}"]) == "5000"
+}
+
+test "a helper that's only taken as called hides nothing by a loop with no way out" {
+  expect counts("n=6", ["m = n #", "def serve():", "  while True: print(input())"]) == "6"
+}
+
+test "a size that leads a helper into a loop that's too long is still unknown throughout" {
+  body = each(
+    "while n % 8 != 0: n += 4\n  yield n",
+    "while True:\n    while n % 8 != 0: n += 4\n    yield n",
+    "if n > 5:\n    while True: pass",
+  )
+  expect counts("n=6", ["# require 2: even", "def rows(n):", "  {body}"]) == "?"
+}
