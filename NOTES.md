@@ -58,6 +58,7 @@
 - A chart is UTF-8, and its first cell is `size` in small letters. A row of nothing but commas is a blank line. A number has no exponent, and `96.0` is the whole number 96.
 - A `raise` is a size's own doing unless the last test that decided on it can't be worked out, or it's in a function that's only taken as called and no test decided on it. So is a division by zero, a fraction in a `range` or a shift, or a number of over 300 digits, except that a division by a fixed zero in code that's only taken as reached, before any test of the chart's numbers, is just `?`.
 - A size is too long to follow after some five million steps, or calls that nest some hundreds deep.
+- A `while` with a `yield` in it is taken as endless if it's a `while True` with no `break`, `continue` or `return`, or if it goes on for 200,000 steps or to a number of over 300 digits. It's then a loop that can't be worked out, from its first round. So is such a `while True` with no `yield`, in a function that's only taken as called, and it's a size's own doing just where a `raise` would be.
 - A division whose divisor can't be worked out is `?`, unless its count isn't whole. A size's remainder is kept at just the calls and rounds where the verdict takes it as kept.
 - The first round of a loop that can't be worked out is taken as reached, so its count can fail a size. So is an `except` block. A `while` can't be worked out from the round in which it may or may not be left.
 - A function that's taken as called gets a parameter's default, unless the script may pass it something else. A function that calls itself is followed for as long as its tests can be worked out.

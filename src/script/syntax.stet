@@ -122,6 +122,8 @@ pub data Loop {
   body: List<Statement>,
   otherwise: List<Statement>,
   changed: List<VariableId>,
+  line: Int,
+  yields: Bool,  // It's in a generator, which may be left at a `yield` in it for good.
 }
 
 pub type Header = as_long_as(Expression) | over(Pattern, Expression)

@@ -46,6 +46,9 @@ fn Runner.value_of(edit self, expression: Expression) -> Value {
       }
 
       value = values.apply(operation, detail, parts) else {
+        is_too_large = operation is :add | :subtract | :multiply and detail is not :shift
+        if is_too_large { @blame_generator() }
+
         // Fixed numbers in code that's only taken as reached say nothing of the size.
         is_own =
           @chart_tests > 0 or parts[parts.size - 1].origin.is_from_chart() or detail is :shift

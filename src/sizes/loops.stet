@@ -5,7 +5,7 @@ part of runner
 fn Runner.repeat(edit self, repeated: Loop) {
   outer = replace(edit @jumps, Jumps {})
   match repeated.header {
-    :as_long_as(test) => @repeat_while(repeated, test)
+    :as_long_as(test) => @repeat_unless_endless(repeated, test)
     :over(pattern, source) => if source.form is :apply(:range, arguments) {
       @repeat_over_range(repeated, pattern, source.span, arguments.map(each => @evaluate(each)))
     } else {

@@ -108,7 +108,7 @@ test "an endless generator changes no count that doesn't depend on it" {
     "body = chest + 2 #",
     definition,
     "  n = chest #",
-    "  {body}",
+    "  {if definition.starts_with("async") { body.replace("yield from", "yield") } else { body }}",
     use,
     "def later(): return body + 1 #",
   ]) == "88, 86, 89 fails"

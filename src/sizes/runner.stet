@@ -1,6 +1,6 @@
 // Steps through a script with one size's numbers, and notes the count at each check. Where a test
 // can't be worked out it takes both ways, and then keeps only what they agree on.
-part calls, columns, expressions, loops, slots
+part calls, columns, endless, expressions, loops, slots
 
 import /src/checks { Check }
 import /src/script/naming { Role }
@@ -65,6 +65,7 @@ data Runner {
   course: read Course,
   script: read Script,
   size: [Number]?,
+  endless: Set<Int>,  // the lines of the generators' loops that went on too long in an earlier try
   naming: Roles,
   roles: Map<Target, Role?> = Map(),  // as `naming` gave them, since that's slow
   found: Run = Run {},
@@ -77,6 +78,10 @@ data Runner {
   route: Route = [],
   rounds: List<Round> = [],
   steps: Int = 0,
+  step_limit: Int = max_steps,
+  // of the outermost `while` with a `yield` that's being stepped through
+  yielding_line: Int? = none,
+  pauses: Int = 0,       // how many times a generator has been left at a `yield` for good
   choices: Int = 0,      // how many tests have been taken both ways
   chart_tests: Int = 0,  // how many tests have depended on the chart
   // The last test that decided on coming here can't be worked out.
@@ -87,9 +92,20 @@ data Runner {
 
 // With no size, it takes every test both ways, which finds the places that the columns have.
 pub fn Course.run(self, size: [Number]?) -> Run {
-  var runner = Runner { course: self, script: @script, size, naming: Roles(@script) }
-  runner.run_script() catch _ { runner.found.is_stopped = true }
-  runner.found
+  var endless = Set<Int>()
+  loop {
+    var runner = Runner { course: self, script: @script, size, endless, naming: Roles(@script) }
+    runner.run_script() catch e {
+      if e is Endless(long) {
+        endless.add(long.line)
+        continue
+      }
+
+      runner.found.is_stopped = true
+    }
+
+    return runner.found
+  }
 }
 
 fn Runner.run_script(edit self) {
@@ -105,7 +121,10 @@ fn Runner.run_script(edit self) {
 
 fn Runner.spend(edit self, steps: Int) {
   @steps += steps
-  if @steps > max_steps { fail Stopped {} }
+  if @steps > @step_limit {
+    @blame_generator()
+    fail Stopped {}
+  }
 }
 
 // Ends a path at an error that the size's own numbers lead to. Python never runs a comment.
@@ -119,13 +138,13 @@ fn Runner.run(edit self, block: [Statement]) {
 
   for at, statement in block {
     if not @state.is_live { return }
-    was_assumed = @is_assumed
+    (was_assumed, pauses) = (@is_assumed, @pauses)
     @step(statement)
 
     // What follows a statement only depends on the tests in it if it can be jumped out of.
     if (@state.is_live and @is_assumed == was_assumed) or may_jump(block[at..at + 1]) { continue }
     @is_assumed = was_assumed
-    if not @state.is_live and not was_assumed { @crash() }
+    if not @state.is_live and not was_assumed and @pauses == pauses { @crash() }
   }
 }
 

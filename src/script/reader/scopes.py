@@ -49,6 +49,18 @@ def split_scope(node):
     return node.decorator_list + presets, node.body
 
 
+def own_parts(node):
+    """Yields all that's in a node, but not in the definitions inside it."""
+    for child in ast.iter_child_nodes(node):
+        yield child
+        if not isinstance(child, (*DEFINITIONS, ast.Lambda)):
+            yield from own_parts(child)
+
+
+def has_yield(node):
+    return any(isinstance(part, (ast.Yield, ast.YieldFrom)) for part in own_parts(node))
+
+
 def names_bound_by(node):
     """Returns each name that the node itself binds, with its meaning."""
     match node:

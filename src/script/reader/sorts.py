@@ -5,7 +5,7 @@ from collections import defaultdict
 from stet import Sort
 
 from .callees import callee
-from .scopes import COMPREHENSIONS, DEFINITIONS, FUNCTIONS
+from .scopes import COMPREHENSIONS, FUNCTIONS, has_yield, own_parts
 
 DISPLAYS = (ast.List, ast.Tuple, ast.Set, ast.Dict, ast.JoinedStr, ast.Lambda, *COMPREHENSIONS)
 
@@ -19,18 +19,6 @@ METHODS = {
     "join", "format", "split", "splitlines", "strip", "replace", "upper", "lower", "title", "read", "readline",
     "keys", "values", "items", "fromkeys", "copy", "tolist", "append", "extend", "sort", "update",
 }
-
-
-def own_parts(node):
-    """Yields all that's in a function, but not in the definitions inside it."""
-    for child in ast.iter_child_nodes(node):
-        yield child
-        if not isinstance(child, (*DEFINITIONS, ast.Lambda)):
-            yield from own_parts(child)
-
-
-def has_yield(node):
-    return any(isinstance(part, (ast.Yield, ast.YieldFrom)) for part in own_parts(node))
 
 
 def widest(sorts):

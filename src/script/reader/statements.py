@@ -12,7 +12,7 @@ from stet import (
 from .comments import read_comments
 from .expressions import NO_SPAN, ExpressionReader, as_tuple, made_up, nothing, unknown, unknown_but, unseen
 from .flows import Flows
-from .scopes import DEFINITIONS, names_bound_by, split_scope
+from .scopes import DEFINITIONS, has_yield, names_bound_by, split_scope
 from .unseen import is_write
 
 UNSEEN = Statement.evaluate(unseen())
@@ -303,7 +303,7 @@ class ScriptReader(ExpressionReader):
                 body = in_turn([node.target], body)
         body += self.block(node.body)
         changed = self.assigned_since(mark)
-        return [Statement.repeat(Loop(header, body, self.block(node.orelse), changed))]
+        return [Statement.repeat(Loop(header, body, self.block(node.orelse), changed, node.lineno, has_yield(node)))]
 
     def attempt(self, node):
         """An exception may come at any point, so a handler knows nothing of what was assigned."""
