@@ -94,3 +94,10 @@ test "`None` isn't rounded" {
     "  pass  # require cuff: multiple of 4",
   ]) == []
 }
+
+test "an array isn't rounded, but one of its items may be" {
+  start = "import numpy as np\nchests = np.array([86, 96])"
+  expect suggested([start, "n = {each("chests * 2.2", "chests / 0.45")}  # require: even"]) == []
+  expect suggested([start, "n = chests[0] * 2.2  # require: even"])
+    == ["n = 2 * round(chests[0] * 2.2 / 2) [3]"]
+}

@@ -1,7 +1,7 @@
 // Follows what the script shows isn't a number, so that it's never rounded. Verdicts ignore this.
 part of tracer
 
-// Arithmetic on `None` is an error, but lists and text can be joined, repeated or filled in.
+// Arithmetic on `None` is an error, but on a list, text or an array it gives another.
 fn with_sort(take result: Value, expression: Expression, operands: [Value]) -> Value {
   result.rule_out_none()
   result.allow(expression.sort)
@@ -9,7 +9,7 @@ fn with_sort(take result: Value, expression: Expression, operands: [Value]) -> V
     for operand in operands { result.allow(operand.sort()) }
   }
 
-  if expression.form is :apply(:add | :subtract | :multiply | :remainder, _)
+  if expression.form is :apply(:add | :subtract | :multiply | :divide | :remainder, _)
       and operands.any(operand => operand.sort() is :other) {
     result.allow(:other)
   }

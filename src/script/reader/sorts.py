@@ -10,9 +10,10 @@ from .scopes import COMPREHENSIONS, FUNCTIONS, has_yield, own_parts
 DISPLAYS = (ast.List, ast.Tuple, ast.Set, ast.Dict, ast.JoinedStr, ast.Lambda, *COMPREHENSIONS)
 
 # Calling one of these never gives a number.
-BUILTINS = {
+MAKERS = {
     "list", "tuple", "set", "frozenset", "dict", "str", "repr", "format", "chr", "bytes", "input", "print", "open",
     "range", "sorted", "reversed", "zip", "map", "filter", "enumerate", "iter",
+    "numpy.array", "numpy.asarray", "numpy.arange", "numpy.linspace", "numpy.zeros", "numpy.ones", "numpy.full",
 }
 MODULES = {"collections", "itertools"}
 METHODS = {
@@ -53,7 +54,7 @@ class Sorts:
                 return Sort.other
             case ast.FunctionDef() | ast.AsyncFunctionDef(), _:
                 return Sort.number if callee(call, meaning) else self.of_result(meaning)
-            case str(), _ if meaning in BUILTINS or meaning.split(".")[0] in MODULES:
+            case str(), _ if meaning in MAKERS or meaning.split(".")[0] in MODULES:
                 return Sort.other
             case _, ast.Attribute(_, name) if name in self.methods:
                 return widest(map(self.of_result, self.methods[name]))
