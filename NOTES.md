@@ -2,6 +2,7 @@
 
 ## Open questions
 - Does a line that holds just the `b` of `n += (b)` hold the statement's whole value? It's taken not to, since the count is `n + b` and the comment may be meant for `b` (rule 15). So a requirement there has to name its count.
+- Is a remainder kept by `half = n / 2` and `rest = n - half`? Both may be fractions, so it's reported when `n` is rounded to be odd. But it gets no line while `n` is only known to be whole, which sits badly with rule 16.
 
 ## Rules that must always hold
 1. If it says that a requirement is guaranteed, it holds for any measurements, including sizes that I haven't published.

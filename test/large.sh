@@ -33,7 +33,7 @@ test "$(grep -c '^  s1 .*, endless ?$' out)" = 125
 test "$(grep -c '^  in your sizes: s1 157 to 154, .*, endless ? to ?$' out)" = 25
 grep -qx 'Sizes not worked out: endless' out
 
-# Endless generators change nothing. Run to the limit of steps, each would take minutes.
+# Endless generators neither change a report nor hold it up.
 head -n 40 chart.csv > ordinary.csv
 head -n 21 sizes.py > short.py
 "$PROGRAM" short.py --sizes ordinary.csv > expected || test $? = 1
