@@ -1,9 +1,5 @@
 # Notes
 
-## Open questions
-- Does a line that holds just the `b` of `n += (b)` hold the statement's whole value? It's taken not to, since the count is `n + b` and the comment may be meant for `b` (rule 15). So a requirement there has to name its count.
-- Is a remainder kept by `half = n / 2` and `rest = n - half`? Both may be fractions, so it's reported when `n` is rounded to be odd. But it gets no line while `n` is only known to be whole, which sits badly with rule 16.
-
 ## Rules that must always hold
 1. If it says that a requirement is guaranteed, it holds for any measurements, including sizes that I haven't published.
 2. A division that could drop one of my stitches is never called exact.
@@ -26,7 +22,7 @@
 ## Other rules
 - A `# require` comment that can't be understood or placed stops the check. Each `#` with no digit after it begins a comment of its own, so `(not a requirement)`, in capitals or not, only speaks for the last one before it.
 - A requirement that names no count is refused on a commented-out line, which is one that reads like an assignment, a `return` or a closing bracket.
-- A requirement inside a longer statement that names its count is checked once the statement is done.
+- A requirement inside a longer statement that names its count is checked once the statement is done. One on the middle line of `n += (`, `b`, `)` has to name its count, since `b` isn't the whole of it.
 - A name in a rule is looked up as Python would from the comment's place, and has the number that it holds there. A variable that's assigned in only one place, from numbers and other such variables, also has its number above that line and in code that's never reached. Only then are `min`, `max`, `abs` and the rounding of a fraction worked out for it. `8.0` is whole, and a name after `plus` or `minus` may be negative.
 - Where a rule's number belongs, a word such as `sts`, `a` or `multiple` is a name, if nothing else there could be the number.
 - A label that begins with `plus` or `minus` and a variable's name is refused, as `(plus 3)` is, unless that's a measurement's name, as in `(plus size)`.
@@ -43,7 +39,7 @@
 - A number that isn't known to be whole may be a length. So dividing it is only checked if that's rounded down, as by `//` or `int(n / 8)`, or is a halving that's rounded in any way, as by `round(n / 2, 0)` or `int(n / 2 + 0.5)`, and not if it's a product or has a measurement's name. But a division that's checked for one count is checked for all that reach it, except where its remainder is kept.
 - A divisor is named as a measurement if its name has a word for one, as `sts_per_cm` does. A field or an item goes by its own name, or by its table's if the key isn't written out, and any part of a gauge counts, as in `gauge.sts`. Arithmetic or a call has no name, so `round(n / (gauge / 10))` is checked. So is any division of a whole count by a whole divisor, whatever its name.
 - A shift is only followed if its number of places is written out. `n >> 2 << 2` is a rounding, and any other `<<` may give anything.
-- A remainder that's stored or returned counts as kept, even if it's never used, though the `_` of `half, _ = divmod(n, 2)` doesn't.
+- A remainder that's stored or returned counts as kept, even if it's never used, though the `_` of `half, _ = divmod(n, 2)` doesn't. `half = n / 2` with `rest = n - half` keeps none, since both may be fractions, so an odd `n` drops a stitch.
 - A kept remainder excuses the division that it's worked out from, and only on the same route. One in a loop, a `try` or other code that may be skipped only excuses a division in that code. One that names none, such as `n % 3`, excuses the last `n // 3` before it, or else the first after. If it comes after exactly one division for each piece, as a center stitch does after two halves, it excuses them all. So a center stitch that's written between the two halves excuses only the first.
 - A remainder is kept by how it's worked out, and not by its number. So `left + 1` doesn't keep what an odd count leaves, and a constant's remainder doesn't excuse another constant that has the same number.
 - A conflict is about one route through the script that reaches all of its checks, and rules 4 and 5 are read that way. Sizes that take another route, or reach the checks on different rounds of a loop, may be fine. It isn't named if meeting the others keeps the script away from one of them. The count that it names may be any whole number, but not a fraction, while the others keep their roundings. A test that isn't of a remainder, such as `if cropped`, may go either way each time, even if it's written twice.
