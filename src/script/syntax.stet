@@ -133,6 +133,10 @@ pub data Span { start: Size, end: Size }
 
 pub fn Script.code(self, span: Span) -> Str { @text[span.start..span.end] }
 
+pub fn Script.one_line(self, expression: Expression) -> Text {
+  @code(expression.span).words().list().join(" ")
+}
+
 pub data Expression {
   form: Form,
   line: Int,

@@ -3,17 +3,18 @@ part of tracer
 
 fn Tracer.visit_division(edit self, division: Expression, values: [Value]) {
   (:apply(operation, [operand, by]), [dividend, divisor]) = (division.form, values) else return
-  code = @code(division)
+  code = @script.one_line(division)
+  rounding = @written_roundings.of(division)
   if not @state.is_live
       or code.is_empty()
-      or @rounding_divisions.has(division.span)
+      or rounding is :multiplied_back
       or @excused_lines.has(division.line) {
     return
   }
 
   // `int(n / d)` loses as much as `n // d` does.
-  is_floored = operation is :floor_divide or @rounded_down.has(division.span)
-  is_rounded = @rounded.has(division.span)
+  is_floored = operation is :floor_divide or rounding is :down
+  is_rounded = rounding is not :unrounded
   is_of_stitches = match (is_floored, @algebra.count(dividend).kind) {
     (_, :written) => false
     (true, :unsure) => not @is_length(operand)
@@ -29,7 +30,7 @@ fn Tracer.visit_division(edit self, division: Expression, values: [Value]) {
 
   check = Check {
     line: division.line,
-    subject: @code(operand),
+    subject: @script.one_line(operand),
     demand: :division(code, divisor.as_divisor()),
   }
 
@@ -65,12 +66,12 @@ fn Tracer.is_length(self, expression: Expression) -> Bool {
 // A field or an item goes by its own name, so `size.wedges` isn't one, but any part of a gauge is.
 // Under a key that isn't written out, as in `GAUGES[yarn]`, it goes by its table's.
 fn Tracer.is_named_as_measurement(self, expression: Expression) -> Bool {
-  code = @code(expression)
+  code = @script.one_line(expression)
   own_name: Text = match expression.form {
     :variable(variable) => @naming.own_name(variable)
     :apply(:other | :unseen, []) => code
     :apply(:other | :unseen, [owner, ..]) => {
-      key = code.trim_prefix(@code(owner))
+      key = code.trim_prefix(@script.one_line(owner))
       if not [".", "['", "[\""].any(start => key.starts_with(start)) {
         return key.starts_with("[") and @is_named_as_measurement(owner)
       }
@@ -81,31 +82,6 @@ fn Tracer.is_named_as_measurement(self, expression: Expression) -> Bool {
   }
 
   naming.role_of_name(own_name) == :measurement or naming.has_gauge_word(code)
-}
-
-// Adding a fraction, as in `int(n / 2 + 0.5)`, only chooses which way a half goes.
-fn Tracer.spot_rounded(edit self, amount: Expression) {
-  @rounded.add(amount.span)
-  if amount.form is :apply(:add | :subtract, terms)
-      and terms.any(term => @code(term).to_float() is some(number) and number < 1.0) {
-    @rounded.extend(terms.map(term => term.span))
-  }
-}
-
-// A division that's multiplied straight back, as in `8 * round(n / 8)`, is meant as a rounding.
-fn Tracer.spot_rounding(edit self, scaled: Expression, factor: Expression) {
-  :apply(operation, operands) = scaled.form else return
-  match operation {
-    // The 2 that `n * 0.5` or `n >> 1` divides by has no code.
-    :divide | :floor_divide => if operands[1].form == factor.form
-        or @code(operands[1]) == @code(factor) {
-      @rounding_divisions.add(scaled.span)
-    }
-    :round | :floor | :ceil | :truncate | :add | :subtract | :one_of => {
-      for operand in operands { @spot_rounding(operand, factor) }
-    }
-    else => {}
-  }
 }
 
 // No stitch is dropped if the script keeps what a division leaves, as in `extra = n % 3` or
@@ -175,9 +151,4 @@ fn Tracer.divisions_before(self, expression: Expression) -> List<Int> {
 fn has_division(expression: Expression) -> Bool {
   expression.form is :call(_, _) | :apply(:divide | :floor_divide | :remainder, _)
     or expression.operands().any(has_division)
-}
-
-// An expression's text, on one line.
-fn Tracer.code(self, expression: Expression) -> Text {
-  @script.code(expression.span).words().list().join(" ")
 }

@@ -39,13 +39,6 @@ fn Tracer.evaluate(edit self, expression: Expression) -> Value {
       @evaluate_and_rejoin(second, cut_short)
     }
     :apply(operation, operands) => {
-      if operation is :multiply and operands is [left, right] {
-        @spot_rounding(left, right)
-        @spot_rounding(right, left)
-      }
-
-      if operation is :floor | :truncate { @rounded_down.add(operands[0].span) }
-      if operation is :floor | :truncate | :round | :ceil { @spot_rounded(operands[0]) }
       values = operands.map(operand => @evaluate(operand))
       if operation is :unseen { @overwrite(:anything) }
       if operation is :divide | :floor_divide { @visit_division(expression, values) }
@@ -57,7 +50,7 @@ fn Tracer.evaluate(edit self, expression: Expression) -> Value {
 
 fn Tracer.is_rounding(self, expression: Expression, values: [Value]) -> Bool {
   match expression.form {
-    :apply(_, _) if @rounding_divisions.has(expression.span) => true
+    :apply(_, _) if @written_roundings.of(expression) is :multiplied_back => true
     :apply(:round | :floor | :ceil | :truncate | :floor_divide, _) =>
       values[0] is :count(Count { kind: :unsure, .. })
     :apply(:add | :subtract, [_, change]) => change.form is :apply(:remainder, _)  // n - n % 4

@@ -8,6 +8,7 @@ import /src/checks { Check, Visit }
 import /src/script/constants { Constant, Constants }
 import /src/script/naming { Role }
 import /src/script/roles { Roles }
+import /src/script/roundings { Roundings }
 import /src/script/syntax {
   Argument, Assignment, Expression, FunctionId, Key, Loop, Operation, Pattern, Refusal, Script,
   Requirement, Slot, Sort, Span, Statement, Target, VariableId,
@@ -49,6 +50,7 @@ data Tracer {
   promises: [Promise],
   requirements: List<Demands>,
   naming: Roles,
+  written_roundings: Roundings,
   excused_lines: Set<Int>,  // those marked `# remainder ok`
   algebra: Algebra = Algebra(),
   state: State = State {},
@@ -69,9 +71,6 @@ data Tracer {
   visits: List<(Check, Visit)> = [],
   sightings: List<Sighting> = [],
   lengths: List<(Check, Visit)> = [],  // divisions of what didn't seem to be stitches
-  rounding_divisions: Set<Span> = Set(),
-  rounded_down: Set<Span> = Set(),  // what's passed to `int` or `math.floor`
-  rounded: Set<Span> = Set(),       // what's rounded in any way
   kept: List<Leftover> = [],
   // The positions in `visits` of the divisions behind each variable, and of those that each
   // division or call made when it last ran.
@@ -129,6 +128,7 @@ fn Tracer.new(
     promises,
     requirements,
     naming: Roles(script),
+    written_roundings: Roundings(script),
     excused_lines: Set.of(excuses.map(excuse => excuse.line)),
   }
 }
@@ -251,6 +251,10 @@ fn Tracer.rewind(edit self, to: Progress) {
 fn Tracer.visit_requirement(edit self, id: Size, count: Expression) {
   @sight_names(id)
   (path, followed, start) = (@state.path, @followed, @progress())
+
+  // A comment's parts share one empty span, and on line 1 so does all that the reader makes up.
+  // Reading it any sooner could change which of the assignments before it count as rounded.
+  @written_roundings.read_expression(count)
   value = @evaluate_comment(count)
   if not @state.is_live {
     fail Refusal { line: count.line, reason: "this count can't be worked out" }
