@@ -3,7 +3,8 @@
 import /src/arithmetic/multiples { Divisor, Multiple, Small, floored }
 import /src/arithmetic/sums { Fact, Sum, Unknown, Values, always_true, constant }
 import /src/arithmetic/unknowns { Definition, Known, follows }
-import /src/script/syntax { Sort }
+import /src/script/syntax { Sort, VariableId }
+import ./remainders/makeups { Makeup, Parts }
 
 // A result is of the last kind that went into it.
 pub type Kind =
@@ -16,18 +17,7 @@ pub fn Kind.mixed_with(self, other: Kind) -> Kind {
   if Int(self) < Int(other) { other } else { self }
 }
 
-// A sum doesn't show all that went into it, as when `(2a + 1) // 2` comes to plain `a`. The makeup
-// says how many times the count has each such part, by its position in the Algebra's parts.
-pub data Count { kind: Kind, sum: Sum, makeup: Sum = Sum {}, sort: Sort = :number }
-
-type Part =
-  | fixed_number(Size)     // that of one variable
-  | piece(Count, Divisor)  // a quotient that needs no unknown of its own
-
-// Tells apart counts that only happen to be the same number, such as two constants that are both 7.
-pub fn Count.identity(self) -> Sum {
-  if @sum.as_constant() is none { Sum {} } else { @makeup }
-}
+pub data Count { kind: Kind, sum: Sum, makeup: Makeup = makeups.empty, sort: Sort = :number }
 
 pub fn Count.as_constant(self) -> Small? {
   if @kind is :unsure { none } else { @sum.as_constant() }
@@ -76,8 +66,8 @@ pub fn Value.plain(self) -> Value {
 pub type Algebra {
   pub readonly definitions: List<Definition> = [],
   pub readonly known: Known = Known {},  // what holds whichever values the free unknowns have
+  pub readonly parts: Parts = Parts(),
   by_definition: Map<Definition, Unknown> = Map(),
-  parts: Map<Part, Size> = Map(),  // with their positions
 }
   claim @known.follows_from(@definitions)
   claim every definition, unknown in @by_definition { @definitions.get(unknown) == definition }
@@ -128,59 +118,15 @@ pub fn Algebra.quotient(edit self, sum: Sum, divisor: Divisor) -> Sum {
   sum.floor_div(divisor) else @define(:quotient(copy sum, divisor))
 }
 
-fn Algebra.makeup_of(edit self, part: Part) -> Sum {
-  next = @parts.size
-  Sum.of(@parts.get_or_insert(part, next))
-}
-
-// Returns left + factor * right. One that's too large to follow is left empty, and keeps nothing.
-fn combined(left: Sum, factor: Small, right: Sum) -> Sum {
-  left.add_scaled(factor, right) else Sum {}
-}
-
 // A number that's written in the script, once this variable has made it fixed.
-pub fn Algebra.fixed_number(edit self, sum: Sum, variable: Size) -> Value {
-  :count(Count { kind: :fixed, sum, makeup: @makeup_of(:fixed_number(variable)) })
+pub fn Algebra.fixed_number(edit self, sum: Sum, variable: VariableId) -> Value {
+  :count(Count { kind: :fixed, sum, makeup: @parts.of_fixed_number(variable) })
 }
 
 // One of the equal pieces of a whole count, rounded down.
 fn Algebra.piece(edit self, count: Count, divisor: Divisor) -> Count {
-  makeup = if count.kind is :written or count.sum.floor_div(divisor) is none {
-    Sum {}
-  } else if count.sum.constant % divisor == 0 and count.makeup.floor_div(divisor) is some(share) {
-    share
-  } else {
-    @makeup_of(:piece(Count { kind: :whole, sum: count.sum, makeup: count.identity() }, divisor))
-  }
-
+  makeup = @parts.of_piece(count, divisor)
   Count { kind: count.kind, sum: @quotient(count.sum, divisor), makeup }
-}
-
-// Says that a count is `whole - pieces * (whole // of)`.
-pub data Split { whole: Count, of: Divisor, pieces: Int }
-
-// Finds each way in which a count was worked out as another, less some equal pieces of it.
-pub fn Algebra.splits(self, count: Count) -> List<Split> {
-  var found = List<Split>()
-  for term in count.sum.terms {
-    :quotient(sum, of) = @definitions[term.unknown] else continue
-    if sum.add_scaled(term.factor, Sum.of(term.unknown)) == count.sum {
-      found.push(Split { whole: Count { kind: :whole, sum }, of, pieces: -term.factor })
-    }
-  }
-
-  for term in count.makeup.terms {
-    :piece(whole, of) = @parts.key_at(term.unknown) else continue
-    if whole.sum.constant % of == 0 { continue }  // It leaves nothing to keep.
-    piece = whole.sum.floor_div(of) else panic("it needed no unknown of its own")
-    sum = count.sum.add_scaled(-term.factor, piece) else continue
-    makeup = combined(count.makeup, -term.factor, Sum.of(term.unknown))
-    if sum == whole.sum and Count { kind: :whole, sum, makeup }.identity() == whole.identity() {
-      found.push(Split { whole, of, pieces: -term.factor })
-    }
-  }
-
-  found
 }
 
 pub fn Algebra.only_if(edit self, fact: Fact, sum: Sum) -> Sum {
@@ -235,7 +181,7 @@ fn Algebra.add_counts(edit self, left: Count, factor: Small, right: Count) -> Co
   Count {
     kind: left.kind.mixed_with(right.kind),
     sum: @add_scaled(left.sum, factor, right.sum),
-    makeup: combined(left.makeup, factor, right.makeup),
+    makeup: left.makeup.add_scaled(factor, right.makeup),
   }
 }
 
@@ -244,18 +190,7 @@ pub fn Algebra.multiply(edit self, left: Value, right: Value) -> Value {
   (a, b) = (@count(left), @count(right))
   kind = a.kind.mixed_with(b.kind)
   if kind is :unsure { return @any_value() }
-  :count(Count { kind, sum: @product(a.sum, b.sum), makeup: @makeup_of_product(a, b) })
-}
-
-// One side says how many times the other is taken. Of two numbers, a piece is what's taken.
-fn Algebra.makeup_of_product(self, a: Count, b: Count) -> Sum {
-  has_piece = a.makeup.terms.any(term => @parts.key_at(term.unknown) is :piece(_, _))
-  match (a.as_constant(), b.as_constant()) {
-    (none, some(times)) => combined(Sum {}, times, a.makeup)
-    (_, some(times)) if has_piece or b.makeup == Sum {} => combined(Sum {}, times, a.makeup)
-    (some(times), _) => combined(Sum {}, times, b.makeup)
-    (none, none) => Sum {}
-  }
+  :count(Count { kind, sum: @product(a.sum, b.sum), makeup: @parts.of_product(a, b) })
 }
 
 pub fn Algebra.divide(edit self, left: Value, right: Value) -> Value {
@@ -307,7 +242,7 @@ pub fn Algebra.choose(edit self, test: Fact, yes: Value, no: Value) -> Value {
         return :truth(Fact { sum, multiple: multiples.odd })
       }
 
-      makeup = if a.makeup == b.makeup { a.makeup } else { Sum {} }
+      makeup = a.makeup.either(b.makeup)
       :count(Count { kind: a.kind.mixed_with(b.kind), sum, makeup, sort: a.sort.either(b.sort) })
     }
   }

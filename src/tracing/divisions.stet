@@ -49,7 +49,10 @@ fn Tracer.visit_division(edit self, division: Expression, values: [Value]) {
 }
 
 fn Tracer.division_visit(edit self, dividend: Value, of: Divisor) -> Visit {
-  Visit { ..@visit(dividend, Multiple { of }), identity: @algebra.count(dividend).identity() }
+  Visit {
+    ..@visit(dividend, Multiple { of }),
+    identity: makeups.identity(@algebra.count(dividend)),
+  }
 }
 
 // Says whether an expression is a measurement or a product, as in `chest * 22 // 10`.
@@ -93,7 +96,7 @@ fn Tracer.spot_leftover(edit self, stored: Expression, value: Value) {
 
   :count(count) = value else return
   if stored.form is :variable(_) { return }
-  for split in @algebra.splits(count) {
+  for split in makeups.splits(count, @algebra) {
     if not (split.of - 1 <= split.pieces <= split.of) { continue }
 
     // What a call gives has been looked at already, where it was returned.

@@ -15,7 +15,8 @@ import /src/script/syntax {
 }
 import /src/script/wording { Amount, Numbers, Rule, Wording }
 import ./algebra { Algebra, Count, Value }
-import ./leftovers { Block, Leftover }
+import ./remainders/leftovers { Block, Leftover }
+import ./remainders/makeups
 import ./states { State }
 
 // Calls within calls and loops within loops multiply, so a short script could take forever.

@@ -3,7 +3,7 @@
 import /src/checks { Check, Visit }
 
 // A stored count that's some number less one or more equal pieces of it, as in `right = n - left`.
-internal data Leftover {
+pub data Leftover {
   division: Visit,       // the visit of a division that would give one such piece
   pieces: Size,          // how many pieces it leaves out
   own: List<Int>,        // the divisions that its statement makes
@@ -14,7 +14,7 @@ internal data Leftover {
 }
 
 // The positions of the visits that a block of code made.
-internal data Block { start: Size, end: Size }
+pub data Block { start: Size, end: Size }
 
 // A loop or a `try` may be skipped with no test that a path could show.
 fn Leftover.reaches(self, at: Int) -> Bool {
@@ -22,7 +22,7 @@ fn Leftover.reaches(self, at: Int) -> Bool {
 }
 
 // Returns the divisions that drop no stitch, because what they leave is kept.
-internal fn excused(visits: [(Check, Visit)], leftovers: [Leftover]) -> Set<Int> {
+pub fn excused(visits: [(Check, Visit)], leftovers: [Leftover]) -> Set<Int> {
   // A requirement is never excused, and nor is a division of a count whose remainder isn't kept.
   claim every at in result { is_kept(at, visits, leftovers) }
 
@@ -48,7 +48,7 @@ internal fn excused(visits: [(Check, Visit)], leftovers: [Leftover]) -> Set<Int>
   found.union(paired)
 }
 
-internal spec fn is_kept(at: Int, visits: [(Check, Visit)], leftovers: [Leftover]) -> Bool {
+pub spec fn is_kept(at: Int, visits: [(Check, Visit)], leftovers: [Leftover]) -> Bool {
   0 <= at < visits.size and visits[at].0.demand is :division(_, _) and any leftover in leftovers {
     leftover.division == visits[at].1
       and if leftover.block is some(block) { block.start <= at < block.end } else { true }
