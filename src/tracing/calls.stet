@@ -15,7 +15,7 @@ fn Tracer.call(edit self, id: FunctionId, arguments: [Argument]) -> Value {
   for at, parameter in function.parameters {
     given = @script.argument_for(parameter, at, arguments)
     value = if given is some(index) {
-      @note_divisions(:single(parameter.target), arguments[index].value)
+      @finder.note_assigned(:single(parameter.target), arguments[index].value)
       values[index]
     } else {
       @evaluate(parameter.preset else continue)
@@ -84,8 +84,8 @@ fn Tracer.run_entry_points(edit self) {
       @bind(parameter.target, @algebra.any_value())
     }
 
-    start = @progress()
+    start = @ledger.mark()
     _ = @run_function(id)
-    @confine_leftovers(start)
+    @ledger.confine_leftovers(start)
   }
 }

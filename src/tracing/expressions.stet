@@ -17,11 +17,11 @@ fn Tracer.evaluate(edit self, expression: Expression) -> Value {
     :number(n) => @algebra.number(n)
     :variable(variable) => @look_up(variable)
     :call(function, arguments) => {
-      first = @visits.size
+      first = @ledger.next_id()
       @route.push(expression.span)
       value = @call(function, arguments)
       _ = @route.pop()
-      @divisions_made[expression.span] = List.filled_by(@visits.size - first, at => first + at)
+      @finder.note_made(expression, @ledger.ids_from(first))
       value
     }
     :apply(:choose, [test, yes, no]) => {

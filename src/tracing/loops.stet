@@ -132,7 +132,7 @@ fn Tracer.summarize(edit self, repeated: Loop, range: Range?) {
   round = @algebra.any_sum()
   @start_round(entry, drifts, round)
   @run_round(repeated, range, round)
-  @confine_leftovers(start)
+  @ledger.confine_leftovers(start.ledger)
 
   rounds = if range is some(known) { known.rounds } else { @algebra.any_sum() }
   @start_round(entry, drifts, rounds)

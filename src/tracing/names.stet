@@ -9,7 +9,7 @@ data Demands { wording: Wording, multiples: List<Multiple> = [] }
 data Sighting {
   requirement: Size,
   held: Map<Text, Count>,
-  first_visit: Size,  // Each of its rules has one, in order.
+  first_entry: EntryId,  // Each of its rules has one, in order.
 }
 
 const only_names = "A rule takes numbers and variables' names, but no fields, items or arithmetic"
@@ -76,7 +76,7 @@ fn Tracer.sight_names(edit self, id: Size) {
     if @state.values.get(variable) is some(:count(count)) { held[name] = count }
   }
 
-  @sightings.push(Sighting { requirement: id, held, first_visit: @visits.size })
+  @sightings.push(Sighting { requirement: id, held, first_entry: @ledger.next_id() })
 }
 
 fn Tracer.number_for(self, id: Size, name: Str, once: Constants) -> Int {
@@ -144,12 +144,12 @@ fn Tracer.note_moved_rules(edit self) {
     }
 
     for at, rule in words.rules {
-      position = sighting.first_visit + at
-      if rule.multiple(numbers) == @visits[position].1.fits.multiple { continue }
+      Entry { check, visit, .. } = copy @ledger.entry(sighting.first_entry + EntryId(at))
+      if rule.multiple(numbers) == visit.fits.multiple { continue }
       of = @sum_for(rule.of, numbers, sighting)
       extra = @sum_for(rule.extra, numbers, sighting)
-      @moved[@visits[position]] =
-        moved_fact(@visits[position].1.fits, of, extra, rule.is_minus, edit @algebra)
+      fact = moved_fact(visit.fits, of, extra, rule.is_minus, edit @algebra)
+      @moved[(check, visit)] = fact
     }
   }
 }

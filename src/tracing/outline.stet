@@ -17,34 +17,16 @@ pub data Round { source: Span, index: Size }
 // It has a round for each loop around it that was stepped through.
 pub data Division { check: Check, rounds: List<Round> }
 
-// `position` is in the visits, and is none for what didn't seem to be stitches.
-data Passage { route: Route, division: Division, position: Size? }
-
 pub fn outline(script: Script) -> Outline {
   var tracer = Tracer(script, read_requirements(script))
   tracer.run_script()
-  checked = tracer.visits_by_check()
-  excused = leftovers.excused(tracer.visits, tracer.kept)
-  var divisions = Map<Route, List<Division>>()
-  for passage in tracer.passages {
-    is_kept = passage.position is some(at) and excused.has(at)
-    if checked.has(passage.division.check) and not is_kept {
-      divisions.get_or_insert(passage.route, []).push_unique(passage.division)
-    }
-  }
-
   Outline {
     requirements: List.filled_by(tracer.requirements.size, id => {
       tracer.requirements[id].multiples.map(multiple => tracer.check_for(id, multiple))
     }),
-    divisions,
+    divisions: tracer.ledger.divisions_by_route(),
     entry_points: tracer.entry_points.keys().filter(id => {
       script.functions[id].has_unseen_callers or tracer.uncalled.has(id)
     }),
   }
-}
-
-fn Tracer.note_passage(edit self, span: Span, check: Check, position: Size?) {
-  division = Division { check, rounds: @rounds }
-  @passages.push(Passage { route: @route + [span], division, position })
 }

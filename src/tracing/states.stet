@@ -1,8 +1,10 @@
 // What's known at one point in the script.
-import /src/arithmetic/multiples
+import /src/arithmetic/multiples { Divisor, Multiple }
 import /src/arithmetic/sums { Fact, constant }
+import /src/checks { Visit }
 import /src/script/syntax { VariableId }
 import ./algebra { Algebra, Value }
+import ./remainders/makeups
 
 internal data State {
   values: Map<VariableId, Value> = Map(),  // Nothing is known of a variable that's left out.
@@ -20,6 +22,22 @@ internal fn State.assume(edit self, fact: Fact, algebra: Algebra) {
     some(holds) => @is_live = @is_live and holds
     none => @path.push(fact)
   }
+}
+
+// A check's visit from here, with this value for its count.
+internal fn State.visit(self, value: Value, multiple: Multiple, edit algebra: Algebra) -> Visit {
+  fits = Fact { sum: algebra.count(value).sum, multiple }
+  Visit { path: @path, is_whole: algebra.is_whole(value), fits }
+}
+
+internal fn State.division_visit(
+  self,
+  dividend: Value,
+  of: Divisor,
+  edit algebra: Algebra,
+) -> Visit {
+  visit = @visit(dividend, Multiple { of }, edit algebra)
+  Visit { ..visit, identity: makeups.identity(algebra.count(dividend)) }
 }
 
 internal fn State.lose(edit self, slots: [VariableId]) {

@@ -15,8 +15,9 @@ import /src/script/syntax {
 }
 import /src/script/wording { Amount, Numbers, Rule, Wording }
 import ./algebra { Algebra, Count, Value }
-import ./remainders/leftovers { Block, Leftover }
-import ./remainders/makeups
+import ./ledger { Entry, EntryId, Ledger, Passage }
+import ./remainders/finder { Finder }
+import ./remainders/leftovers
 import ./states { State }
 
 // Calls within calls and loops within loops multiply, so a short script could take forever.
@@ -64,19 +65,13 @@ data Tracer {
   running: List<FunctionId> = [],
   route: Route = [],
   rounds: List<Round> = [],
-  passages: List<Passage> = [],
   followed: Set<FunctionId> = Set(),
   entry_points: Set<FunctionId> = Set(),
   uncalled: Set<FunctionId> = Set(),          // the entry points that no followed code calls
   constants: Map<VariableId, Value> = Map(),  // globals that are the same whenever they're read
-  visits: List<(Check, Visit)> = [],
+  ledger: Ledger = Ledger(),
+  finder: Finder = Finder(),
   sightings: List<Sighting> = [],
-  lengths: List<(Check, Visit)> = [],  // divisions of what didn't seem to be stitches
-  kept: List<Leftover> = [],
-  // The positions in `visits` of the divisions behind each variable, and of those that each
-  // division or call made when it last ran.
-  divisions_behind: Map<VariableId, List<Int>> = Map(),
-  divisions_made: Map<Span, List<Int>> = Map(),
   roles: Set<(VariableId, Role)> = Set(),
   counts: Map<Target, Set<Unknown>> = Map(),
   freed: Set<Unknown> = Set(),
@@ -134,38 +129,6 @@ fn Tracer.new(
   }
 }
 
-fn Tracer.visits_by_check(self) -> Map<Check, Set<Visit>> {
-  // A visit is only left out if it's to a division whose remainder is kept.
-  claim every at, (check, visit) in @visits {
-    lists(result, check, visit) or leftovers.is_kept(at, @visits, @kept)
-  }
-
-  var visits = Map<Check, Set<Visit>>()
-  excused = leftovers.excused(@visits, @kept)
-  for at, (check, visit) in @visits {
-    invariant every done in 0..at {
-      excused.has(done) or lists(visits, @visits[done].0, @visits[done].1)
-    }
-
-    if not excused.has(at) { visits.get_or_insert(check, Set()).add(visit) }
-  }
-
-  // A division that's checked at all isn't exact unless it always is.
-  for (check, visit) in @lengths {
-    invariant every at in 0..@visits.size {
-      excused.has(at) or lists(visits, @visits[at].0, @visits[at].1)
-    }
-
-    if edit visits.get(check) is some(others) { others.add(visit) }
-  }
-
-  visits
-}
-
-spec fn lists(visits: Map<Check, Set<Visit>>, check: Check, visit: Visit) -> Bool {
-  visits.get(check) is some(all) and all.has(visit)
-}
-
 fn Tracer.required(self) -> List<Check> {
   claim every id, requirement in @requirements {
     every multiple in requirement.multiples { result.has(@check_for(id, multiple)) }
@@ -185,12 +148,12 @@ fn Tracer.finish(self) -> Trace {
     every multiple in requirement.multiples { result.visits.has(@check_for(id, multiple)) }
   }
 
-  claim every at, (check, visit) in @visits {
-    (result.visits.get(check) is some(all) and all.has(visit))
-      or leftovers.is_kept(at, @visits, @kept)
+  claim every at, entry in @ledger.entries {
+    (result.visits.get(entry.check) is some(all) and all.has(entry.visit))
+      or leftovers.is_kept(EntryId(at), @ledger.entries, @ledger.kept)
   }
 
-  by_check = @visits_by_check()
+  by_check = @ledger.visits_by_check()
   in_order = (by_check.keys() + @required()).sorted_by(check => check.line)
   var visits = Map<Check, List<Visit>>()
   for at, check in in_order {
@@ -223,30 +186,20 @@ fn Tracer.check_for(self, id: Size, multiple: Multiple) -> Check {
   }
 }
 
-fn Tracer.visit(edit self, value: Value, multiple: Multiple) -> Visit {
-  fits = Fact { sum: @algebra.count(value).sum, multiple }
-  Visit { path: @state.path, is_whole: @algebra.is_whole(value), fits }
+fn Tracer.note_visit(edit self, take check: Check, value: Value, multiple: Multiple) {
+  @ledger.add(Entry { check, visit: @state.visit(value, multiple, edit @algebra) })
 }
 
 // How much had been noted at some point.
-data Progress { visits: Size, sightings: Size, lengths: Size, kept: Size, passages: Size }
+data Progress { ledger: ledger.Mark, sightings: Size }
 
 fn Tracer.progress(self) -> Progress {
-  Progress {
-    visits: @visits.size,
-    sightings: @sightings.size,
-    lengths: @lengths.size,
-    kept: @kept.size,
-    passages: @passages.size,
-  }
+  Progress { ledger: @ledger.mark(), sightings: @sightings.size }
 }
 
 fn Tracer.rewind(edit self, to: Progress) {
-  @visits.truncate(to.visits)
+  @ledger.rewind(to.ledger)
   @sightings.truncate(to.sightings)
-  @lengths.truncate(to.lengths)
-  @kept.truncate(to.kept)
-  @passages.truncate(to.passages)
 }
 
 fn Tracer.visit_requirement(edit self, id: Size, count: Expression) {
@@ -267,8 +220,7 @@ fn Tracer.visit_requirement(edit self, id: Size, count: Expression) {
   @followed = followed
   @rewind(start)
   for multiple in copy @requirements[id].multiples {
-    visit = @visit(value, multiple)
-    @visits.push((@check_for(id, multiple), visit))
+    @note_visit(@check_for(id, multiple), value, multiple)
   }
 }
 
@@ -303,7 +255,7 @@ fn Tracer.run(edit self, block: [Statement]) {
       :continue_loop => @continues.push(@leave())
       :leave(result) => {
         value = @evaluate(result)
-        @spot_leftover(result, value)
+        @finder.spot(result, value, @state, edit @algebra, edit @ledger)
         @state.result = value
         @returns.push(@leave())
       }
@@ -312,9 +264,9 @@ fn Tracer.run(edit self, block: [Statement]) {
 }
 
 fn Tracer.run_side(edit self, block: [Statement], branch: syntax.Branch) {
-  start = @progress()
+  start = @ledger.mark()
   @run(block)
-  if branch.test is none { @confine_leftovers(start) }
+  if branch.test is none { @ledger.confine_leftovers(start) }
 }
 
 fn Tracer.assign(edit self, assignment: Assignment) {
@@ -324,8 +276,8 @@ fn Tracer.assign(edit self, assignment: Assignment) {
     @overwrite(key)
   }
 
-  @spot_leftover(assignment.value, value)
-  for pattern in assignment.patterns { @note_divisions(pattern, assignment.value) }
+  @finder.spot(assignment.value, value, @state, edit @algebra, edit @ledger)
+  for pattern in assignment.patterns { @finder.note_assigned(pattern, assignment.value) }
 
   // A count that only follows from others can't be rounded, since stitches would come from nowhere.
   is_unrounded = value is :count(Count { kind: :unsure, sum, .. })
@@ -339,8 +291,7 @@ fn Tracer.assign(edit self, assignment: Assignment) {
 
   for promise in copy @promises {
     if @state.is_live and is_plain and assignment.patterns == [:single(promise.place)] {
-      visit = @visit(value, promise.multiple)
-      @visits.push((promise.check(), visit))
+      @note_visit(promise.check(), value, promise.multiple)
     }
   }
 
