@@ -2,10 +2,17 @@
 // followed with nothing known of its arguments.
 part of tracer
 
+data Functions {
+  running: List<FunctionId> = [],
+  followed: Set<FunctionId> = Set(),
+  entry_points: Set<FunctionId> = Set(),
+  uncalled: Set<FunctionId> = Set(),  // the entry points that no followed code calls
+}
+
 fn Tracer.call(edit self, id: FunctionId, arguments: [Argument]) -> Value {
   values = arguments.map(argument => @evaluate(argument.value))
-  if @running.has(id) {
-    @entry_points.add(id)  // That covers every level of the recursion.
+  if @functions.running.has(id) {
+    @functions.entry_points.add(id)  // That covers every level of the recursion.
     @overwrite(:anything)
     return @algebra.any_value()
   }
@@ -42,15 +49,15 @@ fn Tracer.call(edit self, id: FunctionId, arguments: [Argument]) -> Value {
 
 fn Tracer.run_function(edit self, id: FunctionId) -> Value {
   function = @script.functions[id]
-  outer = replace(edit @returns, [])
-  @followed.add(id)
-  @running.push(id)
+  outer = replace(edit @jumps.returns, [])
+  @functions.followed.add(id)
+  @functions.running.push(id)
   @run(function.body)
-  _ = @running.pop()
+  _ = @functions.running.pop()
 
   @state.result = @algebra.any_value()
   @state.result.allow(:nothing)  // Reaching the end returns None.
-  @rejoin(replace(edit @returns, outer))
+  @rejoin(replace(edit @jumps.returns, outer))
   @forget(function.locals)
   replace(edit @state.result, :tuple([]))
 }
@@ -64,20 +71,20 @@ fn Tracer.forget(edit self, variables: [VariableId]) {
 
 fn Tracer.run_entry_points(edit self) {
   for id, function in @script.functions {
-    if function.has_unseen_callers { @entry_points.add(id) }
+    if function.has_unseen_callers { @functions.entry_points.add(id) }
   }
 
   var done = 0
   loop {
     // What's left at the end is only called from code that never runs, or from itself.
-    if done == @entry_points.size {
+    if done == @functions.entry_points.size {
       ids = List.filled_by(@script.functions.size, id => id)
-      left = ids.first_where(id => not @followed.has(id)) else return
-      @entry_points.add(left)
-      @uncalled.add(left)
+      left = ids.first_where(id => not @functions.followed.has(id)) else return
+      @functions.entry_points.add(left)
+      @functions.uncalled.add(left)
     }
 
-    id = @entry_points.key_at(done)
+    id = @functions.entry_points.key_at(done)
     done += 1
     @state = State { values: @constants }
     for parameter in @script.functions[id].parameters {

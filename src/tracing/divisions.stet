@@ -6,7 +6,7 @@ fn Tracer.visit_division(edit self, division: Expression, values: [Value]) {
   code = @script.one_line(division)
   if not @state.is_live
       or code.is_empty()
-      or @written_roundings.of(division) is :multiplied_back
+      or @roundings.of(division) is :multiplied_back
       or @excused_lines.has(division.line) {
     return
   }
@@ -36,7 +36,7 @@ fn Tracer.visit_division(edit self, division: Expression, values: [Value]) {
 
 fn Tracer.is_of_stitches(edit self, division: Expression, dividend: Value, divisor: Value) -> Bool {
   :apply(operation, [operand, by]) = division.form else panic("a division has two operands")
-  rounding = @written_roundings.of(division)
+  rounding = @roundings.of(division)
 
   // `int(n / d)` loses as much as `n // d` does.
   is_floored = operation is :floor_divide or rounding is :down

@@ -50,7 +50,7 @@ fn Tracer.evaluate(edit self, expression: Expression) -> Value {
 
 fn Tracer.is_rounding(self, expression: Expression, values: [Value]) -> Bool {
   match expression.form {
-    :apply(_, _) if @written_roundings.of(expression) is :multiplied_back => true
+    :apply(_, _) if @roundings.of(expression) is :multiplied_back => true
     :apply(:round | :floor | :ceil | :truncate | :floor_divide, _) =>
       values[0] is :count(Count { kind: :unsure, .. })
     :apply(:add | :subtract, [_, change]) => change.form is :apply(:remainder, _)  // n - n % 4

@@ -14,7 +14,7 @@ fn Range.is_index(self) -> Bool { @step == 1 and @first.sum.as_constant() is som
 data Drift { start: Count, stride: Modulus = 0, per_round: Small? = none }
 
 fn Tracer.repeat(edit self, repeated: Loop) {
-  outer = (replace(edit @breaks, []), replace(edit @continues, []))
+  outer = (replace(edit @jumps.breaks, []), replace(edit @jumps.continues, []))
   match repeated.header {
     :as_long_as(_) => @summarize(repeated, none)
     :over(pattern, source) => {
@@ -29,8 +29,8 @@ fn Tracer.repeat(edit self, repeated: Loop) {
     }
   }
 
-  breaks = replace(edit @breaks, outer.0)
-  @continues = outer.1
+  breaks = replace(edit @jumps.breaks, outer.0)
+  @jumps.continues = outer.1
   @run(repeated.otherwise)
   @rejoin(breaks)
 }
@@ -102,7 +102,7 @@ fn Tracer.step_through(edit self, repeated: Loop, pattern: Pattern, source: Span
     @rounds.push(Round { source, index })
     @run(repeated.body)
     _ = @rounds.pop()
-    @rejoin(replace(edit @continues, []))
+    @rejoin(replace(edit @jumps.continues, []))
   }
 
   @stepped_rounds = outer
@@ -116,14 +116,14 @@ fn Tracer.summarize(edit self, repeated: Loop, range: Range?) {
   }
 
   // Trial rounds widen the drifts until a round stays within them.
-  (start, return_count) = (@progress(), @returns.size)
+  (start, return_count) = (@progress(), @jumps.returns.size)
   loop {
     @start_round(entry, drifts, none)
     (before, first) = (copy @state, @changed.size)
     @run_round(repeated, range, @algebra.any_sum())
     @rewind(start)
-    @returns.truncate(return_count)
-    @breaks.clear()
+    @jumps.returns.truncate(return_count)
+    @jumps.breaks.clear()
     if not @state.is_live { break }
     has_new_slots = @let_slots_drift(edit entry, edit drifts, first)
     if not @widen(edit drifts, before) and not has_new_slots { break }
@@ -189,7 +189,7 @@ fn Tracer.run_round(edit self, repeated: Loop, range: Range?, round: Sum) {
   }
 
   @run(repeated.body)
-  @rejoin(replace(edit @continues, []))
+  @rejoin(replace(edit @jumps.continues, []))
 }
 
 // Makes the drifts cover the round that has just ended, and returns false if they already did. A

@@ -25,8 +25,8 @@ pub fn outline(script: Script) -> Outline {
       tracer.requirements[id].multiples.map(multiple => tracer.check_for(id, multiple))
     }),
     divisions: tracer.ledger.divisions_by_route(),
-    entry_points: tracer.entry_points.keys().filter(id => {
-      script.functions[id].has_unseen_callers or tracer.uncalled.has(id)
+    entry_points: tracer.functions.entry_points.keys().filter(id => {
+      script.functions[id].has_unseen_callers or tracer.functions.uncalled.has(id)
     }),
   }
 }

@@ -38,11 +38,11 @@ fn Tracer.lose(edit self, slots: [VariableId]) {
 
 // A `return`, a `break` or a `continue` still runs a `finally`, or the end of a `with`.
 fn Tracer.run_cleaned_up(edit self, block: [Statement]) {
-  (breaks, continues, returns) = (@breaks.size, @continues.size, @returns.size)
+  (breaks, continues, returns) = (@jumps.breaks.size, @jumps.continues.size, @jumps.returns.size)
   @run(block)
-  lose_all(edit @breaks[breaks..], edit @changed)
-  lose_all(edit @continues[continues..], edit @changed)
-  lose_all(edit @returns[returns..], edit @changed)
+  lose_all(edit @jumps.breaks[breaks..], edit @changed)
+  lose_all(edit @jumps.continues[continues..], edit @changed)
+  lose_all(edit @jumps.returns[returns..], edit @changed)
 }
 
 fn lose_all(edit jumps: [State], edit changed: List<VariableId>) {

@@ -46,39 +46,48 @@ pub fn Promise.check(self) -> Check {
   Check { line: @place.line, subject: "the rounding", demand: :requirement(@multiple, none) }
 }
 
+// The states at each `break` and `continue` of the innermost loop, and each `return` of the
+// innermost function.
+data Jumps { breaks: List<State> = [], continues: List<State> = [], returns: List<State> = [] }
+
+// What's been seen of the places that give a variable a value.
+data Places {
+  roles: Set<(VariableId, Role)> = Set(),
+  counts: Map<Target, Set<Unknown>> = Map(),
+  rounded: Map<Target, Assignment> = Map(),
+  non_numbers: Set<Target> = Set(),  // those that may be given something else, at any time
+  freed: Set<Unknown> = Set(),
+}
+
 data Tracer {
+  // What it's asked, and what the script's text says.
   script: read Script,
   freeing: Target?,
   promises: [Promise],
   requirements: List<Demands>,
   naming: Roles,
-  written_roundings: Roundings,
+  roundings: Roundings,
   excused_lines: Set<Int>,  // those marked `# remainder ok`
+
+  // Where it is in the script, and what's known there.
   algebra: Algebra = Algebra(),
   state: State = State {},
-  breaks: List<State> = [],  // the states at each `break` of the innermost loop, and so on
-  continues: List<State> = [],
-  returns: List<State> = [],
-  changed: List<VariableId> = [],  // each slot that has been assigned or lost, in order
-  stepped_rounds: Int = 1,
-  steps: Int = 0,
-  running: List<FunctionId> = [],
+  jumps: Jumps = Jumps {},
+  functions: Functions = Functions {},
   route: Route = [],
   rounds: List<Round> = [],
-  followed: Set<FunctionId> = Set(),
-  entry_points: Set<FunctionId> = Set(),
-  uncalled: Set<FunctionId> = Set(),          // the entry points that no followed code calls
+  changed: List<VariableId> = [],             // each slot that has been assigned or lost, in order
   constants: Map<VariableId, Value> = Map(),  // globals that are the same whenever they're read
+  stepped_rounds: Int = 1,
+  steps: Int = 0,
+  times_rounded: Int = 0,
+
+  // What it has found.
   ledger: Ledger = Ledger(),
   finder: Finder = Finder(),
+  places: Places = Places {},
   sightings: List<Sighting> = [],
-  roles: Set<(VariableId, Role)> = Set(),
-  counts: Map<Target, Set<Unknown>> = Map(),
-  freed: Set<Unknown> = Set(),
   moved: Map<(Check, Visit), Fact> = Map(),
-  roundings: Map<Target, Assignment> = Map(),
-  non_numbers: Set<Target> = Set(),  // the places that may be given something else, at any time
-  times_rounded: Int = 0,
 }
 
 // With `freeing`, that place gets any whole number in place of what the script gives it, which
@@ -124,7 +133,7 @@ fn Tracer.new(
     promises,
     requirements,
     naming: Roles(script),
-    written_roundings: Roundings(script),
+    roundings: Roundings(script),
     excused_lines: Set.of(excuses.map(excuse => excuse.line)),
   }
 }
@@ -169,11 +178,11 @@ fn Tracer.finish(self) -> Trace {
     visits,
     definitions: @algebra.definitions,
     known: @algebra.known,
-    roles: @roles,
-    counts: @counts,
-    freed: @freed,
+    roles: @places.roles,
+    counts: @places.counts,
+    freed: @places.freed,
     moved: @moved,
-    roundings: @roundings.filter((place, _) => not @non_numbers.has(place)),
+    roundings: @places.rounded.filter((place, _) => not @places.non_numbers.has(place)),
   }
 }
 
@@ -204,11 +213,11 @@ fn Tracer.rewind(edit self, to: Progress) {
 
 fn Tracer.visit_requirement(edit self, id: Size, count: Expression) {
   @sight_names(id)
-  (path, followed, start) = (@state.path, @followed, @progress())
+  (path, followed, start) = (@state.path, @functions.followed, @progress())
 
   // A comment's parts share one empty span, and on line 1 so does all that the reader makes up.
   // Reading it any sooner could change which of the assignments before it count as rounded.
-  @written_roundings.read_expression(count)
+  @roundings.read_expression(count)
   value = @evaluate_comment(count)
   if not @state.is_live {
     fail Refusal { line: count.line, reason: "this count can't be worked out" }
@@ -217,7 +226,7 @@ fn Tracer.visit_requirement(edit self, id: Size, count: Expression) {
   // Python never runs a comment, so a call in one reaches no check, and rules nothing out by
   // raising.
   @state.path = path
-  @followed = followed
+  @functions.followed = followed
   @rewind(start)
   for multiple in copy @requirements[id].multiples {
     @note_visit(@check_for(id, multiple), value, multiple)
@@ -251,13 +260,13 @@ fn Tracer.run(edit self, block: [Statement]) {
       :stop => @state = states.dead
       :repeat(repeated) => @repeat(repeated)
       :cleaned_up(inner) => @run_cleaned_up(inner)
-      :break_loop => @breaks.push(@leave())
-      :continue_loop => @continues.push(@leave())
+      :break_loop => @jumps.breaks.push(@leave())
+      :continue_loop => @jumps.continues.push(@leave())
       :leave(result) => {
         value = @evaluate(result)
         @finder.spot(result, value, @state, edit @algebra, edit @ledger)
         @state.result = value
-        @returns.push(@leave())
+        @jumps.returns.push(@leave())
       }
     }
   }
@@ -286,7 +295,7 @@ fn Tracer.assign(edit self, assignment: Assignment) {
   if assignment.patterns is [:single(target)]
       and is_plain
       and (is_unrounded or @times_rounded > times_rounded) {
-    @roundings[target] = assignment
+    @places.rounded[target] = assignment
   }
 
   for promise in copy @promises {
@@ -348,12 +357,12 @@ fn Tracer.named(edit self, target: Target, value: Value, usual: Role) -> Value {
 
   if role is :measurement { return @as_measurement(target) }
   if count.kind is :fixed { return value }
-  @roles.add((target.variable, role))
+  @places.roles.add((target.variable, role))
   @algebra.fixed_number(count.sum, target.variable)
 }
 
 fn Tracer.as_measurement(edit self, target: Target) -> Value {
-  @roles.add((target.variable, :measurement))
+  @places.roles.add((target.variable, :measurement))
   @algebra.any_value()
 }
 
@@ -361,12 +370,12 @@ fn Tracer.bind(edit self, target: Target, take value: Value) {
   variable = target.variable
   if target == @freeing {
     value = @algebra.any_value(:whole)
-    @freed.extend(@algebra.count(value).sum.unknowns())
+    @places.freed.extend(@algebra.count(value).sum.unknowns())
   }
 
   count = @algebra.count(value)
-  @counts.get_or_insert(target, Set()).extend(count.sum.unknowns())
-  if @state.is_live and value.sort() is not :number { @non_numbers.add(target) }
+  @places.counts.get_or_insert(target, Set()).extend(count.sum.unknowns())
+  if @state.is_live and value.sort() is not :number { @places.non_numbers.add(target) }
   @note_write(variable, value)
   @state.values[variable] = value
 
