@@ -16,7 +16,6 @@ pub type Constants = Map<VariableId, Constant>
 
 data Reader { script: read Script, freeing: Target?, naming: Roles, found: Constants = Map() }
 
-// It relies on the details that a script has if a requirement mentions a variable.
 // With `freeing`, that place's number is left out, and so is all that's worked out from it.
 pub fn find(script: Script, freeing: Target? = none) -> Constants {
   var reader = Reader { script, freeing, naming: Roles(script) }
@@ -78,7 +77,7 @@ fn Reader.unpack(edit self, pattern: Pattern, value: Value) {
 }
 
 fn Reader.evaluate(self, expression: Expression) -> Value {
-  match (expression.form, expression.detail) {
+  match (expression.form, expression.hint) {
     (_, :float(x)) => Value { content: :number(:float(x)), origin: :written }
     (:number(n), _) => Value { content: :number(Number.of(n)), origin: :written }
     (:variable(variable), _) => {
@@ -86,7 +85,7 @@ fn Reader.evaluate(self, expression: Expression) -> Value {
       Value { content: :number(number), origin: :fixed }
     }
     (:call(_, _) | :apply(:choose | :both | :either, _), _) => values.unknown()
-    (:apply(operation, operands), detail) => {
+    (:apply(operation, operands), hint) => {
       parts = operands.map(operand => @evaluate(operand))
 
       // What isn't known may be the `ndigits` of a `round`.
@@ -94,7 +93,7 @@ fn Reader.evaluate(self, expression: Expression) -> Value {
         return values.unknown()
       }
 
-      values.apply(operation, detail, parts) else values.unknown()
+      values.apply(operation, hint, parts) else values.unknown()
     }
   }
 }

@@ -1,6 +1,6 @@
 // What's found of the variable R.
 fn found(lines: [Str], freeing: Target? = none) -> Text {
-  script = syntax.Python.parse("{lines.join("\n")}\n# require 0: multiple of R")
+  script = syntax.Python.parse(lines.join("\n"))
   variable = script.variables.find_where(each => each.name == "R") else panic("it should have an R")
   match find(script, freeing).get(variable) {
     some(:whole(number)) => "{number}"

@@ -50,8 +50,7 @@ pub fn rounding(script: Script, value: Expression, to: Multiple) -> Edit {
   if to.of == 1 { return Edit { span: value.span, code: "{function}({code})" } }
 
   binding: Binding = match amount.form {
-    // A shift is read as one of these, with a power of two that has no code.
-    :apply(:floor_divide | :multiply, [_, by]) if script.code(by.span).is_empty() => :loose
+    _ if amount.hint is :shift => :loose  // Its form is that of a `//` or a `*`.
     :apply(operation, _) => binding_of(operation)
     else => :tight
   }
@@ -70,9 +69,10 @@ pub fn rounding(script: Script, value: Expression, to: Multiple) -> Edit {
 type Binding = tight | additive | loose
 
 table binding_of(operation: Operation) -> Binding {
-  :multiply or :divide or :floor_divide or :round or :floor or :ceil or :truncate or :one_of => :tight
-  :add or :subtract => :additive
-  _                 => :loose
+  :multiply or :divide or :floor_divide or :round or :floor or :ceil or :truncate => :tight
+  :least or :greatest => :tight
+  :add or :subtract   => :additive
+  _                   => :loose
 }
 
 data Rounded { amount: Expression, function: Text }

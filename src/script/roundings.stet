@@ -85,7 +85,7 @@ fn Roundings.note_multiplied(edit self, scaled: Expression, factor: Expression) 
         or @script.one_line(operands[1]) == @script.one_line(factor) {
       @note(scaled, :multiplied_back)
     }
-    :round | :floor | :ceil | :truncate | :add | :subtract | :one_of => {
+    :round | :floor | :ceil | :truncate | :add | :subtract | :least | :greatest => {
       for operand in operands { @note_multiplied(operand, factor) }
     }
     else => {}

@@ -141,8 +141,9 @@ pub data Expression {
   form: Form,
   line: Int,
   span: Span,
-  detail: Detail = :plain,
+  hint: Hint = :plain,
   sort: Sort = :number,  // what it shows by itself, whatever its variables and followed calls give
+  detail: Detail? = none,  // only ever from `parse_in_detail`
 }
 
 // What the script shows that a value may be. Each covers those before it.
@@ -155,22 +156,20 @@ pub fn Sort.either(self, other: Sort) -> Sort {
   if Int(self) < Int(other) { other } else { self }
 }
 
-// What a form leaves out, since it only matters to real numbers. It's only read for a size's run,
-// or if a requirement mentions a variable, whose number may depend on it. But every script has the
-// last four.
-pub type Detail =
+// What a form leaves out about the way that it's written. Every script has these.
+pub type Hint =
   | plain
-  | float(F64)  // a number that's written with a point or an exponent
-  | truth(Bool)  // `True` or `False`
-  | path(Text)  // a name, a field or an item, as in `size.chest`
-  | greatest  // `max` and not `min`
-  | shift  // It's only for ints.
-  | comparisons(List<Comparison>)  // a chain of them, or an `in`
-  | closure(List<VariableId>)  // a lambda or a generator, and the variables that it reads
-  | earlier  // one of the values that its variable has had, as after an exception
-  | definition  // a function or a class
-  | same_sort  // `:=`, `|` or `&`, which gives the sort of value that it's given
+  | float(F64)                   // a number that's written with a point or an exponent
+  | shift                        // `>>` or `<<`, which is only for ints
+  | same_sort                    // `:=`, `|` or `&`, which gives the sort of value that it's given
   | none_test(VariableId, Bool)  // as in `v is None`, with its answer if the variable is `None`
+
+// What a form leaves out that only a size's run needs.
+pub type Detail =
+  | truth(Bool)                    // `True` or `False`
+  | path(Text)                     // a name, a field or an item, as in `size.chest`
+  | comparisons(List<Comparison>)  // a chain of them, or an `in`
+  | closure(List<VariableId>)      // a lambda or a generator, and the variables that it reads
 
 pub data Comparison { operation: Operation, is_negated: Bool }
 
@@ -207,12 +206,15 @@ pub type Operation =
   | ceil
   | truncate
   | absolute
-  | one_of  // min or max
+  | least     // min
+  | greatest  // max
   | length
   | range
   | tuple
-  | other   // anything whose result isn't followed
-  | unseen  // the same, and it then runs code that isn't followed
+  | other       // anything whose result isn't followed
+  | unseen      // the same, and it then runs code that isn't followed
+  | earlier     // one of the values that the assigned variable has had, as after an exception
+  | definition  // a function or a class
 
 pub data Refusal { line: Int?, reason: Text }
 
@@ -220,7 +222,7 @@ pub port Python {
   // Follows a file's `# coding` comment, and gives each line a plain newline.
   decode(source: [u8]) readonly -> Text fails Refusal
 
-  // The script is only parsed, and never run.
+  // The script is only parsed, and never run. It has no details and no flows.
   parse(text: Str) readonly -> Script fails Refusal
 
   // The same script, with the details and flows that only a size's run needs. They take time.

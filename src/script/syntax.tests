@@ -24,27 +24,42 @@ test "arithmetic and roundings are recognized, by whatever name" {
   expect reduced("x = 1\nn = 4 * round(x / 2.5)") == "multiply(4 round(divide(x other())))"
   expect reduced("import math as m\nn = m.ceil(3)") == "ceil(3)"
   expect reduced("from math import floor as down\nn = down(-3)") == "floor(subtract(0 3))"
+  expect reduced("n = max(1, min(2, 3))") == "greatest(1 least(2 3))"
   expect reduced("def f(): pass\nn = f()") == "function 0"
 }
 
-test "what a form leaves out is kept beside it" {
-  (code, detail) = each(
-    ("2", Detail.plain),
+test "a hint of what a form leaves out is always kept beside it" {
+  (code, hint) = each(
+    ("2", Hint.plain),
     ("2.0", :float(2.0)),
     ("2.2", :float(2.2)),
     ("1e999", :plain),
-    ("False", :truth(false)),
+    ("n >> 1", :shift),
+    ("n | 1", :same_sort),
+    ("n is None", :none_test(0, true)),
+  )
+  for script in [Python.parse("n = {code}"), Python.parse_in_detail("n = {code}")] {
+    expect last_value(script).hint == hint and last_value(script).detail is none
+  }
+}
+
+test "a detail is kept just when it's asked for" {
+  (code, detail) = each(
+    ("False", Detail.truth(false)),
     ("wedges", :path("wedges")),
     (`sizes[ "M" ].chest`, :path("sizes['M'].chest")),
-    ("sizes[0x{"f".repeat(5000)}]", :plain),
-    ("min(1, 2)", :plain),
-    ("max(1, 2)", :greatest),
-    ("n >> 1", :shift),
     ("n not in [1]", :comparisons([Comparison { operation: :member, is_negated: true }])),
-    ("1 < n is None", :plain),
     ("lambda: n + wedges", :closure([0])),
   )
-  expect last_value(Python.parse_in_detail("n = {code}")).detail == detail
+  source = "# require 0: multiple of n\nn = {code}"
+  expect last_value(Python.parse_in_detail(source)).detail == detail
+  expect last_value(Python.parse(source)).detail is none
+}
+
+test "code that can't be written out or compared has no detail" {
+  code = each("sizes[0x{"f".repeat(5000)}]", "1 < n is None")
+  value = last_value(Python.parse_in_detail("n = {code}"))
+  expect value.detail is none and value.hint == :plain
 }
 
 test "a name that may mean something else isn't trusted" {

@@ -14,11 +14,14 @@ fn Runner.evaluate(edit self, expression: Expression) -> Value {
 }
 
 fn Runner.value_of(edit self, expression: Expression) -> Value {
+  hint = expression.hint
+  if hint is :float(x) {
+    return Value { content: :number(:float(x)), origin: :written }
+  }
+
   match (expression.form, expression.detail) {
-    (_, :float(x)) => Value { content: :number(:float(x)), origin: :written }
-    (_, :truth(holds)) => values.boolean(holds, :given)
-    (_, :definition) => unknown(:derived)
-    (:apply(_, operands), :closure(variables)) => {
+    (_, some(:truth(holds))) => values.boolean(holds, :given)
+    (:apply(_, operands), some(:closure(variables))) => {
       parts = operands.map(operand => @evaluate(operand))
       values.unfollowed(parts + variables.filter_map(variable => @history.get(:assigned(variable))))
     }
@@ -31,7 +34,7 @@ fn Runner.value_of(edit self, expression: Expression) -> Value {
       _ = @route.pop()
       @chosen_since(chart_tests, value)
     }
-    (:apply(_, [_, compared]), :comparisons(chain)) => @compare(chain, compared.operands())
+    (:apply(_, [_, compared]), some(:comparisons(chain))) => @compare(chain, compared.operands())
     (:apply(:choose | :both | :either, _), _) => {
       chart_tests = @chart_tests
       value = @choose(expression)
@@ -45,18 +48,17 @@ fn Runner.value_of(edit self, expression: Expression) -> Value {
         @visit_division(expression.span, parts[0], parts[1])
       }
 
-      value = values.apply(operation, detail, parts) else {
-        is_too_large = operation is :add | :subtract | :multiply and detail is not :shift
+      value = values.apply(operation, hint, parts) else {
+        is_too_large = operation is :add | :subtract | :multiply and hint is not :shift
         if is_too_large { @blame_generator() }
 
         // Fixed numbers in code that's only taken as reached say nothing of the size.
-        is_own =
-          @chart_tests > 0 or parts[parts.size - 1].origin.is_from_chart() or detail is :shift
+        is_own = @chart_tests > 0 or parts[parts.size - 1].origin.is_from_chart() or hint is :shift
         if is_own or not @is_assumed { @crash() }
         return values.unfollowed(parts)
       }
 
-      if detail is :path(path) and operation is :other | :unseen {
+      if detail is some(:path(path)) and operation is :other | :unseen {
         @read_path(path, value)
       } else {
         value

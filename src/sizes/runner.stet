@@ -222,7 +222,7 @@ fn Runner.rejoin(edit self, take other: State) { @state.take_in(other) }
 fn Runner.leave(edit self) -> State { replace(edit @state, states.dead) }
 
 fn Runner.assign(edit self, assignment: Assignment) {
-  if assignment.value.detail is :earlier and assignment.patterns is [:single(target)] {
+  if assignment.value.form is :apply(:earlier, _) and assignment.patterns is [:single(target)] {
     return @rewind(target.variable)
   }
 

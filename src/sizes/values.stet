@@ -1,5 +1,5 @@
 // What's known of a value in one size, and where it came from.
-import /src/script/syntax { Operation }
+import /src/script/syntax { Hint, Operation }
 import ./numbers { Number }
 
 // This decides whether a column may replace the value.
@@ -129,9 +129,10 @@ pub fn answer(holds: Bool?, operands: [Value]) -> Value {
 }
 
 // Returns none where Python would raise an error.
-pub fn apply(operation: Operation, detail: syntax.Detail, operands: [Value]) -> Value? {
+pub fn apply(operation: Operation, hint: Hint, operands: [Value]) -> Value? {
   match (operation, operands) {
-    (:other | :unseen | :range, _) => unfollowed(operands)
+    (:other | :unseen | :earlier | :range, _) => unfollowed(operands)
+    (:definition, _) => unknown(:derived)
     (:tuple, _) => tuple(copy operands)
     (:negate, [a]) => answer(a.truth().map(holds => not holds), operands)
     (:equal | :less | :greater, [a, b]) => answer(compare(operation, a, b), operands)
@@ -140,10 +141,10 @@ pub fn apply(operation: Operation, detail: syntax.Detail, operands: [Value]) -> 
       origin: answer(none, operands).origin,
     }
     (:divide_with_remainder, _) =>
-      tuple([try apply(:floor_divide, detail, operands), try apply(:remainder, detail, operands)])
+      tuple([try apply(:floor_divide, hint, operands), try apply(:remainder, hint, operands)])
 
     // `round(x, None)` is `round(x)`.
-    (:round, [a, digits]) if digits.content is :unknown => apply(:round, detail, [a])
+    (:round, [a, digits]) if digits.content is :unknown => apply(:round, hint, [a])
 
     // With `%`, what isn't known may be a text to fill in.
     (:divide | :floor_divide, [_, b]) if b.number() is some(n) and n.is_zero() => none
@@ -151,7 +152,7 @@ pub fn apply(operation: Operation, detail: syntax.Detail, operands: [Value]) -> 
       origin = origin_of_result(operation, operands)
       known = operands.filter_map(operand => copy operand.number())
       if known.size < operands.size { return unknown(origin) }
-      Value { content: :number(try calculate(operation, detail, known)), origin }
+      Value { content: :number(try calculate(operation, hint, known)), origin }
     }
   }
 }
@@ -165,9 +166,9 @@ fn origin_of_result(operation: Operation, operands: [Value]) -> Origin {
   if origin is :given or is_rounding { :derived } else { origin }
 }
 
-fn calculate(operation: Operation, detail: syntax.Detail, operands: [Number]) -> Number? {
+fn calculate(operation: Operation, hint: Hint, operands: [Number]) -> Number? {
   match (operation, operands) {
-    (_, [:float(_), _]) if detail is :shift => none
+    (_, [:float(_), _]) if hint is :shift => none
     (:add, [a, b]) => a.add(b)
     (:subtract, [a, b]) => a.subtract(b)
     (:multiply, [a, b]) => a.multiply(b)
@@ -180,10 +181,10 @@ fn calculate(operation: Operation, detail: syntax.Detail, operands: [Number]) ->
     (:ceil, [a]) => a.rounded(x => x.ceil())
     (:truncate, [a]) => a.rounded(x => x.trunc())
     (:absolute, [a]) => a.absolute()
-    (:one_of, [first, ..]) => {
+    (:least | :greatest, [first, ..]) => {
       var best = first
       for other in operands {
-        if other.compare(best) == if detail is :greatest { 1 } else { -1 } { best = other }
+        if other.compare(best) == if operation is :greatest { 1 } else { -1 } { best = other }
       }
 
       best

@@ -2,8 +2,8 @@ fn value(text: Str, origin: Origin = :written) -> Value {
   Value { content: if numbers.parse(text) is some(n) { :number(n) } else { :unknown }, origin }
 }
 
-fn applied(operation: Operation, operands: [Str], detail: syntax.Detail = :plain) -> Text {
-  result = apply(operation, detail, operands.map(text => value(text))) else return "error"
+fn applied(operation: Operation, operands: [Str], hint: Hint = :plain) -> Text {
+  result = apply(operation, hint, operands.map(text => value(text))) else return "error"
   if result.number() is some(n) { "{n}" } else { "?" }
 }
 
@@ -18,8 +18,8 @@ test "each rounding goes its own way" {
     == ["-3", "-2", "-2"]
 }
 
-expect applied(:one_of, ["3", "1.5", "4"]) == "1.5"
-expect applied(:one_of, ["3", "1.5", "4"], :greatest) == "4"
+expect applied(:least, ["3", "1.5", "4"]) == "1.5"
+expect applied(:greatest, ["3", "1.5", "4"]) == "4"
 expect applied(:multiply, ["?", "0"]) == "?"
 
 test "what Python refuses is an error" {
@@ -44,7 +44,7 @@ test "two values have only as much in common as is true of both" {
 test "the chart's part in a value is never forgotten" (a: Origin, b: Origin) {
   is_from_chart = a.is_from_chart() or b.is_from_chart()
   expect a.either(b) == b.either(a) and a.either(b).is_from_chart() == is_from_chart
-  operation = each(Operation.add, :floor_divide, :less, :one_of, :other, :unseen)
+  operation = each(Operation.add, :floor_divide, :less, :least, :other, :unseen)
   result = apply(operation, :plain, [value("4", a), value("2", b)]) else panic("it's no error")
   expect (result.origin is :charted) == is_from_chart
 }

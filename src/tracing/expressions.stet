@@ -83,7 +83,7 @@ fn apply(operation: Operation, operands: [Value], edit algebra: Algebra) -> Valu
     (:ceil, [a]) => algebra.round(a, :up)
     (:truncate, [a]) => algebra.round(a, :toward_zero)
     (:absolute, [a]) => algebra.choose(algebra.any_fact(), a, algebra.add(algebra.number(0), -1, a))
-    (:one_of, [first, ..]) => {
+    (:least | :greatest, [first, ..]) => {
       var chosen = first
       for other in operands[1..] { chosen = algebra.choose(algebra.any_fact(), chosen, other) }
       chosen

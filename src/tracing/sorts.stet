@@ -5,7 +5,7 @@ part of tracer
 fn with_sort(take result: Value, expression: Expression, operands: [Value]) -> Value {
   result.rule_out_none()
   result.allow(expression.sort)
-  if expression.detail is :same_sort {
+  if expression.hint is :same_sort {
     for operand in operands { result.allow(operand.sort()) }
   }
 
@@ -27,7 +27,7 @@ fn Tracer.fork_on(edit self, test: Expression) -> State {
 
 // Notes the variables that can't be `None` once a test has given this answer.
 fn rule_out_none(edit state: State, test: Expression, answer: Bool) {
-  tested = match (test.detail, test.form, answer) {
+  tested = match (test.hint, test.form, answer) {
     (:none_test(variable, if_none), _, _) if answer != if_none => variable
     (_, :variable(variable), true) => variable
     (_, :apply(:negate, [opposite]), _) => return rule_out_none(edit state, opposite, not answer)

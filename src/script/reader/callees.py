@@ -14,8 +14,8 @@ LIBRARY = {
     "len": (Operation.length, 1, 1),
     "divmod": (Operation.divide_with_remainder, 2, 2),
     "range": (Operation.range, 1, 3),
-    "min": (Operation.one_of, 2, float("inf")),
-    "max": (Operation.one_of, 2, float("inf")),
+    "min": (Operation.least, 2, float("inf")),
+    "max": (Operation.greatest, 2, float("inf")),
 }
 
 

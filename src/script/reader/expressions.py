@@ -3,7 +3,7 @@ import ast
 import itertools
 import math
 
-from stet import Argument, Comparison, Detail, Expression, Form, Operation, Refusal, Sort, Span
+from stet import Argument, Comparison, Detail, Expression, Form, Hint, Operation, Refusal, Sort, Span
 
 from .callees import callee
 from .scopes import Scopes, split_scope
@@ -50,10 +50,6 @@ def unseen(*parts):
     return made_up(Form.apply(Operation.unseen, list(parts)))
 
 
-def unknown_but(detail):
-    return Expression(Form.apply(Operation.other, []), 0, NO_SPAN, detail)
-
-
 def as_tuple(node):
     """A list that's unpacked, searched or looped over right where it's written can't change, so it's like a tuple."""
     return ast.copy_location(ast.Tuple(node.elts), node) if isinstance(node, ast.List) else node
@@ -63,11 +59,11 @@ def path(node):
     try:
         return Detail.path(ast.unparse(node))
     except ValueError:  # Python can't write out every number or f-string that it can read.
-        return Detail.plain
+        return None
 
 
 def nothing():
-    return Expression(Form.apply(Operation.other, []), 0, NO_SPAN, Detail.plain, Sort.nothing)
+    return Expression(Form.apply(Operation.other, []), 0, NO_SPAN, Hint.plain, Sort.nothing)
 
 
 def power_of_two(places):
@@ -108,32 +104,31 @@ class ExpressionReader:
 
     def expression(self, node):
         form = self.form(node)
-        detail = self.sort_detail(node) or (self.detail(node) if self.is_detailed else Detail.plain)
-        return Expression(form, node.lineno, self.span(node), detail, self.sorts.of(node))
+        detail = self.detail(node) if self.is_detailed else None
+        return Expression(form, node.lineno, self.span(node), self.hint(node), self.sorts.of(node), detail)
 
-    def sort_detail(self, node):
+    def hint(self, node):
         match node:
+            case ast.Constant(float(value)) if math.isfinite(value):
+                return Hint.float(value)
+            case ast.BinOp(op=ast.RShift() | ast.LShift()):
+                return Hint.shift
             case ast.NamedExpr() | ast.BinOp(op=ast.BitOr() | ast.BitAnd()):
-                return Detail.same_sort
+                return Hint.same_sort
             case ast.Compare(tested, [ast.Is() | ast.IsNot() | ast.Eq() | ast.NotEq() as op], [ast.Constant(None)]):
                 is_name = isinstance(tested, ast.Name)
                 if symbol := self.scopes.find(tested.id, self.scope) if is_name else self.slots.find(tested):
-                    return Detail.none_test(symbol.id, isinstance(op, (ast.Is, ast.Eq)))
+                    return Hint.none_test(symbol.id, isinstance(op, (ast.Is, ast.Eq)))
+        return Hint.plain
 
     def detail(self, node):
         match node:
-            case ast.Constant(float(value)) if math.isfinite(value):
-                return Detail.float(value)
             case ast.Constant(bool(value)):
                 return Detail.truth(value)
             case ast.Name(name) if not self.scopes.find(name, self.scope):
                 return Detail.path(name)
             case ast.Attribute() | ast.Subscript():
                 return path(node)
-            case ast.Call(function) if self.scopes.meaning(function, self.scope) == "max":
-                return Detail.greatest
-            case ast.BinOp(op=ast.RShift() | ast.LShift()):
-                return Detail.shift
             case ast.Compare(_, ops) if len(ops) > 1 or isinstance(ops[0], (ast.In, ast.NotIn)):
                 if all(type(op) in COMPARISONS for op in ops):
                     return Detail.comparisons([COMPARISONS[type(op)] for op in ops])
@@ -142,7 +137,6 @@ class ExpressionReader:
                 inner = self.scopes.of_node[node]
                 symbols = (self.scopes.find(name, inner) for name in names if name not in inner.symbols)
                 return Detail.closure([symbol.id for symbol in symbols if symbol])
-        return Detail.plain
 
     def expressions(self, nodes):
         """Reads the outermost expressions in nodes of any kind."""

@@ -5,12 +5,12 @@ import unicodedata
 from collections import deque
 
 from stet import (
-    Assignment, Branch, Detail, Flow, Form, Function, Header, Loop, Mention, Parameter, Pattern, Refusal,
+    Assignment, Branch, Flow, Form, Function, Header, Loop, Mention, Operation, Parameter, Pattern, Refusal,
     Requirement, Script, Statement, Target, Variable,
 )
 
 from .comments import read_comments
-from .expressions import NO_SPAN, ExpressionReader, as_tuple, made_up, nothing, unknown, unknown_but, unseen
+from .expressions import NO_SPAN, ExpressionReader, as_tuple, made_up, nothing, unknown, unseen
 from .flows import Flows
 from .scopes import DEFINITIONS, has_yield, names_bound_by, split_scope
 from .unseen import is_write
@@ -33,10 +33,11 @@ def interruptible(body, after, recoveries):
     return [Statement.branch(Branch(None, body + after, one_of(*recoveries)))]
 
 
-def forget(variables, line, detail=Detail.earlier):
+def forget(variables, line, operation=Operation.earlier):
     """Makes a block after which nothing is known of the variables."""
     patterns = [Pattern.single(Target(variable, line)) for variable in variables]
-    return [Statement.assign(Assignment([pattern], unknown_but(detail), NO_SPAN)) for pattern in patterns]
+    value = made_up(Form.apply(operation, []))
+    return [Statement.assign(Assignment([pattern], value, NO_SPAN)) for pattern in patterns]
 
 
 def in_turn(targets, lookups):
@@ -78,8 +79,6 @@ class ScriptReader(ExpressionReader):
         notes, self.comments = read_comments(text)
         self.notes = deque(notes)  # those that haven't been placed, so blocks have to be read in order
         self.requirements = []
-        names = {symbol.name for symbol in self.scopes.symbols}
-        self.is_detailed |= any(as_name(word) in names for note in notes for word in note.words())
         self.indent = -1
 
     def script(self):
@@ -220,7 +219,8 @@ class ScriptReader(ExpressionReader):
                 return start + (one_of(*arms) if is_total else one_of(*arms, []))
             case ast.FunctionDef() | ast.AsyncFunctionDef() | ast.ClassDef():
                 definition = self.outcome(node, self.define(node))
-                return [Statement.evaluate(definition), *forget([self.assign(node.name)], node.lineno, Detail.definition)]
+                naming = forget([self.assign(node.name)], node.lineno, Operation.definition)
+                return [Statement.evaluate(definition), *naming]
         return self.evaluate([node]) + self.unseen_at(node)
 
     def unseen_at(self, node):
@@ -238,8 +238,8 @@ class ScriptReader(ExpressionReader):
             for part in [] if isinstance(node, (ast.expr, ast.Expr)) else ast.walk(node):
                 for name, _ in names_bound_by(part):
                     if name in self.scope.symbols:
-                        detail = Detail.earlier if isinstance(node, ast.Delete) else Detail.plain
-                        block += forget([self.assign(name)], part.lineno, detail)
+                        operation = Operation.earlier if isinstance(node, ast.Delete) else Operation.other
+                        block += forget([self.assign(name)], part.lineno, operation)
         return block
 
     def deletion(self, target):
