@@ -68,8 +68,8 @@ pub spec fn was_checked(roundings: [Rounding], fixes: [Check], before: Analysis)
 
 fn written_out(proposal: Proposal, script: Script) -> Rounding? {
   Proposal { place, assignment, plan } = proposal
-  change =
-    Change.of(script, assignment.span, rewrite.rounding(script, assignment.value, plan.multiple))
+  statement = assignment.span else panic("only a plain `=` is among the roundings")
+  change = Change.of(script, statement, rewrite.rounding(script, assignment.value, plan.multiple))
   if change.code.any(line => printable.line(line) != line) { return none }
   Rounding { change, promise: Promise { place, multiple: plan.multiple } }
 }

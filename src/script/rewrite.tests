@@ -4,7 +4,8 @@ fn rewritten(value: Str, of: Size, plus: Int) -> Text {
   script = Python.parse("import math; x = 1\nn = {value}")
   some(:assign(assignment)) = script.body.last() else panic("it ends with an assignment")
   edit_made = rounding(script, assignment.value, Multiple(of, plus))
-  Change.of(script, assignment.span, edit_made).code.join("\n")
+  statement = assignment.span else panic("it's a plain `=`")
+  Change.of(script, statement, edit_made).code.join("\n")
 }
 
 test "an earlier rounding is replaced" {

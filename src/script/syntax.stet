@@ -110,8 +110,13 @@ pub type Statement =
 pub data Assignment {
   patterns: List<Pattern>,
   value: Expression,
-  span: Span,             // empty unless the script has it as a plain `=`
+  span: Span?,            // that of the statement, if the script has it as a plain `=`
   in_place: Key? = none,  // what a `+=` or the like may change, if it isn't of a number
+}
+
+// Returns its target if it's a plain `=` to just one, as a line that's suggested is.
+pub fn Assignment.plain_target(self) -> Target? {
+  if @span is not none and @patterns is [:single(target)] { target } else { none }
 }
 
 // With no test, the script may take `yes`, or give up on it at any point and take `no`.
@@ -128,7 +133,7 @@ pub data Loop {
 
 pub type Header = as_long_as(Expression) | over(Pattern, Expression)
 
-// The bytes of the script's text that hold an expression. It's empty if the reader made that up.
+// The bytes of the script's text that hold an expression. It's empty if that isn't in its code.
 pub data Span { start: Size, end: Size }
 
 pub fn Script.code(self, span: Span) -> Str { @text[span.start..span.end] }
@@ -143,7 +148,8 @@ pub data Expression {
   span: Span,
   hint: Hint = :plain,
   sort: Sort = :number,  // what it shows by itself, whatever its variables and followed calls give
-  detail: Detail? = none,  // only ever from `parse_in_detail`
+  detail: Box<Detail>? = none,  // only ever from `parse_in_detail`
+  is_in_comment: Bool = false,  // It's a part of the count that a requirement names.
 }
 
 // What the script shows that a value may be. Each covers those before it.
@@ -166,12 +172,22 @@ pub type Hint =
 
 // What a form leaves out that only a size's run needs.
 pub type Detail =
-  | truth(Bool)                    // `True` or `False`
-  | path(Text)                     // a name, a field or an item, as in `size.chest`
-  | comparisons(List<Comparison>)  // a chain of them, or an `in`
-  | closure(List<VariableId>)      // a lambda or a generator, and the variables that it reads
+  | truth(Bool)                // `True` or `False`
+  | path(Text)                 // a name, a field or an item, as in `size.chest`
+  | comparisons(Chain)         // as in `a < b <= c` or `a in b`
+  | closure(List<VariableId>)  // a lambda or a generator, and the variables that it reads
 
 pub data Comparison { operation: Operation, is_negated: Bool }
+
+// A chain's form only says that any of its operands may be evaluated. If it may change a field or
+// an item, an `unseen` comes before them, and another is around each.
+pub data Chain { comparisons: List<Comparison>, may_change_slots: Bool }
+
+// Finds an operand of the expression that has this chain, without any `unseen` around it.
+pub fn Chain.operand(self, expression: Expression, at: Size) -> read Expression {
+  listed = expression.operands()[1].operands()
+  if @may_change_slots { listed[at + 1].operands()[0] } else { listed[at] }
+}
 
 pub fn Expression.operands(self) -> [Expression] {
   if @form is :apply(_, operands) { operands } else { [] }

@@ -48,12 +48,40 @@ test "a detail is kept just when it's asked for" {
     ("False", Detail.truth(false)),
     ("wedges", :path("wedges")),
     (`sizes[ "M" ].chest`, :path("sizes['M'].chest")),
-    ("n not in [1]", :comparisons([Comparison { operation: :member, is_negated: true }])),
+    (
+      "n not in [1]",
+      :comparisons(Chain {
+        comparisons: [Comparison { operation: :member, is_negated: true }],
+        may_change_slots: false,
+      }),
+    ),
     ("lambda: n + wedges", :closure([0])),
   )
   source = "# require 0: multiple of n\nn = {code}"
-  expect last_value(Python.parse_in_detail(source)).detail == detail
+  expect last_value(Python.parse_in_detail(source)).detail == Box.of(detail)
   expect last_value(Python.parse(source)).detail is none
+}
+
+test "a chain's operands are found, whether or not it may change a field" {
+  (middle, may_change_slots) = each(("x + 1", false), ("adjust(x)", true))
+  script = Python.parse_in_detail("n = 1 < {middle} <= 3")
+  value = last_value(script)
+  some(:comparisons(chain)) = value.detail else panic("it should be a chain")
+  expect chain.may_change_slots == may_change_slots
+  expect List.filled_by(3, at => script.one_line(chain.operand(value, at))) == ["1", middle, "3"]
+}
+
+test "only a plain `=` to one target may be rewritten" {
+  (code, is_plain) = each(
+    ("n = 1", true),
+    ("n: int = 1", true),
+    ("n = m = 1", false),
+    ("n, m = x", false),
+    ("n += 1", false),
+    ("def n(): pass", false),
+  )
+  some(:assign(assignment)) = Python.parse(code).body.last() else panic("each of them assigns")
+  expect (assignment.plain_target() is not none) == is_plain
 }
 
 test "code that can't be written out or compared has no detail" {

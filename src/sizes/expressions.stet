@@ -34,7 +34,7 @@ fn Runner.value_of(edit self, expression: Expression) -> Value {
       _ = @route.pop()
       @chosen_since(chart_tests, value)
     }
-    (:apply(_, [_, compared]), some(:comparisons(chain))) => @compare(chain, compared.operands())
+    (_, some(:comparisons(chain))) => @compare(expression, chain)
     (:apply(:choose | :both | :either, _), _) => {
       chart_tests = @chart_tests
       value = @choose(expression)
@@ -96,14 +96,12 @@ fn Runner.evaluate_side(edit self, expression: Expression, holds: Bool, test: Va
 }
 
 // As in `a < b <= c`, which stops at the first that's false.
-fn Runner.compare(edit self, chain: [Comparison], operands: [Expression]) -> Value {
-  // If the chain may change a field or an item, `unseen` comes first, and around each operand.
-  is_marked = operands.size > chain.size + 1
-  var parts: List<Value> = [@evaluate_compared(operands, 0, is_marked)], holds: Bool? = true
+fn Runner.compare(edit self, expression: Expression, chain: Chain) -> Value {
+  var parts: List<Value> = [@evaluate_compared(expression, chain, 0)], holds: Bool? = true
   var cut_short = states.dead
-  for at, comparison in chain {
+  for at, comparison in chain.comparisons {
     if holds is none { cut_short.take_in(@fork()) }
-    parts.push(@evaluate_compared(operands, at + 1, is_marked))
+    parts.push(@evaluate_compared(expression, chain, at + 1))
     found = values.compare(comparison.operation, parts[at], parts[at + 1])
     if found is none { holds = none }
     if found == comparison.is_negated {
@@ -116,9 +114,8 @@ fn Runner.compare(edit self, chain: [Comparison], operands: [Expression]) -> Val
   values.answer(holds, parts)
 }
 
-fn Runner.evaluate_compared(edit self, operands: [Expression], at: Size, is_marked: Bool) -> Value {
-  if not is_marked { return @evaluate(operands[at]) }
-  value = @evaluate(operands[at + 1].operands()[0])
-  @overwrite(:anything)
+fn Runner.evaluate_compared(edit self, expression: Expression, chain: Chain, at: Size) -> Value {
+  value = @evaluate(chain.operand(expression, at))
+  if chain.may_change_slots { @overwrite(:anything) }
   value
 }

@@ -6,8 +6,8 @@ import /src/checks { Check }
 import /src/script/naming { Role }
 import /src/script/roles { Roles }
 import /src/script/syntax {
-  Argument, Assignment, Branch, Comparison, Expression, FunctionId, Key, Loop, Slot, Parameter,
-  Pattern, Script, Span, Statement, Target, VariableId,
+  Argument, Assignment, Branch, Chain, Expression, FunctionId, Key, Loop, Slot, Parameter, Pattern,
+  Script, Span, Statement, Target, VariableId,
 }
 import /src/tracing/tracer { Outline, Round, Route }
 import ./chart
@@ -230,8 +230,7 @@ fn Runner.assign(edit self, assignment: Assignment) {
   if not @state.is_live { return }
   if assignment.in_place is some(key) and value.number() is none { @overwrite(key) }
   for pattern in assignment.patterns { @unpack(pattern, value) }
-  is_plain = assignment.span.start < assignment.span.end
-  if is_plain and assignment.patterns is [:single(target)] { @watch(target) }
+  if assignment.plain_target() is some(target) { @watch(target) }
 }
 
 fn Runner.watch(edit self, place: Target) {

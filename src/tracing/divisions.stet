@@ -3,9 +3,8 @@ part of tracer
 
 fn Tracer.visit_division(edit self, division: Expression, values: [Value]) {
   (:apply(_, [operand, _]), [dividend, divisor]) = (division.form, values) else return
-  code = @script.one_line(division)
   if not @state.is_live
-      or code.is_empty()
+      or division.is_in_comment
       or @roundings.of(division) is :multiplied_back
       or @excused_lines.has(division.line) {
     return
@@ -15,7 +14,7 @@ fn Tracer.visit_division(edit self, division: Expression, values: [Value]) {
   check = Check {
     line: division.line,
     subject: @script.one_line(operand),
-    demand: :division(code, divisor.as_divisor()),
+    demand: :division(@script.one_line(division), divisor.as_divisor()),
   }
 
   visit = if divisor.as_divisor() is some(of) {

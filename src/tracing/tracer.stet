@@ -291,16 +291,12 @@ fn Tracer.assign(edit self, assignment: Assignment) {
   // A count that only follows from others can't be rounded, since stitches would come from nowhere.
   is_unrounded = value is :count(Count { kind: :unsure, sum, .. })
     and sum.unknowns().any(unknown => unknown >= first_new)
-  is_plain = assignment.span.start < assignment.span.end
-  if assignment.patterns is [:single(target)]
-      and is_plain
-      and (is_unrounded or @times_rounded > times_rounded) {
-    @places.rounded[target] = assignment
-  }
-
-  for promise in copy @promises {
-    if @state.is_live and is_plain and assignment.patterns == [:single(promise.place)] {
-      @note_visit(promise.check(), value, promise.multiple)
+  if assignment.plain_target() is some(target) {
+    if is_unrounded or @times_rounded > times_rounded { @places.rounded[target] = assignment }
+    for promise in copy @promises {
+      if @state.is_live and promise.place == target {
+        @note_visit(promise.check(), value, promise.multiple)
+      }
     }
   }
 

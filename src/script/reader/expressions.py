@@ -3,7 +3,7 @@ import ast
 import itertools
 import math
 
-from stet import Argument, Comparison, Detail, Expression, Form, Hint, Operation, Refusal, Sort, Span
+from stet import Argument, Chain, Comparison, Detail, Expression, Form, Hint, Operation, Refusal, Sort, Span
 
 from .callees import callee
 from .scopes import Scopes, split_scope
@@ -81,6 +81,7 @@ def is_shifted_by(node, places):
 class ExpressionReader:
     def __init__(self, text, tree, is_detailed):
         self.is_detailed = is_detailed
+        self.is_in_comment = False
         self.scopes = Scopes(tree)
         self.scope = self.scopes.module
         self.unseen = UnseenCode(self.scopes)
@@ -105,7 +106,16 @@ class ExpressionReader:
     def expression(self, node):
         form = self.form(node)
         detail = self.detail(node) if self.is_detailed else None
-        return Expression(form, node.lineno, self.span(node), self.hint(node), self.sorts.of(node), detail)
+        hint, sort = self.hint(node), self.sorts.of(node)
+        return Expression(form, node.lineno, self.span(node), hint, sort, detail, self.is_in_comment)
+
+    def expression_in_comment(self, node):
+        uses = set(self.called), set(self.read)
+        self.is_in_comment = True
+        count = self.expression(node)
+        self.is_in_comment = False
+        self.called, self.read = uses  # A comment isn't one of a function's callers.
+        return count
 
     def hint(self, node):
         match node:
@@ -131,7 +141,7 @@ class ExpressionReader:
                 return path(node)
             case ast.Compare(_, ops) if len(ops) > 1 or isinstance(ops[0], (ast.In, ast.NotIn)):
                 if all(type(op) in COMPARISONS for op in ops):
-                    return Detail.comparisons([COMPARISONS[type(op)] for op in ops])
+                    return Detail.comparisons(Chain([COMPARISONS[type(op)] for op in ops], self.may_change_slots(node)))
             case ast.Lambda() | ast.GeneratorExp():
                 names = (part.id for part in ast.walk(node) if isinstance(part, ast.Name))
                 inner = self.scopes.of_node[node]
@@ -150,9 +160,15 @@ class ExpressionReader:
         """Makes an expression for a node whose result isn't followed."""
         return unseen(*parts) if self.unseen.runs_at(node) else unknown(*parts)
 
+    def may_change_slots(self, node):
+        return not self.unseen.is_calm(node)
+
     def perhaps(self, node, parts):
-        """Makes an expression for a node that may evaluate each of these any number of times, or never."""
-        if not self.unseen.is_calm(node):
+        """Makes an expression for a node that may evaluate each of these any number of times, or never.
+
+        `Chain.operand` in syntax.stet finds them again.
+        """
+        if self.may_change_slots(node):
             parts = [unseen(), *map(unseen, parts)]
         return made_up(Form.apply(Operation.both, [unknown(), unknown(*parts)]))
 

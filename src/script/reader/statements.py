@@ -10,7 +10,7 @@ from stet import (
 )
 
 from .comments import read_comments
-from .expressions import NO_SPAN, ExpressionReader, as_tuple, made_up, nothing, unknown, unseen
+from .expressions import ExpressionReader, as_tuple, made_up, nothing, unknown, unseen
 from .flows import Flows
 from .scopes import DEFINITIONS, has_yield, names_bound_by, split_scope
 from .unseen import is_write
@@ -37,7 +37,7 @@ def forget(variables, line, operation=Operation.earlier):
     """Makes a block after which nothing is known of the variables."""
     patterns = [Pattern.single(Target(variable, line)) for variable in variables]
     value = made_up(Form.apply(operation, []))
-    return [Statement.assign(Assignment([pattern], value, NO_SPAN)) for pattern in patterns]
+    return [Statement.assign(Assignment([pattern], value, None)) for pattern in patterns]
 
 
 def in_turn(targets, lookups):
@@ -163,9 +163,7 @@ class ScriptReader(ExpressionReader):
             for name in (part.id for part in ast.walk(node) if isinstance(part, ast.Name)):
                 if not self.scopes.is_bound_by_line(name, self.scope, note.line):
                     raise Refusal(note.line, f"no count named '{name}' has been worked out by this line")
-            uses = set(self.called), set(self.read)
-            subject, count = note.subject, self.expression(node)
-            self.called, self.read = uses  # A comment isn't one of a function's callers.
+            subject, count = note.subject, self.expression_in_comment(node)
         elif assigned:
             subject, count = assigned.name, made_up(Form.variable(assigned.id))
         else:
@@ -188,7 +186,7 @@ class ScriptReader(ExpressionReader):
                 result = self.expression(ast.copy_location(ast.BinOp(target, op, value), node))
                 lookups = []  # All but the write itself are in the result already.
                 pattern = self.pattern(target, lookups)
-                assignment = Assignment([pattern], result, NO_SPAN, self.slots.changed_in_place(node))
+                assignment = Assignment([pattern], result, None, self.slots.changed_in_place(node))
                 return [Statement.assign(assignment), *lookups[-1:]]
             case ast.Delete(targets):
                 return [statement for target in targets for statement in self.deletion(target)]
