@@ -55,11 +55,11 @@ fn Runner.bind_preset(edit self, parameter: Parameter) {
 
 fn Runner.run_function(edit self, id: FunctionId) -> Value {
   function = @script.functions[id]
-  (outer, was_assumed) = (replace(edit @jumps, Jumps {}), @is_assumed)
+  (outer, start) = (replace(edit @jumps, Jumps {}), @footing)
   @frames.push(Frame { function: id, choices: @choices })
   @run(function.body)
   _ = @frames.pop()
-  @is_assumed = was_assumed
+  @footing.resume(start)
 
   @state.result = unknown()  // Reaching the end returns None.
   @rejoin(replace(edit @jumps, outer).returned)
@@ -84,8 +84,7 @@ fn Runner.run_entry_points(edit self) {
   while done < @entry_points.size {
     id = @entry_points.key_at(done)
     done += 1
-    @state = State {}
-    @is_assumed = true
+    _ = @take_as_reached(State {})
     for parameter in @script.functions[id].parameters {
       if parameter.may_be_passed or @course.column_of[parameter.target.variable] is not none {
         @bind(parameter.target, unknown())

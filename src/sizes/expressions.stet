@@ -3,7 +3,7 @@ part of runner
 fn Runner.evaluate(edit self, expression: Expression) -> Value {
   max_depth 2000
 
-  @spend(1)
+  @budget.spend(1)
   if not @state.is_live { return unknown() }
   value = @value_of(expression)
   if @course.flows.get(expression.span) is some(targets) {
@@ -28,7 +28,7 @@ fn Runner.value_of(edit self, expression: Expression) -> Value {
     (:number(n), _) => Value { content: :number(Number.of(n)), origin: :written }
     (:variable(variable), _) => @look_up(variable)
     (:call(function, arguments), _) => {
-      chart_tests = @chart_tests
+      chart_tests = @footing.chart_tests
       @route.push(expression.span)
       value = @call(function, arguments)
       _ = @route.pop()
@@ -36,7 +36,7 @@ fn Runner.value_of(edit self, expression: Expression) -> Value {
     }
     (_, some(:comparisons(chain))) => @compare(expression, chain)
     (:apply(:choose | :both | :either, _), _) => {
-      chart_tests = @chart_tests
+      chart_tests = @footing.chart_tests
       value = @choose(expression)
       @chosen_since(chart_tests, value)
     }
@@ -49,12 +49,7 @@ fn Runner.value_of(edit self, expression: Expression) -> Value {
       }
 
       value = values.apply(operation, hint, parts) else {
-        is_too_large = operation is :add | :subtract | :multiply and hint is not :shift
-        if is_too_large { @blame_generator() }
-
-        // Fixed numbers in code that's only taken as reached say nothing of the size.
-        is_own = @chart_tests > 0 or parts[parts.size - 1].origin.is_from_chart() or hint is :shift
-        if is_own or not @is_assumed { @crash() }
+        @meet(Error.of(expression, operation, parts))
         return values.unfollowed(parts)
       }
 
@@ -69,7 +64,7 @@ fn Runner.value_of(edit self, expression: Expression) -> Value {
 
 // A number that's picked by a test of the chart's is worked out from the chart.
 fn Runner.chosen_since(self, chart_tests: Int, take value: Value) -> Value {
-  if @chart_tests > chart_tests { value.with_origin(:charted) } else { value }
+  if @footing.chart_tests > chart_tests { value.with_origin(:charted) } else { value }
 }
 
 // Evaluates `a if test else b`, `test and a` or `test or a`.
@@ -77,12 +72,11 @@ fn Runner.choose(edit self, expression: Expression) -> Value {
   test = @evaluate(expression.operands()[0])
   if @decide(test) is some(holds) { return @evaluate_side(expression, holds, test) }
 
-  var other = @fork()
+  fork = @fork()
   @state.result = @evaluate_side(expression, true, test)
-  swap(edit @state, edit other)
-  @is_assumed = true
+  first = @take_as_reached(fork)
   @state.result = @evaluate_side(expression, false, test)
-  @rejoin(other)
+  @rejoin(first)
   replace(edit @state.result, unknown())
 }
 

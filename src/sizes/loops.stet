@@ -5,7 +5,7 @@ part of runner
 fn Runner.repeat(edit self, repeated: Loop) {
   outer = replace(edit @jumps, Jumps {})
   match repeated.header {
-    :as_long_as(test) => @repeat_unless_endless(repeated, test)
+    :as_long_as(test) => @repeat_while(repeated, test)
     :over(pattern, source) => if source.form is :apply(:range, arguments) {
       @repeat_over_range(repeated, pattern, source.span, arguments.map(each => @evaluate(each)))
     } else {
@@ -24,7 +24,22 @@ fn Runner.run_round(edit self, repeated: Loop) {
   @rejoin(replace(edit @jumps.continued, states.dead))
 }
 
+// An endless loop is taken as one that can't be worked out, since nothing shows which round is its
+// last. That's a generator's, or one with no way out in a function that's only taken as called.
 fn Runner.repeat_while(edit self, repeated: Loop, test: Expression) {
+  has_no_way_out = test.form is :number(n) and n != 0 and not may_jump(repeated.body)
+  if (has_no_way_out and @is_in_entry_point) or @budget.has_failed_trial(repeated) {
+    @summarize(repeated, unknown())
+  } else {
+    is_on_trial = @budget.begin_trial(repeated)
+    @step_through_while(repeated, test)
+    if is_on_trial { @budget.end_trial() }
+  }
+
+  if repeated.yields and not @state.is_live { @footing.note_pause() }
+}
+
+fn Runner.step_through_while(edit self, repeated: Loop, test: Expression) {
   while @state.is_live {
     if @jumps.broken.is_live or @jumps.returned.is_live { return @summarize(repeated, unknown()) }
     holds = @decide(@evaluate(test)) else return @summarize(repeated, unknown(), is_tested: true)
@@ -63,7 +78,10 @@ fn Runner.repeat_over_range(
   any_item = values.unfollowed(arguments)
   origin: Origin = if is_fixed and any_item.origin is :given { :fixed } else { any_item.origin }
 
-  if step == zero or arguments.any(each => each.number() is some(:float(_))) { return @crash() }
+  if step == zero or arguments.any(each => each.number() is some(:float(_))) {
+    return @meet(:bad_range)
+  }
+
   (some(start), some(end), some(by), some(_)) = (
     first,
     arguments[min(arguments.size - 1, 1)].number(),
@@ -72,7 +90,7 @@ fn Runner.repeat_over_range(
   ) else return @summarize(repeated, unknown(origin))
   var item = copy start, index = 0
   while @state.is_live and end.compare(item) == by.compare(zero) {
-    next = item.add(by) else return @crash()
+    next = item.add(by) else return @meet(:bad_range)
     value = Value { content: :number(replace(edit item, next)), origin }
     @take_round(repeated, pattern, Round { source, index }, value)
     index += 1
@@ -80,7 +98,7 @@ fn Runner.repeat_over_range(
 }
 
 fn Runner.take_round(edit self, repeated: Loop, pattern: Pattern, round: Round, item: Value) {
-  @spend(1)
+  @budget.spend(1)
   if not @state.is_live { return }
   @unpack(pattern, item)
   @rounds.push(round)
@@ -109,11 +127,10 @@ fn Runner.summarize(edit self, repeated: Loop, item: Value, is_tested: Bool = fa
     skips_test = false
     if holds != true { finished.take_in_round(@fork()) }
     if holds == false or not @state.is_live { break }
-    @is_assumed = true
+    @footing.assume()
     if repeated.header is :over(pattern, _) { @unpack(pattern, item) }
     @run_round(repeated)
   }
 
-  @state = finished
-  @is_assumed = true
+  _ = @take_as_reached(finished)
 }

@@ -1,6 +1,6 @@
 // Steps through a script with one size's numbers, and notes the count at each check. Where a test
 // can't be worked out it takes both ways, and then keeps only what they agree on.
-part calls, columns, endless, expressions, loops, slots
+part calls, columns, expressions, loops, slots
 
 import /src/checks { Check }
 import /src/script/naming { Role }
@@ -15,9 +15,8 @@ import ./history { History }
 import ./numbers { Number }
 import ./readings { Reading }
 import ./states { State }
+import ./stops { Budget, Error, Footing, Stop }
 import ./values { Origin, Value, unknown }
-
-const max_steps = 5_000_000
 
 // A script that was parsed in detail, with what every size's run of it shares.
 pub type Course {
@@ -41,7 +40,7 @@ pub data Run {
   readings: Map<Check, Reading> = Map(),  // A check that's left out isn't reached.
   assigned: Map<Target, Reading> = Map(),
   placed: Set<Size> = Set(),  // the columns whose numbers were put somewhere
-  is_stopped: Bool = false,   // by an error that the size leads to, or by taking too long
+  is_stopped: Bool = false,   // stops.stet says why it may be
 }
 
 pub fn Run.at(self, check: Check) -> Reading {
@@ -51,8 +50,6 @@ pub fn Run.at(self, check: Check) -> Reading {
 pub fn Run.last_at(self, place: Target) -> Reading {
   if @is_stopped { :unknown } else { @assigned.get(place) else :unreached }
 }
-
-type Stopped {}
 
 // The states in which the innermost loop or function has been left.
 data Jumps {
@@ -65,7 +62,7 @@ data Runner {
   course: read Course,
   script: read Script,
   size: [Number]?,
-  endless: Set<Int>,  // the lines of the generators' loops that went on too long in an earlier try
+  budget: Budget,
   naming: Roles,
   roles: Map<Target, Role?> = Map(),  // as `naming` gave them, since that's slow
   found: Run = Run {},
@@ -77,15 +74,8 @@ data Runner {
   changed: Set<VariableId> = Set(),  // the slots assigned or lost since the innermost `try` began
   route: Route = [],
   rounds: List<Round> = [],
-  steps: Int = 0,
-  step_limit: Int = max_steps,
-  // of the outermost `while` with a `yield` that's being stepped through
-  yielding_line: Int? = none,
-  pauses: Int = 0,       // how many times a generator has been left at a `yield` for good
-  choices: Int = 0,      // how many tests have been taken both ways
-  chart_tests: Int = 0,  // how many tests have depended on the chart
-  // The last test that decided on coming here can't be worked out.
-  is_assumed: Bool = false,
+  footing: Footing = Footing(),
+  choices: Int = 0,  // how many tests have been taken both ways
   is_in_comment: Bool = false,
   is_in_entry_point: Bool = false,
 }
@@ -94,10 +84,11 @@ data Runner {
 pub fn Course.run(self, size: [Number]?) -> Run {
   var endless = Set<Int>()
   loop {
-    var runner = Runner { course: self, script: @script, size, endless, naming: Roles(@script) }
+    budget = Budget(endless)
+    var runner = Runner { course: self, script: @script, size, budget, naming: Roles(@script) }
     runner.run_script() catch e {
-      if e is Endless(long) {
-        endless.add(long.line)
+      if e is Stop(:endless_generator(line)) {
+        endless.add(line)
         continue
       }
 
@@ -112,24 +103,21 @@ fn Runner.run_script(edit self) {
   loop {
     @found = Run { placed: @found.placed }
     @entry_points = Set.of(@course.outline.entry_points)
-    (@state, @steps, @is_assumed, @is_in_entry_point) = (State {}, 0, false, false)
+    (@state, @is_in_entry_point) = (State {}, false)
+    @budget.refill()
+    @footing.resume(Footing())
     @run(@script.body)
     @run_entry_points()
     if @history.settle() { return }
   }
 }
 
-fn Runner.spend(edit self, steps: Int) {
-  @steps += steps
-  if @steps > @step_limit {
-    @blame_generator()
-    fail Stopped {}
-  }
-}
-
-// Ends a path at an error that the size's own numbers lead to. Python never runs a comment.
-fn Runner.crash(edit self) {
-  if @size is not none and not @is_in_comment { fail Stopped {} }
+// Stops the run if the error is the size's own doing. With no size, or in a comment, which Python
+// never runs, that only ends this path.
+fn Runner.meet(edit self, error: Error) {
+  if error is :too_large(_) { @budget.fail_trial() }
+  if not @footing.is_own_doing(error) { return }
+  if @size is not none and not @is_in_comment { fail Stop.own_error }
   @state = states.dead
 }
 
@@ -138,13 +126,14 @@ fn Runner.run(edit self, block: [Statement]) {
 
   for at, statement in block {
     if not @state.is_live { return }
-    (was_assumed, pauses) = (@is_assumed, @pauses)
+    start = @footing
     @step(statement)
+    if @state.is_live and @footing.is_assumed == start.is_assumed { continue }
 
-    // What follows a statement only depends on the tests in it if it can be jumped out of.
-    if (@state.is_live and @is_assumed == was_assumed) or may_jump(block[at..at + 1]) { continue }
-    @is_assumed = was_assumed
-    if not @state.is_live and not was_assumed and @pauses == pauses { @crash() }
+    // If it can be jumped out of, what follows depends on its tests, and it's no dead end.
+    if may_jump(block[at..at + 1]) { continue }
+    @footing.resume(start)
+    if not @state.is_live { @meet(:dead_end(start)) }
   }
 }
 
@@ -161,7 +150,7 @@ fn may_jump(block: [Statement], is_in_loop: Bool = false) -> Bool {
 }
 
 fn Runner.step(edit self, statement: Statement) {
-  @spend(1)
+  @budget.spend(1)
   match statement {
     :assign(assignment) => @assign(assignment)
     :check(id, count) => @visit_requirement(id, count)
@@ -196,24 +185,28 @@ fn Runner.branch(edit self, test: Expression, branch: Branch) {
 
 // Takes the other way from where it forked off, and joins the two.
 fn Runner.run_otherwise(edit self, block: [Statement], take fork: State) {
-  first = replace(edit @state, fork)
-  @is_assumed = true
+  first = @take_as_reached(fork)
   @run(block)
   @rejoin(first)
-  @is_assumed = true
+  @footing.assume()
+}
+
+// Goes on from a state that the size may or may not come to, and returns the one that it was in.
+fn Runner.take_as_reached(edit self, take state: State) -> State {
+  @footing.assume()
+  replace(edit @state, state)
 }
 
 // Returns none if the test has to be taken both ways.
 fn Runner.decide(edit self, test: Value) -> Bool? {
-  if test.origin.is_from_chart() { @chart_tests += 1 }
   holds = if @size is none { none } else { test.truth() }
-  @is_assumed = holds is none
-  if @is_assumed { @choices += 1 }
+  @footing.note_test(test, is_worked_out: holds is not none)
+  if holds is none { @choices += 1 }
   holds
 }
 
 fn Runner.fork(edit self) -> State {
-  @spend((@state.values.size + @state.slots.size) / 4)
+  @budget.spend((@state.values.size + @state.slots.size) / 4)
   @state
 }
 
@@ -276,7 +269,7 @@ fn Runner.visit_requirement(edit self, id: Size, count: Expression) {
 fn Runner.visit_division(edit self, span: Span, count: Value, divisor: Value) {
   if @is_in_comment { return }
   for division in @course.outline.divisions.get(@route + [span]) else return {
-    @spend(1)
+    @budget.spend(1)
     is_other_round = division.rounds.any(its => {
       @rounds.any(round => round.source == its.source and round.index != its.index)
     })

@@ -7,7 +7,7 @@ fn Runner.slot(self, variable: VariableId) -> read Slot {
 
 fn Runner.lose(edit self, is_lost: fn(Slot, Value) -> Bool) {
   if @state.slots.is_empty() { return }
-  @spend(@state.slots.size / 4)
+  @budget.spend(@state.slots.size / 4)
   lost =
     @state.slots.filter_map((held, value) => if is_lost(@slot(held), value) { held } else { none })
   for held in lost { _ = @state.slots.swap_remove(held) }
