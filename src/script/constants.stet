@@ -3,7 +3,6 @@
 // as with `max(RIB, CABLE)`.
 import /src/sizes/numbers { Number }
 import /src/sizes/values { Value }
-import ./naming { Role }
 import ./roles { Roles }
 import ./syntax { Expression, Pattern, Script, Statement, Target, VariableId }
 
@@ -58,15 +57,12 @@ fn Reader.unpack(edit self, pattern: Pattern, value: Value) {
     }
     (:single(target), :number(number)) => {
       if not @script.variables[target.variable].is_bound_once or target == @freeing { return }
-      usual: Role = if value.origin is :written and not number.is_zero() {
-        :measurement
-      } else {
-        :fixed
-      }
 
+      // No measurement is followed here, so even a rounded count is from fixed numbers.
+      role = roles.choose(@naming.of(target), value.source() else :fixed, :assignment)
       @found[target.variable] = if number.as_whole() is none {
         :fraction(number)
-      } else if (@naming.of(target) else usual) is :measurement {
+      } else if role is :measurement {
         :measurement(target.line)
       } else {
         :whole(number)

@@ -2,6 +2,22 @@
 import ./naming { Role }
 import ./syntax { Script, Target, VariableId }
 
+// Where a number has come from, if it's about to get a name and no measurement went into it.
+pub type Source =
+  | zero     // written in the script, like an empty tally
+  | written  // any other number that's written in the script
+  | fixed    // worked out from fixed numbers
+
+pub type Occasion = assignment | parameter
+
+// Chooses between a measurement and a fixed number. `said` is what `Roles.of` gives for its place.
+pub table choose(said: Role?, source: Source, occasion: Occasion) -> Role {
+  some(role) | _                 | _           => role
+  none       | :fixed            | _           => :fixed
+  none       | :zero             | :assignment => :fixed
+  none       | :zero or :written | _           => :measurement
+}
+
 pub type Roles {
   script: read Script,
   marks: Map<Int, Role>,                  // by line
@@ -46,4 +62,13 @@ pub fn Roles.own_name(self, variable: VariableId) -> Text {
   name = @script.variables[variable].name
   slot = @script.variables[variable].slot else return name
   naming.words_in(name[@script.variables[slot.owner].name.size..])
+}
+
+test choose {
+  :measurement, :zero, :assignment => :measurement
+  :fixed, :written, :parameter     => :fixed
+  none, :written, :assignment      => :measurement
+  none, :zero, :assignment         => :fixed
+  none, :zero, :parameter          => :measurement
+  none, :fixed, :parameter         => :fixed
 }

@@ -232,6 +232,10 @@ pub type Operation =
   | earlier     // one of the values that the assigned variable has had, as after an exception
   | definition  // a function or a class
 
+// A tuple with this many values in it isn't followed. One that holds another twice over could
+// double at each step.
+pub const max_tuple_size = 1000
+
 pub data Refusal { line: Int?, reason: Text }
 
 pub port Python {

@@ -36,7 +36,7 @@ fn Runner.call(edit self, id: FunctionId, arguments: [Argument]) -> Value {
       and @naming.is_passed_as_size(target, line, at == 0 and value.origin is :written)
     @bind(
       target,
-      if is_size { value.with_origin(:given) } else { @named(target, value, :measurement) },
+      if is_size { value.with_origin(:given) } else { @named(target, value, :parameter) },
     )
   }
 
@@ -50,7 +50,7 @@ fn Runner.call(edit self, id: FunctionId, arguments: [Argument]) -> Value {
 
 fn Runner.bind_preset(edit self, parameter: Parameter) {
   value = if parameter.preset is some(preset) { @evaluate(preset) } else { unknown() }
-  @bind(parameter.target, @named(parameter.target, value, :measurement))
+  @bind(parameter.target, @named(parameter.target, value, :parameter))
 }
 
 fn Runner.run_function(edit self, id: FunctionId) -> Value {

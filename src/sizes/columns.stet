@@ -5,19 +5,18 @@ fn find_column(columns: [Text], name: Str) -> Size? {
   columns.find_where(column => chart.is_same_name(column, name))
 }
 
-// Takes a number that's written in the script as the verdicts do. `usual` is its role if neither a
-// comment nor its name gives one.
-fn Runner.named(edit self, target: Target, value: Value, usual: Role) -> Value {
+// Takes a number that's written in the script as the verdicts do.
+fn Runner.named(edit self, target: Target, value: Value, occasion: Occasion) -> Value {
   @naming.note_mark(target)
-  if value.content is :tuple(_) or value.origin is not :written | :fixed { return value }
-  is_written = value.origin is :written
+  source = value.source() else return value
+  if value.content is :tuple(_) { return value }
 
   // A fraction is never fixed.
   if value.number() is some(n) and n.as_whole() is none {
-    return value.with_origin(if is_written { :given } else { :derived })
+    return value.with_origin(if source is :fixed { :derived } else { :given })
   }
 
-  role: Role = @role(target) else if is_written { usual } else { :fixed }
+  role = roles.choose(@role(target), source, occasion)
   value.with_origin(if role is :fixed { :fixed } else { :given })
 }
 

@@ -4,7 +4,7 @@ part calls, columns, expressions, loops, slots
 
 import /src/checks { Check }
 import /src/script/naming { Role }
-import /src/script/roles { Roles }
+import /src/script/roles { Occasion, Roles }
 import /src/script/syntax {
   Argument, Assignment, Branch, Chain, Expression, FunctionId, Key, Loop, Slot, Parameter, Pattern,
   Script, Span, Statement, Target, VariableId,
@@ -236,10 +236,7 @@ fn Runner.watch(edit self, place: Target) {
 
 fn Runner.unpack(edit self, pattern: Pattern, value: Value) {
   match pattern {
-    :single(target) => {
-      is_empty_tally = value.origin is :written and value.truth() == false
-      @bind(target, @named(target, value, if is_empty_tally { :fixed } else { :measurement }))
-    }
+    :single(target) => @bind(target, @named(target, value, :assignment))
     :rest(inner) => @unpack(inner, value.any_part())
     :several(parts) => for at, part in parts {
       if value.content is :tuple(items) and items.size == parts.size {

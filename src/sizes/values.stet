@@ -1,5 +1,6 @@
 // What's known of a value in one size, and where it came from.
-import /src/script/syntax { Hint, Operation }
+import /src/script/roles { Source }
+import /src/script/syntax { Hint, Operation, max_tuple_size }
 import ./numbers { Number }
 
 // This decides whether a column may replace the value.
@@ -42,9 +43,6 @@ pub fn boolean(holds: Bool, origin: Origin) -> Value {
   Value { content: :number(Number.of(if holds { 1 } else { 0 })), origin }
 }
 
-// A tuple that holds another twice over could double at each step.
-const max_tuple_size = 1000
-
 pub fn tuple(take items: List<Value>) -> Value {
   origin = shared_origin(items)
   if items.sum(item => item.size()) >= max_tuple_size { return unfollowed(items) }
@@ -86,6 +84,15 @@ pub fn Value.truth(self) -> Bool? {
     :truth(holds) => holds
     :number(n) => not n.is_zero()
     :tuple(items) => not items.is_empty()
+  }
+}
+
+// Returns none if it isn't from written or fixed numbers alone, or has been rounded into a count.
+pub fn Value.source(self) -> Source? {
+  match @origin {
+    :written => if @truth() == false { :zero } else { :written }
+    :fixed => :fixed
+    :given | :derived | :column(_) | :charted => none
   }
 }
 

@@ -3,7 +3,8 @@
 import /src/arithmetic/multiples { Divisor, Multiple, Small, floored }
 import /src/arithmetic/sums { Fact, Sum, Unknown, Values, always_true, constant }
 import /src/arithmetic/unknowns { Definition, Known, follows }
-import /src/script/syntax { Sort, VariableId }
+import /src/script/roles { Source }
+import /src/script/syntax { Sort, VariableId, max_tuple_size }
 import ./remainders/makeups { Makeup, Parts }
 
 // A result is of the last kind that went into it.
@@ -21,6 +22,15 @@ pub data Count { kind: Kind, sum: Sum, makeup: Makeup = makeups.empty, sort: Sor
 
 pub fn Count.as_constant(self) -> Small? {
   if @kind is :unsure { none } else { @sum.as_constant() }
+}
+
+// Returns none if it has been worked out from a measurement.
+pub fn Count.source(self) -> Source? {
+  match @kind {
+    :written => if @as_constant() == 0 { :zero } else { :written }
+    :fixed => :fixed
+    :whole | :unsure => none
+  }
 }
 
 pub type Value =
@@ -151,9 +161,6 @@ pub fn Algebra.number(edit self, n: Int) -> Value {
   small = Small.of(n) else return @any_value(:written)
   :count(Count { kind: :written, sum: constant(small) })
 }
-
-// A tuple that holds another twice over could double at each step.
-const max_tuple_size = 1000
 
 pub fn Algebra.tuple(edit self, items: [Value]) -> Value {
   if items.sum(item => item.size()) < max_tuple_size { :tuple(items) } else { @any_value() }

@@ -40,7 +40,7 @@ fn Tracer.call(edit self, id: FunctionId, arguments: [Argument]) -> Value {
     if is_measurement {
       @bind(parameter.target, @as_measurement(parameter.target))
     } else {
-      @bind(parameter.target, @named(parameter.target, value, :measurement))
+      @bind(parameter.target, @named(parameter.target, value, :parameter))
     }
   }
 

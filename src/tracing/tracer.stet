@@ -7,7 +7,7 @@ import /src/arithmetic/unknowns { Definition, Known }
 import /src/checks { Check, Visit }
 import /src/script/constants { Constant, Constants }
 import /src/script/naming { Role }
-import /src/script/roles { Roles }
+import /src/script/roles { Occasion, Roles }
 import /src/script/roundings { Roundings }
 import /src/script/syntax {
   Argument, Assignment, Expression, FunctionId, Key, Loop, Operation, Pattern, Refusal, Script,
@@ -320,10 +320,7 @@ fn Tracer.leave(edit self) -> State { replace(edit @state, states.dead) }
 
 fn Tracer.unpack(edit self, pattern: Pattern, value: Value) {
   match pattern {
-    :single(target) => {
-      is_empty_tally = value == @algebra.number(0)
-      @bind(target, @named(target, value, if is_empty_tally { :fixed } else { :measurement }))
-    }
+    :single(target) => @bind(target, @named(target, value, :assignment))
     :rest(inner) => {
       var list = @algebra.any_value()
       list.allow(:other)
@@ -342,15 +339,12 @@ fn Tracer.unpack(edit self, pattern: Pattern, value: Value) {
   }
 }
 
-// Replaces a number that's written in the script with an unknown, if it's a measurement. `usual` is
-// its role if neither a comment nor its name gives one.
-fn Tracer.named(edit self, target: Target, value: Value, usual: Role) -> Value {
+// Replaces a number that's written in the script with an unknown, if it's a measurement.
+fn Tracer.named(edit self, target: Target, value: Value, occasion: Occasion) -> Value {
   @naming.note_mark(target)
   :count(count) = value else return value
-  if count.kind is :whole | :unsure { return value }
-
-  role: Role = @naming.of(target) else if count.kind is :fixed { :fixed } else { usual }
-
+  source = count.source() else return value
+  role = roles.choose(@naming.of(target), source, occasion)
   if role is :measurement { return @as_measurement(target) }
   if count.kind is :fixed { return value }
   @places.roles.add((target.variable, role))
