@@ -97,6 +97,18 @@ test "a name that may mean something else isn't trusted" {
   expect reduced("@cache\ndef f(): pass\nn = f()") == "unseen(f)"
 }
 
+test "a function isn't followed if there's a `yield` anywhere in it" {
+  inner = each("yield", "def g(): yield", "def g(v=(yield)): pass")
+  expect reduced("def f():\n  {inner}\nn = f()") == "unseen(f)"
+}
+
+test "a loop only yields by its own code" {
+  (inner, yields) = each(("yield", true), ("def g(): yield", false))
+  script = Python.parse("def f():\n  while x:\n    {inner}")
+  [:repeat(repeated)] = script.functions[0].body else panic("f is just a loop")
+  expect repeated.yields == yields
+}
+
 test "code that isn't followed is marked, even where no call is written" {
   value = each("adjust(x)", "x.half", "[x.half for _ in x]", "[0 for x.n in x]", "1 < f() < 3")
   start = "def f(): x.n = 1\nclass A:\n  @property\n  def half(self): pass"

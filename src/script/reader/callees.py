@@ -3,6 +3,8 @@ import ast
 
 from stet import Operation
 
+from .scopes import may_yield
+
 # Each has its operation, and the fewest and the most arguments with which it means that.
 LIBRARY = {
     "round": (Operation.round, 1, 1),
@@ -24,7 +26,7 @@ def is_plain_function(node):
     return (
         isinstance(node, ast.FunctionDef)
         and not (node.decorator_list or node.args.vararg or node.args.kwarg)
-        and not any(isinstance(part, (ast.Yield, ast.YieldFrom)) for part in ast.walk(node))
+        and not may_yield(node)
     )
 
 

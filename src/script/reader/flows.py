@@ -12,7 +12,7 @@ from .scopes import FUNCTIONS, names_bound_by
 from .unseen import spelling
 
 ADDERS = {"append", "extend", "insert", "add"}
-CONSTRUCTORS = {"__init__", "__new__"}
+CONSTRUCTORS = ("__init__", "__new__")
 
 
 def parameters_of(function):
@@ -28,13 +28,11 @@ class Flows:
         self.scopes = scopes
         self.found = []  # each expression's node, and a place that its value may reach
         self.passed = set()  # the parameters that the script may give something other than their defaults
-        self.methods, self.lambdas, self.calls = defaultdict(list), defaultdict(list), {}
+        self.lambdas, self.calls = defaultdict(list), {}
 
     def find(self):
         for node in self.scopes.around:
             match node:
-                case ast.FunctionDef() | ast.AsyncFunctionDef() if self.scopes.is_in_class(node):
-                    self.methods[node.name].append(node)
                 case ast.Assign([ast.Name() as name], ast.Lambda() as function):
                     self.lambdas[self.symbol(name)].append(function)
                 case ast.Call(function, arguments, keywords):
@@ -85,12 +83,12 @@ class Flows:
             case ast.FunctionDef(name) | ast.AsyncFunctionDef(name):  # Python or a decorator may call it.
                 is_special = name.startswith("__") and name not in CONSTRUCTORS
                 return [node] if is_special or decorators_of(node) - {"staticmethod", "classmethod"} else []
-            case ast.Attribute(ast.Call(ast.Name("super")), name) if owner := self.class_around(node):
-                return self.inherited(owner, {name})
+            case ast.Attribute(ast.Call(ast.Name("super")), name) if owner := self.scopes.class_around(node):
+                return self.inherited(owner, [name])
             case ast.Name("cls") | ast.Attribute(_, "__class__") | ast.Call(ast.Name("type"), [_]):
-                return [each for name in sorted(CONSTRUCTORS) for each in self.methods.get(name, [])]
+                return self.scopes.methods_named(*CONSTRUCTORS)
             case ast.Attribute(_, name) | ast.Constant(str(name)):
-                return self.methods.get(name, [])
+                return self.scopes.methods_named(name)
             case ast.Name(ctx=ast.Load()) if symbol := self.symbol(node):
                 functions = [each for each in symbol.meanings if isinstance(each, FUNCTIONS)]
                 for meaning in (each for each in symbol.meanings if isinstance(each, ast.ClassDef)):
@@ -98,14 +96,8 @@ class Flows:
                 return functions + self.lambdas.get(symbol, [])
         return []
 
-    def class_around(self, node):
-        scope = self.scopes.scope_of(node)
-        while scope and not isinstance(scope.node, ast.ClassDef):
-            scope = scope.parent
-        return scope and scope.node
-
     def own(self, owner, names):
-        return [each for name in sorted(names) for each in self.methods.get(name, []) if self.class_around(each) is owner]
+        return [each for each in self.scopes.methods_named(*names) if self.scopes.class_around(each) is owner]
 
     def inherited(self, owner, names):
         family = [owner]

@@ -10,6 +10,7 @@ FUNCTIONS = (ast.FunctionDef, ast.AsyncFunctionDef)
 DEFINITIONS = (*FUNCTIONS, ast.ClassDef)
 COMPREHENSIONS = (ast.ListComp, ast.SetComp, ast.DictComp, ast.GeneratorExp)
 LOOPS = (ast.For, ast.AsyncFor, ast.While)
+YIELDS = (ast.Yield, ast.YieldFrom)
 
 
 @dataclass(eq=False)
@@ -57,8 +58,17 @@ def own_parts(node):
             yield from own_parts(child)
 
 
-def has_yield(node):
-    return any(isinstance(part, (ast.Yield, ast.YieldFrom)) for part in own_parts(node))
+def has_own_yield(node):
+    """Says whether the node's own code yields. An inner definition's `yield` makes only that one a generator."""
+    return any(isinstance(part, YIELDS) for part in own_parts(node))
+
+
+def may_yield(node):
+    """Searches inner definitions too, since a `yield` in one's default or decorator belongs to the code around it.
+
+    This is for where a guarantee rests on there being none. Finding too many there only means that less is followed.
+    """
+    return any(isinstance(part, YIELDS) for part in ast.walk(node))
 
 
 def names_bound_by(node):
@@ -96,6 +106,11 @@ class Scopes:
         self.visit(tree, self.module, is_in_loop=False)
         for binding in sorted(self.bindings, key=lambda binding: binding[0] in binding[1].declared):
             self.bind(*binding)
+
+        self.methods = {}  # those of every class, by name
+        for node in self.of_node:
+            if isinstance(node, FUNCTIONS) and self.is_in_class(node):
+                self.methods.setdefault(node.name, []).append(node)
 
     def visit(self, node, scope, is_in_loop):
         self.around[node] = scope
@@ -161,12 +176,20 @@ class Scopes:
     def is_in_class(self, node):
         return isinstance(self.scope_of(node).node, ast.ClassDef)
 
-    def field_name(self, name, node):
-        """Inside `class Cuff`, Python takes `__body` to mean `_Cuff__body`."""
+    def class_around(self, node):
+        """Returns the innermost class that a node is in, even by way of a method, or None."""
         scope = self.scope_of(node)
         while scope and not isinstance(scope.node, ast.ClassDef):
             scope = scope.parent
-        owner = scope.node.name.lstrip("_") if scope else ""
+        return scope and scope.node
+
+    def methods_named(self, *names):
+        return [method for name in names for method in self.methods.get(name, [])]
+
+    def field_name(self, name, node):
+        """Inside `class Cuff`, Python takes `__body` to mean `_Cuff__body`."""
+        around = self.class_around(node)
+        owner = around.name.lstrip("_") if around else ""
         return f"_{owner}{name}" if owner and name.startswith("__") and not name.endswith("__") else name
 
     def is_bound_by_line(self, name, scope, line):

@@ -5,7 +5,7 @@ from functools import cached_property
 
 from stet import Key, Slot
 
-from .scopes import FUNCTIONS
+from .scopes import FUNCTIONS, may_yield
 from .unseen import is_write, spelling
 
 # Python only runs these methods at a call, a `with` or a loop, where they're allowed for. The rest aren't methods.
@@ -48,8 +48,7 @@ def has_hooks(unseen):
             case _ if isinstance(node, FUNCTIONS) and is_special(node.name):
                 return node.name in ACCESSORS or node.decorator_list or not unseen.is_calm(*node.body)
             case ast.FunctionDef(decorator_list=[]):  # A generator cleans up whenever it's dropped.
-                guarded = (part for part in ast.walk(node) if isinstance(part, (ast.Try, ast.With)))
-                return any(isinstance(part, (ast.Yield, ast.YieldFrom)) for each in guarded for part in ast.walk(each))
+                return any(may_yield(part) for part in ast.walk(node) if isinstance(part, (ast.Try, ast.With)))
             case ast.Constant() | ast.Attribute(ctx=ast.Store()) if is_special(name):
                 return True
             case ast.keyword(str(keyword)) if is_special(keyword):

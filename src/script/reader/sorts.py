@@ -1,11 +1,10 @@
 """Says where an expression itself shows that its value isn't a number. The tracer follows that on."""
 import ast
-from collections import defaultdict
 
 from stet import Sort
 
 from .callees import callee
-from .scopes import COMPREHENSIONS, FUNCTIONS, has_yield, own_parts
+from .scopes import COMPREHENSIONS, has_own_yield, own_parts
 
 DISPLAYS = (ast.List, ast.Tuple, ast.Set, ast.Dict, ast.JoinedStr, ast.Lambda, *COMPREHENSIONS)
 
@@ -30,10 +29,6 @@ class Sorts:
     def __init__(self, scopes):
         self.scopes = scopes
         self.results = {}
-        self.methods = defaultdict(list)
-        for node in scopes.of_node:
-            if isinstance(node, FUNCTIONS) and scopes.is_in_class(node):
-                self.methods[node.name].append(node)
 
     def of(self, node):
         match node:
@@ -56,8 +51,8 @@ class Sorts:
                 return Sort.number if callee(call, meaning) else self.of_result(meaning)
             case str(), _ if meaning in MAKERS or meaning.split(".")[0] in MODULES:
                 return Sort.other
-            case _, ast.Attribute(_, name) if name in self.methods:
-                return widest(map(self.of_result, self.methods[name]))
+            case _, ast.Attribute(_, name) if methods := self.scopes.methods_named(name):
+                return widest(map(self.of_result, methods))
             case _, ast.Attribute(_, name) if name in METHODS:
                 return Sort.other
         return Sort.number
@@ -67,5 +62,5 @@ class Sorts:
         if function not in self.results:
             self.results[function] = Sort.number  # That stands where it calls itself.
             returned = [part.value for part in own_parts(function) if isinstance(part, ast.Return)]
-            self.results[function] = Sort.other if has_yield(function) else widest(map(self.of, returned))
+            self.results[function] = Sort.other if has_own_yield(function) else widest(map(self.of, returned))
         return self.results[function]

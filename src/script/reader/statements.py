@@ -12,7 +12,7 @@ from stet import (
 from .comments import read_comments
 from .expressions import ExpressionReader, as_tuple, made_up, nothing, unknown, unseen
 from .flows import Flows
-from .scopes import DEFINITIONS, has_yield, names_bound_by, split_scope
+from .scopes import DEFINITIONS, has_own_yield, names_bound_by, split_scope
 from .unseen import is_write
 
 UNSEEN = Statement.evaluate(unseen())
@@ -301,7 +301,8 @@ class ScriptReader(ExpressionReader):
                 body = in_turn([node.target], body)
         body += self.block(node.body)
         changed = self.assigned_since(mark)
-        return [Statement.repeat(Loop(header, body, self.block(node.orelse), changed, node.lineno, has_yield(node)))]
+        otherwise = self.block(node.orelse)
+        return [Statement.repeat(Loop(header, body, otherwise, changed, node.lineno, has_own_yield(node)))]
 
     def attempt(self, node):
         """An exception may come at any point, so a handler knows nothing of what was assigned."""
