@@ -24,6 +24,7 @@ class Note:
     column: int
     follows: int  # the line of the last code before it, which is its own if it trails some
     is_in_brackets: bool
+    is_commented_out: bool  # It comes after code that's in a comment itself.
     subject: str
     wording: str
 
@@ -61,25 +62,21 @@ def joins_counts(node):
 
 
 def read_comments(text):
-    """Returns the requirements' notes, and all of the other comments."""
-    notes, others, follows, depth = [], [], 0, 0
+    """Yields a Note for each requirement, and a Comment for each other comment."""
+    follows, depth = 0, 0
     for token in tokenize.generate_tokens(io.StringIO(text).readline):
         if token.type == tokenize.COMMENT:
             line, column = token.start
             is_commented_out = False
             for part in filter(None, map(str.strip, re.split(r"#(?!\d)", token.string))):
                 if not re.match(r"require\b", part, re.IGNORECASE):
-                    others.append(Comment(line, part))
+                    yield Comment(line, part)
                     is_commented_out |= follows != line and bool(CODE.search(part))
                     continue
                 subject, colon, wording = part[len("require") :].partition(":")
                 if not colon:
                     raise Refusal(line, "a requirement needs a colon, as in '# require: multiple of 4'")
-                if is_commented_out and not subject.strip():
-                    advice = "its line is commented out, so remove this or name the count"
-                    raise Refusal(line, f"{advice}, as in '# require body: even'")
-                notes.append(Note(line, column, follows, depth > 0, subject.strip(), wording.strip()))
+                yield Note(line, column, follows, depth > 0, is_commented_out, subject.strip(), wording.strip())
         elif token.type not in LAYOUT:
             follows = token.end[0]
             depth += BRACKETS.get(token.exact_type, 0)
-    return notes, others

@@ -1,17 +1,15 @@
 """Reduces statements to assignments, branches and loops."""
 import ast
-import itertools
 import unicodedata
-from collections import deque
 
 from stet import (
     Assignment, Branch, Flow, Form, Function, Header, Loop, Mention, Operation, Parameter, Pattern, Refusal,
     Requirement, Script, Statement, Target, Variable,
 )
 
-from .comments import read_comments
 from .expressions import ExpressionReader, as_tuple, made_up, nothing, unknown, unseen
 from .flows import Flows
+from .placing import Placer, subject_of
 from .scopes import DEFINITIONS, has_own_yield, names_bound_by, split_scope
 from .unseen import is_write
 
@@ -52,20 +50,6 @@ def as_name(word):
     return unicodedata.normalize("NFKC", word)
 
 
-def no_subject(note):
-    advice = "say which count this is about"
-    if note.is_in_brackets:
-        advice = "this is inside a longer statement, so name the count"
-    return Refusal(note.line, f"{advice}, as in '# require body: even'")
-
-
-def stands_for_whole(statement, line):
-    """Says whether a line speaks for all of a statement's value. What follows `+=` is only a part of that."""
-    value = None if isinstance(statement, ast.AugAssign) else getattr(statement, "value", None)
-    holds_value = value is not None and value.lineno == line == value.end_lineno
-    return holds_value or not statement.lineno < line < statement.end_lineno
-
-
 class ScriptReader(ExpressionReader):
     def __init__(self, text, is_detailed):
         self.text = text
@@ -76,13 +60,11 @@ class ScriptReader(ExpressionReader):
             self.flows.find()
         self.functions = {}
         self.assigned = []  # the variable of each assignment that has been read
-        notes, self.comments = read_comments(text)
-        self.notes = deque(notes)  # those that haven't been placed, so blocks have to be read in order
+        self.placer = Placer(text)
         self.requirements = []
-        self.indent = -1
 
     def script(self):
-        body = self.block(self.tree.body) + [self.check(note) for note in self.notes]
+        body = self.block(self.tree.body) + [self.check(note) for note in self.placer.left_over()]
         classes = [scope for node, scope in self.scopes.of_node.items() if isinstance(node, ast.ClassDef)]
         exposed = self.read.union(*(scope.symbols.values() for scope in classes))
         passed_around = {meaning for symbol in exposed for meaning in symbol.meanings}
@@ -95,48 +77,18 @@ class ScriptReader(ExpressionReader):
             for each in self.scopes.symbols
         ]
         flows = [Flow(self.span(source), target) for source, target in self.flows.found]
-        return Script(
-            self.text, variables, functions, body, self.requirements, self.comments, flows, self.unseen.has_lazy_code
-        )
+        comments, has_lazy_code = self.placer.other_comments, self.unseen.has_lazy_code
+        return Script(self.text, variables, functions, body, self.requirements, comments, flows, has_lazy_code)
 
     def block(self, nodes):
         """Reads statements, and puts a check wherever a requirement stands among them."""
-        if not nodes:
-            return []
-        outer, self.indent, block = self.indent, nodes[0].col_offset, []
-        for node, following in itertools.zip_longest(nodes, nodes[1:]):
-            own = []
-            for note in self.take_notes(lambda note: note.line < node.lineno):
-                if note.subject or note.follows == note.line or note.is_in_brackets:
-                    block.append(self.check(note))
-                elif note.column == self.indent:
-                    own.append(note)
-                else:
-                    raise no_subject(note)
-            is_compound = hasattr(node, "body") or isinstance(node, ast.Match)
-            if not is_compound:
-                shares_last_line = following and following.lineno == node.end_lineno
-                last = node.end_lineno - 1 if shares_last_line else node.end_lineno
-                own += self.take_notes(lambda note: note.line <= last)
-            block += self.checked_statement(node, own)
-
-        # An `elif` is a block with no indent of its own, and the comments after it aren't in it.
-        if self.indent > outer:
-            last = nodes[-1].end_lineno
-            block += map(self.check, self.take_notes(lambda note: note.follows <= last and note.column >= self.indent))
-        self.indent = outer
+        block = []
+        for node, notes in self.placer.among(nodes):
+            block += self.checked_statement(node, notes) if node else map(self.check, notes)
         return block
-
-    def take_notes(self, is_wanted):
-        while self.notes and is_wanted(self.notes[0]):
-            yield self.notes.popleft()
 
     def checked_statement(self, node, notes):
         """A note with no subject is about the value that the statement assigns or returns."""
-        for note in notes:
-            if not note.subject and not stands_for_whole(node, note.line):
-                raise no_subject(note)
-
         if notes and isinstance(node, ast.Return) and node.value:
             result = self.scopes.new_symbol("the result")
             pattern = Pattern.single(Target(result.id, node.lineno))
@@ -157,17 +109,16 @@ class ScriptReader(ExpressionReader):
         return block + [self.check(note, assigned) for note in notes]
 
     def check(self, note, assigned=None):
+        subject = subject_of(note, assigned)
         if note.subject:
             node = note.subject_node()
             self.scopes.visit(node, self.scope, is_in_loop=False)
             for name in (part.id for part in ast.walk(node) if isinstance(part, ast.Name)):
                 if not self.scopes.is_bound_by_line(name, self.scope, note.line):
                     raise Refusal(note.line, f"no count named '{name}' has been worked out by this line")
-            subject, count = note.subject, self.expression_in_comment(node)
-        elif assigned:
-            subject, count = assigned.name, made_up(Form.variable(assigned.id))
+            count = self.expression_in_comment(node)
         else:
-            raise no_subject(note)
+            count = made_up(Form.variable(assigned.id))
 
         self.requirements.append(Requirement(note.line, subject, note.wording, self.mentions(note)))
         return Statement.check(len(self.requirements) - 1, count)
