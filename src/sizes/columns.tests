@@ -130,9 +130,15 @@ test "a comprehension's variable and a `:=` are places" {
   expect not has_place("body", ["print(body := round(x))"])
 }
 
-test "the limits that the owner has settled" {
+test "a column replaces a plain number even behind a test" {
   expect counts("chest=130", ["chest = 96", "if chest > 120: chest = 120", "n = chest #"]) == "130"
+}
+
+test "a value that's read by `int` is a count, and so no place for a column" {
   expect not has_place("chest", ["chest = int(input())", "n = chest"])
+}
+
+test "a `raise` that a size leads to leaves it unknown, even if the script catches it" {
   caught = ["n = chest #", "try:", "  if chest > 100: raise Large", "except Large: pass"]
   expect counts("chest=101", caught) == "?" and counts("chest=96", caught) == "96"
 }
