@@ -7,7 +7,8 @@ import itertools
 import random
 import re
 
-from reports import lines_in, report_on, try_scripts
+from support.reports import conflicts_in, report_on, try_scripts
+from support.watching import Watched, lines_met
 
 FLAGS = "pqr"
 PERIOD = 24  # Every check's result repeats when a or b grows by this much.
@@ -27,12 +28,9 @@ def block(rng, flags, length):
     return lines
 
 
-def results(code, values, route):
-    """For each pair of counts, gives the lines whose checks are reached and met."""
-    for a, b in itertools.product(values["a"], values["b"]):
-        met = set()
-        exec(code, {"a": a, "b": b, "met": met, **route})
-        yield frozenset(met)
+def runs(script, values, route):
+    """Runs a script on one route, with each pair of counts."""
+    return [script.run({"a": a, "b": b, **route}) for a, b in itertools.product(values["a"], values["b"])]
 
 
 def smallest_conflicts(reached, outcomes):
@@ -46,20 +44,13 @@ def smallest_conflicts(reached, outcomes):
 
 def conflicts(lines, rounded, freed):
     """Gives the smallest sets of checks that can't be met on some route, whatever number `freed` is."""
-    def compiled(test):
-        watched = [
-            re.sub(r"  # require: multiple of (\d) plus (\d)", rf"; {test} and met.add({number})", line)
-            for number, line in enumerate(lines, 1)
-        ]
-        return compile("\n".join(watched[2:]), "script", "exec")
-
+    script = Watched(["", "", *lines[2:]])  # The counts are given, in place of their roundings.
     values = {**rounded, freed: range(PERIOD)}
     uses_freed = re.compile(r"n = .*\b(a|half)\b" if freed == "a" else r"n = .*\bb\b")
     for choices in itertools.product([False, True], repeat=len(FLAGS)):
         route = dict(zip(FLAGS, choices))
-        reached = next(results(compiled("True"), values, route))
-        outcomes = set(results(compiled(r"n % \1 == \2"), values, route))
-        for members in smallest_conflicts(reached, outcomes):
+        tried = runs(script, values, route)
+        for members in smallest_conflicts(list(tried[0].seen), set(map(lines_met, tried))):
             if any(uses_freed.search(lines[number - 1]) for number in members):
                 yield frozenset(members)
 
@@ -73,14 +64,14 @@ def check(seed, tally):
 
     with report_on(lines, seed) as report:
         assert "There may be more" not in report, "the search gave up"
-        named = [set(lines_in(bullets)) for bullets in re.findall(r"Conflict.*\n((?:  line.*\n)+)", report)]
+        named = conflicts_in(report)
         real = {name: set(conflicts(lines, rounded, name)) for name in "ab"}
         for members in real["a"] | real["b"]:
-            assert any(each <= members for each in named), f"lines {sorted(members)} conflict"
+            assert any(each.members <= members for each in named), f"lines {sorted(members)} conflict"
             tally["pair" if len(members) == 2 else "three or more"] += 1
 
-        for name, bullets in re.findall(r"no whole number for ([ab]) .*\n((?:  line.*\n)+)", report):
-            assert frozenset(lines_in(bullets)) in real[name], f"these don't conflict:\n{bullets}"
+        for each in named:
+            assert each.count not in real or each.members in real[each.count], f"these don't conflict:\n{each.text}"
         tally["no conflict"] += not named
 
 

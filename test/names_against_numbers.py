@@ -10,9 +10,9 @@ import itertools
 import random
 import re
 
-from reports import lines_in, report_on, try_scripts
+from support.reports import conflicts_in, report_on, suggestions_in, try_scripts
+from support.watching import Watched, lines_met
 
-CONFLICT = r"Conflict.*\n(?:  line.*\n)+"
 RULE = r"  # require: multiple of (\w+) (plus|minus) (\w+)"
 FINDINGS = [": guaranteed", "never met", "Suggestion", "Sizes that fail"]
 CHART = "size,x,y\nS,86,17.5\nM,97.5,20\n"
@@ -49,21 +49,14 @@ def can_be_met(lines, conflict):
 
     Once RIB is any number, `max(RIB, 3)` may go either way, like any test that isn't of a remainder.
     """
-    name, place = re.search(r"for (\w+) on line (\d+)", conflict).groups()
-    signs = {"plus": "-", "minus": "+"}
-    watched = [
-        re.sub(RULE, lambda rule: f"; met[{number}] = (n {signs[rule[2]]} {rule[3]}) % {rule[1]} == 0", line)
-        for number, line in enumerate(lines, 1)
-    ]
-    watched[int(place) - 1] = f"{name} = tried"
-    code = compile("\n".join(watched), "script", "exec")
-    choices = [max, min] if name == "RIB" else [max]
-    for tried, x, y, chosen in itertools.product(range(1, 25), range(24), range(24), choices):
-        met = {}
-        exec(code, {"tried": tried, "x": x / 2.2, "y": y / 2.2, "max": chosen, "met": met})
-        if all(met[line] for line in lines_in(conflict)):
-            return True
-    return False
+    edited = list(lines)
+    edited[conflict.line - 1] = f"{conflict.count} = tried"
+    script = Watched(edited)
+    choices = [max, min] if conflict.count == "RIB" else [max]
+    return any(
+        conflict.members <= lines_met(script.run({"tried": tried, "x": x / 2.2, "y": y / 2.2, "max": chosen}))
+        for tried, x, y, chosen in itertools.product(range(1, 25), range(24), range(24), choices)
+    )
 
 
 def check(seed, tally):
@@ -74,12 +67,13 @@ def check(seed, tally):
         with report_on([typed(line, definitions) for line in lines], seed, options) as report:
             expected = report
         with report_on(lines, seed, options) as report:
-            for number, comment in re.findall(r"change line (\d+) to\n[^#\n]*(.*)", report):
-                assert lines[int(number) - 1].endswith(comment), "a suggestion changes a comment"
-            for conflict in re.findall(CONFLICT, expected):
-                is_constant = re.search("for [A-Z]+ on", conflict)
+            for each in suggestions_in(report):
+                comment = "".join(each.statement.partition("#")[1:])
+                assert lines[each.line - 1].endswith(comment), "a suggestion changes a comment"
+            for conflict in conflicts_in(expected):
+                is_constant = conflict.count and conflict.count.isupper()
                 if is_constant and can_be_met(lines, conflict):
-                    expected = expected.replace(conflict, "").replace("\n\n\n", "\n\n")
+                    expected = expected.replace(conflict.text, "").replace("\n\n\n", "\n\n")
                     tally["conflict that names end"] += 1
                 else:
                     tally["conflict"] += 1

@@ -6,16 +6,12 @@ Usage: sizes_against_python.py [SCRIPT_COUNT], with the built program's path in 
 import ast
 import random
 import re
-from collections import defaultdict
 from contextlib import contextmanager
-from functools import lru_cache
 
-import against_python
-import slots_against_python
-from against_python import DIVISION, SUGGESTION
-from reports import report_on, try_scripts
+from support import count_scripts, slot_scripts
+from support.reports import pasted, report_on, suggestions_in, try_scripts
+from support.watching import ASSIGNED, Watched
 
-REQUIREMENT = r"^( *)# require (\S+): multiple of (\d) plus (\d)"
 ADDED = r"^(  (in your sizes: )?size0 .*\n|(Sizes .*\n)+\n)"
 
 
@@ -23,35 +19,20 @@ def printed(count):
     return str(int(count)) if count == int(count) else repr(count)
 
 
-@lru_cache
-def with_checks(*lines):
-    watched = []
-    for number, line in enumerate(lines, 1):
-        line = re.sub(REQUIREMENT, rf"\1see({number}, \2, \3, \4)", line)
-        watched.append(re.sub(DIVISION, rf"see({number}, \1, \3, 0) \2 \3", line))
-    return compile("\n".join(watched), "script", "exec")
+def run(script, size, choices):
+    """Gives the sightings on each line. It's None if there was an error."""
+    names = {**size, "ask": lambda: choices.randrange(2)}
+    seen, is_stopped = script.run(names, errors=(ValueError, TypeError, ZeroDivisionError))
+    return None if is_stopped else seen
 
 
-def run(lines, size, choices):
-    """Gives the counts at each line's check, and whether each was met. It's None if there was an error."""
-    seen = defaultdict(list)
-
-    def see(line, count, of, plus):
-        seen[line].append((printed(count), count == int(count) and int(count) % of == plus))
-        return count
-
-    try:
-        exec(with_checks(*lines), {**size, "see": see, "ask": lambda: choices.randrange(2)})
-    except (ValueError, TypeError, ZeroDivisionError):
-        return None
-    return seen
+def last_count(seen, line):
+    return "?" if seen is None else printed(seen[line][-1].count) if seen[line] else "-"
 
 
 def reading(seen, line):
-    if seen is None:
-        return "?"
-    failing = [f"{count} fails" for count, is_met in seen[line] if not is_met]
-    return failing[0] if failing else seen[line][-1][0] if seen[line] else "-"
+    failing = [] if seen is None else [count for count, is_met in seen[line] if not is_met]
+    return f"{printed(failing[0])} fails" if failing else last_count(seen, line)
 
 
 def cells(text):
@@ -75,9 +56,10 @@ def report_with_sizes(lines, seed, rng):
 
 def check_exactly(lines, seed, rng, tally):
     """Everything in the script is followed, so nothing may be unknown but a size that has an error."""
+    script = Watched(lines)
     with report_with_sizes(lines, seed, rng) as (sizes, report, shown):
         for at, size in enumerate(sizes):
-            seen = run(lines, size, rng)
+            seen = run(script, size, rng)
             for line, readings in shown:
                 expected = reading(seen, line)
                 assert readings[at] == expected, f"line {line} gives {expected} for {size}"
@@ -87,16 +69,11 @@ def check_exactly(lines, seed, rng, tally):
             heading = "that fail" if "fails" in own else "not worked out" if "?" in own else "that work"
             assert not shown or re.findall(rf"^Sizes (.*): .*size{at}", report, re.M) == [heading]
 
-        for number, statement, _, _, moves in re.findall(SUGGESTION + r"  in your sizes: (.*)", report):
-            old = lines[int(number) - 1]
-            for size, move in zip(sizes, cells(moves), strict=True):
-                counts = []
-                for code in (old, re.match(" *", old)[0] + statement):
-                    edited = list(lines)
-                    edited[int(number) - 1] = f"{code}; see(0, {statement.split()[0]}, 1, 0)"
-                    seen = run(edited, size, rng)
-                    counts.append("?" if seen is None else seen[0][-1][0] if seen[0] else "-")
-                assert move == " to ".join(counts), f"line {number} goes from {counts} for {size}"
+        for each in suggestions_in(report):
+            versions = Watched(lines, each.line), Watched(pasted(lines, each), each.line)
+            for size, move in zip(sizes, cells(each.moves), strict=True):
+                counts = [last_count(run(version, size, rng), ASSIGNED) for version in versions]
+                assert move == " to ".join(counts), f"line {each.line} goes from {counts} for {size}"
             tally["suggestion"] += 1
 
 
@@ -108,9 +85,10 @@ def is_in_loop(lines, number):
 
 def check_whatever_is_chosen(lines, seed, rng, tally):
     """Some of the script isn't followed. What's shown still has to be true however that goes."""
+    script = Watched(lines)
     with report_with_sizes(lines, seed, rng) as (sizes, _, shown):
         for at, size in enumerate(sizes):
-            for seen in filter(None, (run(lines, size, rng) for _ in range(5))):
+            for seen in filter(None, (run(script, size, rng) for _ in range(5))):
                 for line, readings in shown:
                     expected, found = reading(seen, line), readings[at]
                     if found == "?" or expected == "-":
@@ -153,17 +131,17 @@ def check(seed, tally):
         lines += [f"n, m = {formula(rng, 3)}, 0  # remainder ok", "# require n: multiple of 2 plus 0"]
     check_exactly(lines, seed, rng, tally)
 
-    lines = against_python.script(rng) + ["unused = x + y"]
+    lines = count_scripts.script(rng) + ["unused = x + y"]
     if not any("try:" in line for line in lines):
         check_exactly(lines, seed, rng, tally)
     lines = [re.sub(r"x > y|[abc] > 200|round\(y\) % 4", "ask()", line) for line in lines]
     check_whatever_is_chosen(lines, seed, rng, tally)
 
-    lines = slots_against_python.script(seed, rng) + ["unused = x + y"]
+    lines = slot_scripts.script(seed, rng) + ["unused = x + y"]
     check_whatever_is_chosen(lines, seed, rng, tally)
 
 
 KINDS = ["met", "fails", "-", "?", "suggestion", "known despite a choice"]
 
 if __name__ == "__main__":
-    try_scripts(check, len(slots_against_python.MEDDLING), KINDS)
+    try_scripts(check, len(slot_scripts.MEDDLING), KINDS)

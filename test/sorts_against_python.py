@@ -4,9 +4,8 @@
 Usage: sorts_against_python.py [SCRIPT_COUNT], with the built program's path in PROGRAM.
 """
 import random
-import re
 
-from reports import report_on, try_scripts
+from support.reports import pasted, report_on, suggestions_in, try_scripts
 
 START = """\
 import functools
@@ -80,13 +79,11 @@ def results(lines):
 def check_script(code, is_number, seed, tally):
     lines = [*START.splitlines(), *code.splitlines(), "# require n: multiple of 4"]
     with report_on(lines, seed) as report:
-        suggestions = re.findall(r"change line (\d+) to\n    (.*)", report)
+        suggestions = suggestions_in(report)
         assert suggestions or not is_number, "a number gets no suggestion"
-        for number, statement in suggestions:
-            edited, at = list(lines), int(number) - 1
-            edited[at] = re.match(" *", lines[at])[0] + statement
+        for each in suggestions:
             try:
-                assert all(n % 4 == 0 for n in results(edited)), "it isn't fixed"
+                assert all(n % 4 == 0 for n in results(pasted(lines, each))), "it isn't fixed"
             except TypeError as error:
                 raise AssertionError("the suggestion crashes the script") from error
         tally["rounded" if suggestions else "left alone"] += 1
