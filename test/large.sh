@@ -1,9 +1,12 @@
 #!/bin/sh
-# A long script: 25 pieces, each with a fix to find and a conflict to name.
+# Runs the built program, $PROGRAM, on long scripts and charts. Each scenario has a folder of its own.
 set -eu
+. "$(dirname "$0")/support/expect.sh"
 
-for n in $(seq 25); do
-  cat <<END
+# Prints a script of this many pieces, each with a fix to find and a conflict to name.
+pieces() {
+  for n in $(seq "$1"); do
+    cat <<END
 body$n = round(chest * 2.2)  # require: even
 front$n = body$n // 2
 for _ in range(5): front$n -= 2
@@ -12,32 +15,61 @@ cuff$n = 4 * round(wrist * 2.2 / 4)  # require: multiple of 4
 while cuff$n < arm: cuff$n += 2
 # require cuff$n: odd
 END
-done > sizes.py
+  done
+}
 
-code=0
-"$PROGRAM" sizes.py > out || code=$?
-test "$code" = 1
-test "$(grep -c '^Suggestion' out)" = 25
-test "$(grep -c '^Conflict' out)" = 25
-grep -qx '25 of 125 checks guaranteed.' out
+ordinary_sizes() {
+  echo size,chest,wrist,arm
+  for n in $(seq 39); do echo "s$n,$((70 + n)).5,17,60"; done
+}
 
-# The same with a chart of 40 sizes, one of which has loops that are too long to follow.
-echo size,chest,wrist,arm > chart.csv
-for n in $(seq 39); do echo "s$n,$((70 + n)).5,17,60"; done >> chart.csv
-echo endless,96,17,1000000000 >> chart.csv
+# The last size has loops that are too long to follow.
+all_sizes() {
+  ordinary_sizes
+  echo endless,96,17,1000000000
+}
 
-code=0
-"$PROGRAM" sizes.py --sizes chart.csv > out || code=$?
-test "$code" = 1
-test "$(grep -c '^  s1 .*, endless ?$' out)" = 125
-test "$(grep -c '^  in your sizes: s1 157 to 154, .*, endless ? to ?$' out)" = 25
-grep -qx 'Sizes not worked out: endless' out
+# Prints a report without the lines that quote the script's code or list its names.
+findings() {
+  grep -v '^    \|^Taken\|^To change\|^$' "$1"
+}
 
-# Endless generators neither change a report nor hold it up.
-head -n 40 chart.csv > ordinary.csv
-head -n 21 sizes.py > short.py
-"$PROGRAM" short.py --sizes ordinary.csv > expected || test $? = 1
-cat >> short.py <<'END'
+long_script() {
+  pieces 25 > sizes.py
+  expect_exit 1 "$PROGRAM" sizes.py
+  expect_lines 25 out '^Suggestion'
+  expect_lines 25 out '^Conflict'
+  expect_lines 1 out '^25 of 125 checks guaranteed\.$'
+}
+
+long_chart() {
+  pieces 25 > sizes.py
+  all_sizes > chart.csv
+  expect_exit 1 "$PROGRAM" sizes.py --sizes chart.csv
+  expect_lines 125 out '^  s1 .*, endless ?$'
+  expect_lines 25 out '^  in your sizes: s1 157 to 154, .*, endless ? to ?$'
+  expect_lines 1 out '^Sizes not worked out: endless$'
+}
+
+# Naming the numbers changes nothing in the report that's given, which is long_chart's. The constants
+# come last, so the lines keep their numbers.
+named_numbers() {
+  pieces 25 | sed 's/multiple of 8 plus 3/multiple of LACE plus EDGE/; s/multiple of 4/multiple of RIB/' > named.py
+  echo 'RIB = 4; LACE = 2 * RIB; EDGE = 3' >> named.py
+  all_sizes > chart.csv
+  expect_exit 1 "$PROGRAM" named.py --sizes chart.csv
+  findings "$1" > expected
+  findings out | cmp - expected
+}
+
+# They neither change a report nor hold it up.
+endless_generators() {
+  ordinary_sizes > chart.csv
+  pieces 3 > without.py
+  expect_exit 1 "$PROGRAM" without.py --sizes chart.csv
+  mv out expected
+
+  cat without.py - > with.py <<'END'
 def rows():
     while True:
         yield 1
@@ -46,16 +78,18 @@ def increases(chest):
         chest += 2
         yield chest
 END
-timeout 30 "$PROGRAM" short.py --sizes ordinary.csv > with_generators || test $? = 1
-cmp with_generators expected
+  expect_exit 1 timeout 30 "$PROGRAM" with.py --sizes chart.csv
+  cmp out expected
+}
 
-# The long script with its numbers named. The constants come last, so the lines keep their numbers.
-mv out typed
-sed 's/multiple of 8 plus 3/multiple of LACE plus EDGE/; s/multiple of 4/multiple of RIB/' sizes.py > named.py
-echo 'RIB = 4; LACE = 2 * RIB; EDGE = 3' >> named.py
+scenario() (
+  echo "$1"
+  mkdir "$1"
+  cd "$1"
+  "$@"
+)
 
-code=0
-"$PROGRAM" named.py --sizes chart.csv > out || code=$?
-test "$code" = 1
-grep -v '^    \|^Taken\|^To change\|^$' typed > expected
-grep -v '^    \|^Taken\|^To change\|^$' out | cmp - expected
+scenario long_script
+scenario long_chart
+scenario named_numbers ../long_chart/out
+scenario endless_generators
