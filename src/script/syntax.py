@@ -6,6 +6,7 @@ from reader.statements import ScriptReader
 from stet import Refusal
 
 MAX_DEPTH = 256  # A value that's any deeper can't be passed to Stet.
+PLAIN_TYPES = {int, bool, str, type(None)}  # Most fields have one of these, so it's quicker to skip them first.
 
 warnings.simplefilter("ignore")  # The compiler's remarks on a script's style aren't ours to print.
 
@@ -25,8 +26,14 @@ def depth(script):
     """Counts the levels of records and cases, one inside another."""
     levels, level = 0, [script]
     while level:
-        fields = [getattr(each, name) for each in level for name in each.__match_args__]
-        parts = [part for field in fields for part in (field if isinstance(field, list) else [field])]
+        parts = []
+        for each in level:
+            for name in each.__match_args__:
+                field = getattr(each, name)
+                if type(field) is list:
+                    parts += field
+                elif type(field) not in PLAIN_TYPES:
+                    parts.append(field)
         levels, level = levels + 1, [part for part in parts if hasattr(part, "__match_args__")]
     return levels
 
