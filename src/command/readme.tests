@@ -2,8 +2,22 @@
 import server/scenarios
 import /src/main { expect_report, with_chart }
 
+const readme: [u8] = embed "../../README.md"
+const rib: [u8] = embed "../../examples/rib.py"
 const sweater: [u8] = embed "../../examples/sweater.py"
 const sweater_sizes: [u8] = embed "../../examples/sizes.csv"
+
+// What's in README.md's first block of code in this language.
+fn first_block(language: Str) -> Text {
+  text = readme.utf8_lossy()
+  rest = text.cut_text("```{language}\n").1 else panic("README.md should have such a block")
+  rest.cut_text("\n```").0
+}
+
+test "the README's first example runs as it's shown" with scenarios {
+  expect rib.utf8_lossy() == "{first_block("python")}\n"
+  expect_report(rib.utf8_lossy(), 1, first_block("text"))
+}
 
 test "the README's example" with scenarios {
   expect_report(sweater.utf8_lossy(), 1, """
